@@ -1,0 +1,21 @@
+// The state of the interface, and what the player can do to it.
+import random
+import ./landscape
+import ./summer { Action, Refusal, Summer }
+
+pub data App { summer: Summer, message: Text = "" }
+
+pub fn App.new(seed: u32) -> App {
+  var rng = random.new(seed)
+  App { summer: Summer.new(landscape.generate(edit rng)) }
+}
+
+table explain(refusal: Refusal) -> Str {
+  :summer_is_over => "The snow has come."
+  :mountain       => "It's too steep that way."
+}
+
+pub fn App.act(edit self, action: Action) {
+  @message.clear()
+  @summer.act(action) catch refusal { @message = explain(refusal) }
+}

@@ -1,0 +1,67 @@
+// Positions in the valley.
+
+// Each cell is drawn two characters wide, so this fills an 80 by 24 terminal, less some text.
+pub const width = 40
+pub const height = 18
+pub const cell_count = width * height
+
+// A cell's number, counting row by row from the north-west corner.
+pub type Spot = Int where 0 <= it < cell_count
+
+pub table Direction | columns: Int | rows: Int {
+  north             | 0            | -1
+  east              | 1            | 0
+  south             | 0            | 1
+  west              | -1           | 0
+}
+
+pub fn column_of(spot: Spot) -> Int { spot % width }
+
+pub fn row_of(spot: Spot) -> Int { spot / width }
+
+pub fn spot_at(column: Int, row: Int) -> Spot {
+  require 0 <= column < width, 0 <= row < height
+
+  row * width + column
+}
+
+// Returns none past the valley's edge.
+pub fn shifted(spot: Spot, columns: Int, rows: Int) -> Spot? {
+  column = column_of(spot) + columns
+  row = row_of(spot) + rows
+  if 0 <= column < width and 0 <= row < height { spot_at(column, row) } else { none }
+}
+
+pub fn neighbor(spot: Spot, direction: Direction) -> Spot? {
+  shifted(spot, direction.columns, direction.rows)
+}
+
+// Whether `b` is in the rounded patch that reaches `range` cells from `a`. A range of 1 covers the
+// eight cells around `a`.
+pub fn is_within(a: Spot, b: Spot, range: u8) -> Bool {
+  columns = column_of(a) - column_of(b)
+  rows = row_of(a) - row_of(b)
+  columns * columns + rows * rows <= Int(range) * (Int(range) + 1)
+}
+
+pub fn spots_where(is_wanted: fn(Spot) -> Bool) -> List<Spot> {
+  var spots = List<Spot>()
+  for spot in 0..cell_count {
+    if is_wanted(spot) { spots.push(spot) }
+  }
+
+  spots
+}
+
+test "the valley doesn't wrap around" {
+  expect neighbor(spot_at(39, 3), :east) is none and neighbor(spot_at(0, 3), :west) is none
+  expect neighbor(spot_at(5, 0), :north) is none and neighbor(spot_at(5, 17), :south) is none
+  expect neighbor(spot_at(5, 3), :south) == spot_at(5, 4)
+  expect not is_within(spot_at(39, 3), spot_at(0, 4), 1)
+}
+
+test "a range covers a rounded patch" {
+  sizes =
+    [0, 1, 2, 3].map(range => spots_where(spot => is_within(spot_at(9, 9), spot, u8(range))).size)
+  expect sizes == [1, 9, 21, 37]
+}

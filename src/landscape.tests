@@ -1,0 +1,15 @@
+fn valley_from(seed: u32) -> Valley {
+  var rng = random.new(seed)
+  generate(edit rng)
+}
+
+test "a seed always gives the same valley, and another seed a different one" {
+  expect valley_from(1) == valley_from(1) and valley_from(1) != valley_from(2)
+}
+
+test "there's one den, and the river runs the whole length" (seed: u32) {
+  land = valley_from(seed)
+  expect grid.spots_where(spot => land.cells[spot].ground is :den) == [land.den]
+  river = grid.spots_where(spot => land.cells[spot].ground is :river)
+  expect Set.of(river.map(spot => column_of(spot))).size == width
+}

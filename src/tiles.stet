@@ -1,0 +1,32 @@
+// How the valley's cells look. Each is two characters wide, which makes it about square. The
+// characters alone tell them apart, for a terminal with no colors.
+import extra/tui { Color, Style }
+import ./grid { Spot }
+import ./valley { Cell, Ground }
+
+// Colors are written as 0xRRGGBB.
+pub data Tile { glyphs: Text, ink: u32, paper: u32, is_bold: Bool = false }
+
+pub fn color(hex: u32) -> Color { :rgb(u8.wrap(hex >> 16), u8.wrap(hex >> 8), u8.wrap(hex)) }
+
+pub fn Tile.style(self) -> Style {
+  Style { color: color(@ink), background: color(@paper), bold: @is_bold }
+}
+
+table ground_tile(ground: Ground, is_alternate: Bool) -> Tile {
+  :meadow | false => Tile { glyphs: ". ", ink: 0x9cc46a, paper: 0x47702f }
+  :meadow | true  => Tile { glyphs: " ,", ink: 0x9cc46a, paper: 0x47702f }
+  :forest | false => Tile { glyphs: "♠ ", ink: 0x4fa35a, paper: 0x173d22 }
+  :forest | true  => Tile { glyphs: " ♠", ink: 0x3c8a50, paper: 0x173d22 }
+  :river  | false => Tile { glyphs: "~ ", ink: 0x9fd4f5, paper: 0x2563a0 }
+  :river  | true  => Tile { glyphs: " ~", ink: 0x9fd4f5, paper: 0x2563a0 }
+  :rock   | _     => Tile { glyphs: "/\\", ink: 0xa9adb5, paper: 0x50535c }
+  :den    | _     => Tile { glyphs: "()", ink: 0xffe2b0, paper: 0x5a3a1e, is_bold: true }
+}
+
+pub fn tile_for(cell: Cell, spot: Spot) -> Tile {
+  // An uneven mix of each ground's two tiles keeps it from looking like wallpaper.
+  ground_tile(cell.ground, spot * spot % 11 < 4)
+}
+
+pub const mother = Tile { glyphs: "B ", ink: 0x2b1708, paper: 0xf2c078, is_bold: true }

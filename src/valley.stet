@@ -1,0 +1,21 @@
+// The valley as it really is.
+import ./grid { Spot, cell_count }
+
+// How many turns something takes.
+pub type Turns = Int where 1 <= it <= 3
+
+// `turns` is the time to step onto it, or none if nobody can.
+pub table Ground | turns: Turns? {
+  meadow         | 1
+  den            | 1
+  forest         | 2
+  river          | 3
+  rock           | none
+}
+
+// All that there is to see in one place.
+pub data Cell { ground: Ground }
+
+pub fn Cell.turns_to_enter(self) -> Turns? { @ground.turns }
+
+pub data Valley { cells: [Cell; cell_count], den: Spot }

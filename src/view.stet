@@ -1,0 +1,59 @@
+// What the screen shows, and what each key does.
+import extra/term_ui as ui
+import extra/tui { Frame, Key, Style }
+import ./app { App }
+import ./calendar { summer_days }
+import ./grid { Spot, cell_count }
+import ./summer { Action, Summer }
+import ./tiles { Tile }
+
+const columns = 2 * grid.width
+const rows = 24
+const map_top = 2
+const message_top = map_top + grid.height
+
+table action_for(key: Key) -> Action? {
+  :up or :char('w') or :char('k')    => :walk(:north)
+  :right or :char('d') or :char('l') => :walk(:east)
+  :down or :char('s') or :char('j')  => :walk(:south)
+  :left or :char('a') or :char('h')  => :walk(:west)
+  :char('.')                         => :wait
+  else                               => none
+}
+
+// This runs several times for each key, so the state changes only inside a handler.
+pub fn show(edit state: App) {
+  if ui.is_pressed(:char('q')) { ui.quit() }
+  ui.on_event(event => {
+    :key(key, :plain) = event else return false
+    state.act(action_for(key) else return false)
+    true
+  })
+
+  ui.canvas((edit frame) => draw_centered(edit frame, state))
+}
+
+fn draw_centered(edit frame: Frame, state: App) {
+  if frame.columns < columns or frame.rows < rows {
+    return frame.put(0, 0, "Enlarge the window to {columns} by {rows}.", Style {})
+  }
+
+  var page = Frame.new((columns, rows))
+  page.put(0, 0, "Day {state.summer.day()}/{summer_days}", Style { bold: true })
+  draw_map(edit page, state.summer)
+  page.put(0, message_top, state.message, Style {})
+  page.put(0, rows - 1, "arrows walk  . wait  q quit", Style { dim: true })
+  frame.put_frame((frame.columns - columns) / 2, (frame.rows - rows) / 2, page)
+}
+
+fn draw_map(edit page: Frame, season: Summer) {
+  for spot in 0..cell_count {
+    put_tile(edit page, spot, tiles.tile_for(season.land.cells[spot], spot))
+  }
+
+  put_tile(edit page, season.mother, tiles.mother)
+}
+
+fn put_tile(edit page: Frame, spot: Spot, tile: Tile) {
+  page.put(2 * grid.column_of(spot), map_top + grid.row_of(spot), tile.glyphs, tile.style())
+}
