@@ -1,7 +1,8 @@
 // The state of the interface, and what the player can do to it.
 import random
 import ./landscape
-import ./summer { Action, Refusal, Summer }
+import ./summer { Action, Summer }
+import ./words
 
 pub data App { summer: Summer, message: Text = "" }
 
@@ -10,12 +11,7 @@ pub fn App.new(seed: u32) -> App {
   App { summer: Summer.new(landscape.generate(edit rng)) }
 }
 
-table explain(refusal: Refusal) -> Str {
-  :summer_is_over => "The snow has come."
-  :mountain       => "It's too steep that way."
-}
-
 pub fn App.act(edit self, action: Action) {
   @message.clear()
-  @summer.act(action) catch refusal { @message = explain(refusal) }
+  @summer.act(action) catch refusal { @message = words.refusal(refusal) }
 }

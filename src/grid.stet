@@ -36,12 +36,20 @@ pub fn neighbor(spot: Spot, direction: Direction) -> Spot? {
   shifted(spot, direction.columns, direction.rows)
 }
 
+pub fn distance_squared(a: Spot, b: Spot) -> Int {
+  columns = column_of(a) - column_of(b)
+  rows = row_of(a) - row_of(b)
+  columns * columns + rows * rows
+}
+
 // Whether `b` is in the rounded patch that reaches `range` cells from `a`. A range of 1 covers the
 // eight cells around `a`.
 pub fn is_within(a: Spot, b: Spot, range: u8) -> Bool {
-  columns = column_of(a) - column_of(b)
-  rows = row_of(a) - row_of(b)
-  columns * columns + rows * rows <= Int(range) * (Int(range) + 1)
+  distance_squared(a, b) <= Int(range) * (Int(range) + 1)
+}
+
+pub fn around(center: Spot, range: u8) -> List<Spot> {
+  spots_where(spot => is_within(center, spot, range))
 }
 
 pub fn spots_where(is_wanted: fn(Spot) -> Bool) -> List<Spot> {
@@ -61,7 +69,5 @@ test "the valley doesn't wrap around" {
 }
 
 test "a range covers a rounded patch" {
-  sizes =
-    [0, 1, 2, 3].map(range => spots_where(spot => is_within(spot_at(9, 9), spot, u8(range))).size)
-  expect sizes == [1, 9, 21, 37]
+  expect [0, 1, 2, 3].map(range => around(spot_at(9, 9), u8(range)).size) == [1, 9, 21, 37]
 }

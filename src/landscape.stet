@@ -1,12 +1,22 @@
 // Makes a new valley: a river between two mountain walls, with woods and crags in the west and open
-// country in the east.
+// country in the east, where people farm.
 import random { Rng }
 import shading
 import ./grid { Spot, cell_count, column_of, height, row_of, spot_at, width }
+import ./site { Kind, Site }
 import ./valley { Cell, Ground, Valley }
 
 // The open country begins at this column.
 const first_open_column = 27
+
+table site_count(kind: Kind) -> Int {
+  :bee_tree    => 1
+  :berry_patch => 8
+  :fish_run    => 4
+  :beehive     => 4
+  :garden      => 1
+  :pond        => 1
+}
 
 pub fn generate(edit rng: Rng) -> Valley {
   den = spot_at(rng.between(11, 17), if rng.chance(0.5) { 2 } else { height - 3 })
@@ -15,6 +25,16 @@ pub fn generate(edit rng: Rng) -> Valley {
   lay_river(edit land, edit rng)
   clear_around(edit land, den)
   land.cells[den].ground = :den
+
+  var landmarks: List<Spot> = [den]
+  for kind in Kind.all {
+    for _ in 0..site_count(kind) {
+      spot = choose_spot(grid.spots_where(spot => suits(land, spot, kind)), landmarks, edit rng)
+      place_site(edit land, spot, kind)
+      landmarks.push(spot)
+    }
+  }
+
   land
 }
 
@@ -35,10 +55,10 @@ fn lay_ground(edit land: Valley, edit rng: Rng) {
       else => if is_open { 0.92 } else { 0.76 }
     }
 
-    forest_level: F32 = if is_open { 0.62 } else { 0.36 }
+    forest_level: F32 = if is_open { 0.66 } else { 0.3 }
     land.cells[spot].ground = if noise(spot, 2.5, crags) > rock_level {
       Ground.rock
-    } else if noise(spot, 3.5, woods) > forest_level {
+    } else if noise(spot, 3.0, woods) > forest_level {
       Ground.forest
     } else {
       Ground.meadow
@@ -57,8 +77,36 @@ fn lay_river(edit land: Valley, edit rng: Rng) {
   }
 }
 
-fn clear_around(edit land: Valley, center: Spot) {
-  for spot in grid.spots_where(spot => grid.is_within(center, spot, 1)) {
-    land.cells[spot].ground = :meadow
+fn suits(land: Valley, spot: Spot, kind: Kind) -> Bool {
+  if kind.is_farmed { return suits_people(land, spot) }
+  is_river = land.cells[spot].ground is :river
+  if kind is :fish_run { return is_river }
+  not is_river and column_of(spot) < first_open_column and 1 <= row_of(spot) < height - 1
+}
+
+// People build where there's room for a yard all around.
+fn suits_people(land: Valley, spot: Spot) -> Bool {
+  first_open_column <= column_of(spot) < width - 1
+    and 2 <= row_of(spot) < height - 2
+    and grid.around(spot, 1).all(near => land.cells[near].ground is not :river | :shallows)
+}
+
+// Draws a few candidates and keeps the loneliest, which spreads landmarks out without a pattern.
+fn choose_spot(candidates: [Spot], landmarks: [Spot], edit rng: Rng) -> Spot {
+  free = candidates.filter(spot => not landmarks.any(other => grid.is_within(spot, other, 1)))
+  rng.sample(free, 4)
+      .max_by(spot => landmarks.map(other => grid.distance_squared(spot, other)).min() else 0)
+    else panic("the valley has far more room than landmarks")
+}
+
+fn place_site(edit land: Valley, spot: Spot, kind: Kind) {
+  if kind.is_farmed { clear_around(edit land, spot) }
+  land.cells[spot] = Cell {
+    ground: if kind is :fish_run { :shallows } else { :meadow },
+    site: Site.new(kind),
   }
+}
+
+fn clear_around(edit land: Valley, center: Spot) {
+  for spot in grid.around(center, 1) { land.cells[spot].ground = :meadow }
 }

@@ -10,6 +10,20 @@ test "a seed always gives the same valley, and another seed a different one" {
 test "there's one den, and the river runs the whole length" (seed: u32) {
   land = valley_from(seed)
   expect grid.spots_where(spot => land.cells[spot].ground is :den) == [land.den]
-  river = grid.spots_where(spot => land.cells[spot].ground is :river)
+  river = grid.spots_where(spot => land.cells[spot].ground is :river | :shallows)
   expect Set.of(river.map(spot => column_of(spot))).size == width
+}
+
+test "every kind of site is there, and each farm has an open yard" (seed: u32) {
+  land = valley_from(seed)
+  for kind in Kind.all {
+    spots = land.sites().filter(spot => land.cells[spot].site?.kind == kind)
+    expect spots.size == site_count(kind)
+    if kind.is_farmed {
+      expect spots.all(
+        spot => grid.around(spot, 1).count(near => land.cells[near] == Cell { ground: :meadow })
+          == 8
+      )
+    }
+  }
 }

@@ -1,12 +1,21 @@
 // Builds small valleys for tests from pictures.
 import ./grid { cell_count, spot_at }
+import ./site { Kind, Site }
 import ./valley { Cell, Valley }
+
+fn cell_with(kind: Kind) -> Cell { Cell { ground: :meadow, site: Site.new(kind) } }
 
 table cell_for(symbol: Char) -> Cell {
   '.'  => Cell { ground: :meadow }
   'D'  => Cell { ground: :den }
   'T'  => Cell { ground: :forest }
   '~'  => Cell { ground: :river }
+  'Y'  => cell_with(:bee_tree)
+  '%'  => cell_with(:berry_patch)
+  'f'  => cell_with(:fish_run)
+  'H'  => cell_with(:beehive)
+  'G'  => cell_with(:garden)
+  'P'  => cell_with(:pond)
   else => Cell { ground: :rock }
 }
 

@@ -1,16 +1,22 @@
 // One summer in the valley, played an action at a time.
 import ./calendar { Day, Turn, summer_turns }
 import ./grid { Direction, Spot }
+import ./site { Food }
 import ./valley { Turns, Valley }
 
-pub type Action = walk(Direction) | wait
+pub type Action = walk(Direction) | eat | wait
 
 // Why an action can't be done. No time passes.
-pub type Refusal = summer_is_over | mountain
+pub type Refusal = summer_is_over | mountain | no_food_here | out_of_season(Food) | nothing_left
 
-pub type Summer { pub readonly land: Valley, pub readonly turn: Turn, pub readonly mother: Spot }
+// `fat` is the kilos that she has put on.
+pub data Mother { spot: Spot, fat: Size = 0 }
 
-pub fn Summer.new(land: Valley) -> Summer { Summer { land, turn: 0, mother: land.den } }
+pub type Summer { pub readonly land: Valley, pub readonly turn: Turn, pub readonly mother: Mother }
+
+pub fn Summer.new(land: Valley) -> Summer {
+  Summer { land, turn: 0, mother: Mother { spot: land.den } }
+}
 
 pub fn Summer.day(self) -> Day { calendar.day_of(@turn) }
 
@@ -20,6 +26,7 @@ pub fn Summer.act(edit self, action: Action) {
   if @is_over() { fail Refusal.summer_is_over }
   turns: Turns = match action {
     :walk(direction) => @walk(direction)
+    :eat => @eat()
     :wait => 1
   }
 
@@ -28,8 +35,19 @@ pub fn Summer.act(edit self, action: Action) {
 }
 
 fn Summer.walk(edit self, direction: Direction) -> Turns {
-  target = grid.neighbor(@mother, direction) else fail Refusal.mountain
+  target = grid.neighbor(@mother.spot, direction) else fail Refusal.mountain
   turns = @land.cells[target].turns_to_enter() else fail Refusal.mountain
-  @mother = target
+  @mother.spot = target
   turns
+}
+
+fn Summer.eat(edit self) -> Turns {
+  day = @day()
+  edit place = @land.cells[@mother.spot].site else fail Refusal.no_food_here
+  food = place.kind.food
+  if not food.is_in_season(day) { fail Refusal.out_of_season(food) }
+  if place.meals == 0 { fail Refusal.nothing_left }
+  place.take_meal()
+  @mother.fat += food.kilos
+  1
 }

@@ -1,7 +1,9 @@
 // How the valley's cells look. Each is two characters wide, which makes it about square. The
 // characters alone tell them apart, for a terminal with no colors.
 import extra/tui { Color, Style }
+import ./calendar { Day }
 import ./grid { Spot }
+import ./site { Kind, Site }
 import ./valley { Cell, Ground }
 
 // Colors are written as 0xRRGGBB.
@@ -14,19 +16,38 @@ pub fn Tile.style(self) -> Style {
 }
 
 table ground_tile(ground: Ground, is_alternate: Bool) -> Tile {
-  :meadow | false => Tile { glyphs: ". ", ink: 0x9cc46a, paper: 0x47702f }
-  :meadow | true  => Tile { glyphs: " ,", ink: 0x9cc46a, paper: 0x47702f }
-  :forest | false => Tile { glyphs: "♠ ", ink: 0x4fa35a, paper: 0x173d22 }
-  :forest | true  => Tile { glyphs: " ♠", ink: 0x3c8a50, paper: 0x173d22 }
-  :river  | false => Tile { glyphs: "~ ", ink: 0x9fd4f5, paper: 0x2563a0 }
-  :river  | true  => Tile { glyphs: " ~", ink: 0x9fd4f5, paper: 0x2563a0 }
-  :rock   | _     => Tile { glyphs: "/\\", ink: 0xa9adb5, paper: 0x50535c }
-  :den    | _     => Tile { glyphs: "()", ink: 0xffe2b0, paper: 0x5a3a1e, is_bold: true }
+  :meadow   | false => Tile { glyphs: ". ", ink: 0x9cc46a, paper: 0x47702f }
+  :meadow   | true  => Tile { glyphs: " ,", ink: 0x9cc46a, paper: 0x47702f }
+  :forest   | false => Tile { glyphs: "♠ ", ink: 0x4fa35a, paper: 0x173d22 }
+  :forest   | true  => Tile { glyphs: " ♠", ink: 0x3c8a50, paper: 0x173d22 }
+  :river    | false => Tile { glyphs: "~ ", ink: 0x9fd4f5, paper: 0x2563a0 }
+  :river    | true  => Tile { glyphs: " ~", ink: 0x9fd4f5, paper: 0x2563a0 }
+  :shallows | _     => Tile { glyphs: "::", ink: 0xd8ecf5, paper: 0x5590b5 }
+  :rock     | _     => Tile { glyphs: "/\\", ink: 0xa9adb5, paper: 0x50535c }
+  :den      | _     => Tile { glyphs: "()", ink: 0xffe2b0, paper: 0x5a3a1e, is_bold: true }
 }
 
-pub fn tile_for(cell: Cell, spot: Spot) -> Tile {
+// A site with food has its symbol twice, in bright colors.
+pub table ripe_tile(kind: Kind) -> Tile {
+  :bee_tree    => Tile { glyphs: "YY", ink: 0x3a2600, paper: 0xffcf33, is_bold: true }
+  :beehive     => Tile { glyphs: "HH", ink: 0x3a2600, paper: 0xffcf33, is_bold: true }
+  :berry_patch => Tile { glyphs: "%%", ink: 0xffffff, paper: 0xd0306e, is_bold: true }
+  :garden      => Tile { glyphs: "&&", ink: 0xffffff, paper: 0xd0306e, is_bold: true }
+  :fish_run    => Tile { glyphs: ">>", ink: 0x06283d, paper: 0x6ff0e6, is_bold: true }
+  :pond        => Tile { glyphs: "OO", ink: 0x06283d, paper: 0x6ff0e6, is_bold: true }
+}
+
+fn site_tile(place: Site, day: Day) -> Tile {
+  ripe = ripe_tile(place.kind)
+  if place.has_food(day) { return ripe }
+  Tile { glyphs: "{ripe.glyphs[..1]} ", ink: ripe.paper, paper: 0x1c1c20, is_bold: true }
+}
+
+pub fn tile_for(cell: Cell, spot: Spot, day: Day) -> Tile {
+  if cell.site is some(place) { return site_tile(place, day) }
+
   // An uneven mix of each ground's two tiles keeps it from looking like wallpaper.
   ground_tile(cell.ground, spot * spot % 11 < 4)
 }
 
-pub const mother = Tile { glyphs: "B ", ink: 0x2b1708, paper: 0xf2c078, is_bold: true }
+pub const mother = Tile { glyphs: "B ", ink: 0x2b1708, paper: 0xfff1d6, is_bold: true }

@@ -1,5 +1,6 @@
 // The valley as it really is.
 import ./grid { Spot, cell_count }
+import ./site { Site }
 
 // How many turns something takes.
 pub type Turns = Int where 1 <= it <= 3
@@ -8,14 +9,17 @@ pub type Turns = Int where 1 <= it <= 3
 pub table Ground | turns: Turns? {
   meadow         | 1
   den            | 1
+  shallows       | 1
   forest         | 2
   river          | 3
   rock           | none
 }
 
 // All that there is to see in one place.
-pub data Cell { ground: Ground }
+pub data Cell { ground: Ground, site: Site? = none }
 
 pub fn Cell.turns_to_enter(self) -> Turns? { @ground.turns }
 
 pub data Valley { cells: [Cell; cell_count], den: Spot }
+
+pub fn Valley.sites(self) -> List<Spot> { grid.spots_where(spot => @cells[spot].site is not none) }

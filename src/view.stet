@@ -4,8 +4,10 @@ import extra/tui { Frame, Key, Style }
 import ./app { App }
 import ./calendar { summer_days }
 import ./grid { Spot, cell_count }
+import ./site { Food }
 import ./summer { Action, Summer }
 import ./tiles { Tile }
+import ./words
 
 const columns = 2 * grid.width
 const rows = 24
@@ -17,6 +19,7 @@ table action_for(key: Key) -> Action? {
   :right or :char('d') or :char('l') => :walk(:east)
   :down or :char('s') or :char('j')  => :walk(:south)
   :left or :char('a') or :char('h')  => :walk(:west)
+  :char(' ') or :char('e')           => :eat
   :char('.')                         => :wait
   else                               => none
 }
@@ -39,19 +42,37 @@ fn draw_centered(edit frame: Frame, state: App) {
   }
 
   var page = Frame.new((columns, rows))
-  page.put(0, 0, "Day {state.summer.day()}/{summer_days}", Style { bold: true })
+  draw_header(edit page, state.summer)
   draw_map(edit page, state.summer)
   page.put(0, message_top, state.message, Style {})
-  page.put(0, rows - 1, "arrows walk  . wait  q quit", Style { dim: true })
+  if state.summer.land.cells[state.summer.mother.spot].site is some(place) {
+    page.put(0, message_top + 1, words.site_underfoot(place, state.summer.day()), Style {})
+  }
+
+  page.put(0, rows - 1, "arrows walk  space eat  . wait  q quit", Style { dim: true })
   frame.put_frame((frame.columns - columns) / 2, (frame.rows - rows) / 2, page)
+}
+
+fn draw_header(edit page: Frame, season: Summer) {
+  page.put(0, 0, "Day {season.day()}/{summer_days}  Fat {season.mother.fat} kg", Style {
+    bold: true,
+  })
+
+  for index, food in Food.all {
+    is_now = food.is_in_season(season.day())
+    page.put(27 * index, 1, "{food.name} {words.season(food, season.day())}", Style {
+      bold: is_now,
+      dim: not is_now,
+    })
+  }
 }
 
 fn draw_map(edit page: Frame, season: Summer) {
   for spot in 0..cell_count {
-    put_tile(edit page, spot, tiles.tile_for(season.land.cells[spot], spot))
+    put_tile(edit page, spot, tiles.tile_for(season.land.cells[spot], spot, season.day()))
   }
 
-  put_tile(edit page, season.mother, tiles.mother)
+  put_tile(edit page, season.mother.spot, tiles.mother)
 }
 
 fn put_tile(edit page: Frame, spot: Spot, tile: Tile) {

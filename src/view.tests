@@ -1,4 +1,5 @@
 // A Session runs the view with no terminal.
+import ./sketch { valley_of }
 
 // Returns the text on the screen after these keys are typed.
 fn press(edit state: App, keys: Str, size: (Int, Int) = (80, 24)) -> Text {
@@ -16,7 +17,7 @@ test "the arrows, wasd and hjkl all walk" {
   )
   var state = App.new(1)
   _ = press(edit state, keys[each(0..3)])
-  expect state.summer.mother == grid.neighbor(state.summer.land.den, direction)
+  expect state.summer.mother.spot == grid.neighbor(state.summer.land.den, direction)
 }
 
 test "three turns make a day" {
@@ -28,4 +29,15 @@ test "three turns make a day" {
 test "a small window asks for more room" {
   var state = App.new(1)
   expect press(edit state, "", each((79, 24), (80, 23))).contains("Enlarge the window")
+}
+
+test "a site says when to come back, and Space eats" {
+  var state = App { summer: Summer.new(valley_of(["DY"])) }
+  early = press(edit state, "d ")
+  expect early.contains("It isn't the season for honey.") and early.contains("honey in 7 days")
+  expect early.contains("A bee tree. Come back for honey from day 8.")
+  ripe = press(edit state, ".".repeat(20) + " ")
+  expect ripe.contains("3 meals left")
+    and ripe.contains("Fat 6 kg")
+    and ripe.contains("honey until day 38")
 }

@@ -1,0 +1,33 @@
+// The places where a bear can feed.
+import ./calendar { Day }
+
+// `kilos` is the fat from one meal.
+pub table Food | first_day: Day | last_day: Day | kilos: u8 {
+  honey        | 8              | 38            | 6
+  berries      | 30             | 62            | 3
+  fish         | 58             | 84            | 4
+}
+
+pub fn Food.is_in_season(self, day: Day) -> Bool { @first_day <= day <= @last_day }
+
+pub table Kind | food: Food | is_farmed: Bool | full_crop: u8 | title: Str {
+  bee_tree     | :honey     | false           | 4             | "bee tree"
+  berry_patch  | :berries   | false           | 5             | "berry patch"
+  fish_run     | :fish      | false           | 5             | "fish run"
+  beehive      | :honey     | true            | 4             | "beehive"
+  garden       | :berries   | true            | 8             | "berry garden"
+  pond         | :fish      | true            | 8             | "trout pond"
+}
+
+// `meals` is what's left of this year's crop, whether or not it's in season.
+pub type Site { pub readonly kind: Kind, pub readonly meals: u8 }
+
+pub fn Site.new(kind: Kind) -> Site { Site { kind, meals: kind.full_crop } }
+
+pub fn Site.has_food(self, day: Day) -> Bool { @kind.food.is_in_season(day) and @meals > 0 }
+
+pub fn Site.take_meal(edit self) {
+  require @meals > 0
+
+  @meals -= 1
+}
