@@ -3,6 +3,7 @@
 import random { Rng }
 import shading
 import ./grid { Spot, cell_count, column_of, height, row_of, spot_at, width }
+import ./routes
 import ./site { Kind, Site }
 import ./valley { Cell, Ground, Valley }
 
@@ -35,6 +36,7 @@ pub fn generate(edit rng: Rng) -> Valley {
     }
   }
 
+  lay_trails(edit land, landmarks, edit rng)
   land
 }
 
@@ -79,9 +81,9 @@ fn lay_river(edit land: Valley, edit rng: Rng) {
 
 fn suits(land: Valley, spot: Spot, kind: Kind) -> Bool {
   if kind.is_farmed { return suits_people(land, spot) }
-  is_river = land.cells[spot].ground is :river
-  if kind is :fish_run { return is_river }
-  not is_river and column_of(spot) < first_open_column and 1 <= row_of(spot) < height - 1
+  column_of(spot) < first_open_column
+    and 1 <= row_of(spot) < height - 1
+    and (land.cells[spot].ground is :river) == (kind is :fish_run)
 }
 
 // People build where there's room for a yard all around.
@@ -109,4 +111,36 @@ fn place_site(edit land: Valley, spot: Spot, kind: Kind) {
 
 fn clear_around(edit land: Valley, center: Spot) {
   for spot in grid.around(center, 1) { land.cells[spot].ground = :meadow }
+}
+
+// How reluctant a new trail is to cross each ground.
+table trail_cost(ground: Ground) -> Int {
+  :trail or :shallows or :den => 2
+  :meadow                     => 3
+  :forest                     => 5
+  :river                      => 16
+  :rock                       => 20
+}
+
+// Joins each landmark to the nearest one before it. Trails cut through rock if they have to, so
+// every landmark can be reached from the den.
+fn lay_trails(edit land: Valley, landmarks: [Spot], edit rng: Rng) {
+  // Without this, trails would be ruler-straight.
+  roughness = List.filled_by(cell_count, _ => rng.below(3))
+  for index in 1..landmarks.size {
+    steps = routes.cheapest(
+      landmarks[index],
+      spot => landmarks[..index].has(spot),
+      spot => trail_cost(land.cells[spot].ground) + roughness[spot],
+    ) else panic("a trail can cross any ground")
+
+    for spot in steps {
+      edit ground = land.cells[spot].ground
+      match ground {
+        :forest | :rock => ground = :trail
+        :river => ground = :shallows
+        :meadow | :den | :trail | :shallows => {}
+      }
+    }
+  }
 }

@@ -27,3 +27,8 @@ test "every kind of site is there, and each farm has an open yard" (seed: u32) {
     }
   }
 }
+
+test "every site can be reached from the den" (seed: u32) {
+  land = valley_from(seed)
+  expect land.sites().all(spot => routes.walk(land, land.den, spot) is not none)
+}

@@ -3,14 +3,14 @@ import ./sketch { valley_of }
 
 fn summer_in(picture: [Str]) -> Summer { Summer.new(valley_of(picture)) }
 
-test "meadow takes one turn, forest two and the river three" {
-  var summer = summer_in(["D.T~"])
-  for turn in [1, 3, 6] {
+test "meadow and trail take one turn, forest two and the river three" {
+  var summer = summer_in(["D.+T~"])
+  for turn in [1, 2, 4, 7] {
     summer.act(:walk(:east))
     expect summer.turn == turn
   }
 
-  expect summer.mother.spot == spot_at(3, 0) and summer.day() == 3
+  expect summer.mother.spot == spot_at(4, 0) and summer.day() == 3
 }
 
 test "rock and the valley's edge stop her, and take no time" {

@@ -23,6 +23,7 @@ table ground_tile(ground: Ground, is_alternate: Bool) -> Tile {
   :river    | false => Tile { glyphs: "~ ", ink: 0x9fd4f5, paper: 0x2563a0 }
   :river    | true  => Tile { glyphs: " ~", ink: 0x9fd4f5, paper: 0x2563a0 }
   :shallows | _     => Tile { glyphs: "::", ink: 0xd8ecf5, paper: 0x5590b5 }
+  :trail    | _     => Tile { glyphs: "··", ink: 0xd6b98a, paper: 0x7a6240 }
   :rock     | _     => Tile { glyphs: "/\\", ink: 0xa9adb5, paper: 0x50535c }
   :den      | _     => Tile { glyphs: "()", ink: 0xffe2b0, paper: 0x5a3a1e, is_bold: true }
 }

@@ -9,6 +9,7 @@ pub type Turns = Int where 1 <= it <= 3
 pub table Ground | turns: Turns? {
   meadow         | 1
   den            | 1
+  trail          | 1
   shallows       | 1
   forest         | 2
   river          | 3
