@@ -1,6 +1,7 @@
 // One summer in the valley, played an action at a time.
 import ./calendar { Day, Turn, summer_turns }
-import ./grid { Direction, Spot }
+import ./grid { Direction }
+import ./mother { Mother }
 import ./site { Food }
 import ./valley { Turns, Valley }
 
@@ -9,13 +10,12 @@ pub type Action = walk(Direction) | eat | wait
 // Why an action can't be done. No time passes.
 pub type Refusal = summer_is_over | mountain | no_food_here | out_of_season(Food) | nothing_left
 
-// `fat` is the kilos that she has put on.
-pub data Mother { spot: Spot, fat: Size = 0 }
-
 pub type Summer { pub readonly land: Valley, pub readonly turn: Turn, pub readonly mother: Mother }
 
 pub fn Summer.new(land: Valley) -> Summer {
-  Summer { land, turn: 0, mother: Mother { spot: land.den } }
+  var bear = Mother { spot: land.den }
+  bear.look(land, 1)
+  Summer { land, turn: 0, mother: bear }
 }
 
 pub fn Summer.day(self) -> Day { calendar.day_of(@turn) }
@@ -32,6 +32,7 @@ pub fn Summer.act(edit self, action: Action) {
 
   // The snow doesn't wait for a slow step to end.
   @turn = min(@turn + turns, summer_turns)
+  @mother.look(@land, @day())
 }
 
 fn Summer.walk(edit self, direction: Direction) -> Turns {

@@ -3,16 +3,17 @@
 import extra/tui { Color, Style }
 import ./calendar { Day }
 import ./grid { Spot }
+import ./memory { Memory }
 import ./site { Kind, Site }
 import ./valley { Cell, Ground }
 
 // Colors are written as 0xRRGGBB.
-pub data Tile { glyphs: Text, ink: u32, paper: u32, is_bold: Bool = false }
+pub data Tile { glyphs: Text, ink: u32, paper: u32, is_bold: Bool = false, is_dim: Bool = false }
 
 pub fn color(hex: u32) -> Color { :rgb(u8.wrap(hex >> 16), u8.wrap(hex >> 8), u8.wrap(hex)) }
 
 pub fn Tile.style(self) -> Style {
-  Style { color: color(@ink), background: color(@paper), bold: @is_bold }
+  Style { color: color(@ink), background: color(@paper), bold: @is_bold, dim: @is_dim }
 }
 
 table ground_tile(ground: Ground, is_alternate: Bool) -> Tile {
@@ -51,4 +52,33 @@ pub fn tile_for(cell: Cell, spot: Spot, day: Day) -> Tile {
   ground_tile(cell.ground, spot * spot % 11 < 4)
 }
 
+// Mixes `percent` of the second color into the first.
+fn blend(from: u32, to: u32, percent: Int) -> u32 {
+  var mixed: u32 = 0
+  for shift in [16, 8, 0] {
+    channel =
+      (Int(from >> shift & 0xff) * (100 - percent) + Int(to >> shift & 0xff) * percent) / 100
+    mixed |= u32(channel) << shift
+  }
+
+  mixed
+}
+
+// A memory fades as it ages, but stays legible. Food is remembered more vividly than ground.
+pub fn remembered(memory: Memory, spot: Spot, days_ago: Int) -> Tile {
+  tile = tile_for(memory.cell, spot, memory.day)
+  fading = 40 + days_ago / 5
+  if memory.cell.site is not none {
+    return Tile { ..tile, paper: blend(tile.paper, 0x1a1612, fading / 2), is_bold: false }
+  }
+
+  Tile {
+    glyphs: tile.glyphs,
+    ink: blend(tile.ink, 0x80705a, fading),
+    paper: blend(tile.paper, 0x1a1612, fading),
+    is_dim: true,
+  }
+}
+
+pub const unknown = Tile { glyphs: "  ", ink: 0x000000, paper: 0x08080a }
 pub const mother = Tile { glyphs: "B ", ink: 0x2b1708, paper: 0xfff1d6, is_bold: true }

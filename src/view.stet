@@ -68,11 +68,19 @@ fn draw_header(edit page: Frame, season: Summer) {
 }
 
 fn draw_map(edit page: Frame, season: Summer) {
-  for spot in 0..cell_count {
-    put_tile(edit page, spot, tiles.tile_for(season.land.cells[spot], spot, season.day()))
-  }
+  for spot in 0..cell_count { put_tile(edit page, spot, mother_tile(season, spot)) }
 
   put_tile(edit page, season.mother.spot, tiles.mother)
+}
+
+// The real valley is drawn only where she can see it now.
+fn mother_tile(season: Summer, spot: Spot) -> Tile {
+  if season.mother.can_see(season.land, spot) {
+    return tiles.tile_for(season.land.cells[spot], spot, season.day())
+  }
+
+  memory = season.mother.seen.memories[spot] else return tiles.unknown
+  tiles.remembered(memory, spot, season.day() - memory.day)
 }
 
 fn put_tile(edit page: Frame, spot: Spot, tile: Tile) {

@@ -41,3 +41,15 @@ test "a site says when to come back, and Space eats" {
     and ripe.contains("Fat 6 kg")
     and ripe.contains("honey until day 38")
 }
+
+test "the map shows what she sees or has seen, and nothing else" {
+  var state = App { summer: Summer.new(valley_of(["Y.D.........H"])) }
+  start = press(edit state, "")
+  expect start.contains("Y ") and not start.contains("H")
+  later = press(edit state, "dddddd")
+  expect later.contains("Y ") and later.contains("H")
+
+  // Honey is in season now, but she remembers the tree as it was.
+  ripe = press(edit state, ".".repeat(20))
+  expect ripe.contains("HH") and not ripe.contains("YY")
+}

@@ -1,0 +1,43 @@
+// A bear's map of the valley. Looking is the only way to change one.
+import ./calendar { Day }
+import ./grid { Spot, cell_count }
+import ./sight { can_see }
+import ./valley { Cell, Valley }
+
+// A copy of a cell as it was on that day.
+pub data Memory { cell: Cell, day: Day }
+
+pub type Chart { pub readonly memories: [Memory?; cell_count] }
+
+pub fn Chart.blank() -> Chart {
+  claim every spot: Spot { result.memories[spot] is none }
+
+  nothing: Memory? = none
+  Chart { memories: [nothing; cell_count] }
+}
+
+// `after` is `before` with just the cells in sight replaced, by what's there today.
+pub spec fn is_after_look(
+  after: Chart,
+  before: Chart,
+  land: Valley,
+  eye: Spot,
+  range: u8,
+  day: Day,
+) -> Bool {
+  every spot: Spot {
+    if can_see(land, eye, range, spot) {
+      after.memories[spot] == Memory { cell: land.cells[spot], day }
+    } else {
+      after.memories[spot] == before.memories[spot]
+    }
+  }
+}
+
+pub fn Chart.look(edit self, land: Valley, eye: Spot, range: u8, day: Day) {
+  claim is_after_look(self, old self, land, eye, range, day)
+
+  for spot in 0..cell_count {
+    if can_see(land, eye, range, spot) { @memories[spot] = Memory { cell: land.cells[spot], day } }
+  }
+}
