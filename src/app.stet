@@ -4,11 +4,12 @@ import ./landscape
 import ./summer { Action, Summer }
 import ./words
 
-pub data App { summer: Summer, message: Text = "" }
+pub data App { summer: Summer, message: Text = "", is_showing_cubs_map: Bool = false }
 
 pub fn App.new(seed: u32) -> App {
   var rng = random.new(seed)
-  App { summer: Summer.new(landscape.generate(edit rng)) }
+  land = landscape.generate(edit rng)
+  App { summer: Summer.new(land, rng) }
 }
 
 pub fn App.act(edit self, action: Action) {

@@ -16,6 +16,11 @@ pub fn Chart.blank() -> Chart {
   Chart { memories: [nothing; cell_count] }
 }
 
+// How much of the valley is on the map, rounded down.
+pub fn Chart.percent_known(self) -> Int {
+  100 * @memories.count(memory => memory is not none) / cell_count
+}
+
 // `after` is `before` with just the cells in sight replaced, by what's there today.
 pub spec fn is_after_look(
   after: Chart,

@@ -1,21 +1,36 @@
 // One summer in the valley, played an action at a time.
+import random { Rng }
 import ./calendar { Day, Turn, summer_turns }
+import ./cub { Cub }
 import ./grid { Direction }
 import ./mother { Mother }
 import ./site { Food }
 import ./valley { Turns, Valley }
 
-pub type Action = walk(Direction) | eat | wait
+pub type Action = walk(Direction) | eat | call | wait
 
 // Why an action can't be done. No time passes.
 pub type Refusal = summer_is_over | mountain | no_food_here | out_of_season(Food) | nothing_left
 
-pub type Summer { pub readonly land: Valley, pub readonly turn: Turn, pub readonly mother: Mother }
+pub type Summer {
+  pub readonly land: Valley,
+  pub readonly turn: Turn,
+  pub readonly mother: Mother,
+  pub readonly cub: Cub,
+  rng: Rng,
+}
 
-pub fn Summer.new(land: Valley) -> Summer {
-  var bear = Mother { spot: land.den }
-  bear.look(land, 1)
-  Summer { land, turn: 0, mother: bear }
+pub fn Summer.new(land: Valley, take rng: Rng) -> Summer {
+  var summer = Summer {
+    land,
+    turn: 0,
+    mother: Mother { spot: land.den },
+    cub: Cub.newborn(land.den),
+    rng,
+  }
+
+  summer.look_around()
+  summer
 }
 
 pub fn Summer.day(self) -> Day { calendar.day_of(@turn) }
@@ -27,12 +42,22 @@ pub fn Summer.act(edit self, action: Action) {
   turns: Turns = match action {
     :walk(direction) => @walk(direction)
     :eat => @eat()
+    :call => {
+      @cub.hear_call()
+      1
+    }
     :wait => 1
   }
 
   // The snow doesn't wait for a slow step to end.
   @turn = min(@turn + turns, summer_turns)
+  @cub.move(@land, @mother.spot, edit @rng)
+  @look_around()
+}
+
+fn Summer.look_around(edit self) {
   @mother.look(@land, @day())
+  @cub.look(@land, @mother.spot, @day())
 }
 
 fn Summer.walk(edit self, direction: Direction) -> Turns {

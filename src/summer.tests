@@ -1,7 +1,7 @@
 import ./grid { spot_at }
 import ./sketch { valley_of }
 
-fn summer_in(picture: [Str]) -> Summer { Summer.new(valley_of(picture)) }
+fn summer_in(picture: [Str]) -> Summer { Summer.new(valley_of(picture), random.new(1)) }
 
 test "meadow and trail take one turn, forest two and the river three" {
   var summer = summer_in(["D.+T~"])
@@ -55,4 +55,13 @@ test "a site runs out" {
   for _ in 0..5 { summer.act(:eat) }
   expect summer.act(:eat) fails :nothing_left
   expect summer.mother.fat == 15
+}
+
+test "what only the mother saw isn't on the cub's map" {
+  var summer = summer_in(["D...H"])
+  summer.act(:wait)
+  expect summer.mother.seen.memories[4] is not none and summer.cub.map.memories[4] is none
+  summer.act(:walk(:east))
+  summer.act(:walk(:east))
+  expect summer.cub.map.memories[4]?.cell == summer.land.cells[4]
 }

@@ -81,4 +81,6 @@ pub fn remembered(memory: Memory, spot: Spot, days_ago: Int) -> Tile {
 }
 
 pub const unknown = Tile { glyphs: "  ", ink: 0x000000, paper: 0x08080a }
+pub const cub = Tile { glyphs: " b", ink: 0x2b1708, paper: 0xf0a868, is_bold: true }
 pub const mother = Tile { glyphs: "B ", ink: 0x2b1708, paper: 0xfff1d6, is_bold: true }
+pub const both_bears = Tile { ..mother, glyphs: "Bb" }

@@ -12,7 +12,8 @@ import ./words
 const columns = 2 * grid.width
 const rows = 24
 const map_top = 2
-const message_top = map_top + grid.height
+const cub_row = map_top + grid.height
+const message_top = cub_row + 1
 
 table action_for(key: Key) -> Action? {
   :up or :char('w') or :char('k')    => :walk(:north)
@@ -20,6 +21,7 @@ table action_for(key: Key) -> Action? {
   :down or :char('s') or :char('j')  => :walk(:south)
   :left or :char('a') or :char('h')  => :walk(:west)
   :char(' ') or :char('e')           => :eat
+  :char('c')                         => :call
   :char('.')                         => :wait
   else                               => none
 }
@@ -27,6 +29,10 @@ table action_for(key: Key) -> Action? {
 // This runs several times for each key, so the state changes only inside a handler.
 pub fn show(edit state: App) {
   if ui.is_pressed(:char('q')) { ui.quit() }
+  if ui.is_pressed(:tab) or ui.is_pressed(:char('m')) {
+    state.is_showing_cubs_map = not state.is_showing_cubs_map
+  }
+
   ui.on_event(event => {
     :key(key, :plain) = event else return false
     state.act(action_for(key) else return false)
@@ -43,13 +49,17 @@ fn draw_centered(edit frame: Frame, state: App) {
 
   var page = Frame.new((columns, rows))
   draw_header(edit page, state.summer)
-  draw_map(edit page, state.summer)
+  draw_map(edit page, state.summer, state.is_showing_cubs_map)
+  draw_cub_status(edit page, state.summer, state.is_showing_cubs_map)
   page.put(0, message_top, state.message, Style {})
   if state.summer.land.cells[state.summer.mother.spot].site is some(place) {
     page.put(0, message_top + 1, words.site_underfoot(place, state.summer.day()), Style {})
   }
 
-  page.put(0, rows - 1, "arrows walk  space eat  . wait  q quit", Style { dim: true })
+  page.put(0, rows - 1, "arrows walk  space eat  c call  tab cub's map  . wait  q quit", Style {
+    dim: true,
+  })
+
   frame.put_frame((frame.columns - columns) / 2, (frame.rows - rows) / 2, page)
 }
 
@@ -67,10 +77,35 @@ fn draw_header(edit page: Frame, season: Summer) {
   }
 }
 
-fn draw_map(edit page: Frame, season: Summer) {
-  for spot in 0..cell_count { put_tile(edit page, spot, mother_tile(season, spot)) }
+fn draw_cub_status(edit page: Frame, season: Summer, is_showing_cubs_map: Bool) {
+  attention = season.cub.attention(season.mother.spot)
+  color: tui.Color = if attention is :following { :green } else { :yellow }
+  page.put(0, cub_row, words.cub_status(attention), Style { color, bold: true })
+  page.put(30, cub_row, "Her map: {season.cub.map.percent_known()}%", Style {
+    reverse: is_showing_cubs_map,
+  })
+}
 
-  put_tile(edit page, season.mother.spot, tiles.mother)
+fn draw_map(edit page: Frame, season: Summer, is_cubs: Bool) {
+  for spot in 0..cell_count {
+    put_tile(
+      edit page,
+      spot,
+      if is_cubs { cub_tile(season, spot) } else { mother_tile(season, spot) },
+    )
+  }
+
+  put_tile(edit page, season.cub.spot, tiles.cub)
+  put_tile(
+    edit page,
+    season.mother.spot,
+    if season.mother.spot == season.cub.spot { tiles.both_bears } else { tiles.mother },
+  )
+}
+
+fn cub_tile(season: Summer, spot: Spot) -> Tile {
+  memory = season.cub.map.memories[spot] else return tiles.unknown
+  tiles.remembered(memory, spot, season.day() - memory.day)
 }
 
 // The real valley is drawn only where she can see it now.

@@ -1,5 +1,10 @@
 // A Session runs the view with no terminal.
+import random
 import ./sketch { valley_of }
+
+fn app_in(picture: [Str]) -> App {
+  App { summer: Summer.new(valley_of(picture), random.new(1)) }
+}
 
 // Returns the text on the screen after these keys are typed.
 fn press(edit state: App, keys: Str, size: (Int, Int) = (80, 24)) -> Text {
@@ -32,7 +37,7 @@ test "a small window asks for more room" {
 }
 
 test "a site says when to come back, and Space eats" {
-  var state = App { summer: Summer.new(valley_of(["DY"])) }
+  var state = app_in(["DY"])
   early = press(edit state, "d ")
   expect early.contains("It isn't the season for honey.") and early.contains("honey in 7 days")
   expect early.contains("A bee tree. Come back for honey from day 8.")
@@ -43,13 +48,26 @@ test "a site says when to come back, and Space eats" {
 }
 
 test "the map shows what she sees or has seen, and nothing else" {
-  var state = App { summer: Summer.new(valley_of(["Y.D.........H"])) }
+  var state = app_in(["Y.D.........H"])
   start = press(edit state, "")
-  expect start.contains("Y ") and not start.contains("H")
+  expect start.contains("Y ") and not start.contains(",H")
   later = press(edit state, "dddddd")
-  expect later.contains("Y ") and later.contains("H")
+  expect later.contains("Y ") and later.contains(",H")
 
   // Honey is in season now, but she remembers the tree as it was.
   ripe = press(edit state, ".".repeat(20))
   expect ripe.contains("HH") and not ripe.contains("YY")
+}
+
+test "Tab switches between the two maps, and takes no time" {
+  var state = app_in(["D...Y"])
+  expect not press(edit state, "\t").contains("Y")
+  expect press(edit state, "\t").contains("Y") and state.summer.turn == 0
+}
+
+test "the screen says when the cub is playing, and c calls her" {
+  var state = app_in(["D%"])
+  _ = press(edit state, "d")
+  while not press(edit state, ".").contains("Cub is playing") { expect not state.summer.is_over() }
+  expect press(edit state, "c").contains("Cub is following")
 }

@@ -1,5 +1,6 @@
 // What the game says to the player.
 import ./calendar { Day }
+import ./cub { Attention }
 import ./site { Food, Site }
 import ./summer { Refusal }
 
@@ -34,4 +35,10 @@ pub fn site_underfoot(place: Site, day: Day) -> Text {
   }
 
   "A {place.kind.title}. {state}"
+}
+
+pub table cub_status(attention: Attention) -> Str {
+  :following => "Cub is following"
+  :playing   => "Cub is playing (c calls her)"
+  :hurrying  => "Cub is left behind"
 }

@@ -1,0 +1,83 @@
+// The cub, who follows her mother when she feels like it, and remembers what she sees.
+import random { Rng }
+import ./calendar { Day }
+import ./grid { Direction, Spot }
+import ./memory { Chart }
+import ./routes
+import ./valley { Valley }
+
+// Further than this from her mother, she only thinks of catching up.
+const close_range = 3
+
+// After a call, she behaves for this many actions.
+const obedient_actions = 5
+
+// The numbers count down, by one for each of her mother's actions.
+pub type Mood = curious | obedient(u8) | playing(u8)
+
+// `sight_range` is how far she takes in her surroundings.
+pub table Attention | sight_range: u8 {
+  following         | 3
+  playing           | 1
+  hurrying          | 1
+}
+
+pub type Cub { pub readonly spot: Spot, pub readonly mood: Mood, pub readonly map: Chart }
+
+pub fn Cub.newborn(den: Spot) -> Cub {
+  Cub { spot: den, mood: :obedient(obedient_actions), map: Chart.blank() }
+}
+
+pub fn Cub.attention(self, mother: Spot) -> Attention {
+  if @mood is :playing(_) {
+    :playing
+  } else if grid.is_within(@spot, mother, close_range) {
+    :following
+  } else {
+    :hurrying
+  }
+}
+
+pub fn Cub.look(edit self, land: Valley, mother: Spot, day: Day) {
+  @map.look(land, @spot, @attention(mother).sight_range, day)
+}
+
+pub fn Cub.hear_call(edit self) { @mood = :obedient(obedient_actions) }
+
+// She moves once for each of her mother's actions.
+pub fn Cub.move(edit self, land: Valley, mother: Spot, edit rng: Rng) {
+  @mood = match @mood {
+    :obedient(left) => if left > 0 { Mood.obedient(left - 1) } else { Mood.curious }
+    :playing(left) => if left > 0 { Mood.playing(left - 1) } else { Mood.curious }
+    :curious => if @attention(mother) is :following and rng.chance(distraction(land, mother)) {
+      Mood.playing(u8(rng.between(3, 7)))
+    } else {
+      Mood.curious
+    }
+  }
+
+  @spot = if @mood is :playing(_) {
+    romp(land, @spot, edit rng)
+  } else {
+    follow(land, @spot, mother)
+  }
+}
+
+// The chance that she runs off to play. A feeding place is full of things to chase.
+fn distraction(land: Valley, mother: Spot) -> F64 {
+  if land.cells[mother].site is none { 0.06 } else { 0.5 }
+}
+
+fn romp(land: Valley, from: Spot, edit rng: Rng) -> Spot {
+  choices = Direction.all
+    .filter_map(direction => grid.neighbor(from, direction))
+    .filter(spot => land.cells[spot].turns_to_enter() is not none)
+  rng.choice(choices) else from
+}
+
+// She takes up to two steps, or she would never catch up.
+fn follow(land: Valley, from: Spot, mother: Spot) -> Spot {
+  steps =
+    routes.walk(land, from, mother, range: 1) else panic("both bears walked here from the den")
+  steps.first_items(2).last() else from
+}

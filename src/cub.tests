@@ -1,0 +1,34 @@
+import ./grid { spot_at }
+import ./sketch { valley_of }
+
+const strip = ["D..............."]
+
+fn cub_who_is(mood: Mood) -> Cub { Cub { ..Cub.newborn(spot_at(0, 0)), mood } }
+
+test "she sees three cells while following, and one while playing or hurrying" {
+  (mood, mother, cells_seen) =
+    each((Mood.curious, 3, 4), (Mood.playing(2), 1, 2), (Mood.curious, 4, 2))
+  var young = cub_who_is(mood)
+  young.look(valley_of(strip), spot_at(mother, 0), 1)
+  expect young.map.memories[..16].count(memory => memory is not none) == cells_seen
+}
+
+test "a call ends her game, and she runs to her mother's side" (seed: u32) {
+  var young = cub_who_is(:playing(7)), rng = random.new(seed)
+  young.hear_call()
+  for column in [2, 4, 5, 5, 5] {
+    young.move(valley_of(strip), spot_at(6, 0), edit rng)
+    expect young.spot == spot_at(column, 0)
+  }
+}
+
+test "left alone, she both plays and follows, and keeps off the rocks" {
+  var young = cub_who_is(:curious), rng = random.new(1), moves_playing = 0
+  for _ in 0..1000 {
+    young.move(valley_of(strip), spot_at(6, 0), edit rng)
+    expect young.spot < 16
+    if young.mood is :playing(_) { moves_playing += 1 }
+  }
+
+  expect 150 < moves_playing < 400
+}
