@@ -4,6 +4,8 @@ import ./calendar { Day }
 import ./grid { Direction, Spot }
 import ./memory { Chart }
 import ./routes
+import ./sight
+import ./site { Food }
 import ./valley { Valley }
 
 // Further than this from her mother, she only thinks of catching up.
@@ -22,10 +24,15 @@ pub table Attention | sight_range: u8 {
   hurrying          | 1
 }
 
-pub type Cub { pub readonly spot: Spot, pub readonly mood: Mood, pub readonly map: Chart }
+pub type Cub {
+  pub readonly spot: Spot,
+  pub readonly mood: Mood,
+  pub readonly map: Chart,
+  pub readonly skills: Set<Food>,
+}
 
 pub fn Cub.newborn(den: Spot) -> Cub {
-  Cub { spot: den, mood: :obedient(obedient_actions), map: Chart.blank() }
+  Cub { spot: den, mood: :obedient(obedient_actions), map: Chart.blank(), skills: Set() }
 }
 
 pub fn Cub.attention(self, mother: Spot) -> Attention {
@@ -36,6 +43,17 @@ pub fn Cub.attention(self, mother: Spot) -> Attention {
   } else {
     :hurrying
   }
+}
+
+pub fn Cub.is_watching(self, land: Valley, mother: Spot) -> Bool {
+  @attention(mother) is :following and sight.can_see(land, @spot, close_range, mother)
+}
+
+// Her mother is using a skill. Returns whether the cub has learned something new.
+pub fn Cub.attend_lesson(edit self, land: Valley, mother: Spot, food: Food) -> Bool {
+  if @skills.has(food) or not @is_watching(land, mother) { return false }
+  @skills.add(food)
+  true
 }
 
 pub fn Cub.look(edit self, land: Valley, mother: Spot, day: Day) {

@@ -32,3 +32,11 @@ test "left alone, she both plays and follows, and keeps off the rocks" {
 
   expect 150 < moves_playing < 400
 }
+
+test "she can't learn from too far away, or through trees or rock" {
+  (picture, learns) =
+    each(("D..Y", true), ("D...Y", false), ("DT.Y", true), ("DTTY", false), ("D^Y", false))
+  var young = cub_who_is(:curious)
+  expect young.attend_lesson(valley_of([picture]), spot_at(picture.size - 1, 0), :honey) == learns
+  expect young.skills.has(:honey) == learns
+}

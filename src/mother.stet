@@ -3,12 +3,19 @@ import ./calendar { Day }
 import ./grid { Spot }
 import ./memory { Chart }
 import ./sight
+import ./site { Food }
 import ./valley { Valley }
 
 const sight_range = 4
 
+// Without the skill for a food, she wastes most of each meal until she has worked it out.
+pub const fumbles_to_learn = 4
+pub const fumbled_kilos = 1
+
 pub data Mother {
   spot: Spot,
+  skills: Set<Food>,
+  fumbles: Map<Food, Int> = Map(),
   fat: Size = 0,                // the kilos that she has put on
   seen: Chart = Chart.blank(),  // what she has seen this summer
 }
@@ -18,3 +25,12 @@ pub fn Mother.can_see(self, land: Valley, target: Spot) -> Bool {
 }
 
 pub fn Mother.look(edit self, land: Valley, day: Day) { @seen.look(land, @spot, sight_range, day) }
+
+// Returns how many more fumbles it will take her to learn the skill.
+pub fn Mother.fumble(edit self, food: Food) -> Int {
+  @fat += fumbled_kilos
+  @fumbles.increment(food)
+  left = fumbles_to_learn - @fumbles[food]
+  if left == 0 { @skills.add(food) }
+  left
+}

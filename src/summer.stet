@@ -9,6 +9,13 @@ import ./valley { Turns, Valley }
 
 pub type Action = walk(Direction) | eat | call | wait
 
+// What came of an action.
+pub type Outcome =
+  | time_passed
+  | ate(Food)
+  | taught(Food)  // She ate, and the cub learned how.
+  | fumbled(Food, fumbles_left: Int)
+
 // Why an action can't be done. No time passes.
 pub type Refusal = summer_is_over | mountain | no_food_here | out_of_season(Food) | nothing_left
 
@@ -20,11 +27,11 @@ pub type Summer {
   rng: Rng,
 }
 
-pub fn Summer.new(land: Valley, take rng: Rng) -> Summer {
+pub fn Summer.new(land: Valley, skills: Set<Food>, take rng: Rng) -> Summer {
   var summer = Summer {
     land,
     turn: 0,
-    mother: Mother { spot: land.den },
+    mother: Mother { spot: land.den, skills },
     cub: Cub.newborn(land.den),
     rng,
   }
@@ -37,22 +44,21 @@ pub fn Summer.day(self) -> Day { calendar.day_of(@turn) }
 
 pub fn Summer.is_over(self) -> Bool { @turn == summer_turns }
 
-pub fn Summer.act(edit self, action: Action) {
+pub fn Summer.act(edit self, action: Action) -> Outcome {
   if @is_over() { fail Refusal.summer_is_over }
-  turns: Turns = match action {
-    :walk(direction) => @walk(direction)
-    :eat => @eat()
-    :call => {
-      @cub.hear_call()
-      1
-    }
-    :wait => 1
+  var turns: Turns = 1, outcome = Outcome.time_passed
+  match action {
+    :walk(direction) => turns = @walk(direction)
+    :eat => outcome = @eat()
+    :call => @cub.hear_call()
+    :wait => {}
   }
 
   // The snow doesn't wait for a slow step to end.
   @turn = min(@turn + turns, summer_turns)
   @cub.move(@land, @mother.spot, edit @rng)
   @look_around()
+  outcome
 }
 
 fn Summer.look_around(edit self) {
@@ -67,13 +73,16 @@ fn Summer.walk(edit self, direction: Direction) -> Turns {
   turns
 }
 
-fn Summer.eat(edit self) -> Turns {
+fn Summer.eat(edit self) -> Outcome {
   day = @day()
   edit place = @land.cells[@mother.spot].site else fail Refusal.no_food_here
   food = place.kind.food
   if not food.is_in_season(day) { fail Refusal.out_of_season(food) }
   if place.meals == 0 { fail Refusal.nothing_left }
   place.take_meal()
+
+  // A fumble isn't a use of the skill, so it teaches the cub nothing.
+  if not @mother.skills.has(food) { return :fumbled(food, @mother.fumble(food)) }
   @mother.fat += food.kilos
-  1
+  if @cub.attend_lesson(@land, @mother.spot, food) { :taught(food) } else { :ate(food) }
 }

@@ -1,12 +1,16 @@
 import ./grid { spot_at }
 import ./sketch { valley_of }
 
-fn summer_in(picture: [Str]) -> Summer { Summer.new(valley_of(picture), random.new(1)) }
+fn summer_in(picture: [Str], skills: [Food] = Food.all) -> Summer {
+  Summer.new(valley_of(picture), Set.of(skills), random.new(1))
+}
+
+fn Summer.play(edit self, action: Action) { _ = @act(action) }
 
 test "meadow and trail take one turn, forest two and the river three" {
   var summer = summer_in(["D.+T~"])
   for turn in [1, 2, 4, 7] {
-    summer.act(:walk(:east))
+    summer.play(:walk(:east))
     expect summer.turn == turn
   }
 
@@ -21,27 +25,27 @@ test "rock and the valley's edge stop her, and take no time" {
 
 test "the snow ends the summer, even in the middle of a swim" {
   var summer = summer_in(["D~"])
-  for _ in 1..summer_turns { summer.act(:wait) }
+  for _ in 1..summer_turns { summer.play(:wait) }
   expect not summer.is_over()
-  summer.act(:walk(:east))
+  summer.play(:walk(:east))
   expect summer.is_over()
   expect summer.act(:wait) fails :summer_is_over
 }
 
 fn Summer.wait_until(edit self, day: Day) {
-  while @day() < day { @act(:wait) }
+  while @day() < day { @play(:wait) }
 }
 
 test "each food can be eaten from the first day of its season to the last" {
   (picture, first, last, kilos) = each(("DY", 8, 38, 6), ("D%", 30, 62, 3), ("Df", 58, 84, 4))
   var summer = summer_in([picture])
-  summer.act(:walk(:east))
+  summer.play(:walk(:east))
   summer.wait_until(first - 1)
   expect summer.act(:eat) fails :out_of_season(_)
   summer.wait_until(first)
-  summer.act(:eat)
+  summer.play(:eat)
   summer.wait_until(last)
-  summer.act(:eat)
+  summer.play(:eat)
   summer.wait_until(last + 1)
   expect summer.act(:eat) fails :out_of_season(_)
   expect summer.mother.fat == 2 * kilos
@@ -50,18 +54,49 @@ test "each food can be eaten from the first day of its season to the last" {
 test "a site runs out" {
   var summer = summer_in(["D%"])
   expect summer.act(:eat) fails :no_food_here
-  summer.act(:walk(:east))
+  summer.play(:walk(:east))
   summer.wait_until(30)
-  for _ in 0..5 { summer.act(:eat) }
+  for _ in 0..5 { summer.play(:eat) }
   expect summer.act(:eat) fails :nothing_left
   expect summer.mother.fat == 15
 }
 
 test "what only the mother saw isn't on the cub's map" {
   var summer = summer_in(["D...H"])
-  summer.act(:wait)
+  summer.play(:wait)
   expect summer.mother.seen.memories[4] is not none and summer.cub.map.memories[4] is none
-  summer.act(:walk(:east))
-  summer.act(:walk(:east))
+  summer.play(:walk(:east))
+  summer.play(:walk(:east))
   expect summer.cub.map.memories[4]?.cell == summer.land.cells[4]
+}
+
+test "the cub learns the one skill that she watches being used" {
+  var summer = summer_in(["DY"])
+  summer.play(:walk(:east))
+  summer.wait_until(8)
+  summer.play(:call)
+  expect summer.cub.skills.is_empty()
+  expect summer.act(:eat) == :taught(:honey)
+  expect summer.act(:eat) == :ate(:honey)
+  expect summer.cub.skills == Set.of([Food.honey])
+}
+
+test "a cub who's playing learns nothing" {
+  var summer = summer_in(["DY"])
+  summer.play(:walk(:east))
+  summer.wait_until(8)
+  while summer.cub.mood is not :playing(_) { summer.play(:wait) }
+  expect summer.act(:eat) == :ate(:honey)
+  expect summer.cub.skills.is_empty()
+}
+
+test "a mother works out a missing skill, and her fumbles teach nothing" {
+  var summer = summer_in(["D%"], skills: [])
+  summer.play(:walk(:east))
+  summer.wait_until(30)
+  summer.play(:call)
+  for left in [3, 2, 1, 0] { expect summer.act(:eat) == :fumbled(:berries, left) }
+  expect summer.cub.skills.is_empty() and summer.mother.fat == 4
+  expect summer.act(:eat) == :taught(:berries)
+  expect summer.mother.fat == 7
 }

@@ -68,6 +68,7 @@ fn draw_header(edit page: Frame, season: Summer) {
     bold: true,
   })
 
+  page.put(45, 0, "You know: {words.skills(season.mother.skills)}", Style {})
   for index, food in Food.all {
     is_now = food.is_in_season(season.day())
     page.put(27 * index, 1, "{food.name} {words.season(food, season.day())}", Style {
@@ -78,12 +79,19 @@ fn draw_header(edit page: Frame, season: Summer) {
 }
 
 fn draw_cub_status(edit page: Frame, season: Summer, is_showing_cubs_map: Bool) {
-  attention = season.cub.attention(season.mother.spot)
-  color: tui.Color = if attention is :following { :green } else { :yellow }
-  page.put(0, cub_row, words.cub_status(attention), Style { color, bold: true })
-  page.put(30, cub_row, "Her map: {season.cub.map.percent_known()}%", Style {
+  young = season.cub
+  is_watching = young.is_watching(season.land, season.mother.spot)
+  status = words.cub_status(young.attention(season.mother.spot), is_watching)
+  page.put(0, cub_row, status, Style {
+    color: if is_watching { :green } else { :yellow },
+    bold: true,
+  })
+
+  page.put(27, cub_row, "Her map: {young.map.percent_known()}%", Style {
     reverse: is_showing_cubs_map,
   })
+
+  page.put(45, cub_row, "Learned: {words.skills(young.skills)}", Style {})
 }
 
 fn draw_map(edit page: Frame, season: Summer, is_cubs: Bool) {

@@ -3,7 +3,7 @@ import random
 import ./sketch { valley_of }
 
 fn app_in(picture: [Str]) -> App {
-  App { summer: Summer.new(valley_of(picture), random.new(1)) }
+  App { summer: Summer.new(valley_of(picture), Set.of(Food.all), random.new(1)) }
 }
 
 // Returns the text on the screen after these keys are typed.
@@ -12,6 +12,8 @@ fn press(edit state: App, keys: Str, size: (Int, Int) = (80, 24)) -> Text {
   session.send_keys(keys)
   session.render((edit provider) => with ui.View = edit provider { show(edit state) }).text()
 }
+
+fn map_in(screen: Str) -> Text { screen.lines()[map_top..cub_row].join("\n") }
 
 test "the arrows, wasd and hjkl all walk" {
   (keys, direction) = each(
@@ -61,13 +63,20 @@ test "the map shows what she sees or has seen, and nothing else" {
 
 test "Tab switches between the two maps, and takes no time" {
   var state = app_in(["D...Y"])
-  expect not press(edit state, "\t").contains("Y")
-  expect press(edit state, "\t").contains("Y") and state.summer.turn == 0
+  expect not map_in(press(edit state, "\t")).contains("Y")
+  expect map_in(press(edit state, "\t")).contains("Y") and state.summer.turn == 0
 }
 
 test "the screen says when the cub is playing, and c calls her" {
   var state = app_in(["D%"])
   _ = press(edit state, "d")
   while not press(edit state, ".").contains("Cub is playing") { expect not state.summer.is_over() }
-  expect press(edit state, "c").contains("Cub is following")
+  expect press(edit state, "c").contains("Cub is watching you")
+}
+
+test "the screen says what the cub has learned" {
+  var state = app_in(["DY"])
+  expect press(edit state, "d" + ".".repeat(20)).contains("Learned: nothing")
+  screen = press(edit state, "c ")
+  expect screen.contains("The cub sees how it's done!") and screen.contains("Learned: honey")
 }

@@ -1,8 +1,9 @@
 // What the game says to the player.
 import ./calendar { Day }
 import ./cub { Attention }
+import ./mother { fumbled_kilos }
 import ./site { Food, Site }
-import ./summer { Refusal }
+import ./summer { Outcome, Refusal }
 
 pub fn refusal(reason: Refusal) -> Text {
   match reason {
@@ -11,6 +12,23 @@ pub fn refusal(reason: Refusal) -> Text {
     :no_food_here => "There's nothing to eat here."
     :out_of_season(food) => "It isn't the season for {food.name}."
     :nothing_left => "There's nothing left here this year."
+  }
+}
+
+table knack(food: Food) -> Str {
+  :honey   => "lift out a honeycomb"
+  :berries => "strip a berry bush"
+  :fish    => "catch a fish"
+}
+
+pub fn outcome(happened: Outcome) -> Text {
+  match happened {
+    :time_passed => ""
+    :ate(food) => "You {knack(food)}. +{food.kilos} kg"
+    :taught(food) => "You {knack(food)}. +{food.kilos} kg. The cub sees how it's done!"
+    :fumbled(food, 0) =>
+      "+{fumbled_kilos} kg. At last you see how to {knack(food)}. Now show the cub."
+    :fumbled(food, left) => "Nobody showed you how to {knack(food)}. +{fumbled_kilos} kg. {left.with_noun("try", "tries")} to learn it."
   }
 }
 
@@ -37,8 +55,14 @@ pub fn site_underfoot(place: Site, day: Day) -> Text {
   "A {place.kind.title}. {state}"
 }
 
-pub table cub_status(attention: Attention) -> Str {
-  :following => "Cub is following"
-  :playing   => "Cub is playing (c calls her)"
-  :hurrying  => "Cub is left behind"
+pub table cub_status(attention: Attention, is_watching: Bool) -> Str {
+  :following | true  => "Cub is watching you"
+  :following | false => "Cub can't see you"
+  :playing   | _     => "Cub is playing (c calls)"
+  :hurrying  | _     => "Cub is left behind"
+}
+
+pub fn skills(foods: Set<Food>) -> Text {
+  if foods.is_empty() { return "nothing" }
+  Food.all.filter(food => foods.has(food)).map(food => food.name).join(", ")
 }
