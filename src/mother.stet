@@ -12,12 +12,20 @@ const sight_range = 4
 pub const fumbles_to_learn = 4
 pub const fumbled_kilos = 1
 
+// All that a bear has from her year as a cub.
+pub data Inheritance { map: Chart, skills: Set<Food>, fat: Size }
+
 pub data Mother {
   spot: Spot,
   skills: Set<Food>,
   fumbles: Map<Food, Int> = Map(),
-  fat: Size = 0,                // the kilos that she has put on
+  fat: Size,                    // the kilos that she has put on
+  inherited: Chart,             // what she saw as a cub
   seen: Chart = Chart.blank(),  // what she has seen this summer
+}
+
+pub fn Mother.new(den: Spot, inheritance: Inheritance) -> Mother {
+  Mother { spot: den, skills: inheritance.skills, fat: inheritance.fat, inherited: inheritance.map }
 }
 
 pub fn Mother.can_see(self, land: Valley, target: Spot) -> Bool {

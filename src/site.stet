@@ -31,3 +31,7 @@ pub fn Site.take_meal(edit self) {
 
   @meals -= 1
 }
+
+pub fn Site.begin_year(edit self, has_crop: Bool) {
+  @meals = if has_crop { @kind.full_crop } else { 0 }
+}

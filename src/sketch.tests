@@ -1,6 +1,11 @@
 // Builds small valleys for tests from pictures.
+import random
+import ./family { Family }
 import ./grid { cell_count, spot_at }
-import ./site { Kind, Site }
+import ./memory { Chart }
+import ./mother { Inheritance }
+import ./site { Food, Kind, Site }
+import ./summer { Summer }
 import ./valley { Cell, Valley }
 
 fn cell_with(kind: Kind) -> Cell { Cell { ground: :meadow, site: Site.new(kind) } }
@@ -31,4 +36,13 @@ pub fn valley_of(picture: [Str]) -> Valley {
   }
 
   land
+}
+
+pub fn summer_in(picture: [Str], skills: [Food] = Food.all, fat: Size = 0) -> Summer {
+  inheritance = Inheritance { map: Chart.blank(), skills: Set.of(skills), fat }
+  Summer.new(valley_of(picture), inheritance, random.new(1))
+}
+
+pub fn family_in(picture: [Str], fat: Size = 0) -> Family {
+  Family { summer: summer_in(picture, fat: fat), rng: random.new(1) }
 }

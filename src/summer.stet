@@ -3,7 +3,7 @@ import random { Rng }
 import ./calendar { Day, Turn, summer_turns }
 import ./cub { Cub }
 import ./grid { Direction }
-import ./mother { Mother }
+import ./mother { Inheritance, Mother }
 import ./site { Food }
 import ./valley { Turns, Valley }
 
@@ -27,11 +27,11 @@ pub type Summer {
   rng: Rng,
 }
 
-pub fn Summer.new(land: Valley, skills: Set<Food>, take rng: Rng) -> Summer {
+pub fn Summer.new(land: Valley, inheritance: Inheritance, take rng: Rng) -> Summer {
   var summer = Summer {
     land,
     turn: 0,
-    mother: Mother { spot: land.den, skills },
+    mother: Mother.new(land.den, inheritance),
     cub: Cub.newborn(land.den),
     rng,
   }
@@ -43,6 +43,8 @@ pub fn Summer.new(land: Valley, skills: Set<Food>, take rng: Rng) -> Summer {
 pub fn Summer.day(self) -> Day { calendar.day_of(@turn) }
 
 pub fn Summer.is_over(self) -> Bool { @turn == summer_turns }
+
+pub fn Summer.is_in_den(self) -> Bool { @mother.spot == @land.den }
 
 pub fn Summer.act(edit self, action: Action) -> Outcome {
   if @is_over() { fail Refusal.summer_is_over }

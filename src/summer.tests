@@ -1,9 +1,5 @@
 import ./grid { spot_at }
-import ./sketch { valley_of }
-
-fn summer_in(picture: [Str], skills: [Food] = Food.all) -> Summer {
-  Summer.new(valley_of(picture), Set.of(skills), random.new(1))
-}
+import ./sketch { summer_in }
 
 fn Summer.play(edit self, action: Action) { _ = @act(action) }
 

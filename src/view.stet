@@ -48,12 +48,12 @@ fn draw_centered(edit frame: Frame, state: App) {
   }
 
   var page = Frame.new((columns, rows))
-  draw_header(edit page, state.summer)
-  draw_map(edit page, state.summer, state.is_showing_cubs_map)
-  draw_cub_status(edit page, state.summer, state.is_showing_cubs_map)
+  draw_header(edit page, state.family.summer)
+  draw_map(edit page, state.family.summer, state.is_showing_cubs_map)
+  draw_cub_status(edit page, state.family.summer, state.is_showing_cubs_map)
   page.put(0, message_top, state.message, Style {})
-  if state.summer.land.cells[state.summer.mother.spot].site is some(place) {
-    page.put(0, message_top + 1, words.site_underfoot(place, state.summer.day()), Style {})
+  if state.family.summer.land.cells[state.family.summer.mother.spot].site is some(place) {
+    page.put(0, message_top + 1, words.site_underfoot(place, state.family.summer.day()), Style {})
   }
 
   page.put(0, rows - 1, "arrows walk  space eat  c call  tab cub's map  . wait  q quit", Style {

@@ -1,10 +1,7 @@
 // A Session runs the view with no terminal.
-import random
-import ./sketch { valley_of }
+import ./sketch { family_in }
 
-fn app_in(picture: [Str]) -> App {
-  App { summer: Summer.new(valley_of(picture), Set.of(Food.all), random.new(1)) }
-}
+fn app_in(picture: [Str], fat: Size = 0) -> App { App { family: family_in(picture, fat) } }
 
 // Returns the text on the screen after these keys are typed.
 fn press(edit state: App, keys: Str, size: (Int, Int) = (80, 24)) -> Text {
@@ -24,7 +21,7 @@ test "the arrows, wasd and hjkl all walk" {
   )
   var state = App.new(1)
   _ = press(edit state, keys[each(0..3)])
-  expect state.summer.mother.spot == grid.neighbor(state.summer.land.den, direction)
+  expect state.family.summer.mother.spot == grid.neighbor(state.family.summer.land.den, direction)
 }
 
 test "three turns make a day" {
@@ -64,13 +61,16 @@ test "the map shows what she sees or has seen, and nothing else" {
 test "Tab switches between the two maps, and takes no time" {
   var state = app_in(["D...Y"])
   expect not map_in(press(edit state, "\t")).contains("Y")
-  expect map_in(press(edit state, "\t")).contains("Y") and state.summer.turn == 0
+  expect map_in(press(edit state, "\t")).contains("Y") and state.family.summer.turn == 0
 }
 
 test "the screen says when the cub is playing, and c calls her" {
   var state = app_in(["D%"])
   _ = press(edit state, "d")
-  while not press(edit state, ".").contains("Cub is playing") { expect not state.summer.is_over() }
+  while not press(edit state, ".").contains("Cub is playing") {
+    expect not state.family.summer.is_over()
+  }
+
   expect press(edit state, "c").contains("Cub is watching you")
 }
 

@@ -1,0 +1,85 @@
+// A line of mothers and daughters, one summer each.
+import random { Rng }
+import ./calendar { Day }
+import ./cub
+import ./landscape
+import ./memory { Chart }
+import ./mother { Inheritance }
+import ./routes
+import ./site { Food, Kind }
+import ./summer { Summer }
+import ./valley { Valley }
+import ./winter
+
+// What it costs to dig in wherever the snow catches her.
+pub const rough_den_kilos = 20
+
+// What's told of a bear after her summer.
+pub data Life { fat: Size, percent_shown: Int, taught: Set<Food> }
+
+pub data Family { summer: Summer, ancestors: List<Life> = [], rng: Rng }
+
+pub fn Family.new(seed: u32) -> Family {
+  var rng = random.new(seed)
+  land = landscape.generate(edit rng)
+  Family { summer: Summer.new(land, first_inheritance(land), random.new(rng.next())), rng }
+}
+
+// The first bear was a cub once too. She was led to the nearest berries and the nearest fish, but
+// only watched the berries being eaten.
+fn first_inheritance(land: Valley) -> Inheritance {
+  var map = Chart.blank()
+  retrace_walk(edit map, land, :berry_patch, Food.berries.first_day)
+  retrace_walk(edit map, land, :fish_run, Food.fish.first_day)
+  Inheritance { map, skills: Set.of([Food.berries]), fat: 0 }
+}
+
+fn retrace_walk(edit map: Chart, land: Valley, kind: Kind, day: Day) {
+  steps = routes.cheapest(
+    land.den,
+    spot => land.cells[spot].site?.kind == kind,
+    spot => land.cells[spot].turns_to_enter(),
+  ) else panic("trails lead to every kind of site")
+  for spot in [land.den] + steps {
+    map.look(land, spot, cub.Attention.following.sight_range, day)
+  }
+}
+
+pub fn Family.year(self) -> Int { @ancestors.size + 1 }
+
+// The winters grow harder for the first few years, as the family comes to know the valley.
+pub fn Family.fat_for_den(self) -> Int { 60 + 10 * min(@ancestors.size, 6) }
+
+// What she would need if the snow fell now.
+pub fn Family.fat_needed(self) -> Int {
+  @fat_for_den() + if @summer.is_in_den() { 0 } else { rough_den_kilos }
+}
+
+pub fn Family.is_fat_enough(self) -> Bool { @summer.mother.fat >= @fat_needed() }
+
+pub fn Family.has_died_out(self) -> Bool { @summer.is_over() and not @is_fat_enough() }
+
+pub fn Family.life(self) -> Life {
+  Life {
+    fat: @summer.mother.fat,
+    percent_shown: @summer.cub.map.percent_known(),
+    taught: @summer.cub.skills,
+  }
+}
+
+// The winter passes, and the cub wakes as a mother. A quarter of any fat to spare is her head
+// start.
+pub fn Family.next_generation(edit self) {
+  require @summer.is_over(), @is_fat_enough()
+
+  inheritance = Inheritance {
+    map: @summer.cub.map,
+    skills: @summer.cub.skills,
+    fat: (@summer.mother.fat - @fat_needed()) / 4,
+  }
+
+  var land = copy @summer.land
+  winter.pass(edit land, edit @rng)
+  @ancestors.push(@life())
+  @summer = Summer.new(land, inheritance, random.new(@rng.next()))
+}
