@@ -3,10 +3,34 @@ import ./family { Family }
 import ./summer { Action }
 import ./words
 
-pub data App { family: Family, message: Text = "", is_showing_cubs_map: Bool = false }
+pub data App { seed: u32, family: Family, message: Text = "", is_showing_cubs_map: Bool = false }
 
-pub fn App.new(seed: u32) -> App { App { family: Family.new(seed) } }
+pub fn App.new(seed: u32) -> App {
+  App { seed, family: Family.new(seed), message: words.first_morning }
+}
 
 pub fn App.act(edit self, action: Action) {
   @message = words.outcome(@family.summer.act(action)) catch refusal { words.refusal(refusal) }
+}
+
+// Waits out the summer. It's refused when that would be fatal, since it can't be undone.
+pub fn App.sleep(edit self) {
+  if not (@family.summer.is_in_den() and @family.is_fat_enough()) {
+    @message = words.cant_sleep(@family.fat_for_den())
+    return
+  }
+
+  while not @family.summer.is_over() { @act(:wait) }
+}
+
+// Goes on to next summer, or to a new valley if the family has died out.
+pub fn App.leave_winter(edit self) {
+  if @family.has_died_out() {
+    self = App.new(@seed +% 1)
+    return
+  }
+
+  @family.next_generation()
+  @message = words.waking(@family.year())
+  @is_showing_cubs_map = false
 }

@@ -1,7 +1,8 @@
 // A Session runs the view with no terminal.
+import ./grid
 import ./sketch { family_in }
 
-fn app_in(picture: [Str], fat: Size = 0) -> App { App { family: family_in(picture, fat) } }
+fn app_in(picture: [Str], fat: Size = 0) -> App { App { seed: 1, family: family_in(picture, fat) } }
 
 // Returns the text on the screen after these keys are typed.
 fn press(edit state: App, keys: Str, size: (Int, Int) = (80, 24)) -> Text {
@@ -10,7 +11,9 @@ fn press(edit state: App, keys: Str, size: (Int, Int) = (80, 24)) -> Text {
   session.render((edit provider) => with ui.View = edit provider { show(edit state) }).text()
 }
 
-fn map_in(screen: Str) -> Text { screen.lines()[map_top..cub_row].join("\n") }
+fn map_in(screen: Str) -> Text {
+  screen.lines()[screens.map_top..screens.below_map].join("\n")
+}
 
 test "the arrows, wasd and hjkl all walk" {
   (keys, direction) = each(
@@ -42,7 +45,7 @@ test "a site says when to come back, and Space eats" {
   expect early.contains("A bee tree. Come back for honey from day 8.")
   ripe = press(edit state, ".".repeat(20) + " ")
   expect ripe.contains("3 meals left")
-    and ripe.contains("Fat 6 kg")
+    and ripe.contains("6/60 kg")
     and ripe.contains("honey until day 38")
 }
 
@@ -79,4 +82,33 @@ test "the screen says what the cub has learned" {
   expect press(edit state, "d" + ".".repeat(20)).contains("Learned: nothing")
   screen = press(edit state, "c ")
   expect screen.contains("The cub sees how it's done!") and screen.contains("Learned: honey")
+}
+
+test "z sleeps only in the den, and only with enough fat" {
+  (fat, keys) = each((59, "z"), (100, "dz"))
+  var state = app_in(["D."], fat)
+  expect press(edit state, keys).contains("You can only sleep in the den, with 60 kg of fat.")
+  expect state.family.summer.day() == 1
+}
+
+test "winter shows the cub's map, and Enter wakes her with it" {
+  var state = app_in(["D.........Y"], fat: 60)
+  _ = press(edit state, "dc".repeat(10) + "a".repeat(10))
+  winter = press(edit state, "z.. dd")
+  expect winter.contains("Ursa curls round her cub in the den") and map_in(winter).contains("Y")
+  expect winter.contains("Never shown, and so lost: honey, berries, fish")
+
+  spring = press(edit state, "\r")
+  expect spring.contains("Sedge, year 2")
+    and spring.contains("0/70 kg")
+    and spring.contains("Knows: nothing")
+  expect map_in(spring).contains("Y") and not map_in(press(edit state, "\t")).contains("Y")
+}
+
+test "a thin bear ends the family, and Enter starts another" {
+  var state = app_in(["D."], fat: 60)
+  ending = press(edit state, "z\rd" + ".".repeat(270))
+  expect ending.contains("In a cold scrape, Sedge needs 90 kg of fat, and has only 0.")
+  expect ending.contains("The family lasted 2 summers") and ending.contains("   1  Ursa      60 kg")
+  expect press(edit state, "\r").contains("Ursa, year 1") and state.seed == 2
 }

@@ -1,9 +1,23 @@
 // What the game says to the player.
 import ./calendar { Day }
 import ./cub { Attention }
+import ./family { Family, Life, rough_den_kilos }
 import ./mother { fumbled_kilos }
 import ./site { Food, Site }
 import ./summer { Outcome, Refusal }
+
+// From this day on, the player is told to go home.
+const snow_warning_day = 78
+
+const names = ["Ursa", "Sedge", "Moss", "Wren", "Fern", "Hazel", "Tansy", "Rowan", "Ivy", "Alder"]
+
+pub const first_morning = "You wake hungry, with a new cub and what you remember from being one."
+
+pub fn name(year: Int) -> Str { names[(year - 1) % names.size] }
+
+pub fn waking(year: Int) -> Text { "You are {name(year)} now, with a cub of your own." }
+
+pub fn cant_sleep(kilos: Int) -> Text { "You can only sleep in the den, with {kilos} kg of fat." }
 
 pub fn refusal(reason: Refusal) -> Text {
   match reason {
@@ -42,9 +56,24 @@ pub fn season(food: Food, day: Day) -> Text {
   }
 }
 
-pub fn site_underfoot(place: Site, day: Day) -> Text {
+pub fn hint(family: Family) -> Text {
+  now = family.summer
+  if now.land.cells[now.mother.spot].site is some(place) {
+    site_underfoot(place, now.day())
+  } else if now.is_in_den() and family.is_fat_enough() {
+    "You're fat enough for the winter. Press z to sleep, or show the cub more."
+  } else if not now.is_in_den() and now.day() >= snow_warning_day {
+    "Snow is coming. Get back to the den (), or you'll need {rough_den_kilos} kg more."
+  } else {
+    ""
+  }
+}
+
+fn site_underfoot(place: Site, day: Day) -> Text {
   food = place.kind.food
-  state: Text = if day < food.first_day {
+  state: Text = if day < food.first_day and place.meals == 0 {
+    "There will be no {food.name} here this year."
+  } else if day < food.first_day {
     "Come back for {food.name} from day {food.first_day}."
   } else if place.has_food(day) {
     "{Int(place.meals).with_noun("meal", "meals")} left. Press Space to eat."
@@ -65,4 +94,21 @@ pub table cub_status(attention: Attention, is_watching: Bool) -> Str {
 pub fn skills(foods: Set<Food>) -> Text {
   if foods.is_empty() { return "nothing" }
   Food.all.filter(food => foods.has(food)).map(food => food.name).join(", ")
+}
+
+pub fn snowfall(family: Family) -> Text {
+  bear = name(family.year())
+  fat = family.summer.mother.fat
+  bed = if family.summer.is_in_den() { "the den" } else { "a cold scrape" }
+  if family.is_fat_enough() {
+    "Snow falls. {bear} curls round her cub in {bed}, with {fat} kg of fat."
+  } else {
+    "Snow falls. In {bed}, {bear} needs {family.fat_needed()} kg of fat, and has only {fat}."
+  }
+}
+
+pub fn life_story(year: Int, life: Life) -> Text {
+  fat = "{life.fat} kg".pad_start(7)
+  shown = "{life.percent_shown}%".pad_start(5)
+  "{"{year}".pad_start(4)}  {name(year).pad_end(8)}{fat}  {shown}  {skills(life.taught)}"
 }

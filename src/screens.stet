@@ -1,0 +1,136 @@
+// What the screen shows.
+import extra/tui { Frame, Style }
+import ./app { App }
+import ./calendar { summer_days }
+import ./family { Family }
+import ./grid
+import ./map_view
+import ./site { Food }
+import ./summer { Summer }
+import ./words
+
+const columns = 2 * grid.width
+const rows = 24
+pub const map_top = 2
+pub const below_map = map_top + grid.height
+
+// The lines above and below the map have three parts.
+const second_column = 26
+const third_column = 50
+const bar_width = 8
+
+const plain = Style {}
+const strong = Style { bold: true }
+const faint = Style { dim: true }
+const good = Style { color: :green, bold: true }
+const warning = Style { color: :yellow, bold: true }
+
+pub fn draw(edit frame: Frame, state: App) {
+  if frame.columns < columns or frame.rows < rows {
+    return frame.put(0, 0, "Enlarge the window to {columns} by {rows}.", plain)
+  }
+
+  var page = Frame.new((columns, rows))
+  if state.family.has_died_out() {
+    draw_ending(edit page, state)
+  } else if state.family.summer.is_over() {
+    draw_winter(edit page, state.family)
+  } else {
+    draw_summer(edit page, state)
+  }
+
+  frame.put_frame((frame.columns - columns) / 2, (frame.rows - rows) / 2, page)
+}
+
+fn draw_summer(edit page: Frame, state: App) {
+  season = state.family.summer
+  year = state.family.year()
+  page.put(0, 0, "{words.name(year)}, year {year}", strong)
+  page.put(15, 0, "Day {season.day()}/{summer_days}", strong)
+  draw_fat(edit page, state.family)
+  page.put(third_column, 0, "Knows: {words.skills(season.mother.skills)}", plain)
+  for index, food in Food.all {
+    style = if food.is_in_season(season.day()) { strong } else { faint }
+    page.put(
+      [0, second_column, third_column][index],
+      1,
+      "{food.name} {words.season(food, season.day())}",
+      style,
+    )
+  }
+
+  page.put_frame(
+    0,
+    map_top,
+    if state.is_showing_cubs_map {
+      map_view.cubs_map(season)
+    } else {
+      map_view.mothers_map(season)
+    },
+  )
+  draw_cub_status(edit page, season, state.is_showing_cubs_map)
+  page.put(0, below_map + 1, state.message, strong)
+  page.put(0, below_map + 2, words.hint(state.family), plain)
+  draw_keys(edit page, "arrows walk  space eat  c call  . wait  tab cub's map  q quit")
+}
+
+fn draw_fat(edit page: Frame, family: Family) {
+  fat = family.summer.mother.fat
+  goal = family.fat_for_den()
+  filled = bar_width * min(fat, goal) / goal
+  style = if fat >= goal { good } else { warning }
+  page.put(second_column, 0, "█".repeat(filled) + "░".repeat(bar_width - filled), style)
+  page.append(" {fat}/{goal} kg", style)
+}
+
+fn draw_cub_status(edit page: Frame, season: Summer, is_showing_her_map: Bool) {
+  young = season.cub
+  is_watching = young.is_watching(season.land, season.mother.spot)
+  status = words.cub_status(young.attention(season.mother.spot), is_watching)
+  page.put(0, below_map, status, if is_watching { good } else { warning })
+
+  title = if is_showing_her_map { "Showing her map" } else { "Her map" }
+  page.put(second_column, below_map, "{title}: {young.map.percent_known()}%", Style {
+    reverse: is_showing_her_map,
+  })
+
+  page.put(third_column, below_map, "Learned: {words.skills(young.skills)}", plain)
+}
+
+fn draw_winter(edit page: Frame, family: Family) {
+  life = family.life()
+  daughter = words.name(family.year() + 1)
+  page.put(0, 0, words.snowfall(family), strong)
+  page.put(0, 1, "This is what the cub saw. Next summer it's all the map she has.", plain)
+  page.put_frame(0, map_top, map_view.cubs_map(family.summer))
+  page.put(0, below_map, "{daughter} has seen {life.percent_shown}% of the valley.", plain)
+  page.put(0, below_map + 1, "She learned: {words.skills(life.taught)}", plain)
+  lost = family.summer.mother.skills.difference(life.taught)
+  if not lost.is_empty() {
+    page.put(0, below_map + 2, "Never shown, and so lost: {words.skills(lost)}", warning)
+  }
+
+  draw_keys(edit page, "enter wake as {daughter}  q quit")
+}
+
+fn draw_ending(edit page: Frame, state: App) {
+  family = state.family
+  page.put(0, 1, words.snowfall(family), warning)
+  page.put(
+    0,
+    2,
+    "The family lasted {family.year().with_noun("summer", "summers")} in valley {state.seed}.",
+    plain,
+  )
+  page.put(0, 4, "Year  Mother      Fat  Shown  Taught", faint)
+  lives = family.ancestors + [family.life()]
+  latest = lives.last_items(rows - 7)
+  for index, life in latest {
+    year = lives.size - latest.size + index + 1
+    page.put(0, 5 + index, words.life_story(year, life), plain)
+  }
+
+  draw_keys(edit page, "enter new valley  q quit")
+}
+
+fn draw_keys(edit page: Frame, keys: Str) { page.put(0, rows - 1, keys, faint) }
