@@ -30,7 +30,8 @@ pub fn App.leave_winter(edit self) {
     return
   }
 
+  has_new_fences = @family.summer.land.cells.any(cell => cell.site?.protection == :staked)
   @family.next_generation()
-  @message = words.waking(@family.year())
+  @message = words.waking(@family.year(), has_new_fences)
   @is_showing_cubs_map = false
 }

@@ -57,3 +57,30 @@ test "a place is forgotten if one mother doesn't take her cub there" {
   family.next_generation()
   expect family.summer.mother.inherited.memories[12] is none
 }
+
+// The keeper is beside the near hive on days 13, 37 and so on, and passes the other one on his way.
+fn family_after_raid(meals: Int, day: Int) -> Family {
+  var family = family_in(["DH" + ".".repeat(37) + "C", "^".repeat(20) + "H"], fat: 60)
+  family.play([:walk(:east)])
+  family.wait_until(3 * (day - 1))
+  for _ in 0..meals { family.play([:eat]) }
+  family.play([:walk(:west)])
+  family.wait_until(270)
+  family
+}
+
+test "a raid is fenced only if the keeper comes while the damage shows" {
+  (meals, day, is_fenced) = each((0, 10, false), (1, 10, true), (1, 18, false), (4, 18, true))
+  var family = family_after_raid(meals, day)
+  expect not family.summer.land.cells[1].is_fenced()
+  family.next_generation()
+  expect family.summer.land.cells[1].is_fenced() == is_fenced
+  expect family.summer.land.cells[60].site?.protection == :open
+}
+
+test "the daughter remembers no fence, and finds one that keeps her out" {
+  var family = family_after_raid(1, 10)
+  family.next_generation()
+  expect family.summer.mother.inherited.memories[1]?.cell.is_fenced() == false
+  expect family.summer.act(:walk(:east)) fails :fence
+}

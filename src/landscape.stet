@@ -36,6 +36,11 @@ pub fn generate(edit rng: Rng) -> Valley {
     }
   }
 
+  cabin = choose_spot(grid.spots_where(spot => suits_people(land, spot)), landmarks, edit rng)
+  clear_around(edit land, cabin)
+  land.cells[cabin].ground = :cabin
+  landmarks.push(cabin)
+
   lay_trails(edit land, landmarks, edit rng)
   land
 }
@@ -86,7 +91,7 @@ fn suits(land: Valley, spot: Spot, kind: Kind) -> Bool {
     and (land.cells[spot].ground is :river) == (kind is :fish_run)
 }
 
-// People build where there's room for a yard all around.
+// People build where there's room for a yard all around, so a fence never blocks the way past.
 fn suits_people(land: Valley, spot: Spot) -> Bool {
   first_open_column <= column_of(spot) < width - 1
     and 2 <= row_of(spot) < height - 2
@@ -115,11 +120,11 @@ fn clear_around(edit land: Valley, center: Spot) {
 
 // How reluctant a new trail is to cross each ground.
 table trail_cost(ground: Ground) -> Int {
-  :trail or :shallows or :den => 2
-  :meadow                     => 3
-  :forest                     => 5
-  :river                      => 16
-  :rock                       => 20
+  :trail or :shallows or :den or :cabin => 2
+  :meadow                               => 3
+  :forest                               => 5
+  :river                                => 16
+  :rock                                 => 20
 }
 
 // Joins each landmark to the nearest one before it. Trails cut through rock if they have to, so
@@ -139,7 +144,7 @@ fn lay_trails(edit land: Valley, landmarks: [Spot], edit rng: Rng) {
       match ground {
         :forest | :rock => ground = :trail
         :river => ground = :shallows
-        :meadow | :den | :trail | :shallows => {}
+        :meadow | :den | :cabin | :trail | :shallows => {}
       }
     }
   }

@@ -14,7 +14,11 @@ fn mother_tile(season: Summer, spot: Spot) -> Tile {
   bear = season.mother
   today = season.day()
   if bear.can_see(season.land, spot) {
-    tiles.tile_for(season.land.cells[spot], spot, today)
+    if season.keeper?.spot == spot {
+      tiles.keeper
+    } else {
+      tiles.tile_for(season.land.cells[spot], spot, today)
+    }
   } else if bear.seen.memories[spot] is some(recent) {
     tiles.remembered(recent, spot, today - recent.day)
   } else if bear.inherited.memories[spot] is some(early) {
@@ -33,16 +37,11 @@ fn cub_tile(season: Summer, spot: Spot) -> Tile {
 fn draw(season: Summer, tile_at: fn(Spot) -> Tile) -> Frame {
   var frame = Frame.new((2 * grid.width, grid.height))
   for spot in 0..cell_count { put_tile(edit frame, spot, tile_at(spot)) }
-  put_tile(edit frame, season.cub.spot, tiles.cub)
-  are_together = season.mother.spot == season.cub.spot
-  put_tile(
-    edit frame,
-    season.mother.spot,
-    if are_together { tiles.both_bears } else { tiles.mother },
-  )
+  put_tile(edit frame, season.mother.spot, tiles.mother)
+  put_tile(edit frame, season.cub.spot, tiles.cub, indent: 1)
   frame
 }
 
-fn put_tile(edit frame: Frame, spot: Spot, tile: Tile) {
-  frame.put(2 * grid.column_of(spot), grid.row_of(spot), tile.glyphs, tile.style())
+fn put_tile(edit frame: Frame, spot: Spot, tile: Tile, indent: Int = 0) {
+  frame.put(2 * grid.column_of(spot) + indent, grid.row_of(spot), tile.glyphs, tile.style())
 }

@@ -9,7 +9,7 @@ const full_cover = 2
 table cover(ground: Ground) -> u8 {
   :rock   => 2
   :forest => 1
-  :meadow or :den or :trail or :shallows or :river => 0
+  :meadow or :den or :cabin or :trail or :shallows or :river => 0
 }
 
 pub fn can_see(land: Valley, eye: Spot, range: u8, target: Spot) -> Bool {

@@ -19,19 +19,45 @@ pub table Kind | food: Food | is_farmed: Bool | full_crop: u8 | title: Str {
   pond         | :fish      | true            | 8             | "trout pond"
 }
 
-// `meals` is what's left of this year's crop, whether or not it's in season.
-pub type Site { pub readonly kind: Kind, pub readonly meals: u8 }
+// How long the damage from one meal shows at a farm, before the rain hides it.
+const tidy_damage_days = 5
+const clumsy_damage_days = 10
+
+// People stake out a site when they find damage there, and fence it during the winter.
+pub type Protection = open | staked | fenced
+
+pub type Site {
+  pub readonly kind: Kind,
+  // What's left of this year's crop, whether or not it's in season.
+  pub readonly meals: u8,
+  // The first day on which no damage shows.
+  pub readonly clean_from: Size = 0,
+  pub readonly protection: Protection = :open,
+}
 
 pub fn Site.new(kind: Kind) -> Site { Site { kind, meals: kind.full_crop } }
 
 pub fn Site.has_food(self, day: Day) -> Bool { @kind.food.is_in_season(day) and @meals > 0 }
 
-pub fn Site.take_meal(edit self) {
+pub fn Site.shows_damage(self, day: Day) -> Bool { day < @clean_from }
+
+pub fn Site.take_meal(edit self, day: Day, is_clumsy: Bool) {
   require @meals > 0
 
   @meals -= 1
+  if @kind.is_farmed {
+    @clean_from = max(@clean_from, day)
+      + if is_clumsy { clumsy_damage_days } else { tidy_damage_days }
+  }
 }
 
+pub fn Site.inspect(edit self, day: Day) {
+  if @protection is :open and @shows_damage(day) { @protection = :staked }
+}
+
+// The snow has hidden any damage that nobody found.
 pub fn Site.begin_year(edit self, has_crop: Bool) {
   @meals = if has_crop { @kind.full_crop } else { 0 }
+  @clean_from = 0
+  if @protection is :staked { @protection = :fenced }
 }

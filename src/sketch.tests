@@ -13,6 +13,7 @@ fn cell_with(kind: Kind) -> Cell { Cell { ground: :meadow, site: Site.new(kind) 
 table cell_for(symbol: Char) -> Cell {
   '.'  => Cell { ground: :meadow }
   '+'  => Cell { ground: :trail }
+  'C'  => Cell { ground: :cabin }
   'D'  => Cell { ground: :den }
   'T'  => Cell { ground: :forest }
   '~'  => Cell { ground: :river }

@@ -3,6 +3,7 @@ import random { Rng }
 import ./calendar { Day, Turn, summer_turns }
 import ./cub { Cub }
 import ./grid { Direction }
+import ./keeper { Keeper }
 import ./mother { Inheritance, Mother }
 import ./site { Food }
 import ./valley { Turns, Valley }
@@ -17,13 +18,21 @@ pub type Outcome =
   | fumbled(Food, fumbles_left: Int)
 
 // Why an action can't be done. No time passes.
-pub type Refusal = summer_is_over | mountain | no_food_here | out_of_season(Food) | nothing_left
+pub type Refusal =
+  | summer_is_over
+  | mountain
+  | fence
+  | no_food_here
+  | out_of_season(Food)
+  | nothing_left
+  | keeper_is_near
 
 pub type Summer {
   pub readonly land: Valley,
   pub readonly turn: Turn,
   pub readonly mother: Mother,
   pub readonly cub: Cub,
+  pub readonly keeper: Keeper?,
   rng: Rng,
 }
 
@@ -33,6 +42,7 @@ pub fn Summer.new(land: Valley, inheritance: Inheritance, take rng: Rng) -> Summ
     turn: 0,
     mother: Mother.new(land.den, inheritance),
     cub: Cub.newborn(land.den),
+    keeper: Keeper.at_cabin(land),
     rng,
   }
 
@@ -58,6 +68,12 @@ pub fn Summer.act(edit self, action: Action) -> Outcome {
 
   // The snow doesn't wait for a slow step to end.
   @turn = min(@turn + turns, summer_turns)
+  day = @day()
+  if edit @keeper is some(person) {
+    person.walk(@land, turns)
+    person.inspect(edit @land, day)
+  }
+
   @cub.move(@land, @mother.spot, edit @rng)
   @look_around()
   outcome
@@ -70,6 +86,7 @@ fn Summer.look_around(edit self) {
 
 fn Summer.walk(edit self, direction: Direction) -> Turns {
   target = grid.neighbor(@mother.spot, direction) else fail Refusal.mountain
+  if @land.cells[target].is_fenced() { fail Refusal.fence }
   turns = @land.cells[target].turns_to_enter() else fail Refusal.mountain
   @mother.spot = target
   turns
@@ -81,10 +98,15 @@ fn Summer.eat(edit self) -> Outcome {
   food = place.kind.food
   if not food.is_in_season(day) { fail Refusal.out_of_season(food) }
   if place.meals == 0 { fail Refusal.nothing_left }
-  place.take_meal()
+  if place.kind.is_farmed and @keeper is some(person) and person.scares(@mother.spot) {
+    fail Refusal.keeper_is_near
+  }
+
+  is_skilled = @mother.skills.has(food)
+  place.take_meal(day, is_clumsy: not is_skilled)
 
   // A fumble isn't a use of the skill, so it teaches the cub nothing.
-  if not @mother.skills.has(food) { return :fumbled(food, @mother.fumble(food)) }
+  if not is_skilled { return :fumbled(food, @mother.fumble(food)) }
   @mother.fat += food.kilos
   if @cub.attend_lesson(@land, @mother.spot, food) { :taught(food) } else { :ate(food) }
 }

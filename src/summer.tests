@@ -96,3 +96,15 @@ test "a mother works out a missing skill, and her fumbles teach nothing" {
   expect summer.act(:eat) == :taught(:berries)
   expect summer.mother.fat == 7
 }
+
+test "she won't raid under the keeper's nose, but he doesn't mind her eating wild food" {
+  var farm = summer_in(["DHC"]), wild = summer_in(["DYC"])
+  farm.play(:walk(:east))
+  farm.wait_until(8)
+  expect farm.act(:eat) fails :keeper_is_near
+
+  wild.play(:walk(:east))
+  wild.wait_until(8)
+  wild.play(:eat)
+  expect wild.land.cells[1].site?.protection == :open
+}

@@ -25,6 +25,7 @@ table ground_tile(ground: Ground, is_alternate: Bool) -> Tile {
   :river    | true  => Tile { glyphs: " ~", ink: 0x9fd4f5, paper: 0x2563a0 }
   :shallows | _     => Tile { glyphs: "::", ink: 0xd8ecf5, paper: 0x5590b5 }
   :trail    | _     => Tile { glyphs: "··", ink: 0xd6b98a, paper: 0x7a6240 }
+  :cabin    | _     => Tile { glyphs: "[]", ink: 0xffffff, paper: 0x9c3d2e, is_bold: true }
   :rock     | _     => Tile { glyphs: "/\\", ink: 0xa9adb5, paper: 0x50535c }
   :den      | _     => Tile { glyphs: "()", ink: 0xffe2b0, paper: 0x5a3a1e, is_bold: true }
 }
@@ -41,8 +42,26 @@ pub table ripe_tile(kind: Kind) -> Tile {
 
 fn site_tile(place: Site, day: Day) -> Tile {
   ripe = ripe_tile(place.kind)
-  if place.has_food(day) { return ripe }
-  Tile { glyphs: "{ripe.glyphs[..1]} ", ink: ripe.paper, paper: 0x1c1c20, is_bold: true }
+  symbol = ripe.glyphs[..1]
+  if place.protection is :fenced { return Tile { ..fence, glyphs: "{symbol}#" } }
+
+  mark = if place.protection is :staked {
+    "|"
+  } else if place.shows_damage(day) {
+    "!"
+  } else if place.has_food(day) {
+    symbol
+  } else {
+    " "
+  }
+
+  colors = if place.has_food(day) {
+    ripe
+  } else {
+    Tile { ..ripe, ink: ripe.paper, paper: 0x1c1c20 }
+  }
+
+  Tile { ..colors, glyphs: "{symbol}{mark}" }
 }
 
 pub fn tile_for(cell: Cell, spot: Spot, day: Day) -> Tile {
@@ -80,7 +99,10 @@ pub fn remembered(memory: Memory, spot: Spot, days_ago: Int) -> Tile {
   }
 }
 
+const fence = Tile { glyphs: "##", ink: 0xb01818, paper: 0xc8c8c8, is_bold: true }
 pub const unknown = Tile { glyphs: "  ", ink: 0x000000, paper: 0x08080a }
-pub const cub = Tile { glyphs: " b", ink: 0x2b1708, paper: 0xf0a868, is_bold: true }
+
+// She takes up just the right half of a cell, so that she doesn't hide what's there.
+pub const cub = Tile { glyphs: "b", ink: 0x2b1708, paper: 0xf0a868, is_bold: true }
+pub const keeper = Tile { glyphs: "@ ", ink: 0xffffff, paper: 0xe03a20, is_bold: true }
 pub const mother = Tile { glyphs: "B ", ink: 0x2b1708, paper: 0xfff1d6, is_bold: true }
-pub const both_bears = Tile { ..mother, glyphs: "Bb" }

@@ -9,6 +9,7 @@ pub type Turns = Int where 1 <= it <= 3
 pub table Ground | turns: Turns? {
   meadow         | 1
   den            | 1
+  cabin          | 1
   trail          | 1
   shallows       | 1
   forest         | 2
@@ -19,7 +20,11 @@ pub table Ground | turns: Turns? {
 // All that there is to see in one place.
 pub data Cell { ground: Ground, site: Site? = none }
 
-pub fn Cell.turns_to_enter(self) -> Turns? { @ground.turns }
+pub fn Cell.is_fenced(self) -> Bool { @site is some(place) and place.protection is :fenced }
+
+pub fn Cell.turns_to_enter(self) -> Turns? {
+  if @is_fenced() { none } else { @ground.turns }
+}
 
 pub data Valley { cells: [Cell; cell_count], den: Spot }
 

@@ -42,7 +42,7 @@ test "a site says when to come back, and Space eats" {
   var state = app_in(["DY"])
   early = press(edit state, "d ")
   expect early.contains("It isn't the season for honey.") and early.contains("honey in 7 days")
-  expect early.contains("A bee tree. Come back for honey from day 8.")
+  expect early.contains("A bee tree. Come back on day 8.")
   ripe = press(edit state, ".".repeat(20) + " ")
   expect ripe.contains("3 meals left")
     and ripe.contains("6/60 kg")
@@ -111,4 +111,15 @@ test "a thin bear ends the family, and Enter starts another" {
   expect ending.contains("In a cold scrape, Sedge needs 90 kg of fat, and has only 0.")
   expect ending.contains("The family lasted 2 summers") and ending.contains("   1  Ursa      60 kg")
   expect press(edit state, "\r").contains("Ursa, year 1") and state.seed == 2
+}
+
+test "a raid shows its damage, then stakes, and next year a fence" {
+  var state = app_in(["DH" + ".".repeat(37) + "C"], fat: 60)
+  raid = press(edit state, "d" + ".".repeat(26) + " ")
+  expect raid.contains("Damage shows for 5 days.") and not raid.contains("@")
+  expect press(edit state, "cdd").contains("H!")
+  visit = press(edit state, "c".repeat(8))
+  expect visit.contains("H|") and visit.contains("@")
+  spring = press(edit state, "aaaz\r")
+  expect spring.contains("hammering") and spring.contains("H#")
 }

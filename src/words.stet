@@ -15,7 +15,10 @@ pub const first_morning = "You wake hungry, with a new cub and what you remember
 
 pub fn name(year: Int) -> Str { names[(year - 1) % names.size] }
 
-pub fn waking(year: Int) -> Text { "You are {name(year)} now, with a cub of your own." }
+pub fn waking(year: Int, has_new_fences: Bool) -> Text {
+  news = if has_new_fences { " You heard hammering in your sleep." } else { "" }
+  "You are {name(year)} now, with a cub of your own.{news}"
+}
 
 pub fn cant_sleep(kilos: Int) -> Text { "You can only sleep in the den, with {kilos} kg of fat." }
 
@@ -23,6 +26,8 @@ pub fn refusal(reason: Refusal) -> Text {
   match reason {
     :summer_is_over => "The snow has come."
     :mountain => "It's too steep that way."
+    :fence => "A fence. It stings your nose."
+    :keeper_is_near => "The keeper is too close. You don't dare."
     :no_food_here => "There's nothing to eat here."
     :out_of_season(food) => "It isn't the season for {food.name}."
     :nothing_left => "There's nothing left here this year."
@@ -74,14 +79,26 @@ fn site_underfoot(place: Site, day: Day) -> Text {
   state: Text = if day < food.first_day and place.meals == 0 {
     "There will be no {food.name} here this year."
   } else if day < food.first_day {
-    "Come back for {food.name} from day {food.first_day}."
+    "Come back on day {food.first_day}."
   } else if place.has_food(day) {
-    "{Int(place.meals).with_noun("meal", "meals")} left. Press Space to eat."
+    "{Int(place.meals).with_noun("meal", "meals")} left. Space eats."
   } else {
     "Nothing more this year."
   }
 
-  "A {place.kind.title}. {state}"
+  "A {place.kind.title}. {state}{risk(place, day)}"
+}
+
+fn risk(place: Site, day: Day) -> Text {
+  if place.protection is :staked {
+    " Staked out for a fence."
+  } else if place.shows_damage(day) {
+    " Damage shows for {(place.clean_from - day).with_noun("day", "days")}."
+  } else if place.kind.is_farmed and place.has_food(day) {
+    " It will leave damage."
+  } else {
+    ""
+  }
 }
 
 pub table cub_status(attention: Attention, is_watching: Bool) -> Str {

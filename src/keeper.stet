@@ -1,0 +1,46 @@
+// The keeper, who walks a round of the farm sites and looks for damage.
+import ./calendar { Day }
+import ./grid { Spot, cell_count }
+import ./routes
+import ./valley { Turns, Valley }
+
+// He only notices damage from this near.
+pub const inspection_range = 1
+
+// A bear won't raid a farm when he's this near.
+const scare_range = 2
+
+// The front of `stops` is where he's going.
+pub type Keeper { pub readonly spot: Spot, stops: List<Spot> } where stops.size > 0
+
+// His round goes from the cabin to the nearest site that he hasn't visited, and so on, and home.
+// Returns none if nobody lives in the valley.
+pub fn Keeper.at_cabin(land: Valley) -> Keeper? {
+  cabin: Spot = try land.cells.find_where(cell => cell.ground is :cabin)
+  var unvisited = land.sites().filter(spot => land.cells[spot].site?.kind.is_farmed == true)
+  var stops = List<Spot>(), here = cabin
+  while unvisited.find_min_by(spot => grid.distance_squared(here, spot)) is some(nearest) {
+    here = unvisited.remove(nearest)
+    stops.push(here)
+  }
+
+  Keeper { spot: cabin, stops: stops + [cabin] }
+}
+
+// He knows his ground, so he covers a cell each turn. He halts at each stop, to look it over.
+pub fn Keeper.walk(edit self, land: Valley, turns: Turns) {
+  steps = routes.walk(land, @spot, @stops[0], range: inspection_range)
+    else panic("nothing ever cuts off a farm or the cabin")
+  @spot = steps.first_items(turns).last() else @spot
+  if steps.size <= turns { @stops = @stops[1..] + [@stops[0]] }
+}
+
+pub fn Keeper.inspect(self, edit land: Valley, day: Day) {
+  for spot in 0..cell_count {
+    if grid.is_within(@spot, spot, inspection_range) and edit land.cells[spot].site is some(place) {
+      place.inspect(day)
+    }
+  }
+}
+
+pub fn Keeper.scares(self, bear: Spot) -> Bool { grid.is_within(@spot, bear, scare_range) }
