@@ -1,7 +1,7 @@
 // The cub, who follows her mother when she feels like it, and remembers what she sees.
 import random { Rng }
 import ./calendar { Day }
-import ./grid { Direction, Spot }
+import ./grid { Spot }
 import ./memory { Chart }
 import ./routes
 import ./sight
@@ -87,10 +87,7 @@ fn distraction(land: Valley, mother: Spot) -> F64 {
 }
 
 fn romp(land: Valley, from: Spot, edit rng: Rng) -> Spot {
-  choices = Direction.all
-    .filter_map(direction => grid.neighbor(from, direction))
-    .filter(spot => land.cells[spot].turns_to_enter() is not none)
-  rng.choice(choices) else from
+  rng.choice(routes.open_neighbors(land, from)) else from
 }
 
 // She takes up to two steps, or she would never catch up.

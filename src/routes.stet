@@ -1,7 +1,7 @@
 // Finding the way from one spot to another.
 import graph
 import ./grid { Direction, Spot, cell_count }
-import ./valley { Valley }
+import ./valley { Cell, Valley }
 
 // Returns the steps to the goal that's cheapest to reach, without `start` itself. `cost` is the
 // price of stepping onto a spot, or none if that's impossible.
@@ -33,3 +33,24 @@ pub fn walk(land: Valley, start: Spot, goal: Spot, range: u8 = 0) -> List<Spot>?
     spot => land.cells[spot].turns_to_enter(),
   )
 }
+
+pub fn open_neighbors(land: Valley, spot: Spot) -> List<Spot> {
+  Direction.all
+    .filter_map(direction => grid.neighbor(spot, direction))
+    .filter(next => land.cells[next].turns_to_enter() is not none)
+}
+
+// Whether every site and the cabin can be reached from the den. For a fenced site, that means the
+// fence, which the keeper still visits.
+pub fn is_all_reachable(land: Valley) -> Bool {
+  reached = graph.reachable([land.den], spot => open_neighbors(land, spot))
+  grid
+    .spots_where(spot => is_destination(land.cells[spot]))
+    .all(spot => if land.cells[spot].is_fenced() {
+      open_neighbors(land, spot).any(outside => reached.has(outside))
+    } else {
+      reached.has(spot)
+    })
+}
+
+fn is_destination(cell: Cell) -> Bool { cell.ground is :cabin or cell.site is not none }

@@ -14,6 +14,8 @@ table cell_for(symbol: Char) -> Cell {
   '.'  => Cell { ground: :meadow }
   '+'  => Cell { ground: :trail }
   'C'  => Cell { ground: :cabin }
+  'X'  => Cell { ground: :trail, trunk_years: 2 }
+  '='  => Cell { ground: :river, trunk_years: 2 }
   'D'  => Cell { ground: :den }
   'T'  => Cell { ground: :forest }
   '~'  => Cell { ground: :river }

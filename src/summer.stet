@@ -6,7 +6,7 @@ import ./grid { Direction }
 import ./keeper { Keeper }
 import ./mother { Inheritance, Mother }
 import ./site { Food }
-import ./valley { Turns, Valley }
+import ./valley { Cell, Turns, Valley }
 
 pub type Action = walk(Direction) | eat | call | wait
 
@@ -22,6 +22,7 @@ pub type Refusal =
   | summer_is_over
   | mountain
   | fence
+  | fallen_tree
   | no_food_here
   | out_of_season(Food)
   | nothing_left
@@ -86,10 +87,13 @@ fn Summer.look_around(edit self) {
 
 fn Summer.walk(edit self, direction: Direction) -> Turns {
   target = grid.neighbor(@mother.spot, direction) else fail Refusal.mountain
-  if @land.cells[target].is_fenced() { fail Refusal.fence }
-  turns = @land.cells[target].turns_to_enter() else fail Refusal.mountain
+  turns = @land.cells[target].turns_to_enter() else fail obstacle(@land.cells[target])
   @mother.spot = target
   turns
+}
+
+fn obstacle(cell: Cell) -> Refusal {
+  if cell.is_fenced() { :fence } else if cell.has_trunk() { :fallen_tree } else { :mountain }
 }
 
 fn Summer.eat(edit self) -> Outcome {

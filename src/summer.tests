@@ -108,3 +108,10 @@ test "she won't raid under the keeper's nose, but he doesn't mind her eating wil
   wild.play(:eat)
   expect wild.land.cells[1].site?.protection == :open
 }
+
+test "a fallen tree stops her on a trail, and carries her over the river" {
+  var summer = summer_in(["D=X."])
+  summer.play(:walk(:east))
+  expect summer.turn == 1
+  expect summer.act(:walk(:east)) fails :fallen_tree
+}

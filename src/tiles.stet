@@ -66,6 +66,9 @@ fn site_tile(place: Site, day: Day) -> Tile {
 
 pub fn tile_for(cell: Cell, spot: Spot, day: Day) -> Tile {
   if cell.site is some(place) { return site_tile(place, day) }
+  if cell.has_trunk() {
+    return if cell.turns_to_enter() is none { trunk } else { bridge }
+  }
 
   // An uneven mix of each ground's two tiles keeps it from looking like wallpaper.
   ground_tile(cell.ground, spot * spot % 11 < 4)
@@ -99,6 +102,8 @@ pub fn remembered(memory: Memory, spot: Spot, days_ago: Int) -> Tile {
   }
 }
 
+const trunk = Tile { glyphs: "XX", ink: 0xe08a3c, paper: 0x3a1f0c, is_bold: true }
+const bridge = Tile { glyphs: "==", ink: 0xf0b070, paper: 0x2563a0, is_bold: true }
 const fence = Tile { glyphs: "##", ink: 0xb01818, paper: 0xc8c8c8, is_bold: true }
 pub const unknown = Tile { glyphs: "  ", ink: 0x000000, paper: 0x08080a }
 

@@ -18,12 +18,22 @@ pub table Ground | turns: Turns? {
 }
 
 // All that there is to see in one place.
-pub data Cell { ground: Ground, site: Site? = none }
+pub data Cell {
+  ground: Ground,
+  site: Site? = none,
+  // The years until a fallen tree here has rotted away, or 0 if there's none.
+  trunk_years: u8 = 0,
+}
+
+pub fn Cell.has_trunk(self) -> Bool { @trunk_years > 0 }
 
 pub fn Cell.is_fenced(self) -> Bool { @site is some(place) and place.protection is :fenced }
 
+// A trunk is a barrier on land, and a bridge over water.
 pub fn Cell.turns_to_enter(self) -> Turns? {
-  if @is_fenced() { none } else { @ground.turns }
+  if @is_fenced() { return none }
+  if not @has_trunk() { return @ground.turns }
+  if @ground is :river | :shallows { 1 } else { none }
 }
 
 pub data Valley { cells: [Cell; cell_count], den: Spot }

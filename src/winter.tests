@@ -1,3 +1,5 @@
+import ./grid { spot_at }
+import ./landscape
 import ./sketch { valley_of }
 
 test "farms always have a new crop, and wild sites usually do" {
@@ -10,4 +12,46 @@ test "farms always have a new crop, and wild sites usually do" {
   }
 
   expect 70 <= wild_crops <= 90
+}
+
+test "a tree falls across the trail, and the way round is slower" {
+  var land = valley_of(["D+++%", "^TTT^"])
+  expect try_to_fell(edit land, Fall { root: spot_at(2, 1), direction: :north })
+  expect land.cells[2].turns_to_enter() is none and land.cells[spot_at(2, 1)].ground is :trail
+  expect routes.walk(land, land.den, spot_at(4, 0))?.size == 6
+}
+
+test "no tree falls across the only way to food, or to the cabin" {
+  before = valley_of([each("D+++%", "D+++H", "D+++C"), "^^T^^"])
+  var land = copy before, rng = random.new(1)
+  fell_trees(edit land, 1, :trail, edit rng)
+  expect land == before
+}
+
+test "a tree that falls across the river is a bridge" {
+  var land = valley_of(["DT~~.%"]), rng = random.new(1)
+  pass(edit land, edit rng)
+  expect land.cells[..5].map(cell => cell.has_trunk()) == [false, false, true, true, false]
+  expect land.cells[..5].all(cell => cell.turns_to_enter() == 1)
+}
+
+test "a trunk rots away" {
+  var land = valley_of(["DX."]), rng = random.new(1)
+  pass(edit land, edit rng)
+  expect land.cells[1].turns_to_enter() is none
+  pass(edit land, edit rng)
+  expect land.cells[1].turns_to_enter() == 1
+}
+
+type Winters = Int where 1 <= it <= 8
+
+test "every winter changes the trails, and every site can still be reached" (
+  seed: u32,
+  winters: Winters,
+) {
+  var rng = random.new(seed)
+  var land = landscape.generate(edit rng)
+  for _ in 0..winters { pass(edit land, edit rng) }
+  expect land.cells.any(cell => cell.ground is :trail and cell.trunk_years == years_to_rot)
+  expect land.sites().all(spot => routes.walk(land, land.den, spot) is not none)
 }

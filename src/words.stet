@@ -16,8 +16,13 @@ pub const first_morning = "You wake hungry, with a new cub and what you remember
 pub fn name(year: Int) -> Str { names[(year - 1) % names.size] }
 
 pub fn waking(year: Int, has_new_fences: Bool) -> Text {
-  news = if has_new_fences { " You heard hammering in your sleep." } else { "" }
-  "You are {name(year)} now, with a cub of your own.{news}"
+  news = if has_new_fences {
+    "You dreamed of storms and hammering."
+  } else {
+    "You dreamed of storms."
+  }
+
+  "You are {name(year)} now, with a cub of your own. {news}"
 }
 
 pub fn cant_sleep(kilos: Int) -> Text { "You can only sleep in the den, with {kilos} kg of fat." }
@@ -26,6 +31,7 @@ pub fn refusal(reason: Refusal) -> Text {
   match reason {
     :summer_is_over => "The snow has come."
     :mountain => "It's too steep that way."
+    :fallen_tree => "A fallen tree. The cub could never climb it."
     :fence => "A fence. It stings your nose."
     :keeper_is_near => "The keeper is too close. You don't dare."
     :no_food_here => "There's nothing to eat here."
