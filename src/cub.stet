@@ -19,9 +19,9 @@ pub type Mood = curious | obedient(u8) | playing(u8)
 
 // `sight_range` is how far she takes in her surroundings.
 pub table Attention | sight_range: u8 {
-  following         | 3
+  following         | 2
   playing           | 1
-  hurrying          | 1
+  hurrying          | 0
 }
 
 pub type Cub {
@@ -68,7 +68,7 @@ pub fn Cub.move(edit self, land: Valley, mother: Spot, edit rng: Rng) {
     :obedient(left) => if left > 0 { Mood.obedient(left - 1) } else { Mood.curious }
     :playing(left) => if left > 0 { Mood.playing(left - 1) } else { Mood.curious }
     :curious => if @attention(mother) is :following and rng.chance(distraction(land, mother)) {
-      Mood.playing(u8(rng.between(3, 7)))
+      Mood.playing(u8(rng.between(6, 14)))
     } else {
       Mood.curious
     }
@@ -83,7 +83,7 @@ pub fn Cub.move(edit self, land: Valley, mother: Spot, edit rng: Rng) {
 
 // The chance that she runs off to play. A feeding place is full of things to chase.
 fn distraction(land: Valley, mother: Spot) -> F64 {
-  if land.cells[mother].site is none { 0.06 } else { 0.5 }
+  if land.cells[mother].site is none { 0.05 } else { 0.5 }
 }
 
 fn romp(land: Valley, from: Spot, edit rng: Rng) -> Spot {

@@ -5,9 +5,9 @@ const strip = ["D..............."]
 
 fn cub_who_is(mood: Mood) -> Cub { Cub { ..Cub.newborn(spot_at(0, 0)), mood } }
 
-test "she sees three cells while following, and one while playing or hurrying" {
+test "she sees two cells around while following, one while playing, and none while hurrying" {
   (mood, mother, cells_seen) =
-    each((Mood.curious, 3, 4), (Mood.playing(2), 1, 2), (Mood.curious, 4, 2))
+    each((Mood.curious, 3, 3), (Mood.playing(2), 1, 2), (Mood.curious, 4, 1))
   var young = cub_who_is(mood)
   young.look(valley_of(strip), spot_at(mother, 0), 1)
   expect young.map.memories[..16].count(memory => memory is not none) == cells_seen

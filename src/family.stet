@@ -48,7 +48,7 @@ fn retrace_walk(edit map: Chart, land: Valley, kind: Kind, day: Day) {
 pub fn Family.year(self) -> Int { @ancestors.size + 1 }
 
 // The winters grow harder for the first few years, as the family comes to know the valley.
-pub fn Family.fat_for_den(self) -> Int { 60 + 10 * min(@ancestors.size, 6) }
+pub fn Family.fat_for_den(self) -> Int { 80 + 10 * min(@ancestors.size, 7) }
 
 // What she would need if the snow fell now.
 pub fn Family.fat_needed(self) -> Int {

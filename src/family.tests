@@ -16,9 +16,9 @@ test "the first bear knows berries, and the way to some berries and fish" (seed:
   expect bear.skills == Set.of([Food.berries])
 }
 
-test "she needs 60 kg in the den, and 80 anywhere else" {
+test "she needs 80 kg in the den, and 100 anywhere else" {
   (fat, is_home, survives) =
-    each((59, true, false), (60, true, true), (79, false, false), (80, false, true))
+    each((79, true, false), (80, true, true), (99, false, false), (100, false, true))
   var family = family_in(["D."], fat: fat)
   if not is_home { family.play([:walk(:east)]) }
   expect not family.has_died_out()
@@ -27,7 +27,7 @@ test "she needs 60 kg in the den, and 80 anywhere else" {
 }
 
 test "the daughter starts with what the cub saw and watched, and no more" {
-  var family = family_in(["%.DY...H"], fat: 94)
+  var family = family_in(["%.DY..H"], fat: 112)
   family.play([:walk(:east)])
   family.wait_until(21)
   family.play([:call, :eat, :walk(:west)])
@@ -38,7 +38,7 @@ test "the daughter starts with what the cub saw and watched, and no more" {
   daughter = family.summer.mother
   expect daughter.inherited == last_summer.cub.map and daughter.inherited != last_summer.mother.seen
   expect daughter.skills == Set.of([Food.honey])
-  expect daughter.fat == 10 and family.year() == 2 and family.fat_for_den() == 70
+  expect daughter.fat == 10 and family.year() == 2 and family.fat_for_den() == 90
 
   // She remembers the bee tree with a meal gone, whatever it has grown since.
   expect daughter.inherited.memories[3]?.cell.site?.meals == 3
@@ -60,7 +60,7 @@ test "a place is forgotten if one mother doesn't take her cub there" {
 
 // The keeper is beside the near hive on days 13, 37 and so on, and passes the other one on his way.
 fn family_after_raid(meals: Int, day: Int) -> Family {
-  var family = family_in(["DH" + ".".repeat(37) + "C", "^".repeat(20) + "H"], fat: 60)
+  var family = family_in(["DH" + ".".repeat(37) + "C", "^".repeat(20) + "H"], fat: 80)
   family.play([:walk(:east)])
   family.wait_until(3 * (day - 1))
   for _ in 0..meals { family.play([:eat]) }

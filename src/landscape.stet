@@ -12,15 +12,15 @@ const first_open_column = 27
 
 table site_count(kind: Kind) -> Int {
   :bee_tree    => 1
-  :berry_patch => 8
-  :fish_run    => 4
+  :berry_patch => 6
+  :fish_run    => 3
   :beehive     => 4
   :garden      => 1
   :pond        => 1
 }
 
 pub fn generate(edit rng: Rng) -> Valley {
-  den = spot_at(rng.between(11, 17), if rng.chance(0.5) { 2 } else { height - 3 })
+  den = spot_at(rng.between(15, 21), if rng.chance(0.5) { 2 } else { height - 3 })
   var land = Valley { cells: [Cell { ground: :meadow }; cell_count], den }
   lay_ground(edit land, edit rng)
   lay_river(edit land, edit rng)

@@ -6,7 +6,7 @@ import ./sight
 import ./site { Food }
 import ./valley { Valley }
 
-const sight_range = 4
+const sight_range = 3
 
 // Without the skill for a food, she wastes most of each meal until she has worked it out.
 pub const fumbles_to_learn = 4

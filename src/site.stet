@@ -3,17 +3,17 @@ import ./calendar { Day }
 
 // `kilos` is the fat from one meal.
 pub table Food | first_day: Day | last_day: Day | kilos: u8 {
-  honey        | 8              | 38            | 6
-  berries      | 30             | 62            | 3
-  fish         | 58             | 84            | 4
+  honey        | 8              | 35            | 8
+  berries      | 15             | 48            | 3
+  fish         | 55             | 80            | 4
 }
 
 pub fn Food.is_in_season(self, day: Day) -> Bool { @first_day <= day <= @last_day }
 
 pub table Kind | food: Food | is_farmed: Bool | full_crop: u8 | title: Str {
   bee_tree     | :honey     | false           | 4             | "bee tree"
-  berry_patch  | :berries   | false           | 5             | "berry patch"
-  fish_run     | :fish      | false           | 5             | "fish run"
+  berry_patch  | :berries   | false           | 7             | "berry patch"
+  fish_run     | :fish      | false           | 7             | "fish run"
   beehive      | :honey     | true            | 4             | "beehive"
   garden       | :berries   | true            | 8             | "berry garden"
   pond         | :fish      | true            | 8             | "trout pond"

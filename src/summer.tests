@@ -33,7 +33,7 @@ fn Summer.wait_until(edit self, day: Day) {
 }
 
 test "each food can be eaten from the first day of its season to the last" {
-  (picture, first, last, kilos) = each(("DY", 8, 38, 6), ("D%", 30, 62, 3), ("Df", 58, 84, 4))
+  (picture, first, last, kilos) = each(("DY", 8, 35, 8), ("D%", 15, 48, 3), ("Df", 55, 80, 4))
   var summer = summer_in([picture])
   summer.play(:walk(:east))
   summer.wait_until(first - 1)
@@ -52,18 +52,18 @@ test "a site runs out" {
   expect summer.act(:eat) fails :no_food_here
   summer.play(:walk(:east))
   summer.wait_until(30)
-  for _ in 0..5 { summer.play(:eat) }
+  for _ in 0..7 { summer.play(:eat) }
   expect summer.act(:eat) fails :nothing_left
-  expect summer.mother.fat == 15
+  expect summer.mother.fat == 21
 }
 
 test "what only the mother saw isn't on the cub's map" {
-  var summer = summer_in(["D...H"])
+  var summer = summer_in(["D..H"])
   summer.play(:wait)
-  expect summer.mother.seen.memories[4] is not none and summer.cub.map.memories[4] is none
+  expect summer.mother.seen.memories[3] is not none and summer.cub.map.memories[3] is none
   summer.play(:walk(:east))
   summer.play(:walk(:east))
-  expect summer.cub.map.memories[4]?.cell == summer.land.cells[4]
+  expect summer.cub.map.memories[3]?.cell == summer.land.cells[3]
 }
 
 test "the cub learns the one skill that she watches being used" {

@@ -45,15 +45,15 @@ test "a site says when to come back, and Space eats" {
   expect early.contains("A bee tree. Come back on day 8.")
   ripe = press(edit state, ".".repeat(20) + " ")
   expect ripe.contains("3 meals left")
-    and ripe.contains("6/60 kg")
-    and ripe.contains("honey until day 38")
+    and ripe.contains("8/80 kg")
+    and ripe.contains("honey until day 35")
 }
 
 test "the map shows what she sees or has seen, and nothing else" {
   var state = app_in(["Y.D.........H"])
   start = press(edit state, "")
   expect start.contains("Y ") and not start.contains(",H")
-  later = press(edit state, "dddddd")
+  later = press(edit state, "ddddddd")
   expect later.contains("Y ") and later.contains(",H")
 
   // Honey is in season now, but she remembers the tree as it was.
@@ -62,7 +62,7 @@ test "the map shows what she sees or has seen, and nothing else" {
 }
 
 test "Tab switches between the two maps, and takes no time" {
-  var state = app_in(["D...Y"])
+  var state = app_in(["D..Y"])
   expect not map_in(press(edit state, "\t")).contains("Y")
   expect map_in(press(edit state, "\t")).contains("Y") and state.family.summer.turn == 0
 }
@@ -85,14 +85,14 @@ test "the screen says what the cub has learned" {
 }
 
 test "z sleeps only in the den, and only with enough fat" {
-  (fat, keys) = each((59, "z"), (100, "dz"))
+  (fat, keys) = each((79, "z"), (100, "dz"))
   var state = app_in(["D."], fat)
-  expect press(edit state, keys).contains("You can only sleep in the den, with 60 kg of fat.")
+  expect press(edit state, keys).contains("You can only sleep in the den, with 80 kg of fat.")
   expect state.family.summer.day() == 1
 }
 
 test "winter shows the cub's map, and Enter wakes her with it" {
-  var state = app_in(["D.........Y"], fat: 60)
+  var state = app_in(["D.........Y"], fat: 80)
   _ = press(edit state, "dc".repeat(10) + "a".repeat(10))
   winter = press(edit state, "z.. dd")
   expect winter.contains("Ursa curls round her cub in the den") and map_in(winter).contains("Y")
@@ -100,21 +100,21 @@ test "winter shows the cub's map, and Enter wakes her with it" {
 
   spring = press(edit state, "\r")
   expect spring.contains("Sedge, year 2")
-    and spring.contains("0/70 kg")
+    and spring.contains("0/90 kg")
     and spring.contains("Knows: nothing")
   expect map_in(spring).contains("Y") and not map_in(press(edit state, "\t")).contains("Y")
 }
 
 test "a thin bear ends the family, and Enter starts another" {
-  var state = app_in(["D."], fat: 60)
+  var state = app_in(["D."], fat: 80)
   ending = press(edit state, "z\rd" + ".".repeat(270))
-  expect ending.contains("In a cold scrape, Sedge needs 90 kg of fat, and has only 0.")
-  expect ending.contains("The family lasted 2 summers") and ending.contains("   1  Ursa      60 kg")
+  expect ending.contains("In a cold scrape, Sedge needs 110 kg of fat, and has only 0.")
+  expect ending.contains("The family lasted 2 summers") and ending.contains("   1  Ursa      80 kg")
   expect press(edit state, "\r").contains("Ursa, year 1") and state.seed == 2
 }
 
 test "a raid shows its damage, then stakes, and next year a fence" {
-  var state = app_in(["DH" + ".".repeat(37) + "C"], fat: 60)
+  var state = app_in(["DH" + ".".repeat(37) + "C"], fat: 80)
   raid = press(edit state, "d" + ".".repeat(26) + " ")
   expect raid.contains("Damage shows for 5 days.") and not raid.contains("@")
   expect press(edit state, "cdd").contains("H!")

@@ -23,7 +23,7 @@ pub fn pass(edit land: Valley, edit rng: Rng) {
   }
 
   // The storms fell just the trees that a bear would notice.
-  fell_trees(edit land, 4, :trail, edit rng)
+  fell_trees(edit land, 3, :trail, edit rng)
   fell_trees(edit land, 1, :river, edit rng)
 }
 
