@@ -3,7 +3,16 @@ import ./family { Family }
 import ./summer { Action }
 import ./words
 
-pub data App { seed: u32, family: Family, message: Text = "", is_showing_cubs_map: Bool = false }
+// What stands between the player and the game.
+pub type Prompt = help | confirm_quit
+
+pub data App {
+  seed: u32,
+  family: Family,
+  message: Text = "",
+  is_showing_cubs_map: Bool = false,
+  prompt: Prompt? = none,
+}
 
 pub fn App.new(seed: u32) -> App {
   App { seed, family: Family.new(seed), message: words.first_morning }

@@ -4,6 +4,7 @@ import ./app { App }
 import ./calendar { summer_days }
 import ./family { Family }
 import ./grid
+import ./help
 import ./map_view
 import ./site { Food }
 import ./summer { Summer }
@@ -31,12 +32,24 @@ pub fn draw(edit frame: Frame, state: App) {
   }
 
   var page = Frame.new((columns, rows))
-  if state.family.has_died_out() {
+  if state.prompt == :help {
+    help.draw(edit page)
+    draw_keys(edit page, "Press a key to play. ? brings this page back.")
+  } else if state.family.has_died_out() {
     draw_ending(edit page, state)
   } else if state.family.summer.is_over() {
     draw_winter(edit page, state.family)
   } else {
     draw_summer(edit page, state)
+  }
+
+  if state.prompt == :confirm_quit {
+    page.put(
+      0,
+      rows - 1,
+      "Quit, and lose this family? y quits, any other key goes on.".pad_end(columns),
+      warning,
+    )
   }
 
   frame.put_frame((frame.columns - columns) / 2, (frame.rows - rows) / 2, page)
@@ -71,7 +84,7 @@ fn draw_summer(edit page: Frame, state: App) {
   draw_cub_status(edit page, season, state.is_showing_cubs_map)
   page.put(0, below_map + 1, state.message, strong)
   page.put(0, below_map + 2, words.hint(state.family), plain)
-  draw_keys(edit page, "arrows walk  space eat  c call  . wait  tab cub's map  q quit")
+  draw_keys(edit page, "arrows walk  space eat  c call  . wait  tab cub's map  ? help  q quit")
 }
 
 fn draw_fat(edit page: Frame, family: Family) {

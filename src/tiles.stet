@@ -104,7 +104,7 @@ pub fn remembered(memory: Memory, spot: Spot, days_ago: Int) -> Tile {
 
 const trunk = Tile { glyphs: "XX", ink: 0xe08a3c, paper: 0x3a1f0c, is_bold: true }
 const bridge = Tile { glyphs: "==", ink: 0xf0b070, paper: 0x2563a0, is_bold: true }
-const fence = Tile { glyphs: "##", ink: 0xb01818, paper: 0xc8c8c8, is_bold: true }
+pub const fence = Tile { glyphs: "##", ink: 0xb01818, paper: 0xc8c8c8, is_bold: true }
 pub const unknown = Tile { glyphs: "  ", ink: 0x000000, paper: 0x08080a }
 
 // She takes up just the right half of a cell, so that she doesn't hide what's there.

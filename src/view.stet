@@ -28,10 +28,21 @@ pub fn show(edit state: App) {
 }
 
 fn handle_key(edit state: App, key: Key) {
-  if key is :char('q') { return ui.quit() }
+  match state.prompt.take() {
+    some(:confirm_quit) => if key is :char('y') { ui.quit() }
+    some(:help) => if key is :char('q') { state.prompt = :confirm_quit }
+    none => play(edit state, key)
+  }
+}
 
-  // Only Enter leaves the winter, so that a key that's held down doesn't skip it.
-  if state.family.summer.is_over() {
+fn play(edit state: App, key: Key) {
+  if key is :char('q') {
+    // It's beside the keys for walking, and there's no saved game to go back to.
+    state.prompt = :confirm_quit
+  } else if key is :char('?') {
+    state.prompt = :help
+  } else if state.family.summer.is_over() {
+    // Only Enter leaves the winter, so that a key that's held down doesn't skip it.
     if key is :enter { state.leave_winter() }
   } else if action_for(key) is some(action) {
     state.act(action)

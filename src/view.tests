@@ -123,3 +123,17 @@ test "a raid shows its damage, then stakes, and next year a fence" {
   spring = press(edit state, "aaaz\r")
   expect spring.contains("hammering") and spring.contains("H#")
 }
+
+test "? shows the help, and the key that closes it does nothing else" {
+  var state = App.new(1)
+  expect press(edit state, "?").contains("HH farm beehive, 8 kg")
+  expect press(edit state, "d").contains("Day 1/90") and state.family.summer.turn == 0
+}
+
+test "q asks before it quits" {
+  (keys, quits) = each(("q", false), ("qq", false), ("qny", false), ("qy", true), ("?qy", true))
+  var state = App.new(1), session = ui.Session.new((80, 24))
+  session.send_keys(keys)
+  _ = session.render((edit provider) => with ui.View = edit provider { show(edit state) })
+  expect session.has_quit() == quits
+}

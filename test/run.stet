@@ -1,6 +1,4 @@
 // Types into the built program, PROGRAM, on a terminal of its own, and checks what it draws.
-//
-// Keep this to starting, a key or two and quitting. Test whole screens with a ui.Session.
 import exec
 import net
 import settings
@@ -28,10 +26,16 @@ fn main() {
   :started(child) = exec.start(program, options) else panic("it didn't start")
   terminal = Exec.stream(child, :input) else panic("it has no terminal")
   var screen = tui.Pane.new(80, 24, 0)
+  wait_for(terminal, edit screen, "What the Cub Saw")
+  terminal.add(" ".bytes)
   wait_for(terminal, edit screen, "Day 1/90")
   terminal.add("...".bytes)
   wait_for(terminal, edit screen, "Day 2/90")
-  terminal.add("q".bytes)
+
+  // A whole summer, typed faster than anyone could.
+  terminal.add(".".repeat(270).bytes)
+  wait_for(terminal, edit screen, "The family lasted 1 summer")
+  terminal.add("qy".bytes)
 
   // Read to the end, since it can't end while the terminal's buffer is full.
   while tasks.limit_waits(10s, () => terminal.next()) is not none {}
