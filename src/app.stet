@@ -19,7 +19,11 @@ pub fn App.new(seed: u32) -> App {
 }
 
 pub fn App.act(edit self, action: Action) {
+  was_playing = @family.summer.cub.mood is :playing(_)
   @message = words.outcome(@family.summer.act(action)) catch refusal { words.refusal(refusal) }
+  if @message.is_empty() and not was_playing and @family.summer.cub.mood is :playing(_) {
+    @message = words.cub_runs_off(@family.summer.turn)
+  }
 }
 
 // Waits out the summer. It's refused when that would be fatal, since it can't be undone.

@@ -17,14 +17,14 @@ pub fn Tile.style(self) -> Style {
 }
 
 table ground_tile(ground: Ground, is_alternate: Bool) -> Tile {
-  :meadow   | false => Tile { glyphs: ". ", ink: 0x9cc46a, paper: 0x47702f }
-  :meadow   | true  => Tile { glyphs: " ,", ink: 0x9cc46a, paper: 0x47702f }
-  :forest   | false => Tile { glyphs: "♠ ", ink: 0x4fa35a, paper: 0x173d22 }
-  :forest   | true  => Tile { glyphs: " ♠", ink: 0x3c8a50, paper: 0x173d22 }
+  :meadow   | false => Tile { glyphs: ". ", ink: 0x9cc46a, paper: 0x4c7c1a }
+  :meadow   | true  => Tile { glyphs: " ,", ink: 0x9cc46a, paper: 0x4c7c1a }
+  :forest   | false => Tile { glyphs: "♠ ", ink: 0x4fa35a, paper: 0x0c4814 }
+  :forest   | true  => Tile { glyphs: " ♠", ink: 0x3c8a50, paper: 0x0c4814 }
   :river    | false => Tile { glyphs: "~ ", ink: 0x9fd4f5, paper: 0x2563a0 }
   :river    | true  => Tile { glyphs: " ~", ink: 0x9fd4f5, paper: 0x2563a0 }
   :shallows | _     => Tile { glyphs: "::", ink: 0xd8ecf5, paper: 0x5590b5 }
-  :trail    | _     => Tile { glyphs: "··", ink: 0xd6b98a, paper: 0x7a6240 }
+  :trail    | _     => Tile { glyphs: "··", ink: 0xd6b98a, paper: 0x84602a }
   :cabin    | _     => Tile { glyphs: "[]", ink: 0xffffff, paper: 0x9c3d2e, is_bold: true }
   :rock     | _     => Tile { glyphs: "/\\", ink: 0xa9adb5, paper: 0x50535c }
   :den      | _     => Tile { glyphs: "()", ink: 0xffe2b0, paper: 0x5a3a1e, is_bold: true }
@@ -34,8 +34,8 @@ table ground_tile(ground: Ground, is_alternate: Bool) -> Tile {
 pub table ripe_tile(kind: Kind) -> Tile {
   :bee_tree    => Tile { glyphs: "YY", ink: 0x3a2600, paper: 0xffcf33, is_bold: true }
   :beehive     => Tile { glyphs: "HH", ink: 0x3a2600, paper: 0xffcf33, is_bold: true }
-  :berry_patch => Tile { glyphs: "%%", ink: 0xffffff, paper: 0xd0306e, is_bold: true }
-  :garden      => Tile { glyphs: "&&", ink: 0xffffff, paper: 0xd0306e, is_bold: true }
+  :berry_patch => Tile { glyphs: "%%", ink: 0x30061a, paper: 0xff5c9a, is_bold: true }
+  :garden      => Tile { glyphs: "&&", ink: 0x30061a, paper: 0xff5c9a, is_bold: true }
   :fish_run    => Tile { glyphs: ">>", ink: 0x06283d, paper: 0x6ff0e6, is_bold: true }
   :pond        => Tile { glyphs: "OO", ink: 0x06283d, paper: 0x6ff0e6, is_bold: true }
 }
@@ -86,18 +86,21 @@ fn blend(from: u32, to: u32, percent: Int) -> u32 {
   mixed
 }
 
-// A memory fades as it ages, but stays legible. Food is remembered more vividly than ground.
+const faded_ink = 0xa08c6c
+const faded_paper = 0x261e16
+
+// A memory fades to sepia as it ages, but stays legible. Food and home stay the most vivid.
 pub fn remembered(memory: Memory, spot: Spot, days_ago: Int) -> Tile {
   tile = tile_for(memory.cell, spot, memory.day)
-  fading = 40 + days_ago / 5
-  if memory.cell.site is not none {
-    return Tile { ..tile, paper: blend(tile.paper, 0x1a1612, fading / 2), is_bold: false }
+  percent = 30 + days_ago / 3
+  if memory.cell.site is not none or memory.cell.ground is :den {
+    return Tile { ..tile, paper: blend(tile.paper, faded_paper, percent / 2), is_bold: false }
   }
 
   Tile {
     glyphs: tile.glyphs,
-    ink: blend(tile.ink, 0x80705a, fading),
-    paper: blend(tile.paper, 0x1a1612, fading),
+    ink: blend(tile.ink, faded_ink, percent),
+    paper: blend(tile.paper, faded_paper, percent),
     is_dim: true,
   }
 }

@@ -70,9 +70,11 @@ test "Tab switches between the two maps, and takes no time" {
 test "the screen says when the cub is playing, and c calls her" {
   var state = app_in(["D%"])
   _ = press(edit state, "d")
-  while not press(edit state, ".").contains("Cub is playing") {
+  while not press(edit state, ".").contains("The cub runs off") {
     expect not state.family.summer.is_over()
   }
+
+  expect press(edit state, ".").contains("Cub is playing")
 
   expect press(edit state, "c").contains("Cub is watching you")
 }

@@ -1,5 +1,5 @@
 // What the game says to the player.
-import ./calendar { Day }
+import ./calendar { Day, Turn }
 import ./cub { Attention }
 import ./family { Family, Life, rough_den_kilos }
 import ./mother { fumbled_kilos }
@@ -10,6 +10,8 @@ import ./summer { Outcome, Refusal }
 const snow_warning_day = 78
 
 const names = ["Ursa", "Sedge", "Moss", "Wren", "Fern", "Hazel", "Tansy", "Rowan", "Ivy", "Alder"]
+
+const playthings = ["a butterfly", "a frog", "a pine cone", "a grasshopper", "her own shadow"]
 
 pub const first_morning = "You wake hungry, with a new cub and what you remember from being one."
 
@@ -23,6 +25,10 @@ pub fn waking(year: Int, has_new_fences: Bool) -> Text {
   }
 
   "You are {name(year)} now, with a cub of your own. {news}"
+}
+
+pub fn cub_runs_off(turn: Turn) -> Text {
+  "The cub runs off after {playthings[turn % playthings.size]}."
 }
 
 pub fn cant_sleep(kilos: Int) -> Text { "You can only sleep in the den, with {kilos} kg of fat." }
