@@ -46,6 +46,11 @@ pub fn Cub.attention(self, mother: Spot) -> Attention {
 }
 
 pub fn Cub.is_watching(self, land: Valley, mother: Spot) -> Bool {
+  // A cub who's at play, or more than three cells away, is never counted as watching.
+  claim if result {
+    @mood is not :playing(_) and grid.is_within(@spot, mother, 3)
+  }
+
   @attention(mother) is :following and sight.can_see(land, @spot, close_range, mother)
 }
 

@@ -71,6 +71,9 @@ pub fn Family.life(self) -> Life {
 // start.
 pub fn Family.next_generation(edit self) {
   require @summer.is_over(), @is_fat_enough()
+  claim @summer.mother.inherited == old @summer.cub.map
+  claim @summer.mother.skills == old @summer.cub.skills
+  claim @summer.has_new_cub()
 
   inheritance = Inheritance {
     map: @summer.cub.map,

@@ -2,9 +2,11 @@
 import random { Rng }
 import ./calendar { Day, Turn, summer_turns }
 import ./cub { Cub }
-import ./grid { Direction }
+import ./grid { Direction, Spot }
 import ./keeper { Keeper }
+import ./memory { is_after_look }
 import ./mother { Inheritance, Mother }
+import ./sight
 import ./site { Food }
 import ./valley { Cell, Turns, Valley }
 
@@ -38,6 +40,10 @@ pub type Summer {
 }
 
 pub fn Summer.new(land: Valley, inheritance: Inheritance, take rng: Rng) -> Summer {
+  claim result.land == land
+  claim result.mother.inherited == inheritance.map and result.mother.skills == inheritance.skills
+  claim result.has_new_cub()
+
   var summer = Summer {
     land,
     turn: 0,
@@ -57,7 +63,56 @@ pub fn Summer.is_over(self) -> Bool { @turn == summer_turns }
 
 pub fn Summer.is_in_den(self) -> Bool { @mother.spot == @land.den }
 
+// The cub has no skills, and knows only what she can see from where she is.
+pub spec fn Summer.has_new_cub(self) -> Bool {
+  @cub.skills.is_empty() and every spot: Spot {
+    @cub.map.memories[spot]
+      == if sight.can_see(@land, @cub.spot, @cubs_range(), spot) {
+        some(memory.Memory { cell: @land.cells[spot], day: @day() })
+      } else {
+        none
+      }
+  }
+}
+
+spec fn Summer.cubs_range(self) -> u8 { @cub.attention(@mother.spot).sight_range }
+
+// The mother is standing on a meal of this food, in its season.
+spec fn Summer.is_at_meal(self, food: Food) -> Bool {
+  @land.cells[@mother.spot].site is some(place)
+    and place.kind.food == food
+    and place.meals > 0
+    and food.first_day <= @day() <= food.last_day
+}
+
+// If the mother ate now, she would use this skill with her cub watching.
+spec fn Summer.would_teach(self, food: Food) -> Bool {
+  @is_at_meal(food) and @mother.skills.has(food) and @cub.is_watching(@land, @mother.spot)
+}
+
+// Nothing else changes a summer.
 pub fn Summer.act(edit self, action: Action) -> Outcome {
+  claim if fails { identical(self, old self) }
+
+  // The cub's map gains just what she can see afterward, and her mother's never changes.
+  claim if succeeds {
+    is_after_look(@cub.map, old @cub.map, @land, @cub.spot, @cubs_range(), @day())
+  }
+
+  claim @mother.inherited == old @mother.inherited
+
+  // The cub learns a skill exactly when she watches it being used, and never forgets one.
+  claim if succeeds {
+    every food: Food {
+      @cub.skills.has(food)
+        == ((old @cub.skills).has(food) or (action is :eat and (old self).would_teach(food)))
+    }
+  }
+
+  // Fat comes only from a meal.
+  claim @mother.fat == old @mother.fat
+    or (action is :eat and Food.all.any(food => (old self).is_at_meal(food)))
+
   if @is_over() { fail Refusal.summer_is_over }
   var turns: Turns = 1, outcome = Outcome.time_passed
   match action {
@@ -98,19 +153,22 @@ fn obstacle(cell: Cell) -> Refusal {
 
 fn Summer.eat(edit self) -> Outcome {
   day = @day()
-  edit place = @land.cells[@mother.spot].site else fail Refusal.no_food_here
+  here = @mother.spot
+  var place = @land.cells[here].site else fail Refusal.no_food_here
   food = place.kind.food
   if not food.is_in_season(day) { fail Refusal.out_of_season(food) }
   if place.meals == 0 { fail Refusal.nothing_left }
-  if place.kind.is_farmed and @keeper is some(person) and person.scares(@mother.spot) {
+  if place.kind.is_farmed and @keeper is some(person) and person.scares(here) {
     fail Refusal.keeper_is_near
   }
 
-  is_skilled = @mother.skills.has(food)
-  place.take_meal(day, is_clumsy: not is_skilled)
-
   // A fumble isn't a use of the skill, so it teaches the cub nothing.
+  is_skilled = @mother.skills.has(food)
+  has_taught = is_skilled and @cub.attend_lesson(@land, here, food)
+  place.take_meal(day, is_clumsy: not is_skilled)
+  @land.cells[here].site = place
+
   if not is_skilled { return :fumbled(food, @mother.fumble(food)) }
   @mother.fat += food.kilos
-  if @cub.attend_lesson(@land, @mother.spot, food) { :taught(food) } else { :ate(food) }
+  if has_taught { :taught(food) } else { :ate(food) }
 }
