@@ -74,6 +74,7 @@ pub fn Family.next_generation(edit self) {
   claim @summer.mother.inherited == old @summer.cub.map
   claim @summer.mother.skills == old @summer.cub.skills
   claim @summer.has_new_cub()
+  claim winter.has_fenced_the_staked(old @summer.land, @summer.land)
 
   inheritance = Inheritance {
     map: @summer.cub.map,

@@ -2,7 +2,8 @@
 import ./calendar { Day }
 import ./grid { Spot, cell_count }
 import ./routes
-import ./valley { Turns, Valley }
+import ./site { Protection }
+import ./valley { Cell, Turns, Valley }
 
 // He only notices damage from this near.
 pub const inspection_range = 1
@@ -35,7 +36,18 @@ pub fn Keeper.walk(edit self, land: Valley, turns: Turns) {
   if steps.size <= turns { @stops = @stops[1..] + [@stops[0]] }
 }
 
+// The cell is staked out if he has found damage there. Otherwise its protection is as it was.
+pub spec fn Keeper.has_inspected(self, spot: Spot, before: Cell, after: Cell, day: Day) -> Bool {
+  is_found =
+    before.protection() is :open and after.shows_damage(day) and grid.is_within(@spot, spot, 1)
+  after.protection() == if is_found { Protection.staked } else { before.protection() }
+}
+
 pub fn Keeper.inspect(self, edit land: Valley, day: Day) {
+  claim every spot: Spot {
+    @has_inspected(spot, (old land).cells[spot], land.cells[spot], day)
+  }
+
   for spot in 0..cell_count {
     if grid.is_within(@spot, spot, inspection_range) and edit land.cells[spot].site is some(place) {
       place.inspect(day)

@@ -34,6 +34,11 @@ pub type Site {
   pub readonly clean_from: Size = 0,
   pub readonly protection: Protection = :open,
 }
+  claim @meals <= @kind.full_crop
+  // People take no interest in wild food.
+  claim @kind.is_farmed or (@protection is :open and @clean_from == 0)
+  // A site whose crop is untouched shows no damage, and isn't staked out.
+  claim if @meals == @kind.full_crop { @clean_from == 0 and @protection is not :staked }
 
 pub fn Site.new(kind: Kind) -> Site { Site { kind, meals: kind.full_crop } }
 

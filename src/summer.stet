@@ -109,6 +109,17 @@ pub fn Summer.act(edit self, action: Action) -> Outcome {
     }
   }
 
+  // A site is staked out exactly when the keeper is beside it while it shows damage.
+  claim if succeeds {
+    every spot: Spot {
+      if @keeper is some(person) {
+        person.has_inspected(spot, (old @land).cells[spot], @land.cells[spot], @day())
+      } else {
+        @land.cells[spot].protection() == (old @land).cells[spot].protection()
+      }
+    }
+  }
+
   // Fat comes only from a meal.
   claim @mother.fat == old @mother.fat
     or (action is :eat and Food.all.any(food => (old self).is_at_meal(food)))

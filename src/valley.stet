@@ -1,6 +1,7 @@
 // The valley as it really is.
+import ./calendar { Day }
 import ./grid { Spot, cell_count }
-import ./site { Site }
+import ./site { Protection, Site }
 
 // How many turns something takes.
 pub type Turns = Int where 1 <= it <= 3
@@ -26,6 +27,14 @@ pub data Cell {
 }
 
 pub fn Cell.has_trunk(self) -> Bool { @trunk_years > 0 }
+
+pub spec fn Cell.protection(self) -> Protection {
+  if @site is some(place) { place.protection } else { :open }
+}
+
+pub spec fn Cell.shows_damage(self, day: Day) -> Bool {
+  @site is some(place) and day < place.clean_from
+}
 
 pub fn Cell.is_fenced(self) -> Bool { @site is some(place) and place.protection is :fenced }
 

@@ -2,6 +2,7 @@
 import random { Rng }
 import ./grid { Direction, Spot, cell_count }
 import ./routes
+import ./site { Protection }
 import ./valley { Cell, Ground, Valley }
 
 // Wild food can't be counted on, so it pays to know more than one place.
@@ -13,7 +14,17 @@ const years_to_rot = 4
 // A tree that stands at `root`, and the way that it would fall.
 data Fall { root: Spot, direction: Direction }
 
+// Just the sites that were staked out or fenced are now fenced, and nothing is staked out.
+pub spec fn has_fenced_the_staked(before: Valley, after: Valley) -> Bool {
+  every spot: Spot {
+    after.cells[spot].protection()
+      == if before.cells[spot].protection() is :open { Protection.open } else { Protection.fenced }
+  }
+}
+
 pub fn pass(edit land: Valley, edit rng: Rng) {
+  claim has_fenced_the_staked(old land, land)
+
   for spot in 0..cell_count {
     edit cell = land.cells[spot]
     if cell.has_trunk() { cell.trunk_years -= 1 }
@@ -29,6 +40,8 @@ pub fn pass(edit land: Valley, edit rng: Rng) {
 
 // Fells up to `count` trees that stand beside this kind of ground, so that they lie across it.
 fn fell_trees(edit land: Valley, count: Size, across: Ground, edit rng: Rng) {
+  claim every spot: Spot { land.cells[spot].site == (old land).cells[spot].site }
+
   var falls = List<Fall>()
   for root in grid.spots_where(spot => land.cells[spot].ground is :forest) {
     for direction in Direction.all {
@@ -48,6 +61,8 @@ fn fell_trees(edit land: Valley, count: Size, across: Ground, edit rng: Rng) {
 
 // The tree stays up if it would shut anybody out of anywhere that matters.
 fn try_to_fell(edit land: Valley, fall: Fall) -> Bool {
+  claim every spot: Spot { land.cells[spot].site == (old land).cells[spot].site }
+
   if land.cells[fall.root].ground is not :forest or land.cells[fall.root].has_trunk() {
     return false
   }
