@@ -36,7 +36,9 @@ fn handle_key(edit state: App, key: Key) {
 }
 
 fn play(edit state: App, key: Key) {
-  if key is :char('q') {
+  if key is :char('q') and state.family.has_died_out() {
+    ui.quit()
+  } else if key is :char('q') {
     // It's beside the keys for walking, and there's no saved game to go back to.
     state.prompt = :confirm_quit
   } else if key is :char('?') {

@@ -35,7 +35,7 @@ fn main() {
   // A whole summer, typed faster than anyone could.
   terminal.add(".".repeat(270).bytes)
   wait_for(terminal, edit screen, "The family lasted 1 summer")
-  terminal.add("qy".bytes)
+  terminal.add("q".bytes)
 
   // Read to the end, since it can't end while the terminal's buffer is full.
   while tasks.limit_waits(10s, () => terminal.next()) is not none {}
