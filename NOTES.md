@@ -15,3 +15,22 @@
 3. A feeding skill passes on only if the cub was watching when it was used, and then it always does.
 4. I gain weight only by eating food that's there and in season.
 5. Fallen trees never cut the den off from any food.
+
+## Other rules
+- The first bear knows only berries. Her map is a cub's walk to the nearest berries and fish.
+- A mother sees three cells. A cub sees two while following, one while playing, and only her own
+  cell when she's more than three behind. Sight passes one tree, but not two, and never rock.
+- The cub is watching if she isn't playing, and can see her mother from within three cells. What
+  counts is what the screen said when the key was pressed. One watched meal is enough.
+- The cub often runs off to play at a feeding place. A call takes a turn, reaches her anywhere, and
+  keeps her attention for at least five actions. She always finds her mother when the snow falls.
+- Without the skill, a meal gives 1 kg, teaches nothing, and leaves ten days of damage at a farm.
+  Four such meals of one food in a summer give her the skill.
+- A bear won't eat at a farm with the keeper within two cells. He does her no other harm.
+- A staked site can still be raided until winter. Damage that nobody found is gone by spring.
+- Each year, every wild site has a one in five chance of no crop. Farms never fail.
+- Each winter up to three trees fall across trails, and one across the river, where it's a bridge.
+  A trunk rots in four years, and the gap where it stood stays open.
+- Fat isn't burned in summer. A quarter of what's left after the winter is the daughter's head start.
+- Sleeping early is the same as waiting in the den, so the keeper goes on with his round.
+- After a family dies out, Enter starts the valley with the next number.
