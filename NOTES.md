@@ -20,6 +20,8 @@
 - The first bear knows only berries. Her map is a cub's walk to the nearest berries and fish.
 - A mother sees three cells. A cub sees two while following, one while playing, and only her own
   cell when she's more than three behind. Sight passes one tree, but not two, and never rock.
+- A range is round: it covers the cells whose centers are less than that many and a half away. A line
+  of sight that runs exactly between two cells goes through the southern or eastern one.
 - The cub is watching if she isn't playing, and can see her mother from within three cells. What
   counts is what the screen said when the key was pressed. One watched meal is enough.
 - The cub often runs off to play at a feeding place. A call takes a turn, reaches her anywhere, and

@@ -42,9 +42,18 @@ pub fn distance_squared(a: Spot, b: Spot) -> Int {
   columns * columns + rows * rows
 }
 
+// The cells' centers are less than `range` and a half apart.
+pub spec fn is_near(a: Spot, b: Spot, range: Int) -> Bool {
+  east = b % width - a % width
+  south = b / width - a / width
+  4 * (east * east + south * south) < (2 * range + 1) * (2 * range + 1)
+}
+
 // Whether `b` is in the rounded patch that reaches `range` cells from `a`. A range of 1 covers the
 // eight cells around `a`.
 pub fn is_within(a: Spot, b: Spot, range: u8) -> Bool {
+  claim result == is_near(a, b, range)
+
   distance_squared(a, b) <= Int(range) * (Int(range) + 1)
 }
 

@@ -3,8 +3,8 @@ import ./calendar { Day }
 import ./family { Family }
 import ./grid { Spot, cell_count }
 import ./mother
+import ./onlooker
 import ./player { Player }
-import ./sight
 import ./site { Food }
 import ./summer { Action, Summer }
 import ./valley { Cell }
@@ -19,9 +19,9 @@ data Diary {
 
 fn Diary.note_sights(edit self, now: Summer) {
   is_close = grid.distance_squared(now.cub.spot, now.mother.spot) <= 12
-  range: u8 = if now.cub.mood is :playing(_) { 1 } else if is_close { 2 } else { 0 }
+  range = if now.cub.mood is :playing(_) { 1 } else if is_close { 2 } else { 0 }
   for spot in 0..cell_count {
-    if sight.can_see(now.land, now.cub.spot, range, spot) {
+    if onlooker.sees(now.land, now.cub.spot, range, spot) {
       @seen[spot] = (now.land.cells[spot], now.day())
     }
   }
@@ -35,7 +35,7 @@ fn Diary.note_meal(edit self, before: Summer) {
   if place.kind.is_farmed { @raided.add(here) }
 
   is_watching =
-    before.cub.mood is not :playing(_) and sight.can_see(before.land, before.cub.spot, 3, here)
+    before.cub.mood is not :playing(_) and onlooker.sees(before.land, before.cub.spot, 3, here)
   if is_watching and before.mother.skills.has(food) { @watched.add(food) }
 }
 
