@@ -9,6 +9,10 @@ pub type Turn = Int where 0 <= it <= summer_turns
 pub type Day = Int where 1 <= it <= summer_days
 
 // The snow falls on the evening of the last day.
-pub fn day_of(turn: Turn) -> Day { min(turn / turns_per_day + 1, summer_days) }
+pub fn day_of(turn: Turn) -> Day {
+  claim if turn == 270 { result == 90 } else { 3 * (result - 1) <= turn < 3 * result }
+
+  min(turn / turns_per_day + 1, summer_days)
+}
 
 expect [day_of(0), day_of(2), day_of(3), day_of(269), day_of(270)] == [1, 1, 2, 90, 90]

@@ -73,7 +73,7 @@ pub fn Family.next_generation(edit self) {
   require @summer.is_over(), @is_fat_enough()
   claim @summer.mother.inherited == old @summer.cub.map
   claim @summer.mother.skills == old @summer.cub.skills
-  claim @summer.has_new_cub()
+  claim @summer.has_new_cub() and @summer.has_new_mother()
   claim winter.has_fenced_the_staked(old @summer.land, @summer.land)
 
   inheritance = Inheritance {

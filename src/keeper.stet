@@ -39,7 +39,7 @@ pub fn Keeper.walk(edit self, land: Valley, turns: Turns) {
 // The cell is staked out if he has found damage there. Otherwise its protection is as it was.
 pub spec fn Keeper.has_inspected(self, spot: Spot, before: Cell, after: Cell, day: Day) -> Bool {
   is_found =
-    before.protection() is :open and after.shows_damage(day) and grid.is_within(@spot, spot, 1)
+    before.protection() is :open and after.shows_damage(day) and grid.is_near(@spot, spot, 1)
   after.protection() == if is_found { Protection.staked } else { before.protection() }
 }
 

@@ -1,7 +1,7 @@
 // A bear's map of the valley. Looking is the only way to change one.
 import ./calendar { Day }
 import ./grid { Spot, cell_count }
-import ./sight { can_see }
+import ./sight { can_see, is_in_sight }
 import ./valley { Cell, Valley }
 
 // A copy of a cell as it was on that day.
@@ -27,14 +27,25 @@ pub spec fn is_after_look(
   before: Chart,
   land: Valley,
   eye: Spot,
-  range: u8,
+  range: Int,
   day: Day,
 ) -> Bool {
   every spot: Spot {
-    if can_see(land, eye, range, spot) {
+    if is_in_sight(land, eye, range, spot) {
       after.memories[spot] == Memory { cell: land.cells[spot], day }
     } else {
       after.memories[spot] == before.memories[spot]
+    }
+  }
+}
+
+// The chart has just the cells in sight, as they are today.
+pub spec fn is_first_look(chart: Chart, land: Valley, eye: Spot, range: Int, day: Day) -> Bool {
+  every spot: Spot {
+    if is_in_sight(land, eye, range, spot) {
+      chart.memories[spot] == Memory { cell: land.cells[spot], day }
+    } else {
+      chart.memories[spot] is none
     }
   }
 }

@@ -29,6 +29,8 @@ pub fn Mother.new(den: Spot, inheritance: Inheritance) -> Mother {
 }
 
 pub fn Mother.can_see(self, land: Valley, target: Spot) -> Bool {
+  claim result == sight.is_in_sight(land, @spot, 3, target)
+
   sight.can_see(land, @spot, sight_range, target)
 }
 

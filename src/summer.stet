@@ -4,9 +4,8 @@ import ./calendar { Day, Turn, summer_turns }
 import ./cub { Cub }
 import ./grid { Direction, Spot }
 import ./keeper { Keeper }
-import ./memory { is_after_look }
+import ./memory { is_after_look, is_first_look }
 import ./mother { Inheritance, Mother }
-import ./sight
 import ./site { Food }
 import ./valley { Cell, Turns, Valley }
 
@@ -42,7 +41,7 @@ pub type Summer {
 pub fn Summer.new(land: Valley, inheritance: Inheritance, take rng: Rng) -> Summer {
   claim result.land == land
   claim result.mother.inherited == inheritance.map and result.mother.skills == inheritance.skills
-  claim result.has_new_cub()
+  claim result.has_new_cub() and result.has_new_mother()
 
   var summer = Summer {
     land,
@@ -65,17 +64,17 @@ pub fn Summer.is_in_den(self) -> Bool { @mother.spot == @land.den }
 
 // The cub has no skills, and knows only what she can see from where she is.
 pub spec fn Summer.has_new_cub(self) -> Bool {
-  @cub.skills.is_empty() and every spot: Spot {
-    @cub.map.memories[spot]
-      == if sight.can_see(@land, @cub.spot, @cubs_range(), spot) {
-        some(memory.Memory { cell: @land.cells[spot], day: @day() })
-      } else {
-        none
-      }
-  }
+  @cub.skills.is_empty()
+    and @cub.spot == @land.den
+    and is_first_look(@cub.map, @land, @land.den, 2, 1)
 }
 
-spec fn Summer.cubs_range(self) -> u8 { @cub.attention(@mother.spot).sight_range }
+// The mother has just woken in the den. This summer, she has seen only what's in sight of it.
+pub spec fn Summer.has_new_mother(self) -> Bool {
+  @turn == 0 and @mother.spot == @land.den and is_first_look(@mother.seen, @land, @land.den, 3, 1)
+}
+
+spec fn Summer.cubs_range(self) -> Int { @cub.range_of_sight(@mother.spot) }
 
 // The mother is standing on a meal of this food, in its season.
 spec fn Summer.is_at_meal(self, food: Food) -> Bool {
@@ -87,16 +86,20 @@ spec fn Summer.is_at_meal(self, food: Food) -> Bool {
 
 // If the mother ate now, she would use this skill with her cub watching.
 spec fn Summer.would_teach(self, food: Food) -> Bool {
-  @is_at_meal(food) and @mother.skills.has(food) and @cub.is_watching(@land, @mother.spot)
+  @is_at_meal(food) and @mother.skills.has(food) and @cub.has_eyes_on(@land, @mother.spot)
 }
 
 // Nothing else changes a summer.
 pub fn Summer.act(edit self, action: Action) -> Outcome {
   claim if fails { identical(self, old self) }
 
-  // The cub's map gains just what she can see afterward, and her mother's never changes.
+  // The cub's map gains just what she can see afterward, and so does her mother's own.
   claim if succeeds {
     is_after_look(@cub.map, old @cub.map, @land, @cub.spot, @cubs_range(), @day())
+  }
+
+  claim if succeeds {
+    is_after_look(@mother.seen, old @mother.seen, @land, @mother.spot, 3, @day())
   }
 
   claim @mother.inherited == old @mother.inherited

@@ -115,3 +115,10 @@ test "a fallen tree stops her on a trail, and carries her over the river" {
   expect summer.turn == 1
   expect summer.act(:walk(:east)) fails :fallen_tree
 }
+
+test "the mother remembers three cells around her, and not a fourth" {
+  var summer = summer_in(["D......"])
+  expect summer.mother.seen.memories[..7].count(memory => memory is not none) == 4
+  summer.play(:walk(:east))
+  expect summer.mother.seen.memories[..7].count(memory => memory is not none) == 5
+}
