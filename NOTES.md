@@ -28,6 +28,7 @@
   keeps her attention for at least five actions. She always finds her mother when the snow falls.
 - Without the skill, a meal gives 1 kg, teaches nothing, and leaves ten days of damage at a farm.
   Four such meals of one food in a summer give her the skill.
+- A year's crop is four meals of honey, seven of wild berries or fish, and eight at a garden or pond.
 - A bear won't eat at a farm with the keeper within two cells. He does her no other harm.
 - A staked site can still be raided until winter. Damage that nobody found is gone by spring.
 - Each year, every wild site has a one in five chance of no crop. Farms never fail.

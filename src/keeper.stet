@@ -48,6 +48,9 @@ pub fn Keeper.inspect(self, edit land: Valley, day: Day) {
     @has_inspected(spot, (old land).cells[spot], land.cells[spot], day)
   }
 
+  claim every spot: Spot { land.cells[spot].is_untouched_since((old land).cells[spot]) }
+  claim land.den == (old land).den
+
   for spot in 0..cell_count {
     if grid.is_within(@spot, spot, inspection_range) and edit land.cells[spot].site is some(place) {
       place.inspect(day)

@@ -36,8 +36,28 @@ pub fn Mother.can_see(self, land: Valley, target: Spot) -> Bool {
 
 pub fn Mother.look(edit self, land: Valley, day: Day) { @seen.look(land, @spot, sight_range, day) }
 
+pub spec fn Mother.fumble_count(self, food: Food) -> Int { @fumbles.get(food) else 0 }
+
+// A fumble at this food was counted, if there was one. Only the fourth gives her the skill.
+pub spec fn Mother.has_practiced(self, before: Mother, food: Food, has_fumbled: Bool) -> Bool {
+  if has_fumbled {
+    @fumble_count(food) == before.fumble_count(food) + 1
+      and @skills.has(food) == (@fumble_count(food) == 4)
+  } else {
+    @fumble_count(food) == before.fumble_count(food)
+      and @skills.has(food) == before.skills.has(food)
+  }
+}
+
 // Returns how many more fumbles it will take her to learn the skill.
 pub fn Mother.fumble(edit self, food: Food) -> Int {
+  proved require @fumble_count(food) < 4
+  claim every other: Food {
+    @fumble_count(other) == (old self).fumble_count(other) + if other == food { 1 } else { 0 }
+  }
+
+  claim result == 4 - @fumble_count(food)
+
   @fat += fumbled_kilos
   @fumbles.increment(food)
   left = fumbles_to_learn - @fumbles[food]

@@ -46,8 +46,25 @@ pub fn Site.has_food(self, day: Day) -> Bool { @kind.food.is_in_season(day) and 
 
 pub fn Site.shows_damage(self, day: Day) -> Bool { day < @clean_from }
 
+// How many days its damage will show, counting today.
+pub spec fn Site.damage_days(self, day: Day) -> Int { max(@clean_from - day, 0) }
+
+// One meal has gone. At a farm that adds five days of damage, or ten if it was clumsy.
+pub spec fn Site.is_after_meal(self, before: Site, day: Day, is_clumsy: Bool) -> Bool {
+  added_days = if not before.kind.is_farmed { 0 } else if is_clumsy { 10 } else { 5 }
+  @kind == before.kind
+    and @meals == before.meals - 1
+    and @damage_days(day) == before.damage_days(day) + added_days
+}
+
+// It has the same crop and the same damage, though it may have been staked out.
+pub spec fn Site.is_uneaten_since(self, before: Site) -> Bool {
+  @kind == before.kind and @meals == before.meals and @clean_from == before.clean_from
+}
+
 pub fn Site.take_meal(edit self, day: Day, is_clumsy: Bool) {
   require @meals > 0
+  claim @is_after_meal(old self, day, is_clumsy)
 
   @meals -= 1
   if @kind.is_farmed {

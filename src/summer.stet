@@ -37,9 +37,17 @@ pub type Summer {
   pub readonly keeper: Keeper?,
   rng: Rng,
 }
+  // The cub never knows a skill that her mother doesn't.
+  claim every food: Food {
+    if @cub.skills.has(food) { @mother.skills.has(food) }
+  }
+  // The mother never goes on fumbling past the fourth time.
+  claim every food: Food {
+    @mother.skills.has(food) or 0 <= @mother.fumble_count(food) < 4
+  }
 
 pub fn Summer.new(land: Valley, inheritance: Inheritance, take rng: Rng) -> Summer {
-  claim result.land == land
+  claim result.land == land and result.mother.fat == inheritance.fat
   claim result.mother.inherited == inheritance.map and result.mother.skills == inheritance.skills
   claim result.has_new_cub() and result.has_new_mother()
 
@@ -71,7 +79,10 @@ pub spec fn Summer.has_new_cub(self) -> Bool {
 
 // The mother has just woken in the den. This summer, she has seen only what's in sight of it.
 pub spec fn Summer.has_new_mother(self) -> Bool {
-  @turn == 0 and @mother.spot == @land.den and is_first_look(@mother.seen, @land, @land.den, 3, 1)
+  @turn == 0
+    and @mother.fumbles.is_empty()
+    and @mother.spot == @land.den
+    and is_first_look(@mother.seen, @land, @land.den, 3, 1)
 }
 
 spec fn Summer.cubs_range(self) -> Int { @cub.range_of_sight(@mother.spot) }
@@ -87,6 +98,17 @@ spec fn Summer.is_at_meal(self, food: Food) -> Bool {
 // If the mother ate now, she would use this skill with her cub watching.
 spec fn Summer.would_teach(self, food: Food) -> Bool {
   @is_at_meal(food) and @mother.skills.has(food) and @cub.has_eyes_on(@land, @mother.spot)
+}
+
+// If the mother ate now, she would be eating this food without the skill.
+spec fn Summer.would_fumble(self, food: Food) -> Bool {
+  @is_at_meal(food) and not @mother.skills.has(food)
+}
+
+// What she would gain from a meal where she stands.
+spec fn Summer.kilos_underfoot(self) -> Int {
+  place = @land.cells[@mother.spot].site else return 0
+  if @mother.skills.has(place.kind.food) { Int(place.kind.food.kilos) } else { 1 }
 }
 
 // Nothing else changes a summer.
@@ -126,6 +148,31 @@ pub fn Summer.act(edit self, action: Action) -> Outcome {
   // Fat comes only from a meal.
   claim @mother.fat == old @mother.fat
     or (action is :eat and Food.all.any(food => (old self).is_at_meal(food)))
+  claim if succeeds {
+    @mother.fat == old @mother.fat + if action is :eat { (old self).kilos_underfoot() } else { 0 }
+  }
+
+  // A meal and its damage come from the site that she stands on. Nothing else is touched.
+  claim if succeeds {
+    every spot: Spot {
+      before = (old @land).cells[spot]
+      if action is :eat and spot == old @mother.spot {
+        is_clumsy = Food.all.any(food => (old self).would_fumble(food))
+        @land.cells[spot].is_after_meal(before, (old self).day(), is_clumsy)
+      } else {
+        @land.cells[spot].is_untouched_since(before)
+      }
+    }
+  }
+
+  claim @land.den == old @land.den
+
+  // She gains a skill only by her fourth fumble at that same food, and never loses one.
+  claim if succeeds {
+    every food: Food {
+      @mother.has_practiced(old @mother, food, action is :eat and (old self).would_fumble(food))
+    }
+  }
 
   if @is_over() { fail Refusal.summer_is_over }
   var turns: Turns = 1, outcome = Outcome.time_passed
@@ -166,6 +213,12 @@ fn obstacle(cell: Cell) -> Refusal {
 }
 
 fn Summer.eat(edit self) -> Outcome {
+  claim if succeeds {
+    every food: Food {
+      @mother.has_practiced(old @mother, food, (old self).would_fumble(food))
+    }
+  }
+
   day = @day()
   here = @mother.spot
   var place = @land.cells[here].site else fail Refusal.no_food_here

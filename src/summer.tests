@@ -57,6 +57,24 @@ test "a site runs out" {
   expect summer.mother.fat == 21
 }
 
+test "each kind of site has its own food and crop" {
+  (picture, day, meals, kilos) = each(
+    ("DY", 8, 4, 8),
+    ("DH", 8, 4, 8),
+    ("D%", 15, 7, 3),
+    ("DG", 15, 8, 3),
+    ("Df", 55, 7, 4),
+    ("DP", 55, 8, 4),
+  )
+  var summer = summer_in([picture])
+  summer.play(:walk(:east))
+  summer.wait_until(day)
+  for _ in 0..meals { summer.play(:eat) }
+  expect summer.act(:eat) fails :nothing_left
+  expect summer.mother.fat == meals * kilos
+  expect summer.land.cells[1].site?.shows_damage(summer.day()) == ["DH", "DG", "DP"].has(picture)
+}
+
 test "what only the mother saw isn't on the cub's map" {
   var summer = summer_in(["D..H"])
   summer.play(:wait)
@@ -121,4 +139,30 @@ test "the mother remembers three cells around her, and not a fourth" {
   expect summer.mother.seen.memories[..7].count(memory => memory is not none) == 4
   summer.play(:walk(:east))
   expect summer.mother.seen.memories[..7].count(memory => memory is not none) == 5
+}
+
+test "fumbles count for one food at a time, and earn just that skill" {
+  var summer = summer_in(["DY%"], skills: [])
+  summer.play(:walk(:east))
+  summer.wait_until(20)
+  for _ in 0..3 { summer.play(:eat) }
+  summer.play(:walk(:east))
+  for left in [3, 2, 1, 0] { expect summer.act(:eat) == :fumbled(:berries, left) }
+  expect summer.mother.skills == Set.of([Food.berries])
+}
+
+test "a meal at a farm shows for five days, a fumble for ten, and more meals add up" {
+  (skills, meals, last_day) = each(
+    (Food.all[..], 1, 14),
+    (Food.all[..], 2, 19),
+    (Food.all[..0], 1, 19),
+    (Food.all[..0], 2, 29),
+  )
+  var summer = summer_in(["DHH"], skills)
+  summer.play(:walk(:east))
+  summer.wait_until(10)
+  for _ in 0..meals { summer.play(:eat) }
+  hive = summer.land.cells[1].site else panic("it's in the picture")
+  expect hive.shows_damage(Day(last_day)) and not hive.shows_damage(Day(last_day + 1))
+  expect summer.land.cells[2] == summer_in(["DHH"]).land.cells[2]
 }

@@ -36,6 +36,27 @@ pub spec fn Cell.shows_damage(self, day: Day) -> Bool {
   @site is some(place) and day < place.clean_from
 }
 
+pub spec fn Cell.is_after_meal(self, before: Cell, day: Day, is_clumsy: Bool) -> Bool {
+  @has_terrain_of(before)
+    and @site is some(place)
+    and before.site is some(earlier)
+    and place.is_after_meal(earlier, day, is_clumsy)
+}
+
+// Nothing has changed here, except that a site may have been staked out.
+pub spec fn Cell.is_untouched_since(self, before: Cell) -> Bool {
+  @has_terrain_of(before)
+    and if before.site is some(earlier) {
+      @site is some(place) and place.is_uneaten_since(earlier)
+    } else {
+      @site is none
+    }
+}
+
+spec fn Cell.has_terrain_of(self, other: Cell) -> Bool {
+  @ground == other.ground and @trunk_years == other.trunk_years
+}
+
 pub fn Cell.is_fenced(self) -> Bool { @site is some(place) and place.protection is :fenced }
 
 // A trunk is a barrier on land, and a bridge over water.
