@@ -15,6 +15,15 @@ test "he finds only damage that's beside him and still shows" {
     == if is_found { site.Protection.staked } else { site.Protection.open }
 }
 
+test "he covers a cell each turn, halts beside each farm, and goes home" {
+  land = valley_of(["C.TT....H"])
+  var walker = keeper_of(land)
+  for (turns, column) in [(1, 1), (2, 3), (3, 6), (3, 7), (3, 4), (3, 1), (1, 2)] {
+    walker.walk(land, Turns(turns))
+    expect walker.spot == column
+  }
+}
+
 test "he visits every farm site within a summer, at any pace" (seed: u32, turns: Turns) {
   var rng = random.new(seed)
   land = landscape.generate(edit rng)

@@ -111,9 +111,54 @@ spec fn Summer.kilos_underfoot(self) -> Int {
   if @mother.skills.has(place.kind.food) { Int(place.kind.food.kilos) } else { 1 }
 }
 
+// She's at a farm, and the keeper is within two cells.
+spec fn Summer.is_scared(self) -> Bool {
+  @land.cells[@mother.spot].site is some(place)
+    and place.kind.is_farmed
+    and @keeper is some(person)
+    and grid.is_near(person.spot, @mother.spot, 2)
+}
+
+// How long the action would take, or none if the rules forbid it.
+spec fn Summer.turns_for(self, action: Action) -> Turns? {
+  if @turn == 270 { return none }
+  match action {
+    :walk(direction) => if grid.neighbor(@mother.spot, direction) is some(target) {
+      @land.cells[target].turns_to_enter()
+    } else {
+      none
+    }
+    :eat => if Food.all.any(food => @is_at_meal(food)) and not @is_scared() { 1 } else { none }
+    :call | :wait => 1
+  }
+}
+
 // Nothing else changes a summer.
 pub fn Summer.act(edit self, action: Action) -> Outcome {
   claim if fails { identical(self, old self) }
+
+  // It's refused only when a rule forbids it. Otherwise it takes its time, and only a walk moves
+  // her.
+  claim if (old self).turns_for(action) is some(taken) {
+    succeeds and @turn == min(old @turn + taken, 270)
+  } else {
+    fails
+  }
+
+  claim if succeeds {
+    if action is :walk(direction) {
+      grid.neighbor(old @mother.spot, direction) == @mother.spot
+    } else {
+      @mother.spot == old @mother.spot
+    }
+  }
+
+  // The player is told of a lesson exactly when the cub has learned something.
+  claim if succeeds {
+    every food: Food {
+      (result == :taught(food)) == (@cub.skills.has(food) and not (old @cub.skills).has(food))
+    }
+  }
 
   // The cub's map gains just what she can see afterward, and so does her mother's own.
   claim if succeeds {

@@ -1,5 +1,5 @@
 import ./grid { spot_at }
-import ./sketch { summer_in }
+import ./sketch { summer_in, valley_of }
 
 fn Summer.play(edit self, action: Action) { _ = @act(action) }
 
@@ -127,6 +127,30 @@ test "she won't raid under the keeper's nose, but he doesn't mind her eating wil
   expect wild.land.cells[1].site?.protection == :open
 }
 
+test "the keeper scares her from two cells away, and not from three" {
+  (picture, is_scared) = each(("D..C", true), ("D...C", false))
+  var summer = summer_in(["DH"])
+  summer.play(:walk(:east))
+  summer.wait_until(8)
+  summer.keeper = Keeper.at_cabin(valley_of([picture]))
+  if is_scared {
+    expect summer.act(:eat) fails :keeper_is_near
+  } else {
+    expect summer.act(:eat) succeeds
+  }
+}
+
+test "after a call, the cub stays out of play for five more actions" (seed: u32) {
+  var summer = summer_in(["D%"])
+  summer.rng = random.new(seed)
+  summer.play(:walk(:east))
+  summer.play(:call)
+  for _ in 0..5 {
+    summer.play(:wait)
+    expect summer.cub.is_watching(summer.land, summer.mother.spot)
+  }
+}
+
 test "a fallen tree stops her on a trail, and carries her over the river" {
   var summer = summer_in(["D=X."])
   summer.play(:walk(:east))
@@ -165,4 +189,12 @@ test "a meal at a farm shows for five days, a fumble for ten, and more meals add
   hive = summer.land.cells[1].site else panic("it's in the picture")
   expect hive.shows_damage(Day(last_day)) and not hive.shows_damage(Day(last_day + 1))
   expect summer.land.cells[2] == summer_in(["DHH"]).land.cells[2]
+}
+
+test "the keeper walks on for as long as her step takes" {
+  var summer = summer_in(["D.T~.......H........C"])
+  for column in [19, 17, 14] {
+    summer.play(:walk(:east))
+    expect summer.keeper?.spot == column
+  }
 }

@@ -59,8 +59,17 @@ spec fn Cell.has_terrain_of(self, other: Cell) -> Bool {
 
 pub fn Cell.is_fenced(self) -> Bool { @site is some(place) and place.protection is :fenced }
 
+// Nobody can enter a fence, rock, or a fallen tree on land.
+pub spec fn Cell.is_barrier(self) -> Bool {
+  @protection() is :fenced
+    or @ground is :rock
+    or (@trunk_years > 0 and @ground is not :river | :shallows)
+}
+
 // A trunk is a barrier on land, and a bridge over water.
 pub fn Cell.turns_to_enter(self) -> Turns? {
+  claim (result is none) == @is_barrier()
+
   if @is_fenced() { return none }
   if not @has_trunk() { return @ground.turns }
   if @ground is :river | :shallows { 1 } else { none }
