@@ -33,7 +33,7 @@
 - A staked site can still be raided until winter. Damage that nobody found is gone by spring.
 - Each year, every wild site has a one in five chance of no crop. Farms never fail.
 - Each winter up to three trees fall across trails, and one across the river, where it's a bridge.
-  A trunk rots in four years, and the gap where it stood stays open.
+  A trunk is up to three cells long and rots in four years. Where the tree stood is trail for good.
 - Fat isn't burned in summer. A quarter of what's left after the winter is the daughter's head start.
 - Sleeping early is the same as waiting in the den, so the keeper goes on with his round.
 - After a family dies out, Enter starts the valley with the next number.

@@ -48,16 +48,39 @@ fn retrace_walk(edit map: Chart, land: Valley, kind: Kind, day: Day) {
 pub fn Family.year(self) -> Int { @ancestors.size + 1 }
 
 // The winters grow harder for the first few years, as the family comes to know the valley.
-pub fn Family.fat_for_den(self) -> Int { 80 + 10 * min(@ancestors.size, 7) }
+pub fn Family.fat_for_den(self) -> Int {
+  claim result == min(80 + 10 * @ancestors.size, 150)
+
+  80 + 10 * min(@ancestors.size, 7)
+}
+
+// Her fat, less what the winter would take if the snow fell now.
+spec fn Family.fat_to_spare(self) -> Int {
+  is_home = @summer.mother.spot == @summer.land.den
+  @summer.mother.fat - min(80 + 10 * @ancestors.size, 150) - if is_home { 0 } else { 20 }
+}
 
 // What she would need if the snow fell now.
 pub fn Family.fat_needed(self) -> Int {
   @fat_for_den() + if @summer.is_in_den() { 0 } else { rough_den_kilos }
 }
 
-pub fn Family.is_fat_enough(self) -> Bool { @summer.mother.fat >= @fat_needed() }
+pub fn Family.is_fat_enough(self) -> Bool {
+  claim result == (@fat_to_spare() >= 0)
 
-pub fn Family.has_died_out(self) -> Bool { @summer.is_over() and not @is_fat_enough() }
+  @summer.mother.fat >= @fat_needed()
+}
+
+pub fn Family.has_died_out(self) -> Bool {
+  claim result == (@summer.turn == 270 and @fat_to_spare() < 0)
+
+  // However long the family has lasted, 150 kg in the den is enough, and 170 kg anywhere.
+  claim if result {
+    @summer.mother.fat < if @summer.is_in_den() { 150 } else { 170 }
+  }
+
+  @summer.is_over() and not @is_fat_enough()
+}
 
 pub fn Family.life(self) -> Life {
   Life {
@@ -75,6 +98,10 @@ pub fn Family.next_generation(edit self) {
   claim @summer.mother.skills == old @summer.cub.skills
   claim @summer.has_new_cub() and @summer.has_new_mother()
   claim winter.has_fenced_the_staked(old @summer.land, @summer.land)
+  claim winter.has_new_crops(old @summer.land, @summer.land)
+  claim winter.has_weathered(old @summer.land, @summer.land, years: 1)
+  claim @summer.mother.fat == (old self).fat_to_spare() / 4
+  claim @ancestors.size == (old @ancestors).size + 1
 
   inheritance = Inheritance {
     map: @summer.cub.map,

@@ -84,3 +84,12 @@ test "the daughter remembers no fence, and finds one that keeps her out" {
   expect family.summer.mother.inherited.memories[1]?.cell.is_fenced() == false
   expect family.summer.act(:walk(:east)) fails :fence
 }
+
+test "the fat needed rises by 10 kg a year, and stops at 150" {
+  var family = family_in(["D"], fat: 1_000_000_000)
+  for kilos in [80, 90, 100, 110, 120, 130, 140, 150, 150, 150] {
+    expect family.fat_for_den() == kilos
+    family.wait_until(270)
+    family.next_generation()
+  }
+}

@@ -22,8 +22,41 @@ pub spec fn has_fenced_the_staked(before: Valley, after: Valley) -> Bool {
   }
 }
 
+// The sites are where they were, with no damage and a whole new crop. Only a wild one may have
+// none.
+pub spec fn has_new_crops(before: Valley, after: Valley) -> Bool {
+  every spot: Spot {
+    if before.cells[spot].site is some(earlier) {
+      after.cells[spot].site is some(place)
+        and place.kind == earlier.kind
+        and place.clean_from == 0
+        and (place.meals == place.kind.full_crop or (place.meals == 0 and not place.kind.is_farmed))
+    } else {
+      after.cells[spot].site is none
+    }
+  }
+}
+
+// Each trunk has `years` fewer left, unless a new one with four has fallen there. The only ground
+// that has changed is where a tree stood.
+pub spec fn has_weathered(before: Valley, after: Valley, years: Int) -> Bool {
+  after.den == before.den and every spot: Spot {
+    was = before.cells[spot]
+    now = after.cells[spot]
+    (now.trunk_years == max(was.trunk_years - years, 0) or is_new_trunk(now))
+      and (now.ground == was.ground or (was.ground is :forest and now.ground is :trail))
+  }
+}
+
+// It's never on a site or a meadow, or on the den or the cabin.
+spec fn is_new_trunk(cell: Cell) -> Bool {
+  cell.trunk_years == 4 and cell.site is none and cell.ground is not :meadow | :den | :cabin
+}
+
 pub fn pass(edit land: Valley, edit rng: Rng) {
   claim has_fenced_the_staked(old land, land)
+  claim has_new_crops(old land, land)
+  claim has_weathered(old land, land, years: 1)
 
   for spot in 0..cell_count {
     edit cell = land.cells[spot]
@@ -41,6 +74,7 @@ pub fn pass(edit land: Valley, edit rng: Rng) {
 // Fells up to `count` trees that stand beside this kind of ground, so that they lie across it.
 fn fell_trees(edit land: Valley, count: Size, across: Ground, edit rng: Rng) {
   claim every spot: Spot { land.cells[spot].site == (old land).cells[spot].site }
+  claim has_weathered(old land, land, years: 0)
 
   var falls = List<Fall>()
   for root in grid.spots_where(spot => land.cells[spot].ground is :forest) {
@@ -62,6 +96,7 @@ fn fell_trees(edit land: Valley, count: Size, across: Ground, edit rng: Rng) {
 // The tree stays up if it would shut anybody out of anywhere that matters.
 fn try_to_fell(edit land: Valley, fall: Fall) -> Bool {
   claim every spot: Spot { land.cells[spot].site == (old land).cells[spot].site }
+  claim has_weathered(old land, land, years: 0)
 
   if land.cells[fall.root].ground is not :forest or land.cells[fall.root].has_trunk() {
     return false

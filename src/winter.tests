@@ -43,6 +43,26 @@ test "a trunk rots away" {
   expect land.cells[1].turns_to_enter() == 1
 }
 
+test "a new trunk is three cells long, and is gone on the fourth spring after" {
+  var land = valley_of(["DT++++"]), rng = random.new(1)
+  for _ in 0..4 {
+    pass(edit land, edit rng)
+    expect land.cells[..6].map(cell => cell.has_trunk()) == [false, false, true, true, true, false]
+  }
+
+  pass(edit land, edit rng)
+  expect land == valley_of(["D+++++"])
+}
+
+test "three trees fall across trails each winter, and one across the river" (seed: u32) {
+  var land = valley_of(["D", "^T.T.T.T.T.T", "^+^+^+^+^+^+", "", "^T^T^T", "^~^~^~"])
+  var rng = random.new(seed)
+  pass(edit land, edit rng)
+  expect land.cells.count(cell => cell.has_trunk() and cell.ground is :trail) == 3
+  expect land.cells.count(cell => cell.has_trunk() and cell.ground is :river) == 1
+  expect land.cells.count(cell => cell.ground is :forest) == 5
+}
+
 type Winters = Int where 1 <= it <= 8
 
 test "every winter changes the trails, and every site can still be reached" (
