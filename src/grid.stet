@@ -33,6 +33,13 @@ pub fn shifted(spot: Spot, columns: Int, rows: Int) -> Spot? {
 }
 
 pub fn neighbor(spot: Spot, direction: Direction) -> Spot? {
+  claim match direction {
+    :north => result == Spot.of(spot - width)
+    :south => result == Spot.of(spot + width)
+    :east => if spot % width == width - 1 { result is none } else { result == spot + 1 }
+    :west => if spot % width == 0 { result is none } else { result == spot - 1 }
+  }
+
   shifted(spot, direction.columns, direction.rows)
 }
 
@@ -62,6 +69,8 @@ pub fn around(center: Spot, range: u8) -> List<Spot> {
 }
 
 pub fn spots_where(is_wanted: fn(Spot) -> Bool) -> List<Spot> {
+  claim every spot: Spot { result.has(spot) == is_wanted(spot) }
+
   var spots = List<Spot>()
   for spot in 0..cell_count {
     if is_wanted(spot) { spots.push(spot) }

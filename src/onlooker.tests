@@ -1,7 +1,7 @@
-// The rule of sight in NOTES.md, written a second time for tests to judge the game by. It calls
-// nothing of the game's, so that a slip there can't change both.
+// The rules of sight and of getting about, written a second time for tests to judge the game by.
+// They call nothing of the game's, so that a slip there can't change both.
 import ./grid { Spot }
-import ./valley { Valley }
+import ./valley { Cell, Valley }
 
 pub fn sees(land: Valley, eye: Spot, range: Int, target: Spot) -> Bool {
   (column, row) = (eye % 40, eye / 40)
@@ -22,4 +22,31 @@ pub fn sees(land: Valley, eye: Spot, range: Int, target: Spot) -> Bool {
 fn rounded(whole: Int, numerator: Int, denominator: Int) -> Int {
   (F64(whole) + F64(numerator) / F64(denominator)).round().to_int()
     else panic("it's a small number")
+}
+
+// Whether a bear can walk from the den to every site that isn't fenced.
+pub fn can_reach_all_food(land: Valley) -> Bool {
+  var reached = List.filled(720, false), to_visit: List<Int> = [land.den]
+  while to_visit.pop() is some(spot) {
+    if spot < 0 or spot >= 720 or reached[spot] or is_closed(land.cells[spot]) { continue }
+    reached[spot] = true
+    to_visit += [spot - 40, spot + 40]
+    if spot % 40 > 0 { to_visit.push(spot - 1) }
+    if spot % 40 < 39 { to_visit.push(spot + 1) }
+  }
+
+  for spot, cell in land.cells {
+    if cell.site is some(place) and place.protection is not :fenced and not reached[spot] {
+      return false
+    }
+  }
+
+  true
+}
+
+fn is_closed(cell: Cell) -> Bool {
+  is_water = cell.ground is :river | :shallows
+  cell.ground is :rock
+    or cell.site?.protection == :fenced
+    or (cell.trunk_years > 0 and not is_water)
 }

@@ -1,5 +1,6 @@
 import ./grid { spot_at }
 import ./landscape
+import ./onlooker
 import ./sketch { valley_of }
 
 test "farms always have a new crop, and wild sites usually do" {
@@ -74,4 +75,33 @@ test "every winter changes the trails, and every site can still be reached" (
   for _ in 0..winters { pass(edit land, edit rng) }
   expect land.cells.any(cell => cell.ground is :trail and cell.trunk_years == years_to_rot)
   expect land.sites().all(spot => routes.walk(land, land.den, spot) is not none)
+}
+
+test "fences and trunks together never cut off any food, or the keeper's round" (seed: u32) {
+  var rng = random.new(seed)
+  var land = landscape.generate(edit rng)
+  expect onlooker.can_reach_all_food(land)
+
+  // One more farm is found out each year, until all six are fenced.
+  for spot in land.sites().filter(spot => land.cells[spot].site?.kind.is_farmed == true) {
+    if edit land.cells[spot].site is some(farm) {
+      farm.take_meal(10, is_clumsy: false)
+      farm.inspect(10)
+    }
+
+    pass(edit land, edit rng)
+    expect land.cells[spot].is_fenced()
+    expect onlooker.can_reach_all_food(land) and routes.is_all_reachable(land)
+  }
+}
+
+test "no tree falls across the only way to a fence, which the keeper still visits" {
+  var land = valley_of(["D+++.H", "^^T^^^"]), rng = random.new(1)
+  if edit land.cells[5].site is some(hive) {
+    hive.take_meal(10, is_clumsy: false)
+    hive.inspect(10)
+  }
+
+  pass(edit land, edit rng)
+  expect land.cells[5].is_fenced() and not land.cells.any(cell => cell.has_trunk())
 }
