@@ -2,6 +2,8 @@
 import extra/tui { Frame }
 import ./calendar { summer_days }
 import ./grid { Spot, cell_count }
+import ./memory { Memory }
+import ./sight { is_in_sight }
 import ./summer { Summer }
 import ./tiles { Tile }
 
@@ -9,8 +11,28 @@ pub fn mothers_map(season: Summer) -> Frame { draw(season, spot => mother_tile(s
 
 pub fn cubs_map(season: Summer) -> Frame { draw(season, spot => cub_tile(season, spot)) }
 
+// It shows the cell as it was when it was seen, or is blank if it never was.
+spec fn shows_memory(tile: Tile, memory: Memory?) -> Bool {
+  if memory is some(seen) {
+    tiles.is_picture_of(tile.glyphs, seen.cell, seen.day)
+  } else {
+    tile == tiles.unknown
+  }
+}
+
 // The real valley is drawn only where she can see it now.
 fn mother_tile(season: Summer, spot: Spot) -> Tile {
+  claim if not is_in_sight(season.land, season.mother.spot, 3, spot) {
+    shows_memory(
+      result,
+      season.mother.seen.memories[spot] else season.mother.inherited.memories[spot],
+    )
+  } else if season.keeper?.spot == spot {
+    result == tiles.keeper
+  } else {
+    tiles.is_picture_of(result.glyphs, season.land.cells[spot], season.day())
+  }
+
   bear = season.mother
   today = season.day()
   if bear.can_see(season.land, spot) {
@@ -30,8 +52,29 @@ fn mother_tile(season: Summer, spot: Spot) -> Tile {
 }
 
 fn cub_tile(season: Summer, spot: Spot) -> Tile {
+  claim shows_memory(result, season.cub.map.memories[spot])
+
   memory = season.cub.map.memories[spot] else return tiles.unknown
   tiles.remembered(memory, spot, season.day() - memory.day)
+}
+
+// Whatever has really become of a place that she can't see, and wherever the keeper is, not even a
+// color gives it away.
+pub proof fn mothers_map_gives_nothing_away(a: Summer, b: Summer, spot: Spot) {
+  require a.turn == b.turn
+  require a.mother.seen.memories[spot] == b.mother.seen.memories[spot]
+  require a.mother.inherited.memories[spot] == b.mother.inherited.memories[spot]
+  require not is_in_sight(a.land, a.mother.spot, 3, spot)
+  require not is_in_sight(b.land, b.mother.spot, 3, spot)
+
+  claim mother_tile(a, spot) == mother_tile(b, spot)
+}
+
+// Nor does the cub's map tell anything but what she saw.
+pub proof fn cubs_map_gives_nothing_away(a: Summer, b: Summer, spot: Spot) {
+  require a.turn == b.turn, a.cub.map.memories[spot] == b.cub.map.memories[spot]
+
+  claim cub_tile(a, spot) == cub_tile(b, spot)
 }
 
 fn draw(season: Summer, tile_at: fn(Spot) -> Tile) -> Frame {

@@ -40,6 +40,31 @@ pub table ripe_tile(kind: Kind) -> Tile {
   :pond        => Tile { glyphs: "OO", ink: 0x06283d, paper: 0x6ff0e6, is_bold: true }
 }
 
+// The second character of a site says how things stood there on that day.
+spec fn is_picture_of_site(glyphs: Str, place: Site, day: Day) -> Bool {
+  symbol = ripe_tile(place.kind).glyphs[0]
+  food = place.kind.food
+  is_ripe = place.meals > 0 and food.first_day <= day <= food.last_day
+  glyphs.size == 2 and glyphs[0] == symbol and match place.protection {
+    :fenced => glyphs[1] == '#'
+    :staked => glyphs[1] == '|'
+    :open => glyphs[1] == if day < place.clean_from { '!' } else if is_ripe { symbol } else { ' ' }
+  }
+}
+
+// These are the characters for the cell as it was on that day.
+pub spec fn is_picture_of(glyphs: Str, cell: Cell, day: Day) -> Bool {
+  opaque
+  if cell.site is some(place) {
+    is_picture_of_site(glyphs, place, day)
+  } else if cell.trunk_years > 0 {
+    glyphs == if cell.ground is :river | :shallows { "==" } else { "XX" }
+  } else {
+    glyphs == ground_tile(cell.ground, false).glyphs
+      or glyphs == ground_tile(cell.ground, true).glyphs
+  }
+}
+
 fn site_tile(place: Site, day: Day) -> Tile {
   ripe = ripe_tile(place.kind)
   symbol = ripe.glyphs[..1]
@@ -65,6 +90,8 @@ fn site_tile(place: Site, day: Day) -> Tile {
 }
 
 pub fn tile_for(cell: Cell, spot: Spot, day: Day) -> Tile {
+  claim is_picture_of(result.glyphs, cell, day)
+
   if cell.site is some(place) { return site_tile(place, day) }
   if cell.has_trunk() {
     return if cell.turns_to_enter() is none { trunk } else { bridge }
@@ -91,6 +118,8 @@ const faded_paper = 0x261e16
 
 // A memory fades to sepia as it ages, but stays legible. Food and home stay the most vivid.
 pub fn remembered(memory: Memory, spot: Spot, days_ago: Int) -> Tile {
+  claim is_picture_of(result.glyphs, memory.cell, memory.day)
+
   tile = tile_for(memory.cell, spot, memory.day)
   percent = 30 + days_ago / 3
   if memory.cell.site is not none or memory.cell.ground is :den {

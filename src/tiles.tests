@@ -6,3 +6,11 @@ test "ground fades with age, and keeps its symbols to the oldest age there is" {
   )
   expect Set.of(ages.map(tile => tile.paper)).size == 4
 }
+
+test "a remembered site looks as it did on the day that it was seen" {
+  (day, glyphs, ink) =
+    each((7, "Y ", 0xffcf33), (8, "YY", 0x3a2600), (35, "YY", 0x3a2600), (36, "Y ", 0xffcf33))
+  memory = Memory { cell: Cell { ground: :meadow, site: Site.new(:bee_tree) }, day: Day(day) }
+  tile = remembered(memory, 0, days_ago: each(0, 100))
+  expect tile.glyphs == glyphs and tile.ink == ink
+}

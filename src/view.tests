@@ -126,6 +126,23 @@ test "a raid shows its damage, then stakes, and next year a fence" {
   expect spring.contains("hammering") and spring.contains("H#")
 }
 
+test "a stake that no bear saw is on neither map, this year or next" {
+  var state = app_in(["D....H" + ".".repeat(33) + "C"], fat: 80)
+  _ = press(edit state, "dcdcdcdcd" + ".".repeat(15) + "c acacacacac")
+  while state.family.summer.land.cells[5].site?.protection != :staked {
+    expect not state.family.summer.is_over()
+    _ = press(edit state, "c")
+  }
+
+  // Hers, the cub's, the cub's in winter, and the daughter's. The calls keep the cub from straying.
+  for keys in ["", "\t", "c".repeat(270), "\r"] {
+    map = map_in(press(edit state, keys))
+    expect map.contains("H!") and not map.contains("H|") and not map.contains("H#")
+  }
+
+  expect state.family.summer.land.cells[5].is_fenced()
+}
+
 test "? shows the help, and the key that closes it does nothing else" {
   var state = App.new(1)
   expect press(edit state, "?").contains("HH farm beehive, 8 kg")
