@@ -1,17 +1,25 @@
 // Plays whole games, and checks the rules in NOTES.md against a diary that's kept from outside.
+import extra/tui { Frame }
+import ./app { App }
 import ./calendar { Day }
 import ./family { Family }
 import ./grid { Spot, cell_count }
 import ./mother
 import ./onlooker
 import ./player { Player }
+import ./screens
 import ./site { Food }
 import ./summer { Action, Summer }
+import ./tiles
 import ./valley { Cell }
+
+// Each cell that was seen, as it was on the last day that it was.
+type Sights = Map<Int, (Cell, Day)>
 
 // What an onlooker noted during one summer.
 data Diary {
-  seen: Map<Int, (Cell, Day)> = Map(),
+  seen: Sights = Map(),
+  known_to_mother: Sights,
   watched: Set<Food> = Set(),
   raided: Set<Int> = Set(),
   found: Set<Int> = Set(),
@@ -24,7 +32,53 @@ fn Diary.note_sights(edit self, now: Summer) {
     if onlooker.sees(now.land, now.cub.spot, range, spot) {
       @seen[spot] = (now.land.cells[spot], now.day())
     }
+
+    if onlooker.sees(now.land, now.mother.spot, 3, spot) {
+      @known_to_mother[spot] = (now.land.cells[spot], now.day())
+    }
   }
+}
+
+fn is_cub_watching(now: Summer) -> Bool {
+  now.cub.mood is not :playing(_) and onlooker.sees(now.land, now.cub.spot, 3, now.mother.spot)
+}
+
+// Both maps on the screen show what the diary says was seen, and nothing more.
+fn Diary.check_screens(self, family: Family) {
+  now = family.summer
+  for is_showing_cubs_map in [false, true] {
+    var frame = Frame.new((80, 24))
+    screens.draw(edit frame, App { seed: 1, family, is_showing_cubs_map })
+    screen = frame.text()
+
+    // The winter's page always has the cub's map.
+    is_mothers = not is_showing_cubs_map and not now.is_over()
+    expected = if is_mothers {
+      picture(@known_to_mother, now, shows_keeper: true)
+    } else {
+      picture(@seen, now, shows_keeper: false)
+    }
+
+    expect screen.lines()[2..20].join("\n") == expected
+    expect screen.contains("Cub is watching you") == (is_cub_watching(now) and not now.is_over())
+  }
+}
+
+fn picture(sights: Sights, now: Summer, shows_keeper: Bool) -> Text {
+  var cells = List.filled_by(cell_count, spot => {
+    (cell, day) = sights.get(spot) else return "  "
+    tiles.tile_for(cell, Spot(spot), day).glyphs
+  })
+
+  if shows_keeper
+      and now.keeper is some(keeper)
+      and onlooker.sees(now.land, now.mother.spot, 3, keeper.spot) {
+    cells[keeper.spot] = "@ "
+  }
+
+  cells[now.mother.spot] = "B "
+  cells[now.cub.spot] = "{cells[now.cub.spot].char_list()[0]}b"
+  cells.chunks(40).map(row => copy row.join("").trim_end()).join("\n")
 }
 
 fn Diary.note_meal(edit self, before: Summer) {
@@ -34,9 +88,7 @@ fn Diary.note_meal(edit self, before: Summer) {
   expect place.meals > 0 and food.first_day <= before.day() <= food.last_day
   if place.kind.is_farmed { @raided.add(here) }
 
-  is_watching =
-    before.cub.mood is not :playing(_) and onlooker.sees(before.land, before.cub.spot, 3, here)
-  if is_watching and before.mother.skills.has(food) { @watched.add(food) }
+  if is_cub_watching(before) and before.mother.skills.has(food) { @watched.add(food) }
 }
 
 fn Diary.note_keeper(edit self, now: Summer) {
@@ -49,11 +101,16 @@ fn Diary.note_keeper(edit self, now: Summer) {
   }
 }
 
+// Drawing is slow in a test, so only some of the screens are checked.
+const actions_per_screen = 23
+
 // Each whim replaces one of the player's choices.
-fn play_summer(edit now: Summer, player: Player, whims: [Action]) -> Diary {
-  var diary = Diary {}, count = 0
-  diary.note_sights(now)
-  while not now.is_over() {
+fn play_summer(edit family: Family, edit diary: Diary, player: Player, whims: [Action]) {
+  var count = 0
+  diary.note_sights(family.summer)
+  while not family.summer.is_over() {
+    if count % actions_per_screen == 0 { diary.check_screens(family) }
+    edit now = family.summer
     action = if count % 5 == 0 and whims.get(count / 5) is some(whim) {
       whim
     } else {
@@ -74,11 +131,15 @@ fn play_summer(edit now: Summer, player: Player, whims: [Action]) -> Diary {
     diary.note_sights(now)
   }
 
-  diary
+  diary.check_screens(family)
 }
 
 fn check_generations(seed: u32, player: Player, whims: [Action], years: Int) {
-  var family = Family.new(seed), fences = Set<Int>()
+  var family = Family.new(seed), fences = Set<Int>(), inherited = Sights()
+  for spot, memory in family.summer.mother.inherited.memories {
+    if memory is some(first) { inherited[spot] = (first.cell, first.day) }
+  }
+
   for _ in 0..years {
     // A well-fed start keeps the family going, however badly it's led.
     bear = family.summer.mother
@@ -87,12 +148,15 @@ fn check_generations(seed: u32, player: Player, whims: [Action], years: Int) {
       mother.Inheritance { map: bear.inherited, skills: bear.skills, fat: 200 },
       family.rng,
     )
-    diary = play_summer(edit family.summer, player, whims)
+    var diary = Diary { known_to_mother: inherited }
+    play_summer(edit family, edit diary, player, whims)
+    inherited = diary.seen
     fences.add_all(diary.found)
     family.next_generation()
 
     spring = family.summer
     expect spring.mother.skills == diary.watched
+    expect onlooker.can_reach_all_food(spring.land)
     for spot in 0..cell_count {
       expect spring.mother.inherited.memories[spot].map(memory => (memory.cell, memory.day))
         == diary.seen.get(spot)

@@ -129,10 +129,7 @@ test "a raid shows its damage, then stakes, and next year a fence" {
 test "a stake that no bear saw is on neither map, this year or next" {
   var state = app_in(["D....H" + ".".repeat(33) + "C"], fat: 80)
   _ = press(edit state, "dcdcdcdcd" + ".".repeat(15) + "c acacacacac")
-  while state.family.summer.land.cells[5].site?.protection != :staked {
-    expect not state.family.summer.is_over()
-    _ = press(edit state, "c")
-  }
+  expect state.family.summer.land.cells[5].site?.protection == :staked
 
   // Hers, the cub's, the cub's in winter, and the daughter's. The calls keep the cub from straying.
   for keys in ["", "\t", "c".repeat(270), "\r"] {
