@@ -33,6 +33,19 @@ test "left alone, she both plays and follows, and keeps off the rocks" {
   expect 150 < moves_playing < 400
 }
 
+test "she runs off half the time at a feeding place, and seldom elsewhere" {
+  (picture, least, most) = each(("D%", 450, 550), ("D.", 30, 70))
+  land = valley_of([picture])
+  var rng = random.new(1), games = 0
+  for _ in 0..1000 {
+    var young = cub_who_is(:curious)
+    young.move(land, spot_at(1, 0), edit rng)
+    if young.mood is :playing(_) { games += 1 }
+  }
+
+  expect least <= games <= most
+}
+
 test "she can't learn from too far away, or through trees or rock" {
   (picture, learns) =
     each(("D..Y", true), ("D...Y", false), ("DT.Y", true), ("DTTY", false), ("D^Y", false))

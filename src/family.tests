@@ -1,4 +1,4 @@
-import ./sketch { family_in }
+import ./sketch { family_in, valley_of }
 import ./summer { Action }
 
 fn Family.play(edit self, actions: [Action]) {
@@ -14,6 +14,12 @@ test "the first bear knows berries, and the way to some berries and fish" (seed:
   kinds = bear.inherited.memories.filter_map(memory => memory?.cell.site?.kind)
   expect kinds.has(:berry_patch) and kinds.has(:fish_run) and bear.inherited.percent_known() < 40
   expect bear.skills == Set.of([Food.berries])
+}
+
+test "the first bear's map is what a cub would see on those two walks" {
+  map = first_inheritance(valley_of(["%...D...f....."])).map
+  days = map.memories[..12].map(memory => memory?.day else 0)
+  expect days == [15, 15, 55, 55, 55, 55, 55, 55, 55, 55, 55, 0]
 }
 
 test "she needs 80 kg in the den, and 100 anywhere else" {

@@ -28,6 +28,15 @@ test "every kind of site is there, and each farm has an open yard" (seed: u32) {
   }
 }
 
+test "a new valley has whole crops, and no damage, stakes, fences or trunks" (seed: u32) {
+  for cell in valley_from(seed).cells {
+    expect not cell.has_trunk()
+    if cell.site is some(place) {
+      expect place == Site.new(place.kind) and place.protection is :open
+    }
+  }
+}
+
 test "every site can be reached from the den" (seed: u32) {
   land = valley_from(seed)
   expect land.sites().all(spot => routes.walk(land, land.den, spot) is not none)

@@ -19,6 +19,7 @@ table cell_for(symbol: Char) -> Cell {
   'D'  => Cell { ground: :den }
   'T'  => Cell { ground: :forest }
   '~'  => Cell { ground: :river }
+  ':'  => Cell { ground: :shallows }
   'Y'  => cell_with(:bee_tree)
   '%'  => cell_with(:berry_patch)
   'f'  => cell_with(:fish_run)

@@ -13,6 +13,12 @@ test "meadow and trail take one turn, forest two and the river three" {
   expect summer.mother.spot == spot_at(4, 0) and summer.day() == 3
 }
 
+test "a ford, the cabin and the den take one turn each" {
+  var summer = summer_in(["D:C"])
+  for direction in [Direction.east, :east, :west, :west] { summer.play(:walk(direction)) }
+  expect summer.turn == 4
+}
+
 test "rock and the valley's edge stop her, and take no time" {
   var summer = summer_in(["D^"])
   expect summer.act(:walk(each(Direction.all))) fails :mountain

@@ -1,6 +1,6 @@
 // A Session runs the view with no terminal.
 import ./grid
-import ./sketch { family_in }
+import ./sketch { family_in, summer_in }
 
 fn app_in(picture: [Str], fat: Size = 0) -> App { App { seed: 1, family: family_in(picture, fat) } }
 
@@ -93,6 +93,67 @@ test "z sleeps only in the den, and only with enough fat" {
   expect state.family.summer.day() == 1
 }
 
+test "sleeping is the same as waiting, so the keeper still finds a raid" {
+  var sleeper = app_in(["DH" + ".".repeat(37) + "C"], fat: 80)
+  _ = press(edit sleeper, "d" + ".".repeat(26) + " a")
+  expect sleeper.family.summer.land.cells[1].site?.protection == :open
+  var waiter = copy sleeper
+  slept = press(edit sleeper, "z")
+  expect slept == press(edit waiter, ".".repeat(270))
+  (a, b) = (sleeper.family.summer, waiter.family.summer)
+  expect (a.land, a.cub, a.mother) == (b.land, b.cub, b.mother)
+  expect a.land.cells[1].site?.protection == :staked
+}
+
+test "the screen keeps what the mother knows apart from what the cub does" {
+  // With this much meadow, the cub sees 21 of the 720 cells, and her mother 37.
+  open = ".".repeat(7)
+  var state = app_in([open, open, open, "...D...", open, open, open], fat: 80)
+  summer = press(edit state, "")
+  expect summer.contains("Knows: honey, berries, fish") and summer.contains("Learned: nothing")
+  expect summer.contains("Her map: 2%")
+  winter = press(edit state, "c".repeat(270))
+  expect winter.contains("She learned: nothing") and winter.contains("Sedge has seen 2% of")
+}
+
+test "the screen counts the fumbles down" {
+  var state = app_in(["DY"])
+  state.family.summer = summer_in(["DY"], skills: [])
+  _ = press(edit state, "d" + ".".repeat(20))
+  for left in ["3 tries", "2 tries", "1 try"] {
+    expect press(edit state, " ").contains("+1 kg. {left} to learn it")
+  }
+
+  screen = press(edit state, " ")
+  expect screen.contains("At last you see how") and screen.contains("Knows: honey")
+}
+
+test "the screen says why she can't do something" {
+  (picture, keys, reason) = each(
+    ("D^", "d", "It's too steep"),
+    ("DX", "d", "A fallen tree"),
+    ("D.", " ", "There's nothing to eat here"),
+    ("DY", "d" + ".".repeat(20) + " ".repeat(5), "There's nothing left here"),
+    ("DHC", "d" + ".".repeat(20) + " ", "The keeper is too close"),
+  )
+  var state = app_in([picture])
+  expect press(edit state, keys).contains(reason)
+}
+
+test "from day 78, a bear who's out is told to go home" {
+  var state = app_in(["D."])
+  expect not press(edit state, "d" + ".".repeat(229)).contains("Snow is coming")
+  warning = press(edit state, ".")
+  expect warning.contains("Day 78/90") and warning.contains("you'll need 20 kg more")
+  expect not press(edit state, "a").contains("Snow is coming")
+}
+
+test "no key but Enter leaves the winter" {
+  var state = app_in(["D."], fat: 80)
+  winter = press(edit state, "z")
+  expect press(edit state, "wasdhjkl ec.\tmzy\x1b[A") == winter
+}
+
 test "winter shows the cub's map, and Enter wakes her with it" {
   var state = app_in(["D.........Y"], fat: 80)
   _ = press(edit state, "dc".repeat(10) + "a".repeat(10))
@@ -124,6 +185,7 @@ test "a raid shows its damage, then stakes, and next year a fence" {
   expect visit.contains("H|") and visit.contains("@")
   spring = press(edit state, "aaaz\r")
   expect spring.contains("hammering") and spring.contains("H#")
+  expect press(edit state, "d").contains("A fence.")
 }
 
 test "a stake that no bear saw is on neither map, this year or next" {

@@ -15,6 +15,19 @@ test "farms always have a new crop, and wild sites usually do" {
   expect 70 <= wild_crops <= 90
 }
 
+test "one wild crop in five fails" {
+  var land = valley_of(List.filled(10, "%".repeat(40)).map(row => row[..]))
+  var rng = random.new(1)
+  var failures = 0
+  for _ in 0..10 {
+    pass(edit land, edit rng)
+    failures += land.cells.count(cell => cell.site?.meals == 0)
+  }
+
+  // That's 800 of 4,000, give or take three standard deviations.
+  expect 724 <= failures <= 876
+}
+
 test "a tree falls across the trail, and the way round is slower" {
   var land = valley_of(["D+++%", "^TTT^"])
   expect try_to_fell(edit land, Fall { root: spot_at(2, 1), direction: :north })
