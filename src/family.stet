@@ -100,8 +100,7 @@ pub fn Family.next_generation(edit self) {
   claim winter.has_fenced_the_staked(old @summer.land, @summer.land)
   claim winter.has_new_crops(old @summer.land, @summer.land)
   claim winter.has_weathered(old @summer.land, @summer.land, years: 1)
-  claim routes.has_way_to_all_food(@summer.land)
-    or winter.has_no_new_trunks(old @summer.land, @summer.land)
+  claim winter.has_felled_safely(old @summer.land, @summer.land)
   claim @summer.mother.fat == (old self).fat_to_spare() / 4
   claim @ancestors.size == (old @ancestors).size + 1
 

@@ -14,3 +14,10 @@ test "a remembered site looks as it did on the day that it was seen" {
   tile = remembered(memory, 0, days_ago: each(0, 100))
   expect tile.glyphs == glyphs and tile.ink == ink
 }
+
+test "the characters alone tell all the grounds, sites and creatures apart" {
+  is_alternate = each(false, true)
+  grounds = Ground.all.map(ground => ground_tile(ground, is_alternate))
+  all = grounds + Kind.all.map(kind => ripe_tile(kind)) + [trunk, bridge, unknown, keeper, mother]
+  expect Set.of(all.map(tile => copy tile.glyphs.trim())).size == all.size
+}

@@ -53,9 +53,17 @@ spec fn is_new_trunk(cell: Cell) -> Bool {
   cell.trunk_years == 4 and cell.site is none and cell.ground is not :meadow | :den | :cabin
 }
 
-pub spec fn has_no_new_trunks(before: Valley, after: Valley) -> Bool {
-  every spot: Spot {
+// Every trunk is a year nearer to rotting, unless a tree has fallen. And a tree has fallen only if
+// all the food can still be reached.
+pub spec fn has_felled_safely(before: Valley, after: Valley) -> Bool {
+  is_safe_fall(before, after) or every spot: Spot {
     after.cells[spot].trunk_years == max(before.cells[spot].trunk_years - 1, 0)
+  }
+}
+
+spec fn is_safe_fall(before: Valley, after: Valley) -> Bool {
+  routes.has_way_to_all_food(after) and any root: Spot {
+    before.cells[root].ground is :forest and after.cells[root].ground is :trail
   }
 }
 
@@ -63,9 +71,7 @@ pub fn pass(edit land: Valley, edit rng: Rng) {
   claim has_fenced_the_staked(old land, land)
   claim has_new_crops(old land, land)
   claim has_weathered(old land, land, years: 1)
-
-  // No tree falls unless all the food can still be reached afterward.
-  claim routes.has_way_to_all_food(land) or has_no_new_trunks(old land, land)
+  claim has_felled_safely(old land, land)
 
   for spot in 0..cell_count {
     edit cell = land.cells[spot]
@@ -84,7 +90,7 @@ pub fn pass(edit land: Valley, edit rng: Rng) {
 fn fell_trees(edit land: Valley, count: Size, across: Ground, edit rng: Rng) {
   claim every spot: Spot { land.cells[spot].site == (old land).cells[spot].site }
   claim has_weathered(old land, land, years: 0)
-  claim routes.has_way_to_all_food(land) or land == old land
+  claim land == old land or is_safe_fall(old land, land)
 
   var falls = List<Fall>()
   for root in grid.spots_where(spot => land.cells[spot].ground is :forest) {
@@ -107,7 +113,7 @@ fn fell_trees(edit land: Valley, count: Size, across: Ground, edit rng: Rng) {
 fn try_to_fell(edit land: Valley, fall: Fall) -> Bool {
   claim every spot: Spot { land.cells[spot].site == (old land).cells[spot].site }
   claim has_weathered(old land, land, years: 0)
-  claim routes.has_way_to_all_food(land) or land == old land
+  claim land == old land or is_safe_fall(old land, land)
 
   if land.cells[fall.root].ground is not :forest or land.cells[fall.root].has_trunk() {
     return false
