@@ -22,6 +22,8 @@
   cell when she's more than three behind. Sight passes one tree, but not two, and never rock.
 - A range is round: it covers the cells whose centers are less than that many and a half away. A line
   of sight that runs exactly between two cells goes through the southern or eastern one.
+- Both maps always show where both bears are. The keeper shows only on the mother's, while she sees him.
+- On waking, a bear has "dreamed of hammering" if a fence went up that winter, but isn't told where.
 - The cub is watching if she isn't playing, and can see her mother from within three cells. What
   counts is what the screen said when the key was pressed. One watched meal is enough.
 - The cub often runs off to play at a feeding place. A call takes a turn, reaches her anywhere, and
@@ -35,5 +37,6 @@
 - Each winter up to three trees fall across trails, and one across the river, where it's a bridge.
   A trunk is up to three cells long and rots in four years. Where the tree stood is trail for good.
 - Fat isn't burned in summer. A quarter of what's left after the winter is the daughter's head start.
-- Sleeping early is the same as waiting in the den, so the keeper goes on with his round.
+- Sleeping early is the same as waiting in the den, so the keeper goes on with his round, and the cub
+  may still wander and add to her map.
 - After a family dies out, Enter starts the valley with the next number.

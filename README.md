@@ -36,21 +36,53 @@ A meal at a farm leaves damage for five days, and more meals add up. If the keep
 it shows, that site is fenced next year, for good. So raid lightly, and just after he has passed.
 
 ## What's proved
-- After each action, the cub's map has gained just the cells in her sight, as they then are, and the
-  rest of it is unchanged. Her mother's inherited map never changes. The next bear inherits exactly
-  the cub's map, and her own cub starts with only what's in sight.
-- The cub learns a skill exactly when her mother eats with that skill while she's watching, and the
-  next bear starts with exactly those skills. A cub who's playing or far off is never watching.
+The proofs cover each action, each change of generation and each cell of the two maps. They say
+nothing of a call that crashes.
+
+**Sight and memory**
+- A cell is in sight exactly when it's in range, with no rock and at most one tree in the way. The
+  mother's range is three. The cub's is two while following, one at play, and none when far behind.
+- After each action, each bear's map has gained just the cells in her sight, as they then are, and
+  the rest of it is unchanged. The inherited map never changes. The next bear inherits exactly the
+  cub's map, and beyond that she and her own cub start with only what's in sight of the den.
+- The characters chosen for a remembered cell show it as it was on the day it was last seen: ripe,
+  damaged, staked or fenced. A cell that was never seen is blank. Neither the characters nor the colors
+  depend on what has become of it since, or on where the keeper is. Only the mother's map shows the
+  real valley, and only within her sight. Putting those cells on the screen is only tested.
+
+**Skills and meals**
+- The cub is watching exactly when she isn't playing and can see her mother from within three cells.
+  She learns a skill exactly when her mother eats with that skill while she's watching, and the next
+  bear starts with exactly those skills.
+- During a summer, the mother gains a skill exactly at her fourth fumble at that food, and loses none.
+- During a summer, her fat changes only when she eats food that's there and in season. She gains that
+  food's kilos, or 1 kg without the skill. The figures in the table of foods are only tested.
+- A meal takes one from the site that she stands on. At a farm it adds five days of damage, or ten
+  without the skill. No other crop or damage changes, and nor does any ground or trunk.
+- An action is refused exactly when the summer is over, the way is barred, there's no food in season
+  underfoot, or she would be raiding within two cells of the keeper. A refused action changes nothing.
+
+**People and winter**
 - A site is staked out exactly when the keeper ends a move beside it while it shows damage, and the
   winter fences exactly the staked sites. A wild site is never staked or fenced, and a site whose
   crop is untouched is never staked.
-- During a summer, a bear's fat changes only when she eats food that's there and in season.
-- An action that's refused changes nothing.
+- The family dies out exactly when the snow finds the mother short of the fat given above. Her
+  daughter starts with a quarter of what's to spare.
+- By spring no damage shows, every farm has a whole crop, and each wild site has a whole one or none.
+- Each winter a trunk comes a year nearer to rotting, or else is a new one with four years to go. That
+  needs a tree to have fallen that winter, and is never on a site, a meadow, the den or the cabin.
+
+## What's checked as the game runs
+- Each falling tree is checked, and stays up if it would cut any food off from the den. It's proved
+  that after any winter in which a tree falls, a bear can walk from the den to every unfenced site.
+- A new generation begins only once the snow has fallen on a mother who's fat enough.
 
 ## What's only tested
-- Which cells are in sight, how the cub and the keeper move, and how long damage shows.
-- That a new valley has no fences, and that all its food can be reached. Each falling tree is
-  checked as the game runs, and stays up if it would cut any food off from the den.
-- Surviving the winter, the screen and the keys.
-- That the game doesn't crash. A computer player plays whole games, with the rules checked at every
-  step. It also checks that the first winter can be survived without raiding, and that a good map pays.
+- How the cub and the keeper move, when the cub plays, and how long each ground takes to cross.
+- The first bear's map and skill. That a new valley has no damage or fences, that all its food can be
+  reached, and that a fence never cuts off other food.
+- How many trees fall and where, and how often a wild crop fails.
+- The finished screen, its words, how memories fade, the keys, and sleeping early.
+- That the game doesn't crash. A computer player plays whole games, and an onlooker with its own rule
+  of sight keeps a diary. Every inheritance and a sample of the screens are checked against it.
+- That the first winter can be survived without raiding, and that a good map pays.
