@@ -176,3 +176,14 @@ test "the rules hold from one generation to the next" (
 test "the rules hold through forty years of raids and storms" {
   check_generations(7, Player { raids_farms: true, minds_cub: false }, [], years: 40)
 }
+
+test "the cub inherits the place where she learned a skill" {
+  var now = Family.new(1).summer, classrooms = List<Spot>()
+  while not now.is_over() {
+    outcome = now.act(Player { raids_farms: true, minds_cub: false }.choose(now))
+    if outcome is :taught(_) { classrooms.push(now.mother.spot) }
+  }
+
+  expect not classrooms.is_empty()
+  expect classrooms.filter(spot => now.cub.map.memories[spot] is none) == []
+}

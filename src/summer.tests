@@ -204,3 +204,14 @@ test "the keeper walks on for as long as her step takes" {
     expect summer.keeper?.spot == column
   }
 }
+
+test "a cub who watches a raid and then runs off remembers the damage" {
+  var summer = summer_in(["D.H"])
+  for _ in 0..2 { summer.play(:walk(:east)) }
+  while summer.day() < 8 { summer.play(:call) }
+  while summer.cub.mood is not :curious { summer.play(:wait) }
+  summer.rng = random.new(5)
+  expect summer.act(:eat) == :taught(:honey)
+  expect summer.cub.mood is :playing(_) and summer.cub.spot == 0
+  expect summer.cub.map.memories[2]?.cell.site?.shows_damage(summer.day()) == true
+}
