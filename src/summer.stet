@@ -179,6 +179,11 @@ pub fn Summer.act(edit self, action: Action) -> Outcome {
     }
   }
 
+  // If she was watching a meal, her map has that place as the meal left it.
+  claim if succeeds and action is :eat and (old @cub).has_eyes_on(old @land, old @mother.spot) {
+    @cub.map.memories[@mother.spot]?.cell == @land.cells[@mother.spot]
+  }
+
   // A site is staked out exactly when the keeper is beside it while it shows damage.
   claim if succeeds {
     every spot: Spot {
