@@ -24,7 +24,7 @@
   of sight that runs exactly between two cells goes through the southern or eastern one.
 - Both maps always show where both bears are. The keeper shows only on the mother's, while she sees him.
 - On waking, a bear has "dreamed of hammering" if a fence went up that winter, but isn't told where.
-- The cub is watching if she isn't playing, and can see her mother from within three cells. What
+- The cub is watching if she isn't playing, and can see her mother from within two cells. What
   counts is what the screen said when the key was pressed. One watched meal is enough.
 - The cub often runs off to play at a feeding place. A call takes a turn, reaches her anywhere, and
   keeps her attention for at least five actions. She always finds her mother when the snow falls.

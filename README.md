@@ -43,17 +43,19 @@ nothing of a call that crashes.
 - A cell is in sight exactly when it's in range, with no rock and at most one tree in the way. The
   mother's range is three. The cub's is two while following, one at play, and none when far behind.
 - After each action, each bear's map has gained just the cells in her sight, as they then are, and
-  the rest of it is unchanged. The inherited map never changes. The next bear inherits exactly the
-  cub's map, and beyond that she and her own cub start with only what's in sight of the den.
+  the rest of it is unchanged. The cub also looks as a meal ends, before she moves.
+- The inherited map never changes. The next bear inherits exactly the cub's map, and beyond that she
+  and her own cub start with only what's in sight of the den.
 - The characters chosen for a remembered cell show it as it was on the day it was last seen: ripe,
   damaged, staked or fenced. A cell that was never seen is blank. Neither the characters nor the colors
   depend on what has become of it since, or on where the keeper is. Only the mother's map shows the
   real valley, and only within her sight. Putting those cells on the screen is only tested.
 
 **Skills and meals**
-- The cub is watching exactly when she isn't playing and can see her mother from within three cells.
+- The cub is watching exactly when she isn't playing and can see her mother from within two cells.
   She learns a skill exactly when her mother eats with that skill while she's watching, and the next
-  bear starts with exactly those skills.
+  bear starts with exactly those skills. A meal that she watches puts that site on her map, as the
+  meal left it.
 - During a summer, the mother gains a skill exactly at her fourth fumble at that food, and loses none.
 - During a summer, her fat changes only when she eats food that's there and in season. She gains that
   food's kilos, or 1 kg without the skill. The figures in the table of foods are only tested.

@@ -50,20 +50,21 @@ pub spec fn Cub.range_of_sight(self, mother: Spot) -> Int {
   if @mood is :playing(_) { 1 } else if grid.is_near(@spot, mother, 3) { 2 } else { 0 }
 }
 
-// She isn't playing, and can see her mother from within three cells.
+// She isn't playing, and can see her mother from within two cells.
 pub spec fn Cub.has_eyes_on(self, land: Valley, mother: Spot) -> Bool {
-  @mood is not :playing(_) and sight.is_in_sight(land, @spot, 3, mother)
+  @mood is not :playing(_) and sight.is_in_sight(land, @spot, 2, mother)
 }
 
 pub fn Cub.is_watching(self, land: Valley, mother: Spot) -> Bool {
   claim result == @has_eyes_on(land, mother)
 
-  // A cub who's at play, or more than three cells away, is never counted as watching.
+  // A cub who's at play, or more than two cells away, is never counted as watching.
   claim if result {
-    @mood is not :playing(_) and grid.is_within(@spot, mother, 3)
+    @mood is not :playing(_) and grid.is_within(@spot, mother, 2)
   }
 
-  @attention(mother) is :following and sight.can_see(land, @spot, close_range, mother)
+  attention = @attention(mother)
+  attention is :following and sight.can_see(land, @spot, attention.sight_range, mother)
 }
 
 // Her mother is using a skill. Returns whether the cub has learned something new.

@@ -47,8 +47,15 @@ test "she runs off half the time at a feeding place, and seldom elsewhere" {
 }
 
 test "she can't learn from too far away, or through trees or rock" {
-  (picture, learns) =
-    each(("D..Y", true), ("D...Y", false), ("DT.Y", true), ("DTTY", false), ("D^Y", false))
+  (picture, learns) = each(
+    ("D.Y", true),
+    ("D..Y", false),
+    ("D...Y", false),
+    ("DTY", true),
+    ("DT.Y", false),
+    ("DTTY", false),
+    ("D^Y", false),
+  )
   var young = cub_who_is(:curious)
   expect young.attend_lesson(valley_of([picture]), spot_at(picture.size - 1, 0), :honey) == learns
   expect young.skills.has(:honey) == learns

@@ -2,6 +2,7 @@
 import extra/tui { Frame }
 import ./app { App }
 import ./calendar { Day }
+import ./cub { Mood }
 import ./family { Family }
 import ./grid { Spot, cell_count }
 import ./mother
@@ -25,14 +26,17 @@ data Diary {
   found: Set<Int> = Set(),
 }
 
-fn Diary.note_sights(edit self, now: Summer) {
-  is_close = grid.distance_squared(now.cub.spot, now.mother.spot) <= 12
-  range = if now.cub.mood is :playing(_) { 1 } else if is_close { 2 } else { 0 }
+fn Diary.note_cubs_view(edit self, now: Summer, eye: Spot, mood: Mood) {
+  is_close = grid.distance_squared(eye, now.mother.spot) <= 12
+  range = if mood is :playing(_) { 1 } else if is_close { 2 } else { 0 }
   for spot in 0..cell_count {
-    if onlooker.sees(now.land, now.cub.spot, range, spot) {
-      @seen[spot] = (now.land.cells[spot], now.day())
-    }
+    if onlooker.sees(now.land, eye, range, spot) { @seen[spot] = (now.land.cells[spot], now.day()) }
+  }
+}
 
+fn Diary.note_sights(edit self, now: Summer) {
+  @note_cubs_view(now, now.cub.spot, now.cub.mood)
+  for spot in 0..cell_count {
     if onlooker.sees(now.land, now.mother.spot, 3, spot) {
       @known_to_mother[spot] = (now.land.cells[spot], now.day())
     }
@@ -40,7 +44,7 @@ fn Diary.note_sights(edit self, now: Summer) {
 }
 
 fn is_cub_watching(now: Summer) -> Bool {
-  now.cub.mood is not :playing(_) and onlooker.sees(now.land, now.cub.spot, 3, now.mother.spot)
+  now.cub.mood is not :playing(_) and onlooker.sees(now.land, now.cub.spot, 2, now.mother.spot)
 }
 
 // Both maps on the screen show what the diary says was seen, and nothing more.
@@ -125,7 +129,11 @@ fn play_summer(edit family: Family, edit diary: Diary, player: Player, whims: [A
       continue
     }
 
-    if action is :eat { diary.note_meal(before) }
+    if action is :eat {
+      diary.note_meal(before)
+      diary.note_cubs_view(now, before.cub.spot, before.cub.mood)
+    }
+
     expect (now.mother.fat > before.mother.fat) == (action is :eat)
     diary.note_keeper(now)
     diary.note_sights(now)

@@ -91,3 +91,21 @@ pub proof fn nothing_hides_a_neighbor(land: Valley, eye: Spot, range: u8, target
 
   claim can_see(land, eye, range, target)
 }
+
+// No meal, stake or fence changes what can be seen.
+pub proof fn depends_only_on_ground(a: Valley, b: Valley, eye: Spot, range: Int, target: Spot) {
+  require every spot: Spot { a.cells[spot].ground == b.cells[spot].ground }
+
+  claim is_in_sight(a, eye, range, target) == is_in_sight(b, eye, range, target)
+
+  counts_agree(a, b, eye, target, line_length(eye, target), :rock)
+  counts_agree(a, b, eye, target, line_length(eye, target), :forest)
+}
+
+proof fn counts_agree(a: Valley, b: Valley, from: Spot, to: Spot, end: Int, ground: Ground) {
+  require every spot: Spot { a.cells[spot].ground == b.cells[spot].ground }
+
+  claim count_on_line(a, from, to, end, ground) == count_on_line(b, from, to, end, ground)
+
+  if end > 1 { counts_agree(a, b, from, to, end - 1, ground) }
+}

@@ -4,8 +4,9 @@ import ./calendar { Day, Turn, summer_turns }
 import ./cub { Cub }
 import ./grid { Direction, Spot }
 import ./keeper { Keeper }
-import ./memory { is_after_look, is_first_look }
+import ./memory { Memory, is_after_look, is_first_look }
 import ./mother { Inheritance, Mother }
+import ./sight { is_in_sight }
 import ./site { Food }
 import ./valley { Cell, Turns, Valley }
 
@@ -160,11 +161,19 @@ pub fn Summer.act(edit self, action: Action) -> Outcome {
     }
   }
 
-  // The cub's map gains just what she can see afterward, and so does her mother's own.
+  // The cub's map gains just what she can see as a meal ends, and after she has moved.
   claim if succeeds {
-    is_after_look(@cub.map, old @cub.map, @land, @cub.spot, @cubs_range(), @day())
+    every spot: Spot {
+      if is_in_sight(@land, @cub.spot, @cubs_range(), spot)
+          or (action is :eat and is_in_sight(@land, old @cub.spot, (old self).cubs_range(), spot)) {
+        @cub.map.memories[spot] == Memory { cell: @land.cells[spot], day: @day() }
+      } else {
+        @cub.map.memories[spot] == (old @cub.map).memories[spot]
+      }
+    }
   }
 
+  // The mother's gains just what she can see afterward.
   claim if succeeds {
     is_after_look(@mother.seen, old @mother.seen, @land, @mother.spot, 3, @day())
   }
@@ -239,6 +248,12 @@ pub fn Summer.act(edit self, action: Action) -> Outcome {
   if edit @keeper is some(person) {
     person.walk(@land, turns)
     person.inspect(edit @land, day)
+  }
+
+  // The cub sees what a meal has left, even if she then runs off.
+  if action is :eat {
+    proof sight.depends_only_on_ground(old @land, @land, @cub.spot, 2, @mother.spot)
+    @cub.look(@land, @mother.spot, day)
   }
 
   @cub.move(@land, @mother.spot, edit @rng)
