@@ -215,3 +215,10 @@ test "a cub who watches a raid and then runs off remembers the damage" {
   expect summer.cub.mood is :playing(_) and summer.cub.spot == 0
   expect summer.cub.map.memories[2]?.cell.site?.shows_damage(summer.day()) == true
 }
+
+test "a cub who hurries after her mother remembers every cell that she ran through" {
+  var summer = summer_in(["D..........."])
+  summer.mother.spot = 11
+  for _ in 0..5 { summer.play(:call) }
+  expect grid.spots_where(spot => spot <= 11 and summer.cub.map.memories[spot] is none) == []
+}
