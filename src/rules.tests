@@ -8,6 +8,7 @@ import ./grid { Spot, cell_count }
 import ./mother
 import ./onlooker
 import ./player { Player }
+import ./routes
 import ./screens
 import ./site { Food }
 import ./summer { Action, Summer }
@@ -32,6 +33,14 @@ fn Diary.note_cubs_view(edit self, now: Summer, eye: Spot, mood: Mood) {
   for spot in 0..cell_count {
     if onlooker.sees(now.land, eye, range, spot) { @seen[spot] = (now.land.cells[spot], now.day()) }
   }
+}
+
+// She gets from one place to another a step at a time, and has her eyes open on the way.
+fn Diary.note_cubs_way(edit self, now: Summer, from: Spot) {
+  if grid.distance_squared(from, now.cub.spot) <= 1 { return }
+  way = routes.walk(now.land, from, now.mother.spot, range: 1) else panic("she ran this way")
+  expect way[1] == now.cub.spot
+  @note_cubs_view(now, way[0], now.cub.mood)
 }
 
 fn Diary.note_sights(edit self, now: Summer) {
@@ -136,6 +145,7 @@ fn play_summer(edit family: Family, edit diary: Diary, player: Player, whims: [A
 
     expect (now.mother.fat > before.mother.fat) == (action is :eat)
     diary.note_keeper(now)
+    diary.note_cubs_way(now, before.cub.spot)
     diary.note_sights(now)
   }
 

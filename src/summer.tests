@@ -1,4 +1,6 @@
+import ./family { Family }
 import ./grid { spot_at }
+import ./routes
 import ./sketch { summer_in, valley_of }
 
 fn Summer.play(edit self, action: Action) { _ = @act(action) }
@@ -221,4 +223,20 @@ test "a cub who hurries after her mother remembers every cell that she ran throu
   summer.mother.spot = 11
   for _ in 0..5 { summer.play(:call) }
   expect grid.spots_where(spot => spot <= 11 and summer.cub.map.memories[spot] is none) == []
+}
+
+test "wherever the cub gets to, her own map shows a way there from the den" (
+  seed: u32,
+  choice: u8,
+) {
+  var summer = Family.new(seed).summer
+  sites = summer.land.sites()
+  summer.mother.spot = sites[choice % sites.size]
+  for _ in 0..30 { summer.play(:wait) }
+  way = routes.cheapest(
+    summer.land.den,
+    spot => spot == summer.cub.spot,
+    spot => summer.cub.map.memories[spot]?.cell.turns_to_enter(),
+  )
+  expect way is not none
 }
