@@ -43,7 +43,8 @@ nothing of a call that crashes.
 - A cell is in sight exactly when it's in range, with no rock and at most one tree in the way. The
   mother's range is three. The cub's is two while following, one at play, and none when far behind.
 - After each action, each bear's map has gained just the cells in her sight, as they then are, and
-  the rest of it is unchanged. The cub also looks as a meal ends, before she moves.
+  the rest of it is unchanged. The cub also looks as a meal ends, and between her two steps. Which
+  cell she passes through, when there's a choice, is only tested.
 - The inherited map never changes. The next bear inherits exactly the cub's map, and beyond that she
   and her own cub start with only what's in sight of the den.
 - The characters chosen for a remembered cell show it as it was on the day it was last seen: ripe,
@@ -77,6 +78,7 @@ nothing of a call that crashes.
 ## What's checked as the game runs
 - Each falling tree is checked, and stays up if it would cut any food off from the den. It's proved
   that after any winter in which a tree falls, a bear can walk from the den to every unfenced site.
+- Each of the cub's steps is to a neighboring cell.
 - A new generation begins only once the snow has fallen on a mother who's fat enough.
 
 ## What's only tested

@@ -46,8 +46,9 @@ pub fn Cub.attention(self, mother: Spot) -> Attention {
 }
 
 // She sees one cell while she plays, two while she follows, and just her own when she's far behind.
-pub spec fn Cub.range_of_sight(self, mother: Spot) -> Int {
-  if @mood is :playing(_) { 1 } else if grid.is_near(@spot, mother, 3) { 2 } else { 0 }
+pub spec fn Cub.sees_from(self, eye: Spot, land: Valley, mother: Spot, target: Spot) -> Bool {
+  range = if @mood is :playing(_) { 1 } else if grid.is_near(eye, mother, 3) { 2 } else { 0 }
+  sight.is_in_sight(land, eye, range, target)
 }
 
 // She isn't playing, and can see her mother from within two cells.
@@ -80,8 +81,8 @@ pub fn Cub.look(edit self, land: Valley, mother: Spot, day: Day) {
 
 pub fn Cub.hear_call(edit self) { @mood = :obedient(obedient_actions) }
 
-// She moves once for each of her mother's actions.
-pub fn Cub.move(edit self, land: Valley, mother: Spot, edit rng: Rng) {
+// She moves once for each of her mother's actions, and looks around after every step.
+pub fn Cub.move(edit self, land: Valley, mother: Spot, day: Day, edit rng: Rng) {
   @mood = match @mood {
     :obedient(left) => if left > 0 { Mood.obedient(left - 1) } else { Mood.curious }
     :playing(left) => if left > 0 { Mood.playing(left - 1) } else { Mood.curious }
@@ -92,11 +93,22 @@ pub fn Cub.move(edit self, land: Valley, mother: Spot, edit rng: Rng) {
     }
   }
 
-  @spot = if @mood is :playing(_) {
-    romp(land, @spot, edit rng)
+  (halfway, end) = if @mood is :playing(_) {
+    next = romp(land, @spot, edit rng)
+    (next, next)
   } else {
     follow(land, @spot, mother)
   }
+
+  @step_to(halfway, land, mother, day)
+  @step_to(end, land, mother, day)
+}
+
+fn Cub.step_to(edit self, next: Spot, land: Valley, mother: Spot, day: Day) {
+  require grid.distance_squared(@spot, next) <= 1
+
+  @spot = next
+  @look(land, mother, day)
 }
 
 // The chance that she runs off to play. A feeding place is full of things to chase.
@@ -108,9 +120,10 @@ fn romp(land: Valley, from: Spot, edit rng: Rng) -> Spot {
   rng.choice(routes.open_neighbors(land, from)) else from
 }
 
-// She takes up to two steps, or she would never catch up.
-fn follow(land: Valley, from: Spot, mother: Spot) -> Spot {
+// She takes up to two steps, or she would never catch up. Returns where she is after each.
+fn follow(land: Valley, from: Spot, mother: Spot) -> (Spot, Spot) {
   steps =
     routes.walk(land, from, mother, range: 1) else panic("both bears walked here from the den")
-  steps.first_items(2).last() else from
+  halfway = steps.first() else from
+  (halfway, steps.get(1) else halfway)
 }

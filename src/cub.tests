@@ -17,7 +17,7 @@ test "a call ends her game, and she runs to her mother's side" (seed: u32) {
   var young = cub_who_is(:playing(7)), rng = random.new(seed)
   young.hear_call()
   for column in [2, 4, 5, 5, 5] {
-    young.move(valley_of(strip), spot_at(6, 0), edit rng)
+    young.move(valley_of(strip), spot_at(6, 0), 1, edit rng)
     expect young.spot == spot_at(column, 0)
   }
 }
@@ -25,7 +25,7 @@ test "a call ends her game, and she runs to her mother's side" (seed: u32) {
 test "left alone, she both plays and follows, and keeps off the rocks" {
   var young = cub_who_is(:curious), rng = random.new(1), moves_playing = 0
   for _ in 0..1000 {
-    young.move(valley_of(strip), spot_at(6, 0), edit rng)
+    young.move(valley_of(strip), spot_at(6, 0), 1, edit rng)
     expect young.spot < 16
     if young.mood is :playing(_) { moves_playing += 1 }
   }
@@ -39,7 +39,7 @@ test "she runs off half the time at a feeding place, and seldom elsewhere" {
   var rng = random.new(1), games = 0
   for _ in 0..1000 {
     var young = cub_who_is(:curious)
-    young.move(land, spot_at(1, 0), edit rng)
+    young.move(land, spot_at(1, 0), 1, edit rng)
     if young.mood is :playing(_) { games += 1 }
   }
 

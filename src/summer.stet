@@ -6,7 +6,7 @@ import ./grid { Direction, Spot }
 import ./keeper { Keeper }
 import ./memory { Memory, is_after_look, is_first_look }
 import ./mother { Inheritance, Mother }
-import ./sight { is_in_sight }
+import ./sight
 import ./site { Food }
 import ./valley { Cell, Turns, Valley }
 
@@ -86,7 +86,21 @@ pub spec fn Summer.has_new_mother(self) -> Bool {
     and is_first_look(@mother.seen, @land, @land.den, 3, 1)
 }
 
-spec fn Summer.cubs_range(self) -> Int { @cub.range_of_sight(@mother.spot) }
+// The cub came by way of `halfway`, and her map has changed by just what she saw.
+spec fn Summer.has_cub_mapped_her_way(self, before: Cub, halfway: Spot, action: Action) -> Bool {
+  grid.distance_squared(before.spot, halfway) <= 1
+    and grid.distance_squared(halfway, @cub.spot) <= 1
+    and every spot: Spot {
+      is_seen = (action is :eat and before.sees_from(before.spot, @land, @mother.spot, spot))
+        or @cub.sees_from(halfway, @land, @mother.spot, spot)
+        or @cub.sees_from(@cub.spot, @land, @mother.spot, spot)
+      if is_seen {
+        @cub.map.memories[spot] == Memory { cell: @land.cells[spot], day: @day() }
+      } else {
+        @cub.map.memories[spot] == before.map.memories[spot]
+      }
+    }
+}
 
 // The mother is standing on a meal of this food, in its season.
 spec fn Summer.is_at_meal(self, food: Food) -> Bool {
@@ -161,16 +175,9 @@ pub fn Summer.act(edit self, action: Action) -> Outcome {
     }
   }
 
-  // The cub's map gains just what she can see as a meal ends, and after she has moved.
+  // The cub's map gains just what she can see as a meal ends, and after each of her steps.
   claim if succeeds {
-    every spot: Spot {
-      if is_in_sight(@land, @cub.spot, @cubs_range(), spot)
-          or (action is :eat and is_in_sight(@land, old @cub.spot, (old self).cubs_range(), spot)) {
-        @cub.map.memories[spot] == Memory { cell: @land.cells[spot], day: @day() }
-      } else {
-        @cub.map.memories[spot] == (old @cub.map).memories[spot]
-      }
-    }
+    any halfway: Spot { @has_cub_mapped_her_way(old @cub, halfway, action) }
   }
 
   // The mother's gains just what she can see afterward.
@@ -256,8 +263,8 @@ pub fn Summer.act(edit self, action: Action) -> Outcome {
     @cub.look(@land, @mother.spot, day)
   }
 
-  @cub.move(@land, @mother.spot, edit @rng)
-  @look_around()
+  @cub.move(@land, @mother.spot, day, edit @rng)
+  @mother.look(@land, day)
   outcome
 }
 
