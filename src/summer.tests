@@ -240,3 +240,27 @@ test "wherever the cub gets to, her own map shows a way there from the den" (
   )
   expect way is not none
 }
+
+test "the keeper finds damage that he walks past while the mother swims" {
+  // He comes from the east, and passes the hive at column 4 on his way to another.
+  var summer = summer_in(["D.......", "^^^^H~"])
+  for _ in 0..4 { summer.play(:walk(:east)) }
+  summer.play(:walk(:south))
+  summer.wait_until(8)
+  summer.play(:eat)
+  summer.keeper = Keeper.at_cabin(valley_of(["H....C"]))
+  summer.play(:walk(:east))
+  expect summer.keeper?.spot == 2
+  expect summer.land.cells[spot_at(4, 1)].site?.protection == :staked
+}
+
+test "the keeper finds damage on its last evening, though the mother's swim ends next morning" {
+  var summer = summer_in(["DH..", "^~"])
+  summer.play(:walk(:east))
+  summer.wait_until(8)
+  summer.play(:eat)
+  summer.wait_until(12)
+  summer.keeper = Keeper.at_cabin(valley_of(["DH.C"]))
+  summer.play(:walk(:south))
+  expect summer.day() == 13 and summer.land.cells[1].site?.protection == :staked
+}
