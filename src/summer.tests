@@ -264,3 +264,24 @@ test "the keeper finds damage on its last evening, though the mother's swim ends
   summer.play(:walk(:south))
   expect summer.day() == 13 and summer.land.cells[1].site?.protection == :staked
 }
+
+test "the keeper goes and finds the same, whether the mother walks, swims or waits" (
+  seed: u32,
+  raid_day: Day,
+) {
+  var walker = Family.new(seed).summer
+  den = walker.land.den
+  walker.land.cells[den - 1].ground = :forest
+  walker.land.cells[den + 1].ground = :river
+  for edit cell in walker.land.cells {
+    if edit cell.site is some(place) { place.take_meal(raid_day, is_clumsy: false) }
+  }
+
+  var waiter = copy walker, rng = random.new(seed)
+  while not walker.is_over() {
+    goes_east = walker.mother.spot < den or (walker.mother.spot == den and rng.chance(0.5))
+    walker.play(:walk(if goes_east { :east } else { :west }))
+    while waiter.turn < walker.turn { waiter.play(:wait) }
+    expect walker.keeper?.spot == waiter.keeper?.spot and walker.land == waiter.land
+  }
+}
