@@ -66,7 +66,7 @@ nothing of a call that crashes.
   underfoot, or she would be raiding within two cells of the keeper. A refused action changes nothing.
 
 **People and winter**
-- A site is staked out exactly when the keeper ends a move beside it while it shows damage, and the
+- A site is staked out exactly when the keeper is beside it in a turn when it shows damage, and the
   winter fences exactly the staked sites. A wild site is never staked or fenced, and a site whose
   crop is untouched is never staked.
 - The family dies out exactly when the snow finds the mother short of the fat given above. Her

@@ -2,6 +2,7 @@ import random
 import ./landscape
 import ./site
 import ./sketch { valley_of }
+import ./valley { Turns }
 
 fn keeper_of(land: Valley) -> Keeper { Keeper.at_cabin(land) else panic("it has a cabin") }
 
@@ -15,23 +16,27 @@ test "he finds only damage that's beside him and still shows" {
     == if is_found { site.Protection.staked } else { site.Protection.open }
 }
 
-test "he covers a cell each turn, halts beside each farm, and goes home" {
-  land = valley_of(["C.TT....H"])
+test "he covers a cell each turn, turns beside each farm, and goes home" {
+  var land = valley_of(["C.TT....H"])
   var walker = keeper_of(land)
-  for (turns, column) in [(1, 1), (2, 3), (3, 6), (3, 7), (3, 4), (3, 1), (1, 2)] {
-    walker.walk(land, Turns(turns))
+  for (turns, column) in [(1, 1), (2, 3), (3, 6), (1, 7), (3, 4), (3, 1), (1, 2), (3, 5), (3, 6)] {
+    walker.patrol(edit land, 0, Turns(turns))
     expect walker.spot == column
   }
 }
 
 test "he visits every farm site within a summer, at any pace" (seed: u32, turns: Turns) {
   var rng = random.new(seed)
-  land = landscape.generate(edit rng)
+  var land = landscape.generate(edit rng)
   var walker = keeper_of(land)
   var unvisited = land.sites().filter(spot => land.cells[spot].site?.kind.is_farmed == true)
+  for spot in unvisited {
+    if edit land.cells[spot].site is some(farm) { farm.take_meal(1, is_clumsy: false) }
+  }
+
   for _ in 0..calendar.summer_turns / turns {
-    walker.walk(land, turns)
-    unvisited.retain(spot => not grid.is_within(walker.spot, spot, 1))
+    walker.patrol(edit land, 0, turns)
+    unvisited.retain(spot => land.cells[spot].site?.protection == :open)
     if unvisited.is_empty() { break }
   }
 

@@ -104,7 +104,18 @@ fn Diary.note_meal(edit self, before: Summer) {
   if is_cub_watching(before) and before.mother.skills.has(food) { @watched.add(food) }
 }
 
-fn Diary.note_keeper(edit self, now: Summer) {
+// To follow him through a slow step, this lets the same time pass a turn at a time.
+fn Diary.note_keeper(edit self, before: Summer, now: Summer) {
+  var meanwhile = copy before
+  while meanwhile.turn + 1 < now.turn {
+    _ = meanwhile.act(:wait)
+    @note_damage_found(meanwhile)
+  }
+
+  @note_damage_found(now)
+}
+
+fn Diary.note_damage_found(edit self, now: Summer) {
   keeper = now.keeper else panic("every valley has a keeper")
   for spot in @raided {
     if grid.distance_squared(keeper.spot, Spot(spot)) <= 2
@@ -144,7 +155,7 @@ fn play_summer(edit family: Family, edit diary: Diary, player: Player, whims: [A
     }
 
     expect (now.mother.fat > before.mother.fat) == (action is :eat)
-    diary.note_keeper(now)
+    diary.note_keeper(before, now)
     diary.note_cubs_way(now, before.cub.spot)
     diary.note_sights(now)
   }

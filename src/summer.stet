@@ -200,11 +200,15 @@ pub fn Summer.act(edit self, action: Action) -> Outcome {
     @cub.map.memories[@mother.spot]?.cell == @land.cells[@mother.spot]
   }
 
-  // A site is staked out exactly when the keeper is beside it while it shows damage.
+  // The keeper never leaves, and misses no turn.
+  claim (@keeper is none) == (old @keeper is none)
+  claim if succeeds and @keeper is some(person) { person.has_walked(old @turn, @turn) }
+
+  // A site is staked out exactly when he's beside it, in any turn, while it shows damage.
   claim if succeeds {
     every spot: Spot {
       if @keeper is some(person) {
-        person.has_inspected(spot, (old @land).cells[spot], @land.cells[spot], @day())
+        person.has_inspected(spot, (old @land).cells[spot], @land.cells[spot])
       } else {
         @land.cells[spot].protection() == (old @land).cells[spot].protection()
       }
@@ -250,12 +254,10 @@ pub fn Summer.act(edit self, action: Action) -> Outcome {
   }
 
   // The snow doesn't wait for a slow step to end.
-  @turn = min(@turn + turns, summer_turns)
+  (start, end) = (@turn, min(@turn + turns, summer_turns))
+  if edit @keeper is some(person) { person.patrol(edit @land, start, end) }
+  @turn = end
   day = @day()
-  if edit @keeper is some(person) {
-    person.walk(@land, turns)
-    person.inspect(edit @land, day)
-  }
 
   // The cub sees what a meal has left, even if she then runs off.
   if action is :eat {
