@@ -118,3 +118,9 @@ test "no tree falls across the only way to a fence, which the keeper still visit
   pass(edit land, edit rng)
   expect land.cells[5].is_fenced() and not land.cells.any(cell => cell.has_trunk())
 }
+
+test "a bear can walk off the far end of a new bridge" {
+  var land = valley_of(["DT~TT.%", "^^~~~~^"])
+  expect try_to_fell(edit land, Fall { root: spot_at(1, 0), direction: :east })
+  expect land.cells[2].has_trunk() and land.cells[3].turns_to_enter() is not none
+}
