@@ -109,7 +109,8 @@ fn fell_trees(edit land: Valley, count: Size, across: Ground, edit rng: Rng) {
   }
 }
 
-// The tree stays up if it would shut anybody out of anywhere that matters.
+// The tree stays up if it would shut anybody out of anywhere that matters, or be a bridge to
+// nowhere.
 fn try_to_fell(edit land: Valley, fall: Fall) -> Bool {
   claim every spot: Spot { land.cells[spot].site == (old land).cells[spot].site }
   claim has_weathered(old land, land, years: 0)
@@ -122,16 +123,18 @@ fn try_to_fell(edit land: Valley, fall: Fall) -> Bool {
   // The hole where it stood is the start of a new way round.
   var changed = land
   changed.cells[fall.root].ground = :trail
-  for distance in 1..=trunk_length {
-    spot = grid.shifted(
-      fall.root,
-      distance * fall.direction.columns,
-      distance * fall.direction.rows,
-    ) else break
-    if not can_lie_on(changed.cells[spot]) { break }
+
+  // It lies all on land or all on water, since a trunk on the bank would block its own bridge.
+  var tip = grid.neighbor(fall.root, fall.direction)
+  is_bridge = tip is some(first) and is_water(land.cells[first])
+  for _ in 0..trunk_length {
+    spot = tip else break
+    if not can_lie_on(changed.cells[spot]) or is_water(changed.cells[spot]) != is_bridge { break }
     changed.cells[spot].trunk_years = years_to_rot
+    tip = grid.neighbor(spot, fall.direction)
   }
 
+  if is_bridge and not (tip is some(beyond) and is_bank(changed.cells[beyond])) { return false }
   if not routes.is_all_reachable(changed) { return false }
   land = changed
   true
@@ -141,3 +144,7 @@ fn try_to_fell(edit land: Valley, fall: Fall) -> Bool {
 fn can_lie_on(cell: Cell) -> Bool {
   cell.ground is :trail | :forest | :river | :shallows and cell.site is none
 }
+
+fn is_water(cell: Cell) -> Bool { cell.ground is :river | :shallows }
+
+fn is_bank(cell: Cell) -> Bool { not is_water(cell) and cell.turns_to_enter() is not none }

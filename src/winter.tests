@@ -69,7 +69,7 @@ test "a new trunk is three cells long, and is gone on the fourth spring after" {
 }
 
 test "three trees fall across trails each winter, and one across the river" (seed: u32) {
-  var land = valley_of(["D", "^T.T.T.T.T.T", "^+^+^+^+^+^+", "", "^T^T^T", "^~^~^~"])
+  var land = valley_of(["D", "^T.T.T.T.T.T", "^+^+^+^+^+^+", "", "^T^T^T", "^~^~^~", "^.^.^."])
   var rng = random.new(seed)
   pass(edit land, edit rng)
   expect land.cells.count(cell => cell.has_trunk() and cell.ground is :trail) == 3
