@@ -2,6 +2,7 @@
 import sockets { FakeSignals }
 import system { FakeEnv, FakeLog, FakeStdin, FakeStdout }
 import unix { FakeTerminal }
+import extra/tui
 
 with Env = FakeEnv.new(),
   Log = FakeLog.new(),
@@ -40,4 +41,28 @@ test "it says so if there's no terminal" {
 test "a seed that isn't a number is refused" {
   Env.arguments = ["--seed", each("bear", "-1", "4294967296")]
   expect main() == 2
+}
+
+// Plays valley 7, and returns the text on the last screen whose color is its background's.
+fn invisible_text_after(keys: Str) -> List<Text> {
+  Env.arguments = ["--seed", "7"]
+  Stdin.after(1s, keys)
+  Stdin.after(2s, "q")
+  Stdin.after(3s, "y")
+  expect main() == 0
+
+  var screen = tui.Pane.new(80, 24, 0)
+  _ = screen.push(Stdout.out.cut_bytes("Quit").0)
+  expect screen.frame(0).text().contains("%%")
+  screen.frame(0)
+    .runs()
+    .flat_map(row => copy row)
+    .filter(run => run.style.color == run.style.background and run.style.color is not :usual)
+    .filter_map(run => if run.text.is_blank() { none } else { copy run.text.trim() })
+}
+
+test "the map can be read on a terminal with 16 colors" {
+  run_as_written()
+  Env.vars["TERM"] = "xterm"
+  expect invisible_text_after(" ") == []
 }
