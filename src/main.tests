@@ -61,8 +61,9 @@ fn invisible_text_after(keys: Str) -> List<Text> {
     .filter_map(run => if run.text.is_blank() { none } else { copy run.text.trim() })
 }
 
-test "the map can be read on a terminal with 16 colors" {
+test "the map can be read whatever colors the terminal has" {
   run_as_written()
-  Env.vars["TERM"] = "xterm"
+  Env.vars["TERM"] = each("xterm", "screen", "linux", "vt100", "xterm-256color")
+  if each(false, true) { Env.vars["COLORTERM"] = "truecolor" }
   expect invisible_text_after(" ") == []
 }

@@ -1,3 +1,5 @@
+import colors { ColorSupport }
+
 test "ground fades with age, and keeps its symbols to the oldest age there is" {
   memory = Memory { cell: Cell { ground: :forest }, day: 1 }
   ages = [0, 30, 90, 179].map(days => remembered(memory, 0, days))
@@ -20,4 +22,33 @@ test "the characters alone tell all the grounds, sites and creatures apart" {
   grounds = Ground.all.map(ground => ground_tile(ground, is_alternate))
   all = grounds + Kind.all.map(kind => ripe_tile(kind)) + [trunk, bridge, unknown, keeper, mother]
   expect Set.of(all.map(tile => copy tile.glyphs.trim())).size == all.size
+}
+
+fn Tile.is_visible_with(self, palette: ColorSupport) -> Bool {
+  var screen = tui.Pane.new(4, 1, 0)
+  _ = screen.push(tui.format_runs([tui.Run { text: "x", style: @style() }], palette))
+  shown = screen.frame(0).runs()[0][0].style
+  shown.color != shown.background
+}
+
+test "with 256 colors or more, no cell's symbol fades into its background" {
+  palette = each(ColorSupport.ansi256, ColorSupport.true_color)
+  var cells = Ground.all.flat_map(ground => [Cell { ground }, Cell { ground, trunk_years: 1 }])
+  for kind in Kind.all {
+    var place = Site.new(kind)
+    cells.push(Cell { ground: :meadow, site: place })
+    place.take_meal(1, is_clumsy: false)
+    place.inspect(1)
+    place.begin_year(has_crop: false)
+    cells.push(Cell { ground: :meadow, site: place })
+  }
+
+  // These two spots have a ground's two tiles, and each food is ripe on one of these days.
+  (spot, day) = each((Spot(0), Day(20)), (Spot(2), Day(60)))
+  for cell in cells {
+    expect tile_for(cell, spot, day).is_visible_with(palette)
+    for days_ago in 0..180 {
+      expect remembered(Memory { cell, day }, spot, days_ago).is_visible_with(palette)
+    }
+  }
 }
