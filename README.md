@@ -11,7 +11,8 @@ thin for the winter.
     tmp/main              # a random valley
     tmp/main --seed 7     # the same valley every time
 
-It needs a terminal of at least 80 by 24. It respects NO_COLOR, and it doesn't save.
+It needs a terminal of at least 80 by 24. It uses color if there are 256 or more, unless NO_COLOR is
+set. It doesn't save.
 
 | Key | What it does |
 |-|-|

@@ -2,6 +2,7 @@
 //
 // Runs the game on the terminal until the player quits.
 import cli
+import colors { ColorSupport }
 import io
 import screen_io { ScreenIo }
 import terminal
@@ -19,12 +20,18 @@ Options is cli.Cli { seed as "--seed N" }
 // How long the program has to finish after a signal such as SIGTERM.
 const time_to_stop = 5s
 
+// Rounded to 16 colors, most symbols would match their backgrounds. They can be read with none.
+fn palette() -> ColorSupport {
+  supported = terminal.palette(:output)
+  if supported is :ansi16 { :no_color } else { supported }
+}
+
 // Takes over the terminal, runs the view until it ends, and then puts the terminal back.
 fn run_on_screen(edit app: App) -> ui.Ending {
   (ending, received) = terminal.full_screen(time_to_stop, screen => with ScreenIo = screen.io() {
     ui.run(
       edit app,
-      ui.Options { uses_mouse: false },
+      ui.Options { uses_mouse: false, palette: palette() },
       (edit draft, edit provider) => with ui.View = edit provider { view.show(edit draft) },
     )
   })
