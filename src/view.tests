@@ -215,3 +215,9 @@ test "q asks before it quits" {
   _ = session.render((edit provider) => with ui.View = edit provider { show(edit state) })
   expect session.has_quit() == quits
 }
+
+test "no days go by while the window is too small to show them" {
+  var state = App.new(1)
+  _ = press(edit state, ".".repeat(30), (70, 20))
+  expect state.family.summer.day() == 1
+}
