@@ -221,3 +221,15 @@ test "no days go by while the window is too small to show them" {
   _ = press(edit state, ".".repeat(30), (70, 20))
   expect state.family.summer.day() == 1
 }
+
+test "no key changes anything on a page that can't be shown" {
+  (fat, keys_before) = each((80, ""), (80, "?"), (80, "q"), (80, "z"), (0, "c".repeat(270)))
+  var state = app_in(["D.", ".."], fat)
+  page = press(edit state, keys_before)
+  turn = state.family.summer.turn
+  size = each((79, 24), (80, 23), (1, 1))
+  for byte in 9..127 {
+    _ = press(edit state, "{Char(u8(byte))}", size)
+    expect press(edit state, "") == page and state.family.summer.turn == turn
+  }
+}
