@@ -41,3 +41,4 @@
 - Sleeping early is the same as waiting in the den, so the keeper goes on with his round, and the cub
   may still wander and add to her map.
 - After a family dies out, Enter starts the valley with the next number.
+- While the window is too small, the game takes no keys. Ctrl-C still quits.

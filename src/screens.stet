@@ -10,8 +10,8 @@ import ./site { Food }
 import ./summer { Summer }
 import ./words
 
-const columns = 2 * grid.width
-const rows = 24
+pub const columns = 2 * grid.width
+pub const rows = 24
 pub const map_top = 2
 pub const below_map = map_top + grid.height
 
@@ -27,10 +27,6 @@ const good = Style { color: :green, bold: true }
 const warning = Style { color: :yellow, bold: true }
 
 pub fn draw(edit frame: Frame, state: App) {
-  if frame.columns < columns or frame.rows < rows {
-    return frame.put(0, 0, "Enlarge the window to {columns} by {rows}.", plain)
-  }
-
   var page = Frame.new((columns, rows))
   if state.prompt == :help {
     help.draw(edit page)

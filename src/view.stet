@@ -18,13 +18,19 @@ table action_for(key: Key) -> Action? {
 
 // This runs several times for each key, so the state changes only inside the handler.
 pub fn show(edit state: App) {
-  ui.on_event(event => {
-    :key(key, :plain) = event else return false
-    handle_key(edit state, key)
-    true
-  })
+  ui.with_size((columns, rows) => {
+    if columns < screens.columns or rows < screens.rows {
+      return ui.text("Enlarge the window to {screens.columns} by {screens.rows}. Ctrl-C quits.")
+    }
 
-  ui.canvas((edit frame) => screens.draw(edit frame, state))
+    ui.on_event(event => {
+      :key(key, :plain) = event else return false
+      handle_key(edit state, key)
+      true
+    })
+
+    ui.canvas((edit frame) => screens.draw(edit frame, state))
+  })
 }
 
 fn handle_key(edit state: App, key: Key) {
