@@ -148,6 +148,12 @@ test "from day 78, a bear who's out is told to go home" {
   expect not press(edit state, "a").contains("Snow is coming")
 }
 
+test "a bear who lingers at the fish run is told to go home" {
+  var state = app_in(["Df"])
+  screen = press(edit state, "d" + ".".repeat(260))
+  expect screen.contains("Day 88/90") and screen.contains("Snow is coming")
+}
+
 test "no key but Enter leaves the winter" {
   var state = app_in(["D."], fat: 80)
   winter = press(edit state, "z")
