@@ -28,3 +28,19 @@ test "nothing on the screen depends on a part of the valley that no bear has see
   full.leave_winter()
   expect screen_of(empty) == screen_of(full)
 }
+
+test "from day 78, a bear who's out is warned of the snow, wherever she is and whatever she does" {
+  place = each(".", "T", "~", "C", "Y", "%", "f", "H", "G", "P")
+  var state = App { seed: 1, family: family_in(["D{place}"], fat: each(0, 80)) }
+  state.act(:walk(:east))
+  while state.family.summer.day() < 77 { state.act(:wait) }
+  while not state.family.summer.is_over() {
+    state.act(:eat)
+    var frame = Frame.new((columns, rows))
+    draw(edit frame, state)
+    screen = frame.text()
+    expect screen.contains("you'll need 20 kg more.") == (state.family.summer.day() >= 78)
+    expect screen.contains(state.message) and screen.contains(words.hint(state.family))
+    state.act(:wait)
+  }
+}
