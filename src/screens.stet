@@ -80,7 +80,11 @@ fn draw_summer(edit page: Frame, state: App) {
   draw_cub_status(edit page, season, state.is_showing_cubs_map)
   page.put(0, below_map + 1, state.message, strong)
   page.put(0, below_map + 2, words.hint(state.family), plain)
-  draw_keys(edit page, "arrows walk  space eat  c call  . wait  tab cub's map  ? help  q quit")
+  if words.snow_warning(season) is some(text) {
+    page.put(0, rows - 1, text, warning)
+  } else {
+    draw_keys(edit page, "arrows walk  space eat  c call  . wait  tab cub's map  ? help  q quit")
+  }
 }
 
 fn draw_fat(edit page: Frame, family: Family) {

@@ -4,7 +4,7 @@ import ./cub { Attention }
 import ./family { Family, Life, rough_den_kilos }
 import ./mother { fumbled_kilos }
 import ./site { Food, Site }
-import ./summer { Outcome, Refusal }
+import ./summer { Outcome, Refusal, Summer }
 
 // From this day on, the player is told to go home.
 const snow_warning_day = 78
@@ -79,11 +79,14 @@ pub fn hint(family: Family) -> Text {
     site_underfoot(place, now.day())
   } else if now.is_in_den() and family.is_fat_enough() {
     "You're fat enough for the winter. Press z to sleep, or show the cub more."
-  } else if not now.is_in_den() and now.day() >= snow_warning_day {
-    "Snow is coming. Get back to the den (), or you'll need {rough_den_kilos} kg more."
   } else {
     ""
   }
+}
+
+pub fn snow_warning(now: Summer) -> Text? {
+  if now.is_in_den() or now.day() < snow_warning_day { return none }
+  "Snow is coming. Get back to the den (), or you'll need {rough_den_kilos} kg more."
 }
 
 fn site_underfoot(place: Site, day: Day) -> Text {
