@@ -174,6 +174,13 @@ test "winter shows the cub's map, and Enter wakes her with it" {
   expect map_in(spring).contains("Y") and not map_in(press(edit state, "\t")).contains("Y")
 }
 
+test "a cub who was out when the snow fell is in the den on the winter's map" {
+  var state = app_in(["D..."], fat: 80)
+  winter = press(edit state, "z")
+  expect state.family.summer.cub.spot != 0 and winter.contains("curls round her cub in the den")
+  expect map_in(winter).starts_with("Bb")
+}
+
 test "a thin bear ends the family, and Enter starts another" {
   var state = app_in(["D."], fat: 80)
   ending = press(edit state, "z\rd" + ".".repeat(270))
