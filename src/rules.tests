@@ -90,7 +90,10 @@ fn picture(sights: Sights, now: Summer, shows_keeper: Bool) -> Text {
   }
 
   cells[now.mother.spot] = "B "
-  cells[now.cub.spot] = "{cells[now.cub.spot].char_list()[0]}b"
+
+  // The cub always finds her mother when the snow falls.
+  cubs_spot = if now.turn == 270 { now.mother.spot } else { now.cub.spot }
+  cells[cubs_spot] = "{cells[cubs_spot].char_list()[0]}b"
   cells.chunks(40).map(row => copy row.join("").trim_end()).join("\n")
 }
 
