@@ -81,7 +81,10 @@ fn draw(season: Summer, tile_at: fn(Spot) -> Tile) -> Frame {
   var frame = Frame.new((2 * grid.width, grid.height))
   for spot in 0..cell_count { put_tile(edit frame, spot, tile_at(spot)) }
   put_tile(edit frame, season.mother.spot, tiles.mother)
-  put_tile(edit frame, season.cub.spot, tiles.cub, indent: 1)
+
+  // However far she has strayed, the cub finds her mother when the snow falls.
+  cubs_spot = if season.is_over() { season.mother.spot } else { season.cub.spot }
+  put_tile(edit frame, cubs_spot, tiles.cub, indent: 1)
   frame
 }
 
