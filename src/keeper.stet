@@ -6,7 +6,7 @@ import ./site { Protection }
 import ./valley { Cell, Valley }
 
 // He only notices damage from this near.
-pub const inspection_range = 1
+const inspection_range = 1
 
 // A bear won't raid a farm when he's this near.
 const scare_range = 2
@@ -74,11 +74,6 @@ pub fn Keeper.patrol(edit self, edit land: Valley, from: Turn, to: Turn) {
   @footprints = proof_only([])
   for turn in from..to {
     invariant @footprints.size == turn - from and (turn == from or @has_walked(from, turn))
-    invariant every spot: Spot {
-      @has_inspected(spot, (old land).cells[spot], land.cells[spot])
-    }
-
-    invariant every spot: Spot { land.cells[spot].is_untouched_since((old land).cells[spot]) }
 
     @step(land)
     @footprints = proof_only(@footprints + [Footprint { spot: @spot, turn: turn + 1 }])

@@ -61,7 +61,8 @@ pub fn Summer.new(land: Valley, inheritance: Inheritance, take rng: Rng) -> Summ
     rng,
   }
 
-  summer.look_around()
+  summer.mother.look(land, summer.day())
+  summer.cub.look(land, land.den, summer.day())
   summer
 }
 
@@ -268,11 +269,6 @@ pub fn Summer.act(edit self, action: Action) -> Outcome {
   @cub.move(@land, @mother.spot, day, edit @rng)
   @mother.look(@land, day)
   outcome
-}
-
-fn Summer.look_around(edit self) {
-  @mother.look(@land, @day())
-  @cub.look(@land, @mother.spot, @day())
 }
 
 fn Summer.walk(edit self, direction: Direction) -> Turns {

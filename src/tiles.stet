@@ -139,7 +139,7 @@ const bridge = Tile { glyphs: "==", ink: 0xf0b070, paper: 0x2563a0, is_bold: tru
 pub const fence = Tile { glyphs: "##", ink: 0xb01818, paper: 0xc8c8c8, is_bold: true }
 pub const unknown = Tile { glyphs: "  ", ink: 0x000000, paper: 0x08080a }
 
-// She takes up just the right half of a cell, so that she doesn't hide what's there.
+// She takes up just the right half of a cell, so that a site's symbol still shows.
 pub const cub = Tile { glyphs: "b", ink: 0x2b1708, paper: 0xf0a868, is_bold: true }
 pub const keeper = Tile { glyphs: "@ ", ink: 0xffffff, paper: 0xe03a20, is_bold: true }
 pub const mother = Tile { glyphs: "B ", ink: 0x2b1708, paper: 0xfff1d6, is_bold: true }
