@@ -8,6 +8,16 @@
   saw. So memories fade in color and go out of date, but none is dropped or altered.
 - **Is a lost skill lost for good?** Here a grown bear can work one out again, slowly and wastefully.
   Otherwise a family could only ever get worse.
+- **Should honey be teachable without a raid?** The first bear lacks the skill, and her four fumbles
+  use up the only bee tree. So a family that never raids never passes it on. A second tree would do.
+- **Should trees grow back?** Here they don't, so the river's banks run out. About one valley in four
+  gets no new bridge in its twentieth winter, and hardly any does in its fortieth.
+- **Should the cub sleep when her mother does?** Here she plays on outside until the snow falls, so
+  she may inherit cells that she was never led to. Her map could be closed at `z`.
+- **Should the snow warning come sooner?** It starts on day 78, and about one valley in thirty has a
+  site that's too far from the den by then. It could go by the length of the way home.
+- **May a bear hide what's under her?** Here the mother covers her cell, even if the keeper is on it,
+  and the cub covers a site's mark of ripeness, damage or stakes. A line of text could tell of those.
 
 ## Rules that must always hold
 1. My map starts with exactly the cells that I saw as a cub, as they were when I last saw them.

@@ -44,8 +44,8 @@ nothing of a call that crashes.
 - A cell is in sight exactly when it's in range, with no rock and at most one tree in the way. The
   mother's range is three. The cub's is two while following, one at play, and none when far behind.
 - After each action, each bear's map has gained just the cells in her sight, as they then are, and
-  the rest of it is unchanged. The cub also looks as a meal ends, and between her two steps. Which
-  cell she passes through, when there's a choice, is only tested.
+  the rest of it is unchanged. The cub also looks as a meal ends, and between her two steps. That
+  look is from where she started or a cell next to it. That it's the one she took is only tested.
 - The inherited map never changes. The next bear inherits exactly the cub's map, and beyond that she
   and her own cub start with only what's in sight of the den.
 - The characters chosen for a remembered cell show it as it was on the day it was last seen: ripe,
@@ -69,7 +69,7 @@ nothing of a call that crashes.
 **People and winter**
 - A site is staked out exactly when the keeper is beside it in a turn when it shows damage, and the
   winter fences exactly the staked sites. A wild site is never staked or fenced, and a site whose
-  crop is untouched is never staked.
+  crop is untouched is never staked. Where he walks is only tested.
 - The family dies out exactly when the snow finds the mother short of the fat given above. Her
   daughter starts with a quarter of what's to spare.
 - By spring no damage shows, every farm has a whole crop, and each wild site has a whole one or none.
@@ -86,8 +86,8 @@ nothing of a call that crashes.
 - How the cub and the keeper move, when the cub plays, and how long each ground takes to cross.
 - The first bear's map and skill. That a new valley has no damage or fences, that all its food can be
   reached, and that a fence never cuts off other food.
-- How many trees fall and where, and how often a wild crop fails.
-- The finished screen, its words, how memories fade, the keys, and sleeping early.
+- How many trees fall and where, that a new bridge leads ashore, and how often a wild crop fails.
+- The finished screen, its words and colors, how memories fade, the keys, and sleeping early.
 - That the game doesn't crash. A computer player plays whole games, and an onlooker with its own rule
   of sight keeps a diary. Every inheritance and a sample of the screens are checked against it.
 - That the first winter can be survived without raiding, and that a good map pays.
