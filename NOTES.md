@@ -1,30 +1,15 @@
 # Notes
 
-## Open questions about the spec
-- **Does a grown bear remember what she sees for herself?** The spec calls her memories "the only
-  map". Here she starts her summer with nothing else, and she keeps what she then sees until winter.
-  None of that is passed on, unless her own cub saw it too.
-- **Does "aging" mean forgetting?** The spec also says that the map has exactly the cells the cub
-  saw. So memories fade in color and go out of date, but none is dropped or altered.
-- **Is a lost skill lost for good?** Here a grown bear can work one out again, slowly and wastefully.
-  Otherwise a family could only ever get worse.
-- **Should honey be teachable without a raid?** The first bear lacks the skill, and her four fumbles
-  use up the only bee tree. So a family that never raids never passes it on. A second tree would do.
-- **Should trees grow back?** Here they don't, so the river's banks run out. About one valley in four
-  gets no new bridge in its twentieth winter, and hardly any does in its fortieth.
-- **Should the cub sleep when her mother does?** Here she plays on outside until the snow falls, so
-  she may inherit cells that she was never led to. Her map could be closed at `z`.
-- **Should the snow warning come sooner?** It starts on day 78, and about one valley in thirty has a
-  site that's too far from the den by then. It could go by the length of the way home.
-- **May a bear hide what's under her?** Here the mother covers her cell, even if the keeper is on it,
-  and the cub covers a site's mark of ripeness, damage or stakes. A line of text could tell of those.
-
 ## Rules that must always hold
 1. My map starts with exactly the cells that I saw as a cub, as they were when I last saw them.
 2. People protect only sites where they found damage.
 3. A feeding skill passes on only if the cub was watching when it was used, and then it always does.
 4. I gain weight only by eating food that's there and in season.
 5. Fallen trees never cut the den off from any food.
+6. When I sleep early, the next bear inherits exactly the map and skills that the cub had as I
+   pressed `z`.
+7. Sleeping early brings the same fences as waiting in the den until the snow.
+8. The snow warning tells me nothing about the valley that isn't on my map.
 
 ## Other rules
 - The first bear knows only berries. Her map is a cub's walk to the nearest berries and fish.
@@ -32,23 +17,33 @@
   cell when she's more than three behind. Sight passes one tree, but not two, and never rock.
 - A range is round: it covers the cells whose centers are less than that many and a half away. A line
   of sight that runs exactly between two cells goes through the southern or eastern one.
+- A grown bear keeps what she sees until winter, and passes none of it on.
+- Aging fades a memory, and never drops or alters it.
 - Both maps always show where both bears are. The keeper shows only on the mother's, while she sees him.
+- A bear may hide what's under her, even the keeper or a site's mark.
 - On waking, a bear has "dreamed of hammering" if a fence went up that winter, but isn't told where.
 - The cub is watching if she isn't playing, and can see her mother from within two cells. What
   counts is what the screen said when the key was pressed. One watched meal is enough.
 - The cub often runs off to play at a feeding place. A call takes a turn, reaches her anywhere, and
   keeps her attention for at least five actions. She always finds her mother when the snow falls.
 - Without the skill, a meal gives 1 kg, teaches nothing, and leaves ten days of damage at a farm.
-  Four such meals of one food in a summer give her the skill.
-- A year's crop is four meals of honey, seven of wild berries or fish, and eight at a garden or pond.
+  Four such meals of one food in a summer give her the skill, so a lost skill can be worked out again.
+- A year's crop is five meals at a bee tree, four at a beehive, seven of wild berries or fish, and
+  eight at a garden or pond.
 - A bear won't eat at a farm with the keeper within two cells. He does her no other harm.
 - A staked site can still be raided until winter. Damage that nobody found is gone by spring.
 - Each year, every wild site has a one in five chance of no crop. Farms never fail.
 - Each winter up to three trees fall across trails. One more bridges the river, if any can reach a
   bank that a bear can step onto. A trunk is up to three cells long, lies all on land or all on water,
   and rots in four years. Where the tree stood is trail for good.
+- Trees don't grow back, so a late winter may bring no bridge.
 - Fat isn't burned in summer. A quarter of what's left after the winter is the daughter's head start.
-- Sleeping early is the same as waiting in the den, so the keeper goes on with his round, and the cub
-  may still wander and add to her map.
+- When `z` is accepted, the cub's map is closed, wherever she is and even if she's playing. No cell is
+  added and no memory is refreshed. The keeper walks his round until the snow falls, and stakes out
+  any damage that he finds. A refused `z` changes nothing. While her mother only waits in the den, the
+  cub may still wander and add to her map.
+- Outside the den, the snow warning shows from day 78, and also whenever the turns left are at most
+  her way home plus six, whichever map is showing. Her way home is the fewest turns that a walk to the
+  den would take by her own map. It crosses no blank cell, and takes each cell as she remembers it.
 - After a family dies out, Enter starts the valley with the next number.
 - While the window is too small, the game takes no keys. Ctrl-C still quits.
