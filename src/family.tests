@@ -1,4 +1,4 @@
-import ./sketch { family_in, valley_of }
+import ./sketch { family_in, summer_in, valley_of }
 import ./summer { Action }
 
 fn Family.play(edit self, actions: [Action]) {
@@ -47,9 +47,21 @@ test "the daughter starts with what the cub saw and watched, and no more" {
   expect daughter.fat == 10 and family.year() == 2 and family.fat_for_den() == 90
 
   // She remembers the bee tree with a meal gone, whatever it has grown since.
-  expect daughter.inherited.memories[3]?.cell.site?.meals == 3
-  expect family.summer.land.cells[3].site?.meals != 3
+  expect daughter.inherited.memories[3]?.cell.site?.meals == 4
+  expect family.summer.land.cells[3].site?.meals != 4
   expect family.summer.cub.skills.is_empty()
+}
+
+test "a bear who lacks the skill can pass honey on from one bee tree, with no raid" {
+  var family = family_in(["DY"])
+  family.summer = summer_in(["DY"], skills: [], fat: 100)
+  family.play([:walk(:east)])
+  family.wait_until(21)
+  while not family.summer.mother.skills.has(:honey) { family.play([:eat]) }
+  family.play([:call, :eat])
+  family.wait_until(270)
+  family.next_generation()
+  expect family.summer.mother.skills == Set.of([Food.honey])
 }
 
 test "a place is forgotten if one mother doesn't take her cub there" {

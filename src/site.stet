@@ -10,8 +10,9 @@ pub table Food | first_day: Day | last_day: Day | kilos: u8 {
 
 pub fn Food.is_in_season(self, day: Day) -> Bool { @first_day <= day <= @last_day }
 
+// A bee tree outlasts the fumbles that it takes to learn, so that a meal is left to show the cub.
 pub table Kind | food: Food | is_farmed: Bool | full_crop: u8 | title: Str {
-  bee_tree     | :honey     | false           | 4             | "bee tree"
+  bee_tree     | :honey     | false           | 5             | "bee tree"
   berry_patch  | :berries   | false           | 7             | "berry patch"
   fish_run     | :fish      | false           | 7             | "fish run"
   beehive      | :honey     | true            | 4             | "beehive"

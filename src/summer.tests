@@ -67,7 +67,7 @@ test "a site runs out" {
 
 test "each kind of site has its own food and crop" {
   (picture, day, meals, kilos) = each(
-    ("DY", 8, 4, 8),
+    ("DY", 8, 5, 8),
     ("DH", 8, 4, 8),
     ("D%", 15, 7, 3),
     ("DG", 15, 8, 3),

@@ -44,7 +44,7 @@ test "a site says when to come back, and Space eats" {
   expect early.contains("It isn't the season for honey.") and early.contains("honey in 7 days")
   expect early.contains("A bee tree. Come back on day 8.")
   ripe = press(edit state, ".".repeat(20) + " ")
-  expect ripe.contains("3 meals left")
+  expect ripe.contains("4 meals left")
     and ripe.contains("8/80 kg")
     and ripe.contains("honey until day 35")
 }
@@ -128,12 +128,23 @@ test "the screen counts the fumbles down" {
   expect screen.contains("At last you see how") and screen.contains("Knows: honey")
 }
 
+test "in valley 12, the bee tree has a meal left to teach the cub with" {
+  var state = App.new(12)
+  fumbled = press(edit state, "awaaaaaa" + ".".repeat(13) + "ceeee")
+  expect fumbled.contains(" 4/80 kg") and fumbled.contains("Knows: honey")
+  expect fumbled.contains("A bee tree. 1 meal left.") and fumbled.contains("Learned: nothing")
+  taught = press(edit state, "ce")
+  expect taught.contains(" 12/80 kg") and taught.contains("Learned: honey")
+  refused = press(edit state, "e")
+  expect refused.contains("There's nothing left here") and refused.contains(" 12/80 kg")
+}
+
 test "the screen says why she can't do something" {
   (picture, keys, reason) = each(
     ("D^", "d", "It's too steep"),
     ("DX", "d", "A fallen tree"),
     ("D.", " ", "There's nothing to eat here"),
-    ("DY", "d" + ".".repeat(20) + " ".repeat(5), "There's nothing left here"),
+    ("DY", "d" + ".".repeat(20) + " ".repeat(6), "There's nothing left here"),
     ("DHC", "d" + ".".repeat(20) + " ", "The keeper is too close"),
   )
   var state = app_in([picture])

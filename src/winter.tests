@@ -15,6 +15,16 @@ test "farms always have a new crop, and wild sites usually do" {
   expect 70 <= wild_crops <= 90
 }
 
+test "in a later year, a bee tree has five meals or none" {
+  var land = valley_of(["DY"]), rng = random.new(1), crops = Set<u8>()
+  for _ in 0..30 {
+    pass(edit land, edit rng)
+    crops.add(land.cells[1].site?.meals else panic("it's in the picture"))
+  }
+
+  expect crops.keys().sorted() == [0, 5]
+}
+
 test "one wild crop in five fails" {
   var land = valley_of(List.filled(10, "%".repeat(40)).map(row => row[..]))
   var rng = random.new(1)
