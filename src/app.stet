@@ -26,14 +26,25 @@ pub fn App.act(edit self, action: Action) {
   }
 }
 
-// Waits out the summer. It's refused when that would be fatal, since it can't be undone.
+// Sleeps out the summer. It's refused when that would be fatal, since it can't be undone.
 pub fn App.sleep(edit self) {
+  require not @family.summer.is_over()
+  claim identical(@family.summer.cub, old @family.summer.cub)
+  claim if (old @family).summer.is_in_den() and (old @family).is_fat_enough() {
+    @family.summer.is_over()
+  } else {
+    identical(@family, old @family)
+  }
+
+  // Sleeping is never the end of the family.
+  claim not @family.has_died_out()
+
   if not (@family.summer.is_in_den() and @family.is_fat_enough()) {
     @message = words.cant_sleep(@family.fat_for_den())
     return
   }
 
-  while not @family.summer.is_over() { @act(:wait) }
+  @family.summer.sleep()
 }
 
 // Goes on to next summer, or to a new valley if the family has died out.

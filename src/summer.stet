@@ -149,7 +149,7 @@ spec fn Summer.turns_for(self, action: Action) -> Turns? {
   }
 }
 
-// Nothing else changes a summer.
+// Only this and `sleep` change a summer.
 pub fn Summer.act(edit self, action: Action) -> Outcome {
   claim if fails { identical(self, old self) }
 
@@ -269,6 +269,34 @@ pub fn Summer.act(edit self, action: Action) -> Outcome {
   @cub.move(@land, @mother.spot, day, edit @rng)
   @mother.look(@land, day)
   outcome
+}
+
+// Both bears sleep until the snow falls. Only the keeper goes on.
+pub fn Summer.sleep(edit self) {
+  require @is_in_den(), not @is_over()
+  claim @turn == 270
+
+  // Wherever the cub is, she sees and learns nothing more, and nor does her mother.
+  claim identical(@cub, old @cub) and identical(@mother, old @mother)
+
+  // The keeper misses no turn, and stakes out a site just as he would if they were awake.
+  claim (@keeper is none) == (old @keeper is none)
+  claim if @keeper is some(person) {
+    person.has_walked(old @turn, 270) and every spot: Spot {
+      person.has_inspected(spot, (old @land).cells[spot], @land.cells[spot])
+    }
+  } else {
+    @land == old @land
+  }
+
+  claim every spot: Spot {
+    @land.cells[spot].is_untouched_since((old @land).cells[spot])
+  }
+
+  claim @land.den == old @land.den
+
+  if edit @keeper is some(person) { person.patrol(edit @land, @turn, summer_turns) }
+  @turn = summer_turns
 }
 
 fn Summer.walk(edit self, direction: Direction) -> Turns {

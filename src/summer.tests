@@ -265,6 +265,24 @@ test "the keeper finds damage on its last evening, though the mother's swim ends
   expect summer.day() == 13 and summer.land.cells[1].site?.protection == :staked
 }
 
+test "sleeping brings the same stakes as waiting in the den" (
+  seed: u32,
+  raid_day: Day,
+  bedtime: Turn,
+) {
+  var waiter = Family.new(seed).summer
+  while waiter.turn + 1 < bedtime { waiter.play(:wait) }
+  for edit cell in waiter.land.cells {
+    if edit cell.site is some(place) { place.take_meal(raid_day, is_clumsy: false) }
+  }
+
+  var sleeper = copy waiter
+  sleeper.sleep()
+  expect sleeper.is_over() and sleeper.cub == waiter.cub
+  while not waiter.is_over() { waiter.play(:wait) }
+  expect sleeper.land == waiter.land and sleeper.keeper?.spot == waiter.keeper?.spot
+}
+
 test "the keeper goes and finds the same, whether the mother walks, swims or waits" (
   seed: u32,
   raid_day: Day,
