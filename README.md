@@ -33,6 +33,10 @@ set. It doesn't save.
 
 You need 80 kg the first winter, and 10 more each year up to 150. Outside the den you need another 20.
 
+While you're out, you're warned of the snow from day 78, or sooner if your way home would leave six
+turns or fewer to spare. That goes by your own map, so a fallen tree that you haven't seen can still
+make you late. So can a bridge that has rotted away since you saw it.
+
 A meal at a farm leaves damage for five days, and more meals add up. If the keeper `@` comes by while
 it shows, that site is fenced next year, for good. So raid lightly, and just after he has passed.
 

@@ -2,9 +2,10 @@
 import ./calendar { Day }
 import ./grid { Spot }
 import ./memory { Chart }
+import ./routes
 import ./sight
 import ./site { Food }
-import ./valley { Valley }
+import ./valley { Turns, Valley }
 
 const sight_range = 3
 
@@ -35,6 +36,18 @@ pub fn Mother.can_see(self, land: Valley, target: Spot) -> Bool {
 }
 
 pub fn Mother.look(edit self, land: Valley, day: Day) { @seen.look(land, @spot, sight_range, day) }
+
+// The fewest turns that a walk to the den would take, if the valley were as her map shows it.
+pub fn Mother.turns_home(self, den: Spot) -> Int {
+  steps = routes.cheapest(@spot, spot => spot == den, spot => @remembered_turns(spot))
+    else panic("she walked here from the den, and mapped her way")
+  steps.sum(spot => @remembered_turns(spot) else panic("the way crosses only open cells"))
+}
+
+// Returns none if the cell is barred as she remembers it, or is blank on her map.
+fn Mother.remembered_turns(self, spot: Spot) -> Turns? {
+  (@seen.memories[spot] else @inherited.memories[spot])?.cell.turns_to_enter()
+}
 
 pub spec fn Mother.fumble_count(self, food: Food) -> Int { @fumbles.get(food) else 0 }
 

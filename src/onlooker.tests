@@ -44,6 +44,30 @@ pub fn can_reach_all_food(land: Valley) -> Bool {
   true
 }
 
+// The fewest turns from one spot to another, over just the cells that are known.
+pub fn fewest_turns(known: Map<Int, Cell>, from: Spot, to: Spot) -> Int? {
+  var best = Map<Int, Int>(), to_visit = Deque<Int>()
+  best[from] = 0
+  to_visit.push_back(from)
+  while to_visit.pop_front() is some(spot) {
+    for next in [spot - 40, spot + 40, spot - 1, spot + 1] {
+      cell = known.get(next) else continue
+      if is_closed(cell) or (next % 40 - spot % 40).abs() > 1 { continue }
+      turns = best[spot] + crossing_turns(cell)
+      if best.get(next) is some(quickest) and quickest <= turns { continue }
+      best[next] = turns
+      to_visit.push_back(next)
+    }
+  }
+
+  best.get(to)
+}
+
+fn crossing_turns(cell: Cell) -> Int {
+  if cell.ground is :river and cell.trunk_years == 0 { return 3 }
+  if cell.ground is :forest { 2 } else { 1 }
+}
+
 fn is_closed(cell: Cell) -> Bool {
   is_water = cell.ground is :river | :shallows
   cell.ground is :rock

@@ -56,6 +56,13 @@ fn is_cub_watching(now: Summer) -> Bool {
   now.cub.mood is not :playing(_) and onlooker.sees(now.land, now.cub.spot, 2, now.mother.spot)
 }
 
+fn Diary.is_warning_due(self, now: Summer) -> Bool {
+  known = Map.of(@known_to_mother.entry_list(), entry => (entry.key, entry.value.0))
+  way_home = onlooker.fewest_turns(known, now.mother.spot, now.land.den)
+    else panic("she has seen the way that she came")
+  now.mother.spot != now.land.den and (now.day() >= 78 or 270 - now.turn <= way_home + 6)
+}
+
 // Both maps on the screen show what the diary says was seen, and nothing more.
 fn Diary.check_screens(self, family: Family) {
   now = family.summer
@@ -74,6 +81,7 @@ fn Diary.check_screens(self, family: Family) {
 
     expect screen.lines()[2..20].join("\n") == expected
     expect screen.contains("Cub is watching you") == (is_cub_watching(now) and not now.is_over())
+    expect screen.contains("Snow is coming") == (@is_warning_due(now) and not now.is_over())
   }
 }
 

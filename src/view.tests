@@ -205,6 +205,22 @@ test "a bear who lingers at the fish run is told to go home" {
   expect screen.contains("Day 88/90") and screen.contains("Snow is coming")
 }
 
+test "in valley 25, a bear at the far berry patch is warned in time to get home" {
+  var state = App.new(25)
+  state.is_showing_cubs_map = each(false, true)
+  expect press(edit state, "ssssssaaaasaaassaaaaaawwaaaaawawwawwww").contains("A berry patch.")
+  expect state.family.summer.mother.turns_home(state.family.summer.land.den) == 40
+  expect not press(edit state, ".".repeat(183)).contains("Snow is coming")
+
+  warned = press(edit state, ".")
+  expect warned.contains("Day 75/90") and state.family.summer.turn == 270 - 46
+  expect warned.lines()[23] == "Snow is coming. Get back to the den (), or you'll need 20 kg more."
+
+  home = press(edit state, "ssssddsdssddddssddddddwdddddwdwdwwwwww")
+  expect state.family.summer.is_in_den()
+  expect home.contains("Day 89/90") and not home.contains("Snow is coming")
+}
+
 test "no key but Enter leaves the winter" {
   var state = app_in(["D."], fat: 80)
   winter = press(edit state, "z")

@@ -1,5 +1,5 @@
 // What the game says to the player.
-import ./calendar { Day, Turn }
+import ./calendar { Day, Turn, summer_turns }
 import ./cub { Attention }
 import ./family { Family, Life, rough_den_kilos }
 import ./mother { fumbled_kilos }
@@ -8,6 +8,9 @@ import ./summer { Outcome, Refusal, Summer }
 
 // From this day on, the player is told to go home.
 const snow_warning_day = 78
+
+// She's told sooner if her way home would leave no more than this many turns to spare.
+const snow_warning_margin = 6
 
 const names = ["Ursa", "Sedge", "Moss", "Wren", "Fern", "Hazel", "Tansy", "Rowan", "Ivy", "Alder"]
 
@@ -85,8 +88,22 @@ pub fn hint(family: Family) -> Text {
 }
 
 pub fn snow_warning(now: Summer) -> Text? {
-  if now.is_in_den() or now.day() < snow_warning_day { return none }
+  claim (result is not none)
+    == (now.mother.spot != now.land.den
+      and (now.day() >= 78 or 270 - now.turn <= now.mother.turns_home(now.land.den) + 6))
+
+  if now.is_in_den() { return none }
+  turns_to_spare = summer_turns - now.turn - now.mother.turns_home(now.land.den)
+  if now.day() < snow_warning_day and turns_to_spare > snow_warning_margin { return none }
   "Snow is coming. Get back to the den (), or you'll need {rough_den_kilos} kg more."
+}
+
+// Whatever has really become of the valley, and whatever the cub has seen, the warning is the same.
+pub proof fn snow_warning_gives_nothing_away(a: Summer, b: Summer) {
+  require a.turn == b.turn, a.mother.spot == b.mother.spot, a.land.den == b.land.den
+  require a.mother.seen == b.mother.seen, a.mother.inherited == b.mother.inherited
+
+  claim snow_warning(a) == snow_warning(b)
 }
 
 fn site_underfoot(place: Site, day: Day) -> Text {

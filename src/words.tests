@@ -1,0 +1,107 @@
+import random
+import ./family { Family }
+import ./grid { Direction, cell_count }
+import ./memory { Chart }
+import ./mother { Inheritance }
+import ./onlooker
+import ./sketch { summer_in, valley_of }
+import ./valley { Cell, Valley }
+import ./winter
+
+fn Summer.go(edit self, direction: Direction, steps: Int) {
+  for _ in 0..steps { _ = @act(:walk(direction)) }
+}
+
+// She waits where she is until she's warned.
+fn Summer.turns_left_at_warning(edit self) -> Int {
+  while snow_warning(self) is none { _ = @act(:wait) }
+  270 - @turn
+}
+
+fn summer_with(map: Chart, land: Valley) -> Summer {
+  Summer.new(land, Inheritance { map, skills: Set(), fat: 0 }, random.new(1))
+}
+
+// The den is at the west end of a straight way, which has `midpoint` 10 cells along. A slow way
+// round, out of sight of that cell, joins it after `length` cells, and takes 25 turns more.
+fn two_ways(length: Size, midpoint: Str) -> Valley {
+  straight = "D{".".repeat(9)}{midpoint}{".".repeat(length - 10)}"
+  sides = "~{"^".repeat(length - 1)}~"
+  round = "{"T".repeat(17)}{".".repeat(length - 16)}"
+  valley_of([straight, sides, round])
+}
+
+// She has walked the slow way to where the two join. If she remembers the midpoint, she remembers
+// all of the straight way.
+fn after_going_round(length: Size, remembered: Str?, real: Str) -> Summer {
+  var map = Chart.blank()
+  if remembered is some(midpoint) {
+    past = two_ways(length, midpoint)
+    for spot in 0..=length { map.look(past, spot, 0, 1) }
+  }
+
+  var now = summer_with(map, two_ways(length, real))
+  now.go(:south, 2)
+  now.go(:east, length)
+  now.go(:north, 2)
+  now
+}
+
+fn cells_of(land: Valley) -> Map<Int, Cell> {
+  Map.of_pairs(List.filled_by(cell_count, spot => (spot, land.cells[spot])))
+}
+
+test "a fallen tree that she hasn't seen doesn't bring the warning forward" {
+  (real, real_turns) = each((".", 20), ("X", 45))
+  var now = after_going_round(20, remembered: ".", real: real)
+  expect onlooker.fewest_turns(cells_of(now.land), now.mother.spot, now.land.den) == real_turns
+  expect now.mother.turns_home(now.land.den) == 20
+  expect now.turns_left_at_warning() == 39 and now.day() == 78
+}
+
+test "her way home takes each cell as she remembers it, whatever is there now" {
+  (remembered, way_home) = each((".", 36), ("=", 36), ("T", 37), ("~", 38), ("X", 61))
+  var now = after_going_round(36, remembered, real: each(".", "~", "X"))
+  expect now.turns_left_at_warning() == way_home + 6
+}
+
+test "her way home crosses no blank cell" {
+  var now = after_going_round(36, remembered: none, real: ".")
+  expect now.turns_left_at_warning() == 61 + 6
+}
+
+test "what she has seen this summer replaces what she remembered" {
+  (remembered, real, way_home) = each((".", "X", 61), ("X", ".", 36))
+  var now = after_going_round(36, remembered, real)
+  now.go(:west, 23)
+  now.go(:east, 23)
+  expect now.turns_left_at_warning() == way_home + 6
+}
+
+test "a bear who turns back as soon as she's warned gets home, even from a swim downriver" {
+  var now = summer_in(["D" + each(".", "T", "~").repeat(39)])
+  for _ in 0..each(190..196) { _ = now.act(:wait) }
+  while snow_warning(now) is none { now.go(:east, 1) }
+  now.go(:west, now.mother.spot)
+  expect now.is_in_den() and not now.is_over()
+}
+
+test "wherever she roams with an old map, her way home is the quickest that it shows" (seed: u32) {
+  first = Family.new(seed).summer
+  var land = copy first.land, rng = random.new(seed)
+  for _ in 0..3 { winter.pass(edit land, edit rng) }
+  var now = summer_with(first.mother.inherited, land)
+  while not now.is_over() {
+    // She goes on until something stops her.
+    now.go(Direction.all[rng.below(4)], rng.between(1, 12)) catch _ {}
+    var known = Map<Int, Cell>()
+    for chart in [now.mother.inherited, now.mother.seen] {
+      for spot, memory in chart.memories {
+        if memory is some(seen) { known[spot] = seen.cell }
+      }
+    }
+
+    expect now.mother.turns_home(land.den)
+      == onlooker.fewest_turns(known, now.mother.spot, land.den)
+  }
+}
