@@ -41,8 +41,8 @@ A meal at a farm leaves damage for five days, and more meals add up. If the keep
 it shows, that site is fenced next year, for good. So raid lightly, and just after he has passed.
 
 ## What's proved
-The proofs cover each action, each change of generation and each cell of the two maps. They say
-nothing of a call that crashes.
+The proofs cover each action (a step, a meal, a call or a wait), sleeping early, the snow warning, each
+change of generation and each cell of the two maps. They say nothing of a call that crashes.
 
 **Sight and memory**
 - A cell is in sight exactly when it's in range, with no rock and at most one tree in the way. The
@@ -80,6 +80,15 @@ nothing of a call that crashes.
 - Each winter a trunk comes a year nearer to rotting, or else is a new one with four years to go. That
   needs a tree to have fallen that winter, and is never on a site, a meadow, the den or the cabin.
 
+**Sleep and the snow warning**
+- Sleeping brings the snow exactly when she's in the den and fat enough, and never ends the family.
+  If it's refused, nothing changes in the valley or the bears, and no time passes.
+- It leaves the cub's map and skills exactly as they were, so those are what the next bear inherits.
+- While they sleep the keeper looks in every turn until the snow, and stakes out sites by the same rule.
+- There's a warning exactly when she's outside the den, and either it's day 78 or later, or the turns
+  left are at most her way home plus six. That this way is the quickest on her map is only tested.
+- The warning depends only on the time, her own map, and where she and the den are.
+
 ## What's checked as the game runs
 - Each falling tree is checked, and stays up if it would cut any food off from the den. It's proved
   that after any winter in which a tree falls, a bear can walk from the den to every unfenced site.
@@ -91,7 +100,11 @@ nothing of a call that crashes.
 - The first bear's map and skill. That a new valley has no damage or fences, that all its food can be
   reached, and that a fence never cuts off other food.
 - How many trees fall and where, that a new bridge leads ashore, and how often a wild crop fails.
-- The finished screen, its words and colors, how memories fade, the keys, and sleeping early.
+- The finished screen, its words and colors, how memories fade, and the keys.
+- That sleeping early brings the same fences as waiting in the den, since that depends on where the
+  keeper walks.
+- That a bear whose map is right gets home if she leaves when she's warned.
+- The size of each crop, and that one bee tree is enough to work out honey and teach it.
 - That the game doesn't crash. A computer player plays whole games, and an onlooker with its own rule
   of sight keeps a diary. Every inheritance and a sample of the screens are checked against it.
 - That the first winter can be survived without raiding, and that a good map pays.
