@@ -10,6 +10,8 @@
    pressed `z`.
 7. Sleeping early brings the same fences as waiting in the den until the snow.
 8. The snow warning tells me nothing about the valley that isn't on my map.
+9. A journey leaves the valley, the bears and their maps exactly as the same steps by hand would.
+10. Looking changes nothing in the game, and tells me nothing that neither bear has seen.
 
 ## Other rules
 - The first bear knows only berries. Her map is a cub's walk to the nearest berries and fish.
@@ -45,5 +47,26 @@
 - Outside the den, the snow warning shows from day 78, and also whenever the turns left are at most
   her way home plus six, whichever map is showing. Her way home is the fewest turns that a walk to the
   den would take by her own map. It crosses no blank cell, and takes each cell as she remembers it.
+- While looking, `n` goes by the showing map, in reading order, and wraps round. Switching maps, the
+  help and a canceled quit keep the cursor. The last message comes back when looking ends.
+- Looking describes a cell as the showing map holds it, whoever stands there, and says when it was
+  seen. Only the mother's map says "in sight". Ground has the name that the help's legend gives it.
+- A site is described as it stood when seen: "no food" if it had no meals or its season was over, else
+  the day it ripens if that was still to come, else its meals. Then comes what its mark shows, if any.
+- The way to the cursor is the quickest by the mother's map, reckoned as her way home is, and is marked
+  on whichever map is showing. In a tie, each step takes the first of north, east, south and west
+  that's on a quickest way. Looking gives its turns, the day she'd arrive and her way home from there,
+  or says that the snow would come first if it's more turns than are left.
+- While looking, `g` does nothing on her own cell or with no way: she goes on looking, and keeps any
+  goal. Otherwise she sets out, even if the snow would come first, and never calls or eats by herself.
+- A journey stops at the goal, at snowfall, or after a step that brings one of these. The first that
+  applies is the message, even on the last step. What was already so before the step doesn't count.
+  1. She sees that a cell still ahead is barred, or slower than she remembered.
+  2. The snow warning comes on, and her goal isn't the den. A late step out of the den brings it on.
+  3. The keeper comes into her sight.
+  4. She sees a feeding site where her map was blank.
+  5. The cub runs off to play.
+- When not looking, `g` goes on to her goal by a fresh way. With no goal or no way it says so, and takes
+  no time. The goal is forgotten once she stands on it, however she came, and at winter.
 - After a family dies out, Enter starts the valley with the next number.
 - While the window is too small, the game takes no keys. Ctrl-C still quits.
