@@ -1,8 +1,8 @@
 // The bear that the player leads.
 import ./calendar { Day }
 import ./grid { Spot }
-import ./memory { Chart }
-import ./routes
+import ./memory { Chart, Memory }
+import ./routes { Way }
 import ./sight
 import ./site { Food }
 import ./valley { Turns, Valley }
@@ -37,17 +37,24 @@ pub fn Mother.can_see(self, land: Valley, target: Spot) -> Bool {
 
 pub fn Mother.look(edit self, land: Valley, day: Day) { @seen.look(land, @spot, sight_range, day) }
 
-// The fewest turns that a walk to the den would take, if the valley were as her map shows it.
+// What her map holds. This summer's sights cover what she inherited.
+pub fn Mother.memory_of(self, spot: Spot) -> Memory? {
+  @seen.memories[spot] else @inherited.memories[spot]
+}
+
+// The quickest walk, if the valley were as her map shows it.
+pub fn Mother.way_between(self, start: Spot, goal: Spot) -> Way? {
+  routes.quickest(start, goal, spot => @remembered_turns(spot))
+}
+
+pub fn Mother.way_to(self, goal: Spot) -> Way? { @way_between(@spot, goal) }
+
 pub fn Mother.turns_home(self, den: Spot) -> Int {
-  steps = routes.cheapest(@spot, spot => spot == den, spot => @remembered_turns(spot))
-    else panic("she walked here from the den, and mapped her way")
-  steps.sum(spot => @remembered_turns(spot) else panic("the way crosses only open cells"))
+  @way_to(den)?.turns else panic("she walked here from the den, and mapped her way")
 }
 
 // Returns none if the cell is barred as she remembers it, or is blank on her map.
-fn Mother.remembered_turns(self, spot: Spot) -> Turns? {
-  (@seen.memories[spot] else @inherited.memories[spot])?.cell.turns_to_enter()
-}
+fn Mother.remembered_turns(self, spot: Spot) -> Turns? { @memory_of(spot)?.cell.turns_to_enter() }
 
 pub spec fn Mother.fumble_count(self, food: Food) -> Int { @fumbles.get(food) else 0 }
 

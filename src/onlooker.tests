@@ -63,6 +63,24 @@ pub fn fewest_turns(known: Map<Int, Cell>, from: Spot, to: Spot) -> Int? {
   best.get(to)
 }
 
+// The cells of the quickest way. Each step is the first of north, east, south and west that loses
+// no time.
+pub fn quickest_way(known: Map<Int, Cell>, from: Spot, to: Spot) -> List<Spot>? {
+  var way = List<Spot>(), here = from
+  while here != to {
+    turns = try fewest_turns(known, here, to)
+    here = [here - 40, here + 1, here + 40, here - 1].first_where(
+      next => known.get(next) is some(cell)
+        and not is_closed(cell)
+        and (next % 40 - here % 40).abs() <= 1
+        and fewest_turns(known, next, to) == turns - crossing_turns(cell)
+    ) else panic("some step is on the way")
+    way.push(here)
+  }
+
+  way
+}
+
 fn crossing_turns(cell: Cell) -> Int {
   if cell.ground is :river and cell.trunk_years == 0 { return 3 }
   if cell.ground is :forest { 2 } else { 1 }

@@ -1,7 +1,7 @@
 // Finding the way from one spot to another.
 import graph
 import ./grid { Direction, Spot, cell_count }
-import ./valley { Cell, Valley }
+import ./valley { Cell, Turns, Valley }
 
 // Returns the steps to the goal that's cheapest to reach, without `start` itself. `cost` is the
 // price of stepping onto a spot, or none if that's impossible.
@@ -32,6 +32,51 @@ pub fn walk(land: Valley, start: Spot, goal: Spot, range: u8 = 0) -> List<Spot>?
     spot => grid.is_within(goal, spot, range),
     spot => land.cells[spot].turns_to_enter(),
   )
+}
+
+pub data Step { direction: Direction, to: Spot }
+pub data Way { steps: List<Step>, turns: Int }
+
+// Unlike `cheapest`, this has a rule for ties: each step takes the first of north, east, south and
+// west that's on a quickest way.
+pub fn quickest(start: Spot, goal: Spot, cost: fn(Spot) -> Turns?) -> Way? {
+  turns_from = turns_to_goal(start, goal, cost)
+  turns = try turns_from[start]
+  var steps = List<Step>(), here = start
+  while here != goal {
+    step = steps_from(here).first_where(
+      next => cost(next.to) is some(price)
+        and turns_from[next.to] is some(rest)
+        and turns_from[here] == price + rest
+    ) else panic("the search came here from a neighbor")
+    steps.push(step)
+    here = step.to
+  }
+
+  Way { steps, turns }
+}
+
+// The fewest turns from each spot to `goal`. The search spreads from there until it meets `start`.
+fn turns_to_goal(start: Spot, goal: Spot, cost: fn(Spot) -> Turns?) -> [Int?; cell_count] {
+  unreached: Int? = none
+  var turns_from = [unreached; cell_count], search = graph.Search.new(cell_count)
+  search.start([graph.Step { to: goal, cost: 0 }])
+  while search.next() is some((spot, turns)) {
+    turns_from[spot] = turns
+    if spot == start { break }
+    price = cost(spot) else continue
+    for direction in Direction.all {
+      if grid.neighbor(spot, direction) is some(previous) {
+        _ = search.relax(graph.Step { to: previous, cost: u32(price) })
+      }
+    }
+  }
+
+  turns_from
+}
+
+fn steps_from(spot: Spot) -> List<Step> {
+  Direction.all.filter_map(direction => Step { direction, to: try grid.neighbor(spot, direction) })
 }
 
 spec fn can_step(land: Valley, from: Spot, to: Spot) -> Bool {

@@ -1,3 +1,4 @@
+import random
 import ./grid { spot_at }
 import ./onlooker
 import ./sketch { valley_of }
@@ -21,4 +22,29 @@ test "food is cut off by rock or a trunk, and not by water or forest" {
   land = valley_of([picture])
   expect is_all_reachable(land) == is_reachable
     and onlooker.can_reach_all_food(land) == is_reachable
+}
+
+test "in a tie, each step takes the first of north, east, south and west" {
+  land = valley_of(["...", ".D.", "..."])
+  (goal, directions) = each(
+    (spot_at(2, 0), [Direction.north, Direction.east]),
+    (spot_at(2, 2), [Direction.east, Direction.south]),
+    (spot_at(0, 2), [Direction.south, Direction.west]),
+    (spot_at(0, 0), [Direction.north, Direction.west]),
+  )
+  way = quickest(land.den, goal, spot => land.cells[spot].turns_to_enter()) else panic("it's open")
+  expect way.steps.map(step => step.direction) == directions and way.turns == 2
+}
+
+test "over any ground, the quickest way is the onlooker's" (seed: u32) {
+  var rng = random.new(seed)
+  symbols = [".", ".", ".", ".", "T", "T", "~", "=", "X", "^"]
+  picture = List.filled_by(6, _ => List.filled_by(8, _ => symbols[rng.below(10)]).join(""))
+  land = valley_of(picture.map(row => row[..]))
+  known = Map.of_pairs(List.filled_by(cell_count, spot => (spot, land.cells[spot])))
+  (start, goal) = (spot_at(rng.below(8), rng.below(6)), spot_at(rng.below(8), rng.below(6)))
+
+  way = quickest(start, goal, spot => land.cells[spot].turns_to_enter())
+  expect way?.turns == onlooker.fewest_turns(known, start, goal)
+  expect way?.steps.map(step => step.to) == onlooker.quickest_way(known, start, goal)
 }
