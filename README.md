@@ -21,6 +21,7 @@ set. It doesn't save.
 | `c` | Call the cub. At play she sees little, and learns nothing |
 | `.` | Wait a turn |
 | Tab or `m` | Switch between your map and the cub's |
+| `x` | Look at the map, which takes no time. The walking keys move a cursor, `n` jumps to the next feeding site or den, and `x` or Esc ends it |
 | `z` | Sleep until winter, if you're in the den and fat enough. The cub sleeps too, and sees no more |
 | Enter | Go on from the winter |
 | `?`, `q` | Show the help and the map's legend, or quit |

@@ -1,5 +1,7 @@
 // The state of the interface, and what the player can do to it.
 import ./family { Family }
+import ./grid { Direction, Spot }
+import ./memory { Memory }
 import ./summer { Action }
 import ./words
 
@@ -12,6 +14,7 @@ pub data App {
   message: Text = "",
   is_showing_cubs_map: Bool = false,
   prompt: Prompt? = none,
+  cursor: Spot? = none,  // There's one only while the player is looking.
 }
 
 pub fn App.new(seed: u32) -> App {
@@ -24,6 +27,23 @@ pub fn App.act(edit self, action: Action) {
   if @message.is_empty() and not was_playing and @family.summer.cub.mood is :playing(_) {
     @message = words.cub_runs_off(@family.summer.turn)
   }
+}
+
+pub fn App.move_cursor(edit self, from: Spot, direction: Direction) {
+  if grid.neighbor(from, direction) is some(next) { @cursor = next }
+}
+
+// Goes to the next feeding site or den on the showing map, in reading order.
+pub fn App.jump_cursor(edit self, from: Spot) {
+  places = grid.spots_where(spot => @shown_memory(spot)?.cell.is_food_or_home() == true)
+  @cursor = places.first_where(spot => spot > from)
+    else places.first()
+    else panic("the den is on both maps")
+}
+
+fn App.shown_memory(self, spot: Spot) -> Memory? {
+  now = @family.summer
+  if @is_showing_cubs_map { now.cub.map.memories[spot] } else { now.mother.memory_of(spot) }
 }
 
 // Sleeps out the summer. It's refused when that would be fatal, since it can't be undone.

@@ -16,6 +16,7 @@ const introduction = """
 const keys = """
   arrows, wasd or hjkl  walk        space  eat       c  call the cub   .  wait
   tab  see the cub's map            z  sleep in the den                q  quit
+  x  look at the map, where n jumps to the next place
   """
 
 pub fn draw(edit page: Frame) {
@@ -24,7 +25,7 @@ pub fn draw(edit page: Frame) {
   put_legend(edit page, 0, "Food (doubled when ready)", foods())
   put_legend(edit page, 30, "Ground", grounds())
   put_legend(edit page, 56, "Others", others())
-  put_lines(edit page, 20, keys)
+  put_lines(edit page, 19, keys)
 }
 
 fn foods() -> List<(Tile, Text)> {

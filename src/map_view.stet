@@ -1,5 +1,5 @@
 // Draws the valley as one of the bears knows it.
-import extra/tui { Frame }
+import extra/tui { Frame, Style }
 import ./calendar { summer_days }
 import ./grid { Spot, cell_count }
 import ./memory { Memory }
@@ -7,9 +7,16 @@ import ./sight { is_in_sight }
 import ./summer { Summer }
 import ./tiles { Tile }
 
-pub fn mothers_map(season: Summer) -> Frame { draw(season, spot => mother_tile(season, spot)) }
+// These cells are drawn in another style, along with whoever stands there.
+pub type Marks = Map<Int, Style>
 
-pub fn cubs_map(season: Summer) -> Frame { draw(season, spot => cub_tile(season, spot)) }
+pub fn mothers_map(season: Summer, marks: Marks) -> Frame {
+  draw(season, marks, spot => mother_tile(season, spot))
+}
+
+pub fn cubs_map(season: Summer, marks: Marks = Map()) -> Frame {
+  draw(season, marks, spot => cub_tile(season, spot))
+}
 
 // It shows the cell as it was when it was seen, or is blank if it never was.
 spec fn shows_memory(tile: Tile, memory: Memory?) -> Bool {
@@ -77,17 +84,18 @@ pub proof fn cubs_map_gives_nothing_away(a: Summer, b: Summer, spot: Spot) {
   claim cub_tile(a, spot) == cub_tile(b, spot)
 }
 
-fn draw(season: Summer, tile_at: fn(Spot) -> Tile) -> Frame {
+fn draw(season: Summer, marks: Marks, tile_at: fn(Spot) -> Tile) -> Frame {
   var frame = Frame.new((2 * grid.width, grid.height))
-  for spot in 0..cell_count { put_tile(edit frame, spot, tile_at(spot)) }
-  put_tile(edit frame, season.mother.spot, tiles.mother)
+  for spot in 0..cell_count { put_tile(edit frame, marks, spot, tile_at(spot)) }
+  put_tile(edit frame, marks, season.mother.spot, tiles.mother)
 
   // However far she has strayed, the cub finds her mother when the snow falls.
   cubs_spot = if season.is_over() { season.mother.spot } else { season.cub.spot }
-  put_tile(edit frame, cubs_spot, tiles.cub, indent: 1)
+  put_tile(edit frame, marks, cubs_spot, tiles.cub, indent: 1)
   frame
 }
 
-fn put_tile(edit frame: Frame, spot: Spot, tile: Tile, indent: Int = 0) {
-  frame.put(2 * grid.column_of(spot) + indent, grid.row_of(spot), tile.glyphs, tile.style())
+fn put_tile(edit frame: Frame, marks: Marks, spot: Spot, tile: Tile, indent: Int = 0) {
+  style = marks.get(spot) else tile.style()
+  frame.put(2 * grid.column_of(spot) + indent, grid.row_of(spot), tile.glyphs, style)
 }

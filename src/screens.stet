@@ -5,9 +5,10 @@ import ./calendar { summer_days }
 import ./family { Family }
 import ./grid
 import ./help
-import ./map_view
+import ./map_view { Marks }
 import ./site { Food }
 import ./summer { Summer }
+import ./tiles
 import ./words
 
 pub const columns = 2 * grid.width
@@ -72,9 +73,9 @@ fn draw_summer(edit page: Frame, state: App) {
     0,
     map_top,
     if state.is_showing_cubs_map {
-      map_view.cubs_map(season)
+      map_view.cubs_map(season, marks_for(state))
     } else {
-      map_view.mothers_map(season)
+      map_view.mothers_map(season, marks_for(state))
     },
   )
   draw_cub_status(edit page, season, state.is_showing_cubs_map)
@@ -82,9 +83,17 @@ fn draw_summer(edit page: Frame, state: App) {
   page.put(0, below_map + 2, words.hint(state.family), plain)
   if words.snow_warning(season) is some(text) {
     page.put(0, rows - 1, text, warning)
+  } else if state.cursor is none {
+    draw_keys(edit page, "arrows walk  space eat  c call  . wait  x look  tab maps  ? help  q quit")
   } else {
-    draw_keys(edit page, "arrows walk  space eat  c call  . wait  tab cub's map  ? help  q quit")
+    draw_keys(edit page, "arrows move  n next place  tab maps  x or esc done  ? help  q quit")
   }
+}
+
+fn marks_for(state: App) -> Marks {
+  var marks = Marks()
+  if state.cursor is some(cursor) { marks[cursor] = tiles.cursor_mark }
+  marks
 }
 
 fn draw_fat(edit page: Frame, family: Family) {

@@ -44,3 +44,23 @@ test "from day 78, a bear who's out is warned of the snow, wherever she is and w
     state.act(:wait)
   }
 }
+
+// The spot of each character on the map that has this style. A whole cell is listed twice.
+fn spots_styled(state: App, is_wanted: fn(Style) -> Bool) -> List<Int> {
+  styles = screen_of(state)[map_top..below_map]
+    .flat_map(row => row.flat_map(run => List.filled(run.text.char_count(), run.style)))
+  List.filled_by(styles.size, at => at).filter(at => is_wanted(styles[at])).map(at => at / 2)
+}
+
+fn map_text(state: App) -> List<Text> {
+  screen_of(state)[map_top..below_map].map(row => row.map(run => copy run.text).join(""))
+}
+
+test "the cursor is a whole cell in reverse, and hides no symbol" {
+  state = App { seed: 1, family: family_in(["D%CT.."]), is_showing_cubs_map: each(false, true) }
+  cursor = grid.Spot(each(0..6))
+  looking = App { ..state, cursor }
+  expect spots_styled(state, style => style.reverse) == []
+  expect spots_styled(looking, style => style.reverse) == [cursor, cursor]
+  expect map_text(looking) == map_text(state)
+}

@@ -122,7 +122,7 @@ pub fn remembered(memory: Memory, spot: Spot, days_ago: Int) -> Tile {
 
   tile = tile_for(memory.cell, spot, memory.day)
   percent = 30 + days_ago / 3
-  if memory.cell.site is not none or memory.cell.ground is :den {
+  if memory.cell.is_food_or_home() {
     return Tile { ..tile, paper: blend(tile.paper, faded_paper, percent / 2), is_bold: false }
   }
 
@@ -143,3 +143,12 @@ pub const unknown = Tile { glyphs: "  ", ink: 0x000000, paper: 0x08080a }
 pub const cub = Tile { glyphs: "b", ink: 0x2b1708, paper: 0xf0a868, is_bold: true }
 pub const keeper = Tile { glyphs: "@ ", ink: 0xffffff, paper: 0xe03a20, is_bold: true }
 pub const mother = Tile { glyphs: "B ", ink: 0x2b1708, paper: 0xfff1d6, is_bold: true }
+
+// A mark changes a cell's style, and keeps its characters. It brings its own colors, since it
+// wouldn't show in a blank cell's.
+pub const cursor_mark = Style {
+  color: color(0xd9a0ff),
+  background: color(0x14001f),
+  bold: true,
+  reverse: true,
+}

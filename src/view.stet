@@ -2,6 +2,7 @@
 import extra/term_ui as ui
 import extra/tui { Key }
 import ./app { App }
+import ./grid { Spot }
 import ./screens
 import ./summer { Action }
 
@@ -52,11 +53,23 @@ fn play(edit state: App, key: Key) {
   } else if state.family.summer.is_over() {
     // Only Enter leaves the winter, so that a key that's held down doesn't skip it.
     if key is :enter { state.leave_winter() }
-  } else if action_for(key) is some(action) {
-    state.act(action)
   } else if key is :tab | :char('m') {
     state.is_showing_cubs_map = not state.is_showing_cubs_map
+  } else if state.cursor is some(cursor) {
+    look(edit state, cursor, key)
+  } else if action_for(key) is some(action) {
+    state.act(action)
   } else if key is :char('z') {
     state.sleep()
+  } else if key is :char('x') {
+    state.cursor = state.family.summer.mother.spot
+  }
+}
+
+fn look(edit state: App, cursor: Spot, key: Key) {
+  match key {
+    :char('x') | :escape => state.cursor = none
+    :char('n') => state.jump_cursor(cursor)
+    else => if action_for(key) is some(:walk(direction)) { state.move_cursor(cursor, direction) }
   }
 }

@@ -224,7 +224,7 @@ test "in valley 25, a bear at the far berry patch is warned in time to get home"
 test "no key but Enter leaves the winter" {
   var state = app_in(["D."], fat: 80)
   winter = press(edit state, "z")
-  expect press(edit state, "wasdhjkl ec.\tmzy\x1b[A") == winter
+  expect press(edit state, "wasdhjkl ec.\tmzyxn\x1b[A") == winter and state.cursor is none
 }
 
 test "winter shows the cub's map, and Enter wakes her with it" {
@@ -312,5 +312,61 @@ test "no key changes anything on a page that can't be shown" {
   for byte in 9..127 {
     _ = press(edit state, "{Char(u8(byte))}", size)
     expect press(edit state, "") == page and state.family.summer.turn == turn
+  }
+}
+
+test "x puts a cursor on the mother, which any walking key moves as far as the map's edge" {
+  (keys, column, row) = each(
+    (["\x1b[A", "w", "k"], 1, 0),
+    (["\x1b[C", "d", "l"], 39, 1),
+    (["\x1b[B", "s", "j"], 1, 17),
+    (["\x1b[D", "a", "h"], 0, 1),
+  )
+  var state = app_in(["..", ".D"])
+  expect press(edit state, "x").lines()[23].contains("n next place")
+  expect state.cursor == grid.spot_at(1, 1)
+  _ = press(edit state, keys[each(0..3)].repeat(40))
+  expect state.cursor == grid.spot_at(column, row) and state.family.summer.turn == 0
+}
+
+test "x or Esc ends looking, and brings back the screen as it was" {
+  var state = App.new(4)
+  before = press(edit state, "")
+  expect press(edit state, "xnww" + each("x", "\x1b")) == before and state.cursor is none
+}
+
+test "the help, a canceled quit and the other map all keep the cursor" {
+  (key, page, back) = each(
+    ("?", "x  look at the map", "x"),
+    ("q", "Quit, and lose this family?", "n"),
+    ("\t", "Showing her map", "m"),
+  )
+  var state = app_in(["D.%"])
+  looking = press(edit state, "xd")
+  expect press(edit state, key).contains(page)
+  expect press(edit state, back) == looking and state.cursor == 1
+}
+
+test "while looking, no other key does anything" {
+  var state = app_in(["DY"], fat: 80)
+  looking = press(edit state, each("", "d") + ".".repeat(21) + "x")
+  (turn, cursor, message) = (state.family.summer.turn, state.cursor, copy state.message)
+  for byte in 10..128 {
+    key = "{Char(u8(byte))}"
+    if "wasdhjklnmx?q\x1b".contains(key) { continue }
+    expect press(edit state, key) == looking
+    expect state.family.summer.turn == turn and state.cursor == cursor and state.message == message
+  }
+}
+
+test "n goes round the sites and the den on the showing map, in reading order" {
+  // Neither bear can see the hive, and only the mother the bee tree.
+  (keys, stops) =
+    each(("x", [44, 80, 2, 41, 44]), ("x\t", [80, 2, 41, 80, 2]), ("xsss", [2, 41, 44, 80, 2]))
+  var state = app_in(["..%...", ".D..YH", "f....."])
+  _ = press(edit state, keys)
+  for stop in stops {
+    _ = press(edit state, "n")
+    expect state.cursor == stop
   }
 }
