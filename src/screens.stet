@@ -2,8 +2,9 @@
 import extra/tui { Frame, Style }
 import ./app { App }
 import ./calendar { summer_days }
+import ./captions
 import ./family { Family }
-import ./grid
+import ./grid { Spot }
 import ./help
 import ./map_view { Marks }
 import ./site { Food }
@@ -79,8 +80,13 @@ fn draw_summer(edit page: Frame, state: App) {
     },
   )
   draw_cub_status(edit page, season, state.is_showing_cubs_map)
-  page.put(0, below_map + 1, state.message, strong)
-  page.put(0, below_map + 2, words.hint(state.family), plain)
+  if state.cursor is some(cursor) {
+    draw_captions(edit page, season, cursor, state.is_showing_cubs_map)
+  } else {
+    page.put(0, below_map + 1, state.message, strong)
+    page.put(0, below_map + 2, words.hint(state.family), plain)
+  }
+
   if words.snow_warning(season) is some(text) {
     page.put(0, rows - 1, text, warning)
   } else if state.cursor is none {
@@ -94,6 +100,16 @@ fn marks_for(state: App) -> Marks {
   var marks = Marks()
   if state.cursor is some(cursor) { marks[cursor] = tiles.cursor_mark }
   marks
+}
+
+fn draw_captions(edit page: Frame, season: Summer, cursor: Spot, is_cubs_map: Bool) {
+  cell = if is_cubs_map {
+    captions.cubs_cell(season, cursor)
+  } else {
+    captions.mothers_cell(season, cursor)
+  }
+
+  page.put(0, below_map + 1, cell, strong)
 }
 
 fn draw_fat(edit page: Frame, family: Family) {

@@ -58,7 +58,7 @@ fn map_text(state: App) -> List<Text> {
 
 test "the cursor is a whole cell in reverse, and hides no symbol" {
   state = App { seed: 1, family: family_in(["D%CT.."]), is_showing_cubs_map: each(false, true) }
-  cursor = grid.Spot(each(0..6))
+  cursor = Spot(each(0..6))
   looking = App { ..state, cursor }
   expect spots_styled(state, style => style.reverse) == []
   expect spots_styled(looking, style => style.reverse) == [cursor, cursor]

@@ -370,3 +370,16 @@ test "n goes round the sites and the den on the showing map, in reading order" {
     expect state.cursor == stop
   }
 }
+
+// The message and the hint, or the two lines that replace them, after these keys.
+fn lines_after(edit state: App, keys: Str) -> List<Text> {
+  press(edit state, keys).lines()[21..23].map(line => copy line)
+}
+
+test "looking describes the cell as the showing map holds it" {
+  var state = App.new(4)
+  expect lines_after(edit state, "x")[0] == "Den, in sight."
+  expect lines_after(edit state, "n")[0] == "Berry patch, seen on day 15 last year: 7 meals."
+  expect lines_after(edit state, "\t")[0] == "Never seen."
+  expect lines_after(edit state, "n")[0] == "Den, seen on day 1."
+}

@@ -1,0 +1,69 @@
+// What the player is told about the cell under the cursor.
+import ./calendar { Day }
+import ./grid { Spot }
+import ./memory { Memory }
+import ./site { Site }
+import ./summer { Summer }
+import ./valley { Cell, Ground }
+
+const never_seen = "Never seen."
+
+// Even a cell in sight is read from her map, since she has only just looked at it.
+pub fn mothers_cell(now: Summer, spot: Spot) -> Text {
+  bear = now.mother
+  if bear.seen.memories[spot] is some(recent) {
+    describe(recent, if bear.can_see(now.land, spot) { "in sight" } else { seen_on(recent.day) })
+  } else if bear.inherited.memories[spot] is some(early) {
+    describe(early, "{seen_on(early.day)} last year")
+  } else {
+    never_seen
+  }
+}
+
+pub fn cubs_cell(now: Summer, spot: Spot) -> Text {
+  memory = now.cub.map.memories[spot] else return never_seen
+  describe(memory, seen_on(memory.day))
+}
+
+fn seen_on(day: Day) -> Text { "seen on day {day}" }
+
+fn describe(memory: Memory, when: Str) -> Text {
+  place = memory.cell.site else return "{terrain(memory.cell)}, {when}."
+  title = place.kind.title
+  "{title[..1].upper_ascii()}{title[1..]}, {when}: {crop(place, memory.day)}{mark(place, memory.day)}."
+}
+
+fn terrain(cell: Cell) -> Str {
+  if not cell.has_trunk() { return ground_name(cell.ground) }
+  if cell.turns_to_enter() is none { "Fallen tree" } else { "Log bridge" }
+}
+
+table ground_name(ground: Ground) -> Str {
+  :meadow   => "Meadow"
+  :den      => "Den"
+  :cabin    => "Cabin"
+  :trail    => "Trail"
+  :shallows => "Ford"
+  :forest   => "Forest"
+  :river    => "River"
+  :rock     => "Rock"
+}
+
+fn crop(place: Site, day: Day) -> Text {
+  food = place.kind.food
+  if place.meals == 0 or day > food.last_day {
+    "no food"
+  } else if day < food.first_day {
+    "ripe on day {food.first_day}"
+  } else {
+    Int(place.meals).with_noun("meal", "meals")
+  }
+}
+
+fn mark(place: Site, day: Day) -> Str {
+  match place.protection {
+    :fenced => ", fenced"
+    :staked => ", staked out"
+    :open => if place.shows_damage(day) { ", damaged" } else { "" }
+  }
+}

@@ -1,0 +1,71 @@
+import ./sketch { summer_in }
+
+test "each kind of cell has its name" {
+  (symbol, text) = each(
+    (".", "Meadow, in sight."),
+    ("+", "Trail, in sight."),
+    ("C", "Cabin, in sight."),
+    (":", "Ford, in sight."),
+    ("T", "Forest, in sight."),
+    ("~", "River, in sight."),
+    ("^", "Rock, in sight."),
+    ("X", "Fallen tree, in sight."),
+    ("=", "Log bridge, in sight."),
+    ("Y", "Bee tree, in sight: ripe on day 8."),
+    ("H", "Beehive, in sight: ripe on day 8."),
+    ("%", "Berry patch, in sight: ripe on day 15."),
+    ("G", "Berry garden, in sight: ripe on day 15."),
+    ("f", "Fish run, in sight: ripe on day 55."),
+    ("P", "Trout pond, in sight: ripe on day 55."),
+  )
+  expect mothers_cell(summer_in(["D{symbol}"]), 1) == text
+}
+
+test "each map says when it last saw a cell, and only the mother's says in sight" {
+  var now = summer_in(["D+........."])
+  expect mothers_cell(now, 3) == "Meadow, in sight." and cubs_cell(now, 3) == "Never seen."
+  expect mothers_cell(now, 4) == "Never seen." and cubs_cell(now, 1) == "Trail, seen on day 1."
+
+  for _ in 0..5 { _ = now.act(:call) }
+  for _ in 0..9 { _ = now.act(:walk(:east)) }
+  expect now.day() == 5 and mothers_cell(now, 1) == "Trail, seen on day 4."
+  expect cubs_cell(now, 0) == "Den, seen on day 3."
+}
+
+fn hive_after(meals: Int) -> Site {
+  var hive = Site.new(:beehive)
+  for _ in 0..meals { hive.take_meal(10, is_clumsy: false) }
+  hive
+}
+
+fn as_seen(place: Site, day: Int) -> Text {
+  describe(Memory { cell: Cell { ground: :meadow, site: place }, day: Day(day) }, "then")
+}
+
+test "a site's food and damage are as they stood on the day it was seen" {
+  (meals, day, state) = each(
+    (0, 7, "ripe on day 8"),
+    (0, 8, "4 meals"),
+    (0, 35, "4 meals"),
+    (0, 36, "no food"),
+    (1, 14, "3 meals, damaged"),
+    (1, 15, "3 meals"),
+    (3, 10, "1 meal, damaged"),
+    (4, 10, "no food, damaged"),
+  )
+  expect as_seen(hive_after(meals), day) == "Beehive, then: {state}."
+}
+
+test "a failed crop isn't said to ripen" {
+  var patch = Site.new(:berry_patch)
+  patch.begin_year(has_crop: false)
+  expect as_seen(patch, 1) == "Berry patch, then: no food."
+}
+
+test "stakes take the place of damage, as in the site's mark, and then a fence does" {
+  var hive = hive_after(1)
+  hive.inspect(10)
+  expect as_seen(hive, 10) == "Beehive, then: 3 meals, staked out."
+  hive.begin_year(has_crop: true)
+  expect as_seen(hive, 1) == "Beehive, then: ripe on day 8, fenced."
+}
