@@ -1,10 +1,11 @@
 // What the player is told about the cell under the cursor.
-import ./calendar { Day }
+import ./calendar { Day, Turn }
 import ./grid { Spot }
 import ./memory { Memory }
 import ./site { Site }
 import ./summer { Summer }
 import ./valley { Cell, Ground }
+import ./words
 
 const never_seen = "Never seen."
 
@@ -67,3 +68,20 @@ fn mark(place: Site, day: Day) -> Str {
     :open => if place.shows_damage(day) { ", damaged" } else { "" }
   }
 }
+
+pub fn way_there(now: Summer, spot: Spot) -> Text {
+  way = now.mother.way_to(spot) else return words.no_way
+  if way.steps.is_empty() { return "You're here{from_den(now, spot)}." }
+  arrival = Turn.of(now.turn + way.turns)
+    else return "{in_turns(way.turns)} away. The snow would come first."
+  "{in_turns(way.turns)} away. You'd arrive on day {calendar.day_of(arrival)}{from_den(now, spot)}."
+}
+
+fn from_den(now: Summer, spot: Spot) -> Text {
+  if spot == now.land.den { return "" }
+  home =
+    now.mother.way_between(spot, now.land.den) else panic("she could come back the way she went")
+  ", {in_turns(home.turns)} from the den"
+}
+
+fn in_turns(count: Int) -> Text { count.with_noun("turn", "turns") }

@@ -69,3 +69,21 @@ test "stakes take the place of damage, as in the site's mark, and then a fence d
   hive.begin_year(has_crop: true)
   expect as_seen(hive, 1) == "Beehive, then: ripe on day 8, fenced."
 }
+
+test "the way there gives its turns, the day, and the way home unless it's to the den" {
+  var now = summer_in(["D.T~^"])
+  _ = now.act(:walk(:east))
+  expect way_there(now, 0) == "1 turn away. You'd arrive on day 1."
+  expect way_there(now, 1) == "You're here, 1 turn from the den."
+  expect way_there(now, 2) == "2 turns away. You'd arrive on day 2, 2 turns from the den."
+  expect way_there(now, 3) == "5 turns away. You'd arrive on day 3, 4 turns from the den."
+  expect way_there(now, Spot(each(4, 5))) == "You know no way there."
+}
+
+test "the snow comes first only if the way takes more turns than are left" {
+  var now = summer_in(["D~"])
+  for _ in 0..267 { _ = now.act(:wait) }
+  expect way_there(now, 1) == "3 turns away. You'd arrive on day 90, 1 turn from the den."
+  _ = now.act(:wait)
+  expect way_there(now, 1) == "3 turns away. The snow would come first."
+}

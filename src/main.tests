@@ -43,8 +43,8 @@ test "a seed that isn't a number is refused" {
   expect main() == 2
 }
 
-// Plays valley 7, and returns the text on the last screen whose color is its background's.
-fn invisible_text_after(keys: Str) -> List<Text> {
+// Plays valley 7, and returns what's on the last screen.
+fn runs_after(keys: Str) -> List<tui.Run> {
   Env.arguments = ["--seed", "7"]
   Stdin.after(1s, keys)
   Stdin.after(2s, "q")
@@ -54,9 +54,12 @@ fn invisible_text_after(keys: Str) -> List<Text> {
   var screen = tui.Pane.new(80, 24, 0)
   _ = screen.push(Stdout.out.cut_bytes("Quit").0)
   expect screen.frame(0).text().contains("%%")
-  screen.frame(0)
-    .runs()
-    .flat_map(row => copy row)
+  screen.frame(0).runs().flat_map(row => copy row)
+}
+
+// The text whose color is its background's.
+fn invisible_text_after(keys: Str) -> List<Text> {
+  runs_after(keys)
     .filter(run => run.style.color == run.style.background and run.style.color is not :usual)
     .filter_map(run => if run.text.is_blank() { none } else { copy run.text.trim() })
 }
@@ -66,4 +69,13 @@ test "the map can be read whatever colors the terminal has" {
   Env.vars["TERM"] = each("xterm", "screen", "linux", "vt100", "xterm-256color")
   if each(false, true) { Env.vars["COLORTERM"] = "truecolor" }
   expect invisible_text_after(" ") == []
+}
+
+test "the cursor and the way can be told apart whatever colors the terminal has" {
+  run_as_written()
+  Env.vars["TERM"] = each("vt100", "xterm", "xterm-256color")
+  if each(false, true) { Env.vars["NO_COLOR"] = "1" }
+  marked = runs_after(" xaa").filter(run => run.style.underline or run.style.reverse)
+  expect marked.map(run => (run.text.char_count(), run.style.underline, run.style.reverse))
+    == [(2, false, true), (2, true, false)]
 }

@@ -98,7 +98,12 @@ fn draw_summer(edit page: Frame, state: App) {
 
 fn marks_for(state: App) -> Marks {
   var marks = Marks()
-  if state.cursor is some(cursor) { marks[cursor] = tiles.cursor_mark }
+  cursor = state.cursor else return marks
+  if state.family.summer.mother.way_to(cursor) is some(way) {
+    for step in way.steps { marks[step.to] = tiles.way_mark }
+  }
+
+  marks[cursor] = tiles.cursor_mark
   marks
 }
 
@@ -110,6 +115,7 @@ fn draw_captions(edit page: Frame, season: Summer, cursor: Spot, is_cubs_map: Bo
   }
 
   page.put(0, below_map + 1, cell, strong)
+  page.put(0, below_map + 2, captions.way_there(season, cursor), plain)
 }
 
 fn draw_fat(edit page: Frame, family: Family) {

@@ -64,3 +64,32 @@ test "the cursor is a whole cell in reverse, and hides no symbol" {
   expect spots_styled(looking, style => style.reverse) == [cursor, cursor]
   expect map_text(looking) == map_text(state)
 }
+
+test "in valley 4, the way to the berries is underlined on both maps, and hides no symbol" {
+  state = App { ..App.new(4), is_showing_cubs_map: each(false, true) }
+  var cursor = state.family.summer.land.den, way = List<Int>()
+  for key in "wdddwwwddwwddd".chars {
+    cursor += if key == 'w' { -40 } else { 1 }
+    way += [cursor, cursor]
+  }
+
+  looking = App { ..state, cursor }
+  expect spots_styled(state, style => style.underline) == []
+  expect spots_styled(looking, style => style.underline)
+    == way.filter(spot => spot != cursor).sorted()
+  expect spots_styled(looking, style => style.reverse) == [cursor, cursor]
+  expect map_text(looking) == map_text(state)
+}
+
+test "looking tells nothing of a part of the valley that no bear has seen" {
+  unseen = each("Y%f", "H..C", "X~=T")
+  is_showing_cubs_map = each(false, true)
+  var empty = App { seed: 1, family: family_in(["DTT"]), is_showing_cubs_map }
+  var full = App { seed: 1, family: family_in(["DTT{unseen}"]), is_showing_cubs_map }
+  for cursor in 0..8 {
+    expect screen_of(App { ..empty, cursor }) == screen_of(App { ..full, cursor })
+    empty.jump_cursor(cursor)
+    full.jump_cursor(cursor)
+    expect empty.cursor == full.cursor
+  }
+}

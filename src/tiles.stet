@@ -152,3 +152,5 @@ pub const cursor_mark = Style {
   bold: true,
   reverse: true,
 }
+
+pub const way_mark = Style { color: color(0xffffff), background: color(0x6a3d9a), underline: true }

@@ -376,10 +376,28 @@ fn lines_after(edit state: App, keys: Str) -> List<Text> {
   press(edit state, keys).lines()[21..23].map(line => copy line)
 }
 
-test "looking describes the cell as the showing map holds it" {
+test "in valley 4, looking tells of the berry patch and the way there, and takes no time" {
   var state = App.new(4)
-  expect lines_after(edit state, "x")[0] == "Den, in sight."
-  expect lines_after(edit state, "n")[0] == "Berry patch, seen on day 15 last year: 7 meals."
-  expect lines_after(edit state, "\t")[0] == "Never seen."
-  expect lines_after(edit state, "n")[0] == "Den, seen on day 1."
+  way = "15 turns away. You'd arrive on day 6, 15 turns from the den."
+  expect lines_after(edit state, "x") == ["Den, in sight.", "You're here."]
+  expect lines_after(edit state, "n") == ["Berry patch, seen on day 15 last year: 7 meals.", way]
+  expect lines_after(edit state, "\t") == ["Never seen.", way]
+  expect lines_after(edit state, "n") == ["Den, seen on day 1.", "You're here."]
+  _ = press(edit state, "c.ezx")
+  expect state.family.summer.turn == 0 and state.cursor is none
+}
+
+test "in valley 4, she knows no way to a rock or a blank cell" {
+  var state = App.new(4)
+  for keys in ["xss", "s"] {
+    expect lines_after(edit state, keys) == ["Rock, in sight.", "You know no way there."]
+    expect state.cursor == grid.shifted(state.family.summer.land.den, 0, 2)
+  }
+
+  expect lines_after(edit state, "wwwwww") == ["Never seen.", "You know no way there."]
+}
+
+test "the snow warning keeps the bottom line while looking" {
+  var state = app_in(["D."])
+  expect press(edit state, "d" + ".".repeat(230) + "x").lines()[23].starts_with("Snow is coming")
 }
