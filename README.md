@@ -22,6 +22,7 @@ set. It doesn't save.
 | `.` | Wait a turn |
 | Tab or `m` | Switch between your map and the cub's |
 | `x` | Look at the map, which takes no time. The walking keys move a cursor, `n` jumps to the next feeding site or den, and `x` or Esc ends it |
+| `g` | Travel to the cursor by the marked way. When you're not looking, go on to where you were going |
 | `z` | Sleep until winter, if you're in the den and fat enough. The cub sleeps too, and sees no more |
 | Enter | Go on from the winter |
 | `?`, `q` | Show the help and the map's legend, or quit |

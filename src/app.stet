@@ -2,6 +2,7 @@
 import ./family { Family }
 import ./grid { Direction, Spot }
 import ./memory { Memory }
+import ./routes { Way }
 import ./summer { Action }
 import ./words
 
@@ -15,6 +16,7 @@ pub data App {
   is_showing_cubs_map: Bool = false,
   prompt: Prompt? = none,
   cursor: Spot? = none,  // There's one only while the player is looking.
+  goal: Spot? = none,
 }
 
 pub fn App.new(seed: u32) -> App {
@@ -27,6 +29,8 @@ pub fn App.act(edit self, action: Action) {
   if @message.is_empty() and not was_playing and @family.summer.cub.mood is :playing(_) {
     @message = words.cub_runs_off(@family.summer.turn)
   }
+
+  if @goal == @family.summer.mother.spot { @goal = none }
 }
 
 pub fn App.move_cursor(edit self, from: Spot, direction: Direction) {
@@ -44,6 +48,35 @@ pub fn App.jump_cursor(edit self, from: Spot) {
 fn App.shown_memory(self, spot: Spot) -> Memory? {
   now = @family.summer
   if @is_showing_cubs_map { now.cub.map.memories[spot] } else { now.mother.memory_of(spot) }
+}
+
+// On her own cell, or with no way there, the player just goes on looking.
+pub fn App.set_out(edit self, goal: Spot) {
+  way = @family.summer.mother.way_to(goal) else return
+  if way.steps.is_empty() { return }
+  @goal = goal
+  @cursor = none
+  @travel(way)
+}
+
+pub fn App.go_on(edit self) {
+  goal = @goal else {
+    @message = words.no_goal
+    return
+  }
+
+  if @family.summer.mother.way_to(goal) is some(way) {
+    @travel(way)
+  } else {
+    @message = words.no_way
+  }
+}
+
+fn App.travel(edit self, way: Way) {
+  for step in way.steps {
+    @act(:walk(step.direction))
+    if @family.summer.is_over() { return }
+  }
 }
 
 // Sleeps out the summer. It's refused when that would be fatal, since it can't be undone.
@@ -78,4 +111,5 @@ pub fn App.leave_winter(edit self) {
   @family.next_generation()
   @message = words.waking(@family.year(), has_new_fences)
   @is_showing_cubs_map = false
+  @goal = none
 }

@@ -17,6 +17,7 @@ const keys = """
   arrows, wasd or hjkl  walk        space  eat       c  call the cub   .  wait
   tab  see the cub's map            z  sleep in the den                q  quit
   x  look at the map, where n jumps to the next place
+  g  go to the place you're looking at, or go on after a stop
   """
 
 pub fn draw(edit page: Frame) {

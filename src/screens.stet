@@ -90,9 +90,15 @@ fn draw_summer(edit page: Frame, state: App) {
   if words.snow_warning(season) is some(text) {
     page.put(0, rows - 1, text, warning)
   } else if state.cursor is none {
-    draw_keys(edit page, "arrows walk  space eat  c call  . wait  x look  tab maps  ? help  q quit")
+    draw_keys(
+      edit page,
+      "arrows walk  space eat  c call  . wait  x look  g go  tab maps  ? help  q quit",
+    )
   } else {
-    draw_keys(edit page, "arrows move  n next place  tab maps  x or esc done  ? help  q quit")
+    draw_keys(
+      edit page,
+      "arrows move  n next place  g go there  tab maps  x or esc done  ? help  q quit",
+    )
   }
 }
 

@@ -63,6 +63,8 @@ fn play(edit state: App, key: Key) {
     state.sleep()
   } else if key is :char('x') {
     state.cursor = state.family.summer.mother.spot
+  } else if key is :char('g') {
+    state.go_on()
   }
 }
 
@@ -70,6 +72,7 @@ fn look(edit state: App, cursor: Spot, key: Key) {
   match key {
     :char('x') | :escape => state.cursor = none
     :char('n') => state.jump_cursor(cursor)
+    :char('g') => state.set_out(cursor)
     else => if action_for(key) is some(:walk(direction)) { state.move_cursor(cursor, direction) }
   }
 }

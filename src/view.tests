@@ -224,7 +224,7 @@ test "in valley 25, a bear at the far berry patch is warned in time to get home"
 test "no key but Enter leaves the winter" {
   var state = app_in(["D."], fat: 80)
   winter = press(edit state, "z")
-  expect press(edit state, "wasdhjkl ec.\tmzyxn\x1b[A") == winter and state.cursor is none
+  expect press(edit state, "wasdhjkl ec.\tmzyxng\x1b[A") == winter and state.cursor is none
 }
 
 test "winter shows the cub's map, and Enter wakes her with it" {
@@ -389,9 +389,10 @@ test "in valley 4, looking tells of the berry patch and the way there, and takes
 
 test "in valley 4, she knows no way to a rock or a blank cell" {
   var state = App.new(4)
-  for keys in ["xss", "s"] {
+  for keys in ["xss", "s", "g"] {
     expect lines_after(edit state, keys) == ["Rock, in sight.", "You know no way there."]
     expect state.cursor == grid.shifted(state.family.summer.land.den, 0, 2)
+    expect state.family.summer.turn == 0 and state.goal is none
   }
 
   expect lines_after(edit state, "wwwwww") == ["Never seen.", "You know no way there."]
@@ -400,4 +401,56 @@ test "in valley 4, she knows no way to a rock or a blank cell" {
 test "the snow warning keeps the bottom line while looking" {
   var state = app_in(["D."])
   expect press(edit state, "d" + ".".repeat(230) + "x").lines()[23].starts_with("Snow is coming")
+}
+
+// Returns the screen after `keys`, which have to leave the game as `by_hand` would.
+fn travel(edit state: App, keys: Str, by_hand: Str) -> Text {
+  var walker = App { ..state, cursor: none }
+  _ = press(edit walker, by_hand)
+  screen = press(edit state, keys)
+  (a, b) = (state.family.summer, walker.family.summer)
+  expect (a.turn, a.mother.spot, a.keeper?.spot) == (b.turn, b.mother.spot, b.keeper?.spot)
+  expect (a.land, a.mother, a.cub) == (b.land, b.mother, b.cub)
+  screen
+}
+
+test "in valley 4, xng travels to the berry patch" {
+  var state = App.new(4)
+  screen = travel(edit state, "xng", "wdddwwwddwwddd")
+  expect screen.contains("Day 6/90") and screen.contains("Her map: 10%")
+  expect state.message == "The cub runs off after a butterfly."
+  expect lines_after(edit state, "x")[0] == "Berry patch, in sight: ripe on day 15."
+}
+
+test "on her own cell or with no way, g leaves her looking, with the goal that she had" {
+  var state = App { ..app_in(["D..^"]), goal: 2 }
+  looking = press(edit state, each("x", "xddd", "xdddd"))
+  expect travel(edit state, "g", "") == looking and state.goal == 2
+}
+
+test "g goes on from wherever she has strayed to, and a new goal replaces the old" {
+  (keys, by_hand) = each(("sg", "swdd"), ("xsg", "s"))
+  var state = App { ..app_in(["D..", "..."]), goal: 2 }
+  _ = travel(edit state, keys, by_hand)
+  expect travel(edit state, "g", "").contains("Press x to choose where to go.")
+}
+
+test "the goal is forgotten once she has walked over it by hand, and at winter" {
+  var state = App { ..app_in(["D..."], fat: 80), goal: 2 }
+  _ = press(edit state, each("ddd", "z\r", ".".repeat(270) + "\r", "d" + ".".repeat(270) + "\r"))
+  expect travel(edit state, "g", "").contains("Press x to choose where to go.")
+}
+
+test "a journey ends when the snow falls" {
+  var state = app_in(["D..."], fat: 100)
+  _ = press(edit state, ".".repeat(268))
+  expect travel(edit state, "xdddgg", "dd").contains("in a cold scrape")
+}
+
+test "the bottom line has room for all its keys" {
+  (keys, new_keys) = each(("", "x look  g go"), ("x", "n next place  g go there"))
+  var state = app_in(["D."])
+  screen = press(edit state, keys)
+  bottom = screen.lines()[23]
+  expect bottom.contains(new_keys) and bottom.ends_with("q quit")
 }

@@ -18,6 +18,7 @@ const playthings = ["a butterfly", "a frog", "a pine cone", "a grasshopper", "he
 
 pub const first_morning = "You wake hungry, with a new cub and what you remember from being one."
 
+pub const no_goal = "Press x to choose where to go."
 pub const no_way = "You know no way there."
 
 pub fn name(year: Int) -> Str { names[(year - 1) % names.size] }
