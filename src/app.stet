@@ -1,6 +1,7 @@
 // The state of the interface, and what the player can do to it.
 import ./family { Family }
 import ./grid { Direction, Spot }
+import ./journey
 import ./memory { Memory }
 import ./routes { Way }
 import ./summer { Action }
@@ -56,7 +57,7 @@ pub fn App.set_out(edit self, goal: Spot) {
   if way.steps.is_empty() { return }
   @goal = goal
   @cursor = none
-  @travel(way)
+  @travel(way, goal)
 }
 
 pub fn App.go_on(edit self) {
@@ -66,16 +67,22 @@ pub fn App.go_on(edit self) {
   }
 
   if @family.summer.mother.way_to(goal) is some(way) {
-    @travel(way)
+    @travel(way, goal)
   } else {
     @message = words.no_way
   }
 }
 
-fn App.travel(edit self, way: Way) {
-  for step in way.steps {
+fn App.travel(edit self, way: Way, goal: Spot) {
+  for index, step in way.steps {
+    before = copy @family.summer
     @act(:walk(step.direction))
     if @family.summer.is_over() { return }
+    if journey.reason_to_stop(before, @family.summer, way.steps[index + 1..], goal)
+        is some(reason) {
+      @message = reason
+      return
+    }
   }
 }
 

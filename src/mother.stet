@@ -54,7 +54,9 @@ pub fn Mother.turns_home(self, den: Spot) -> Int {
 }
 
 // Returns none if the cell is barred as she remembers it, or is blank on her map.
-fn Mother.remembered_turns(self, spot: Spot) -> Turns? { @memory_of(spot)?.cell.turns_to_enter() }
+pub fn Mother.remembered_turns(self, spot: Spot) -> Turns? {
+  @memory_of(spot)?.cell.turns_to_enter()
+}
 
 pub spec fn Mother.fumble_count(self, food: Food) -> Int { @fumbles.get(food) else 0 }
 

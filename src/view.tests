@@ -1,6 +1,11 @@
 // A Session runs the view with no terminal.
+import random
 import ./grid
-import ./sketch { family_in, summer_in }
+import ./memory { Chart }
+import ./mother { Inheritance }
+import ./site { Site }
+import ./sketch { family_in, summer_in, valley_of }
+import ./summer { Summer }
 
 fn app_in(picture: [Str], fat: Size = 0) -> App { App { seed: 1, family: family_in(picture, fat) } }
 
@@ -453,4 +458,80 @@ test "the bottom line has room for all its keys" {
   screen = press(edit state, keys)
   bottom = screen.lines()[23]
   expect bottom.contains(new_keys) and bottom.ends_with("q quit")
+}
+
+test "in valley 4, she stops for a new feeding place on her way to the fish" {
+  var state = App.new(4)
+  expect travel(edit state, "xnng", "aaaaaawww").contains("Day 5/90")
+  expect state.message == "You spot a feeding place."
+  expect lines_after(edit state, "x") == ["River, in sight.", "You're here, 11 turns from the den."]
+  arrived = press(edit state, "xcg")
+  expect arrived.contains("Day 6/90") and arrived.contains("A fish run.")
+  expect travel(edit state, "g", "").contains("Press x to choose where to go.")
+}
+
+test "in valley 4, the daughter stops for each fallen tree, and finds a way round" {
+  var state = App.new(4)
+  _ = press(
+    edit state,
+    "wwawwwwawddsdddddddd..ceeeeeeecwwaawwaaaeeeeeecesaaaaaaeeeeee"
+      + "ceedddddddwcdddwwdeceeeeeaassssssassaasssaaasz\r",
+  )
+  expect lines_after(edit state, "xn") == [
+    "Berry patch, seen on day 37 last year: 1 meal.",
+    "20 turns away. You'd arrive on day 7, 20 turns from the den.",
+  ]
+  for steps in ["wdddw", "w", "dd"] {
+    expect travel(edit state, "g", steps).contains("The way isn't as you remember it.")
+  }
+
+  arrived = travel(edit state, "g", "dwwdwwwwwwwd")
+  expect arrived.contains("Day 10/90") and arrived.contains("A berry patch.")
+}
+
+test "in valley 4, she stops once for the smell of snow" {
+  var state = App.new(4)
+  _ = press(edit state, ".".repeat(228))
+  expect travel(edit state, "xng", "wdd").contains("Day 78/90")
+    and state.message == "You smell snow."
+  expect travel(edit state, "g", "dwwwddwwddd").contains("Day 82/90") and state.goal is none
+}
+
+test "in valley 4, she sets out even though the snow would come first" {
+  var state = App.new(4)
+  expect lines_after(edit state, ".".repeat(255) + "xn")[1]
+    == "15 turns away. You'd arrive on day 90, 15 turns from the den."
+  expect lines_after(edit state, "x.xn")[1] == "15 turns away. The snow would come first."
+  expect travel(edit state, "g", "w").contains("You smell snow.")
+  expect travel(edit state, "g", "ddd").contains("The cub runs off")
+  expect travel(edit state, "g", "wwwddwwdd").contains("The family lasted 1 summer")
+}
+
+// As a cub she saw this valley on day 20, with a meal just gone from the hive. It's fenced now.
+fn app_after_raid(picture: Str, hive: Spot) -> App {
+  var land = valley_of([picture]), place = Site.new(:beehive), map = Chart.blank()
+  place.take_meal(20, is_clumsy: false)
+  land.cells[hive].site = place
+  map.look(land, hive, 40, 20)
+  place.inspect(21)
+  place.begin_year(has_crop: true)
+  land.cells[hive].site = place
+
+  var state = app_in([picture])
+  state.family.summer = Summer.new(land, Inheritance { map, skills: Set(), fat: 0 }, random.new(1))
+  state
+}
+
+test "she's given a way to a hive that has been fenced, until she sees the fence" {
+  (picture, meets_keeper) = each(("....D.T..H", false), ("C...D.T..H", true))
+  var state = app_after_raid(picture, hive: 9)
+  expect not press(edit state, "").contains("@")
+  expect lines_after(edit state, "xn") == [
+    "Beehive, seen on day 20 last year: 3 meals, damaged.",
+    "6 turns away. You'd arrive on day 3, 6 turns from the den.",
+  ]
+  stopped = travel(edit state, "g", "dd")
+  expect stopped.contains("H#") and stopped.contains("@") == meets_keeper
+  expect state.message == "The way isn't as you remember it."
+  expect travel(edit state, "g", "").contains("You know no way there.")
 }
