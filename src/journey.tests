@@ -1,9 +1,13 @@
 import random
 import ./app { App }
 import ./family { Family }
+import ./grid { Direction, cell_count }
 import ./memory { Chart }
 import ./mother { Inheritance }
+import ./onlooker
 import ./sketch { valley_of }
+import ./valley { Cell }
+import ./winter
 
 const changed = "The way isn't as you remember it."
 const snow = "You smell snow."
@@ -82,4 +86,89 @@ test "when one step brings several things, the first is the message" {
   var state = app_in(if ahead == "X" { "D...+" } else { "" }, "D...{ahead}\n....{below}")
   state.call_until(turn)
   expect state.trip(if ahead == "X" { 4 } else { 3 }) == (1, message)
+}
+
+fn known_cells(now: Summer) -> Map<Int, Cell> {
+  var known = Map<Int, Cell>()
+  for chart in [now.mother.inherited, now.mother.seen] {
+    for spot, memory in chart.memories {
+      if memory is some(seen) { known[spot] = seen.cell }
+    }
+  }
+
+  known
+}
+
+fn is_visible(now: Summer, spot: Spot?) -> Bool {
+  spot is some(target) and onlooker.sees(now.land, now.mother.spot, 3, target)
+}
+
+// Walks the onlooker's way a step at a time, and judges each by the real valley that's in sight.
+// Returns the message.
+fn walk_by_hand(edit now: Summer, way: [Spot], goal: Spot) -> Text {
+  known = known_cells(now)
+  for index, next in way {
+    before = copy now
+    direction =
+      Direction.all.first_where(toward => grid.neighbor(before.mother.spot, toward) == next)
+    _ = now.act(:walk(direction else panic("it's next door")))
+    if now.turn == 270 { break }
+
+    in_sight = grid.spots_where(spot => is_visible(now, spot))
+    for spot in way[index + 1..].filter(ahead => in_sight.has(ahead)) {
+      real = now.land.cells[spot]
+      is_slower = onlooker.crossing_turns(real) > onlooker.crossing_turns(known[spot])
+      if onlooker.is_closed(real) or is_slower { return changed }
+    }
+
+    if (words.snow_warning(before), words.snow_warning(now)) is (none, some(_))
+        and goal != now.land.den {
+      return snow
+    }
+
+    if is_visible(now, now.keeper?.spot) and not is_visible(before, before.keeper?.spot) {
+      return keeper
+    }
+
+    if in_sight.any(spot => now.land.cells[spot].site is not none and not known.has(spot)) {
+      return food
+    }
+
+    if before.cub.mood is :curious and now.cub.mood is :playing(_) {
+      return words.cub_runs_off(now.turn)
+    }
+  }
+
+  ""
+}
+
+// Her map is patchy, and several winters out of date.
+fn app_with_old_map(seed: u32) -> App {
+  var state = App.new(seed), rng = random.new(seed), map = Chart.blank()
+  var land = copy state.family.summer.land
+  winter.pass(edit land, edit rng)
+  for _ in 0..60 { map.look(land, rng.below(cell_count), 3, 1) }
+  for _ in 0..4 { winter.pass(edit land, edit rng) }
+  state.family.summer = Summer.new(land, Inheritance { map, skills: Set(), fat: 0 }, rng)
+  state
+}
+
+test "all summer, each journey is the onlooker's walk by hand, and stops where that does" (
+  seed: u32,
+) {
+  var state = app_with_old_map(seed), rng = random.new(seed)
+  var walker = copy state.family.summer
+  while not walker.is_over() {
+    goal: Spot = rng.below(cell_count)
+    way = onlooker.quickest_way(known_cells(walker), walker.mother.spot, goal) else []
+    message = walk_by_hand(edit walker, way, goal)
+    state.set_out(goal)
+
+    now = state.family.summer
+    expect (now.turn, now.keeper?.spot) == (walker.turn, walker.keeper?.spot)
+    expect (now.land, now.mother, now.cub) == (walker.land, walker.mother, walker.cub)
+
+    // The winter's page shows no message.
+    if not way.is_empty() and not now.is_over() { expect state.message == message }
+  }
 }

@@ -81,12 +81,12 @@ pub fn quickest_way(known: Map<Int, Cell>, from: Spot, to: Spot) -> List<Spot>? 
   way
 }
 
-fn crossing_turns(cell: Cell) -> Int {
+pub fn crossing_turns(cell: Cell) -> Int {
   if cell.ground is :river and cell.trunk_years == 0 { return 3 }
   if cell.ground is :forest { 2 } else { 1 }
 }
 
-fn is_closed(cell: Cell) -> Bool {
+pub fn is_closed(cell: Cell) -> Bool {
   is_water = cell.ground is :river | :shallows
   cell.ground is :rock
     or cell.site?.protection == :fenced
