@@ -38,8 +38,24 @@ pub fn App.move_cursor(edit self, from: Spot, direction: Direction) {
   if grid.neighbor(from, direction) is some(next) { @cursor = next }
 }
 
+spec fn App.shows_place(self, spot: Spot) -> Bool {
+  now = @family.summer
+  mothers = now.mother.seen.memories[spot] else now.mother.inherited.memories[spot]
+  shown = if @is_showing_cubs_map { now.cub.map.memories[spot] } else { mothers }
+  shown is some(seen) and (seen.cell.site is not none or seen.cell.ground is :den)
+}
+
+// In reading order, and wrapping round.
+spec fn cells_between(from: Spot, to: Spot) -> Int {
+  to - from - 1 + if to > from { 0 } else { grid.cell_count }
+}
+
 // Goes to the next feeding site or den on the showing map, in reading order.
 pub fn App.jump_cursor(edit self, from: Spot) {
+  claim @cursor is some(to) and @shows_place(to) and every spot: Spot {
+    if @shows_place(spot) { cells_between(from, to) <= cells_between(from, spot) }
+  }
+
   places = grid.spots_where(spot => @shown_memory(spot)?.cell.is_food_or_home() == true)
   @cursor = places.first_where(spot => spot > from)
     else places.first()

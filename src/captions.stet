@@ -2,6 +2,7 @@
 import ./calendar { Day, Turn }
 import ./grid { Spot }
 import ./memory { Memory }
+import ./sight { is_in_sight }
 import ./site { Site }
 import ./summer { Summer }
 import ./valley { Cell, Ground }
@@ -85,3 +86,27 @@ fn from_den(now: Summer, spot: Spot) -> Text {
 }
 
 fn in_turns(count: Int) -> Text { count.with_noun("turn", "turns") }
+
+// Whatever is really in a cell, and whoever stands there, its description is the same.
+pub proof fn mothers_cell_gives_nothing_away(a: Summer, b: Summer, spot: Spot) {
+  require a.mother.seen.memories[spot] == b.mother.seen.memories[spot]
+  require a.mother.inherited.memories[spot] == b.mother.inherited.memories[spot]
+  require is_in_sight(a.land, a.mother.spot, 3, spot) == is_in_sight(b.land, b.mother.spot, 3, spot)
+
+  claim mothers_cell(a, spot) == mothers_cell(b, spot)
+}
+
+pub proof fn cubs_cell_gives_nothing_away(a: Summer, b: Summer, spot: Spot) {
+  require a.cub.map.memories[spot] == b.cub.map.memories[spot]
+
+  claim cubs_cell(a, spot) == cubs_cell(b, spot)
+}
+
+// Nor do the way and its figures depend on the real valley, or on what the cub has seen.
+pub proof fn way_gives_nothing_away(a: Summer, b: Summer, spot: Spot) {
+  require a.turn == b.turn, a.mother.spot == b.mother.spot, a.land.den == b.land.den
+  require a.mother.seen == b.mother.seen, a.mother.inherited == b.mother.inherited
+
+  claim a.mother.way_to(spot) == b.mother.way_to(spot)
+  claim way_there(a, spot) == way_there(b, spot)
+}

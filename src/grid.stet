@@ -70,9 +70,12 @@ pub fn around(center: Spot, range: u8) -> List<Spot> {
 
 pub fn spots_where(is_wanted: fn(Spot) -> Bool) -> List<Spot> {
   claim every spot: Spot { result.has(spot) == is_wanted(spot) }
+  claim result.is_sorted()
 
   var spots = List<Spot>()
   for spot in 0..cell_count {
+    invariant spots.is_sorted() and every earlier in spots { earlier < spot }
+
     if is_wanted(spot) { spots.push(spot) }
   }
 

@@ -44,6 +44,14 @@ pub fn Mother.memory_of(self, spot: Spot) -> Memory? {
 
 // The quickest walk, if the valley were as her map shows it.
 pub fn Mother.way_between(self, start: Spot, goal: Spot) -> Way? {
+  // It never leads her onto a cell that's blank on her map, or barred.
+  claim if result is some(way) {
+    every step in way.steps {
+      (@seen.memories[step.to] else @inherited.memories[step.to]) is some(memory)
+        and not memory.cell.is_barrier()
+    }
+  }
+
   routes.quickest(start, goal, spot => @remembered_turns(spot))
 }
 

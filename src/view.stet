@@ -35,6 +35,14 @@ pub fn show(edit state: App) {
 }
 
 fn handle_key(edit state: App, key: Key) {
+  // Starting to look changes nothing in the game, and nor does any key but g while looking.
+  claim if key is :char('x')
+      or (old state.cursor is not none
+        and key is not :char('g')
+        and not (old state).family.summer.is_over()) {
+    identical(state.family, old state.family) and state.goal == old state.goal
+  }
+
   match state.prompt.take() {
     some(:confirm_quit) => if key is :char('y') { ui.quit() }
     some(:help) => if key is :char('q') { state.prompt = :confirm_quit }
