@@ -3,7 +3,7 @@ import ./family { Family }
 import ./grid { Direction, Spot }
 import ./journey
 import ./memory { Memory }
-import ./routes { Way }
+import ./routes { Step, Way }
 import ./summer { Action }
 import ./words
 
@@ -89,8 +89,26 @@ pub fn App.go_on(edit self) {
   }
 }
 
+fn after_walking_key(take state: App, direction: Direction) -> App {
+  state.act(:walk(direction))
+  state
+}
+
+// The player has pressed a key for each of the first `count` steps.
+spec fn by_hand(start: App, steps: [Step], count: Int) -> App {
+  if count <= 0 or count > steps.size { return start }
+  after_walking_key(by_hand(start, steps, count - 1), steps[count - 1].direction)
+}
+
 fn App.travel(edit self, way: Way, goal: Spot) {
+  // Wherever she stops, the game is exactly as the same steps by hand would have left it.
+  claim any count in 0..=way.steps.size {
+    identical(@family, by_hand(old self, way.steps, count).family)
+  }
+
   for index, step in way.steps {
+    invariant identical(self, by_hand(old self, way.steps, index))
+
     before = copy @family.summer
     @act(:walk(step.direction))
     if @family.summer.is_over() { return }
