@@ -32,6 +32,12 @@ fn main() {
   terminal.add("...".bytes)
   wait_for(terminal, edit screen, "Day 2/90")
 
+  // A real terminal's Esc is also how an arrow key begins.
+  terminal.add("x".bytes)
+  wait_for(terminal, edit screen, "Den, in sight.")
+  terminal.add("\x1b".bytes)
+  wait_for(terminal, edit screen, "x look")
+
   // A whole summer, typed faster than anyone could.
   terminal.add(".".repeat(270).bytes)
   wait_for(terminal, edit screen, "The family lasted 1 summer")
