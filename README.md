@@ -39,12 +39,18 @@ While you're out, you're warned of the snow from day 78, or sooner if your way h
 turns or fewer to spare. That goes by your own map, so a fallen tree that you haven't seen can still
 make you late. So can a bridge that has rotted away since you saw it.
 
+Looking tells you when a cell was seen, what a site held then, and when you'd get there. The cursor is
+in reverse video, and the way is underlined. That way goes by your own map too. A journey stops if it
+turns out to be barred or slower, when you smell snow (unless you're going home), when the keeper or a
+new feeding place comes into sight, and when the cub runs off. Press `g` to go on.
+
 A meal at a farm leaves damage for five days, and more meals add up. If the keeper `@` comes by while
 it shows, that site is fenced next year, for good. So raid lightly, and just after he has passed.
 
 ## What's proved
 The proofs cover each action (a step, a meal, a call or a wait), sleeping early, the snow warning, each
-change of generation and each cell of the two maps. They say nothing of a call that crashes.
+change of generation, each cell of the two maps, looking and traveling. They say nothing of a call that
+crashes.
 
 **Sight and memory**
 - A cell is in sight exactly when it's in range, with no rock and at most one tree in the way. The
@@ -91,6 +97,18 @@ change of generation and each cell of the two maps. They say nothing of a call t
   left are at most her way home plus six. That this way is the quickest on her map is only tested.
 - The warning depends only on the time, her own map, and where she and the den are.
 
+**Looking and traveling**
+- `x` changes nothing in the valley, the bears, the time or her goal. Nor does any key but `g` while
+  you're looking.
+- `n` goes to the next feeding site or den that the showing map holds, in reading order, wrapping round.
+- A cell's description depends only on that map's memory of it and, on the mother's, whether it's in
+  sight. The way and its figures depend only on the time, her own map, and where she, the cursor and the
+  den are. The words themselves, and putting them and the marks on the screen, are only tested.
+- A way crosses no cell that's blank or barred on her map. That it leads to the cursor, is the quickest
+  and breaks ties in the right order is only tested.
+- Following a way leaves the valley, the bears and their maps exactly as walking some first part of it
+  by hand would. How far she goes is only tested.
+
 ## What's checked as the game runs
 - Each falling tree is checked, and stays up if it would cut any food off from the den. It's proved
   that after any winter in which a tree falls, a bear can walk from the den to every unfenced site.
@@ -106,6 +124,8 @@ change of generation and each cell of the two maps. They say nothing of a call t
 - That sleeping early brings the same fences as waiting in the den, since that depends on where the
   keeper walks.
 - That a bear whose map is right gets home if she leaves when she's warned.
+- Where a journey stops, what it says, and when the goal is forgotten. Whole summers of journeys by an
+  old map are checked against an onlooker who finds its own way and walks it by hand.
 - The size of each crop, and that one bee tree is enough to work out honey and teach it.
 - That the game doesn't crash. A computer player plays whole games, and an onlooker with its own rule
   of sight keeps a diary. Every inheritance and a sample of the screens are checked against it.
