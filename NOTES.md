@@ -1,5 +1,11 @@
 # Notes
 
+## Open questions
+- Should `f` pass over a failed crop or a fence that neither bear has seen? Its ticket says to pass
+  over them all, but that would break rule 10. So it offers such a site until one of the bears sees it.
+- Should `f` offer a farm that she last saw staked out, a year ago? Its ticket counts a staked farm and
+  not a fenced one. Last year's stakes are always this year's fence, so it's passed over.
+
 ## Rules that must always hold
 1. My map starts with exactly the cells that I saw as a cub, as they were when I last saw them.
 2. People protect only sites where they found damage.
@@ -12,6 +18,9 @@
 8. The snow warning tells me nothing about the valley that isn't on my map.
 9. A journey leaves the valley, the bears and their maps exactly as the same steps by hand would.
 10. Looking changes nothing in the game, and tells me nothing that neither bear has seen.
+11. `f` takes no time, and leaves my goal as it was.
+12. Pressing `f` again and again reaches every site on my map where my way would get me a meal this
+    summer. The way takes as long as my map says, since rule 10 keeps an unseen short cut from me.
 
 ## Other rules
 - The first bear knows only berries. Her map is a cub's walk to the nearest berries and fish.
@@ -48,7 +57,8 @@
   her way home plus six, whichever map is showing. Her way home is the fewest turns that a walk to the
   den would take by her own map. It crosses no blank cell, and takes each cell as she remembers it.
 - While looking, `n` goes by the showing map, in reading order, and wraps round. Switching maps, the
-  help and a canceled quit keep the cursor. The last message comes back when looking ends.
+  help and a canceled quit keep the cursor. The last message comes back when looking ends, unless `f`
+  ended it.
 - Looking describes a cell as the showing map holds it, whoever stands there, and says when it was
   seen. Only the mother's map says "in sight". Ground has the name that the help's legend gives it.
 - A site is described as it stood when seen: "no food" if it had no meals or its season was over, else
@@ -68,5 +78,13 @@
   5. The cub runs off to play.
 - When not looking, `g` goes on to her goal by a fresh way. With no goal or no way it says so, and takes
   no time. The goal is forgotten once she stands on it, however she came, and at winter.
+- `f` offers the sites on the mother's map, whichever map is showing, by the turn in which she could
+  first eat: on arriving by her way, or as the day that the food ripens begins, if that's later. In a
+  tie, the one that's fewer turns away comes first, and then reading order. From a cursor on one of them
+  it goes to the next, wrapping round, and otherwise to the first.
+- `f` passes over a site if she has no way there, if its season would be over on the day she'd arrive,
+  if either bear has seen it fenced or with no meals this summer, or if she remembers it staked out or
+  fenced last year. Last year's crop doesn't count, and nor do damage, this year's stakes, the keeper
+  or her skills. With no site to offer, it ends any looking and says so. It does nothing in winter.
 - After a family dies out, Enter starts the valley with the next number.
 - While the window is too small, the game takes no keys. Ctrl-C still quits.
