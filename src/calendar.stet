@@ -15,4 +15,7 @@ pub fn day_of(turn: Turn) -> Day {
   min(turn / turns_per_day + 1, summer_days)
 }
 
+pub fn start_of(day: Day) -> Turn { (day - 1) * turns_per_day }
+
+expect [start_of(1), start_of(2), start_of(90)] == [0, 3, 267]
 expect [day_of(0), day_of(2), day_of(3), day_of(269), day_of(270)] == [1, 1, 2, 90, 90]

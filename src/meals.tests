@@ -1,0 +1,116 @@
+import random
+import ./memory { Chart }
+import ./mother { Inheritance }
+import ./site { Kind, Site }
+import ./sketch { summer_in, valley_of }
+import ./valley { Valley }
+
+// Each site that's offered, until the first comes round again.
+fn round_of(now: Summer) -> List<Int> {
+  var sites = List<Int>(), cursor = next_site(now, none)
+  while cursor is some(spot) and not sites.has(spot) {
+    sites.push(spot)
+    cursor = next_site(now, spot)
+  }
+
+  expect cursor == sites.first()
+  sites
+}
+
+// As a cub she saw all of `past`.
+fn summer_after(past: Valley, land: Valley) -> Summer {
+  var map = Chart.blank()
+  for spot in 0..grid.cell_count { map.look(past, spot, 0, 20) }
+  Summer.new(land, Inheritance { map, skills: Set(), fat: 0 }, random.new(1))
+}
+
+// She knows the whole picture, and has stayed in the den until `turn`.
+fn summer_at(turn: Int, picture: [Str]) -> Summer {
+  var now = summer_after(valley_of(picture), valley_of(picture))
+  for _ in 0..turn { _ = now.act(:call) }
+  now
+}
+
+test "the soonest meal comes first, to the turn, and then the nearer site" {
+  // The berries are a turn away and ripen in turn 42. The honey is five turns away.
+  (turn, order) = each((0, [6, 0]), (36, [6, 0]), (37, [0, 6]), (42, [0, 6]))
+  expect round_of(summer_at(turn, ["%D....Y"])) == order
+}
+
+test "of the sites that ripen together, the nearer comes first, and then reading order" {
+  expect round_of(summer_at(0, ["%T%^", "^%DG", "%..^"])) == [2, 41, 43, 80, 0]
+}
+
+test "a site is offered as long as she'd arrive on the last day of its season" {
+  (symbol, last_turn) = each(("Y", 104), ("H", 104), ("%", 143), ("G", 143), ("f", 239), ("P", 239))
+  expect round_of(summer_at(last_turn - 4, ["D~{symbol}"])) == [2]
+  expect round_of(summer_at(last_turn - 3, ["D~{symbol}"])) == []
+}
+
+test "nothing is offered if the snow would come first" {
+  expect round_of(summer_at(269, ["D~f"])) == []
+}
+
+test "a site isn't offered if she has no way there, or it's not on her map" {
+  expect round_of(summer_in([each("DX%", "D...%", "D.")])) == []
+}
+
+test "from a cell that isn't offered, the first site is next" {
+  expect next_site(summer_at(0, ["fD.%^Y"]), Spot(each(1, 2, 4, 5, 719))) == 3
+}
+
+test "the site underfoot is offered until she has eaten its last meal" {
+  var now = summer_at(42, ["%D%"])
+  _ = now.act(:walk(:east))
+  for _ in 0..7 {
+    expect round_of(now) == [2, 0]
+    _ = now.act(:eat)
+  }
+
+  expect round_of(now) == [0]
+}
+
+type Fate = whole | eaten | failed | damaged | staked | fenced
+
+fn site_that_is(fate: Fate) -> Site {
+  var place = Site.new(if fate is :eaten | :failed { Kind.berry_patch } else { Kind.garden })
+  if fate is :failed { place.begin_year(has_crop: false) }
+  while fate is :eaten and place.meals > 0 { place.take_meal(20, is_clumsy: false) }
+  if fate is :damaged | :staked | :fenced { place.take_meal(20, is_clumsy: false) }
+  if fate is :staked | :fenced { place.inspect(20) }
+  if fate is :fenced { place.begin_year(has_crop: true) }
+  place
+}
+
+fn valley_with(picture: Str, spot: Spot, fate: Fate) -> Valley {
+  var land = valley_of([picture])
+  land.cells[spot].site = site_that_is(fate)
+  land
+}
+
+test "a site that she saw last year is offered unless it was staked out or fenced, whatever it is now" {
+  fate = each(Fate.all)
+  now = summer_after(valley_with("D.....", 5, fate), valley_with("D.....", 5, each(Fate.all)))
+  expect round_of(now) == if fate is :staked | :fenced { [] } else { [5] }
+}
+
+test "a site that she has seen this year is offered unless it's bare or fenced" {
+  fate = each(Fate.all)
+  now = summer_after(valley_with("D...", 3, :whole), valley_with("D...", 3, fate))
+  expect round_of(now) == if fate is :eaten | :failed | :fenced { [] } else { [3] }
+}
+
+// Returns a summer in which the cub has wandered into sight of cell 4, and her mother hasn't.
+fn after_cub_wanders(take now: Summer) -> Summer {
+  while now.cub.map.memories[4] is none { _ = now.act(:wait) }
+  expect now.mother.seen.memories[4] is none and now.day() < 40
+  now
+}
+
+test "what only the cub has seen can rule a site out, but never adds one" {
+  fate = each(Fate.whole, Fate.failed, Fate.fenced)
+  land = valley_with("D....", 4, fate)
+  expect round_of(after_cub_wanders(summer_after(valley_with("D....", 4, :whole), land)))
+    == if fate is :whole { [4] } else { [] }
+  expect round_of(after_cub_wanders(summer_after(valley_of(["D...."]), land))) == []
+}
