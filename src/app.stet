@@ -2,6 +2,7 @@
 import ./family { Family }
 import ./grid { Direction, Spot }
 import ./journey
+import ./meals
 import ./memory { Memory }
 import ./routes { Step, Way }
 import ./summer { Action }
@@ -65,6 +66,12 @@ pub fn App.jump_cursor(edit self, from: Spot) {
 fn App.shown_memory(self, spot: Spot) -> Memory? {
   now = @family.summer
   if @is_showing_cubs_map { now.cub.map.memories[spot] } else { now.mother.memory_of(spot) }
+}
+
+// Starts looking, or goes on. With no site to offer, it ends any looking.
+pub fn App.find_meal(edit self) {
+  @cursor = meals.next_site(@family.summer, @cursor)
+  if @cursor is none { @message = words.no_meal }
 }
 
 // On her own cell, or with no way there, the player just goes on looking.

@@ -63,6 +63,8 @@ fn play(edit state: App, key: Key) {
     if key is :enter { state.leave_winter() }
   } else if key is :tab | :char('m') {
     state.is_showing_cubs_map = not state.is_showing_cubs_map
+  } else if key is :char('f') {
+    state.find_meal()
   } else if state.cursor is some(cursor) {
     look(edit state, cursor, key)
   } else if action_for(key) is some(action) {

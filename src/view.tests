@@ -229,7 +229,7 @@ test "in valley 25, a bear at the far berry patch is warned in time to get home"
 test "no key but Enter leaves the winter" {
   var state = app_in(["D."], fat: 80)
   winter = press(edit state, "z")
-  expect press(edit state, "wasdhjkl ec.\tmzyxng\x1b[A") == winter and state.cursor is none
+  expect press(edit state, "wasdhjkl ec.\tmzyxnfg\x1b[A") == winter and state.cursor is none
 }
 
 test "winter shows the cub's map, and Enter wakes her with it" {
@@ -358,7 +358,7 @@ test "while looking, no other key does anything" {
   (turn, cursor, message) = (state.family.summer.turn, state.cursor, copy state.message)
   for byte in 10..128 {
     key = "{Char(u8(byte))}"
-    if "wasdhjklnmx?q\x1b".contains(key) { continue }
+    if "wasdhjklnfmx?q\x1b".contains(key) { continue }
     expect press(edit state, key) == looking
     expect state.family.summer.turn == turn and state.cursor == cursor and state.message == message
   }
@@ -534,4 +534,144 @@ test "she's given a way to a hive that has been fenced, until she sees the fence
   expect stopped.contains("H#") and stopped.contains("@") == meets_keeper
   expect state.message == "The way isn't as you remember it."
   expect travel(edit state, "g", "").contains("You know no way there.")
+}
+
+// One of the two lines, after each of several presses of f.
+fn offered(edit state: App, presses: Int, line: Int) -> List<Text> {
+  List.filled_by(presses, _ => copy lines_after(edit state, "f")[line])
+}
+
+test "in valley 4, f offers the berries before the nearer fish, and g sets out for them" {
+  var state = App.new(4), by_n = App.new(4)
+  berries = lines_after(edit state, "f")
+  expect berries == [
+    "Berry patch, seen on day 15 last year: 7 meals.",
+    "15 turns away. You'd arrive on day 6, 15 turns from the den.",
+  ]
+  expect lines_after(edit state, "f") == [
+    "Fish run, seen on day 55 last year: 7 meals.",
+    "14 turns away. You'd arrive on day 5, 14 turns from the den.",
+  ]
+  expect lines_after(edit state, "f") == berries
+  expect press(edit state, "g") == press(edit by_n, "xng")
+  (a, b) = (state.family.summer, by_n.family.summer)
+  expect (a.turn, a.keeper?.spot, state.goal) == (b.turn, b.keeper?.spot, by_n.goal)
+  expect (a.land, a.mother, a.cub) == (b.land, b.mother, b.cub)
+}
+
+test "in valley 4, f goes to the berries from a rock, and on the cub's map" {
+  (keys, line) = each(
+    ("xssf", "Berry patch, seen on day 15 last year: 7 meals."),
+    ("\tf", "Never seen."),
+    ("xss\tf", "Never seen."),
+  )
+  var state = App.new(4), by_n = App.new(4)
+  _ = press(edit by_n, "xn")
+  expect lines_after(edit state, keys)[0] == line and state.cursor == by_n.cursor
+}
+
+test "in valley 4, f starts underfoot, and passes over the patch that she ate bare" {
+  var state = App.new(4)
+  expect press(edit state, "wwawwwwawddsdddddddd..ceeeeeeecwwaawwaaa").contains("Day 20/90")
+  expect offered(edit state, 5, line: 0) == [
+    "Berry patch, in sight: 7 meals.",
+    "Berry patch, seen on day 19: 7 meals.",
+    "Berry patch, seen on day 7: ripe on day 15.",
+    "Fish run, seen on day 55 last year: 7 meals.",
+    "Berry patch, in sight: 7 meals.",
+  ]
+  expect state.cursor == state.family.summer.mother.spot
+  expect offered(edit state, 2, line: 1).all(way => way.starts_with("7 turns away."))
+}
+
+test "in valley 4, f leaves her goal as it was" {
+  var state = App.new(4)
+  expect press(edit state, "xnng").contains("Day 5/90")
+  goal = state.goal
+  for (site, way) in [
+    ("Berry patch", "26 turns"),
+    ("Fish run", "1 turn"),
+    ("Fish run", "8 turns"),
+  ] {
+    lines = lines_after(edit state, "f")
+    expect lines[0].starts_with(site) and lines[1].starts_with("{way} away.")
+    expect (state.cursor == goal) == (way == "1 turn")
+  }
+
+  expect press(edit state, "xg").contains("A fish run.") and state.family.summer.mother.spot == goal
+}
+
+test "in valley 4, f offers the berries until she'd arrive too late for them" {
+  var state = App.new(4)
+  last_chance = lines_after(edit state, ".".repeat(128) + "f")
+  expect last_chance[0].starts_with("Berry patch")
+  expect last_chance[1] == "15 turns away. You'd arrive on day 48, 15 turns from the den."
+  fish = lines_after(edit state, "x.f")
+  expect fish[0].starts_with("Fish run") and lines_after(edit state, "f") == fish
+}
+
+test "in valley 4, f says when there's nothing left, and ends any looking" {
+  var state = App.new(4)
+  last_chance = lines_after(edit state, ".".repeat(225) + "f")
+  expect last_chance[0].starts_with("Fish run")
+  expect last_chance[1] == "14 turns away. You'd arrive on day 80, 14 turns from the den."
+  screen = press(edit state, "x." + each("f", "xf"))
+  expect screen.lines()[21] == "There's nothing left to eat on your map."
+  expect screen.contains("Day 76/90") and state.cursor is none and state.family.summer.turn == 226
+}
+
+test "in valley 4, f offers the daughter the patches that her mother ate bare" {
+  var state = App.new(4)
+  _ = press(
+    edit state,
+    "wwawwwwawddsdddddddd..ceeeeeeecwwaawwaaaeeeeeecesaaaaaaeeeee"
+      + "ceedddddddwcdddwwdeceeeeeaassssssassaasssaaasz\r",
+  )
+  for (day, crop, turns) in [
+    (39, "no food", 15),
+    (32, "no food", 19),
+    (29, "no food", 19),
+    (37, "1 meal", 20),
+  ] {
+    lines = lines_after(edit state, "f")
+    expect lines[0] == "Berry patch, seen on day {day} last year: {crop}."
+    expect lines[1].starts_with("{turns} turns away.")
+  }
+}
+
+test "f passes over a failed crop and a fence, but not stakes, the keeper or a food that's new" {
+  var land = valley_of([".%HC", "GD..", ".f.."])
+  if edit land.cells[1].site is some(patch) { patch.begin_year(has_crop: false) }
+  if edit land.cells[2].site is some(hive) {
+    for _ in 0..2 { hive.take_meal(19, is_clumsy: true) }
+    hive.inspect(19)
+  }
+
+  if edit land.cells[40].site is some(garden) {
+    garden.take_meal(20, is_clumsy: false)
+    garden.inspect(20)
+    garden.begin_year(has_crop: true)
+  }
+
+  var state = app_in(["D"])
+  inheritance = Inheritance { map: Chart.blank(), skills: Set.of([site.Food.berries]), fat: 0 }
+  state.family.summer = Summer.new(land, inheritance, random.new(1))
+  expect press(edit state, "c".repeat(57)).contains("Day 20/90")
+  expect state.family.summer.keeper is some(person) and grid.is_within(person.spot, 2, 1)
+  hive = "Beehive, in sight: 2 meals, staked out."
+  expect offered(edit state, 3, line: 0) == [hive, "Fish run, in sight: ripe on day 55.", hive]
+}
+
+test "after f, the screen and the other keys are as for any look" {
+  var state = App.new(4), by_n = App.new(4)
+  keys = each("", "x", "\x1b", "n", "w", "\t", "?f", "qf", "e.cz")
+  expect press(edit state, "f" + keys) == press(edit by_n, "xn" + keys)
+  expect state.cursor == by_n.cursor and state.family.summer.turn == 0
+}
+
+test "f does nothing in winter, even once the family has died out" {
+  var state = app_in(["Df"], fat: each(0, 80))
+  winter = press(edit state, "c".repeat(270))
+  message = copy state.message
+  expect press(edit state, "f") == winter and state.cursor is none and state.message == message
 }
