@@ -22,6 +22,7 @@ set. It doesn't save.
 | `.` | Wait a turn |
 | Tab or `m` | Switch between your map and the cub's |
 | `x` | Look at the map, which takes no time. The walking keys move a cursor, `n` jumps to the next feeding site or den, and `x` or Esc ends it |
+| `f` | Look at the feeding site where you could eat soonest, and press it again for the next. `fg` sets out for the next meal |
 | `g` | Travel to the cursor by the marked way. When you're not looking, go on to where you were going |
 | `z` | Sleep until winter, if you're in the den and fat enough. The cub sleeps too, and sees no more |
 | Enter | Go on from the winter |
@@ -43,6 +44,11 @@ Looking tells you when a cell was seen, what a site held then, and when you'd ge
 in reverse video, and the way is underlined. That way goes by your own map too. A journey stops if it
 turns out to be barred or slower, when you smell snow (unless you're going home), when the keeper or a
 new feeding place comes into sight, and when the cub runs off. Press `g` to go on.
+
+`f` counts the walk and any wait for the food to ripen. It passes over a site that you have no way to,
+or would reach after its season, or that either bear knows to be fenced or bare this year. Last year's
+meals have grown back, and last year's stakes are a fence. A failed crop or a new fence that neither
+bear has seen can still waste a trip.
 
 A meal at a farm leaves damage for five days, and more meals add up. If the keeper `@` comes by while
 it shows, that site is fenced next year, for good. So raid lightly, and just after he has passed.

@@ -16,8 +16,8 @@ const introduction = """
 const keys = """
   arrows, wasd or hjkl  walk        space  eat       c  call the cub   .  wait
   tab  see the cub's map            z  sleep in the den                q  quit
-  x  look at the map, where n jumps to the next place
-  g  go to the place you're looking at, or go on after a stop
+  x  look at the map, where n jumps to the next place     f  find the next meal
+  g  go to the place you're looking at, or go on after a stop    esc  end a look
   """
 
 pub fn draw(edit page: Frame) {

@@ -97,7 +97,7 @@ fn draw_summer(edit page: Frame, state: App) {
   } else {
     draw_keys(
       edit page,
-      "arrows move  n next place  g go there  tab maps  x or esc done  ? help  q quit",
+      "arrows move  f meal  n next place  g go there  tab maps  x done  ? help  q quit",
     )
   }
 }

@@ -294,6 +294,12 @@ test "? shows the help, and the key that closes it does nothing else" {
   expect press(edit state, "d").contains("Day 1/90") and state.family.summer.turn == 0
 }
 
+test "the help has room for f and Esc" {
+  var state = App.new(1)
+  screen = press(edit state, "?")
+  expect screen.contains("f  find the next meal") and screen.contains("esc  end a look")
+}
+
 test "q asks before it quits" {
   (keys, quits) = each(("q", false), ("qq", false), ("qny", false), ("qy", true), ("?qy", true))
   var state = App.new(1), session = ui.Session.new((80, 24))
@@ -453,7 +459,7 @@ test "a journey ends when the snow falls" {
 }
 
 test "the bottom line has room for all its keys" {
-  (keys, new_keys) = each(("", "x look  g go"), ("x", "n next place  g go there"))
+  (keys, new_keys) = each(("", "x look  g go"), ("x", "f meal  n next place  g go there"))
   var state = app_in(["D."])
   screen = press(edit state, keys)
   bottom = screen.lines()[23]
