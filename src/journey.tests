@@ -4,9 +4,8 @@ import ./family { Family }
 import ./grid { Direction, cell_count }
 import ./memory { Chart }
 import ./mother { Inheritance }
-import ./onlooker
+import ./onlooker { known_cells }
 import ./sketch { valley_of }
-import ./valley { Cell }
 import ./winter
 
 const changed = "The way isn't as you remember it."
@@ -86,17 +85,6 @@ test "when one step brings several things, the first is the message" {
   var state = app_in(if ahead == "X" { "D...+" } else { "" }, "D...{ahead}\n....{below}")
   state.call_until(turn)
   expect state.trip(if ahead == "X" { 4 } else { 3 }) == (1, message)
-}
-
-fn known_cells(now: Summer) -> Map<Int, Cell> {
-  var known = Map<Int, Cell>()
-  for chart in [now.mother.inherited, now.mother.seen] {
-    for spot, memory in chart.memories {
-      if memory is some(seen) { known[spot] = seen.cell }
-    }
-  }
-
-  known
 }
 
 fn is_visible(now: Summer, spot: Spot?) -> Bool {

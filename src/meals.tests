@@ -1,6 +1,9 @@
 import random
+import ./family { Family }
 import ./memory { Chart }
 import ./mother { Inheritance }
+import ./onlooker
+import ./player { Player }
 import ./site { Kind, Site }
 import ./sketch { summer_in, valley_of }
 import ./valley { Valley }
@@ -113,4 +116,50 @@ test "what only the cub has seen can rule a site out, but never adds one" {
   expect round_of(after_cub_wanders(summer_after(valley_with("D....", 4, :whole), land)))
     == if fate is :whole { [4] } else { [] }
   expect round_of(after_cub_wanders(summer_after(valley_of(["D...."]), land))) == []
+}
+
+table season_of(kind: Kind) -> (Int, Int) {
+  :bee_tree or :beehive   => (8, 35)
+  :berry_patch or :garden => (15, 48)
+  :fish_run or :pond      => (55, 80)
+}
+
+// The onlooker judges by the real valley, and excuses just what no bear could know.
+fn onlookers_round(now: Summer) -> List<Int> {
+  known = onlooker.known_cells(now)
+  var meals = List<(Int, Int, Int)>()
+  for spot, cell in known {
+    real = now.land.cells[spot].site else continue
+    is_seen = now.mother.seen.memories[spot] is not none or now.cub.map.memories[spot] is not none
+    if real.meals == 0 and is_seen { continue }
+    if real.protection is :fenced and (is_seen or cell.site?.protection != :open) { continue }
+
+    turns = onlooker.fewest_turns(known, now.mother.spot, Spot(spot)) else continue
+    (first_day, last_day) = season_of(real.kind)
+    var turn = now.turn + turns
+    while turn / 3 + 1 < first_day { turn += 1 }
+    if turn / 3 + 1 <= last_day { meals.push((turn, turns, spot)) }
+  }
+
+  meals.sorted().map(meal => meal.2)
+}
+
+test "through three summers of raids, f goes round just the onlooker's sites, in its order" (
+  seed: u32,
+  minds_cub: Bool,
+) {
+  var family = Family.new(seed), rng = random.new(seed)
+  for _ in 0..3 {
+    // A well-fed start keeps the family going.
+    bear = family.summer.mother
+    inheritance = Inheritance { map: bear.inherited, skills: bear.skills, fat: 200 }
+    var now = Summer.new(family.summer.land, inheritance, family.rng)
+    while not now.is_over() {
+      if now.turn == 0 or rng.chance(0.03) { expect round_of(now) == onlookers_round(now) }
+      _ = now.act(Player { raids_farms: true, minds_cub }.choose(now)) catch _ { now.act(:wait) }
+    }
+
+    family.summer = now
+    family.next_generation()
+  }
 }

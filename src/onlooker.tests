@@ -1,6 +1,7 @@
 // The rules of sight and of getting about, written a second time for tests to judge the game by.
 // They call nothing of the game's, so that a slip there can't change both.
 import ./grid { Spot }
+import ./summer { Summer }
 import ./valley { Cell, Valley }
 
 pub fn sees(land: Valley, eye: Spot, range: Int, target: Spot) -> Bool {
@@ -42,6 +43,18 @@ pub fn can_reach_all_food(land: Valley) -> Bool {
   }
 
   true
+}
+
+// The cells on the mother's map.
+pub fn known_cells(now: Summer) -> Map<Int, Cell> {
+  var known = Map<Int, Cell>()
+  for chart in [now.mother.inherited, now.mother.seen] {
+    for spot, memory in chart.memories {
+      if memory is some(seen) { known[spot] = seen.cell }
+    }
+  }
+
+  known
 }
 
 // The fewest turns from one spot to another, over just the cells that are known.
