@@ -9,8 +9,41 @@ data Offer { meal_turn: Turn, turns_away: Int, spot: Spot }
 
 Offer is Ordered
 
+spec fn is_sooner(a: Offer, b: Offer) -> Bool {
+  if a.meal_turn != b.meal_turn { return a.meal_turn < b.meal_turn }
+  if a.turns_away != b.turns_away { a.turns_away < b.turns_away } else { a.spot < b.spot }
+}
+
+// Going from `from` to `to`, and wrapping round if need be, would jump over `offer`.
+spec fn is_between(from: Offer, offer: Offer, to: Offer) -> Bool {
+  if is_sooner(from, to) {
+    is_sooner(from, offer) and is_sooner(offer, to)
+  } else {
+    is_sooner(from, offer) or is_sooner(offer, to)
+  }
+}
+
 // The site that's offered after `from`, wrapping round. From anywhere else, it's the first.
 pub fn next_site(now: Summer, from: Spot?) -> Spot? {
+  claim if result is some(to) {
+    offer_at(now, to) is not none
+  } else {
+    every spot: Spot { offer_at(now, spot) is none }
+  }
+
+  // No site is ever jumped over.
+  claim if result is some(to) and offer_at(now, to) is some(chosen) {
+    every spot: Spot {
+      if offer_at(now, spot) is some(other) {
+        if from is some(start) and offer_at(now, start) is some(current) {
+          not is_between(current, other, chosen)
+        } else {
+          not is_sooner(other, chosen)
+        }
+      }
+    }
+  }
+
   offers = grid
     .spots_where(spot => now.mother.memory_of(spot)?.cell.site is not none)
     .filter_map(spot => offer_at(now, spot))
@@ -23,7 +56,36 @@ pub fn next_site(now: Summer, from: Spot?) -> Spot? {
   offers.min()?.spot
 }
 
+// A bear has seen that there will be no meal here this year.
+spec fn is_ruled_out(now: Summer, spot: Spot) -> Bool {
+  (now.mother.inherited.memories[spot] is some(early) and early.cell.protection() is :staked)
+    or any sight in [now.mother.seen.memories[spot], now.cub.map.memories[spot]] {
+      sight is some(recent)
+        and (recent.cell.site?.meals == 0 or recent.cell.protection() is :fenced)
+    }
+}
+
 fn offer_at(now: Summer, spot: Spot) -> Offer? {
+  claim if (now.mother.seen.memories[spot] else now.mother.inherited.memories[spot]) is some(memory)
+      and memory.cell.site is some(place)
+      and not is_ruled_out(now, spot)
+      and now.mother.way_to(spot) is some(way)
+      and now.turn + way.turns < 3 * place.kind.food.last_day {
+    result is some(offer)
+      and offer.spot == spot
+      and offer.turns_away == way.turns
+      and offer.meal_turn == max(now.turn + way.turns, 3 * (place.kind.food.first_day - 1))
+  } else {
+    result is none
+  }
+
+  // She's never sent for a meal that she couldn't be there to eat, in season and before the snow.
+  claim if result is some(offer) {
+    now.turn + offer.turns_away <= offer.meal_turn < 270
+      and now.mother.memory_of(spot)?.cell.site is some(place)
+      and place.kind.food.is_in_season(day_of(offer.meal_turn))
+  }
+
   food = try now.mother.memory_of(spot)?.cell.site?.kind.food
   if is_known_to_be_lost(now, spot) { return none }
   way = try now.mother.way_to(spot)
@@ -41,4 +103,12 @@ fn is_known_to_be_lost(now: Summer, spot: Spot) -> Bool {
 
 fn is_bare_or_fenced(memory: Memory?) -> Bool {
   memory?.cell.site is some(place) and (place.meals == 0 or place.protection is :fenced)
+}
+
+// Whatever is really in the valley, and wherever the keeper is, the same site is next.
+pub proof fn next_site_gives_nothing_away(a: Summer, b: Summer, from: Spot?) {
+  require a.turn == b.turn, a.mother.spot == b.mother.spot, a.cub.map == b.cub.map
+  require a.mother.seen == b.mother.seen, a.mother.inherited == b.mother.inherited
+
+  claim next_site(a, from) == next_site(b, from)
 }

@@ -35,7 +35,7 @@ pub fn walk(land: Valley, start: Spot, goal: Spot, range: u8 = 0) -> List<Spot>?
 }
 
 pub data Step { direction: Direction, to: Spot }
-pub data Way { steps: List<Step>, turns: Int }
+pub data Way { steps: List<Step>, turns: Size }
 
 // Unlike `cheapest`, this has a rule for ties: each step takes the first of north, east, south and
 // west that's on a quickest way.

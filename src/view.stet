@@ -36,7 +36,7 @@ pub fn show(edit state: App) {
 
 fn handle_key(edit state: App, key: Key) {
   // Starting to look changes nothing in the game, and nor does any key but g while looking.
-  claim if key is :char('x')
+  claim if key is :char('x') | :char('f')
       or (old state.cursor is not none
         and key is not :char('g')
         and not (old state).family.summer.is_over()) {
