@@ -55,8 +55,8 @@ it shows, that site is fenced next year, for good. So raid lightly, and just aft
 
 ## What's proved
 The proofs cover each action (a step, a meal, a call or a wait), sleeping early, the snow warning, each
-change of generation, each cell of the two maps, looking and traveling. They say nothing of a call that
-crashes.
+change of generation, each cell of the two maps, looking, traveling and finding the next meal. They say
+nothing of a call that crashes.
 
 **Sight and memory**
 - A cell is in sight exactly when it's in range, with no rock and at most one tree in the way. The
@@ -104,7 +104,7 @@ crashes.
 - The warning depends only on the time, her own map, and where she and the den are.
 
 **Looking and traveling**
-- `x` changes nothing in the valley, the bears, the time or her goal. Nor does any key but `g` while
+- `x` and `f` change nothing in the valley, the bears, the time or her goal. Nor does any key but `g` while
   you're looking.
 - `n` goes to the next feeding site or den that the showing map holds, in reading order, wrapping round.
 - A cell's description depends only on that map's memory of it and, on the mother's, whether it's in
@@ -114,6 +114,15 @@ crashes.
   and breaks ties in the right order is only tested.
 - Following a way leaves the valley, the bears and their maps exactly as walking some first part of it
   by hand would. How far she goes is only tested.
+
+**The next meal**
+- A site is offered exactly when it's on the mother's map, she has a way there that arrives before its
+  season is over, neither bear has seen it bare or fenced this summer, and she doesn't remember it
+  staked out last year. The turn given for its meal is in season, and no sooner than she'd arrive.
+- The next site is the one after the cursor's, by the turn of the meal, then the turns away, then reading
+  order, wrapping round. None is jumped over. From any other cell it's the first, and there's none only
+  if no site is offered. That `f` puts the cursor there, or gives its message, is only tested.
+- The choice depends only on the time, the two bears' maps, and where she and the cursor are.
 
 ## What's checked as the game runs
 - Each falling tree is checked, and stays up if it would cut any food off from the den. It's proved
@@ -132,6 +141,8 @@ crashes.
 - That a bear whose map is right gets home if she leaves when she's warned.
 - Where a journey stops, what it says, and when the goal is forgotten. Whole summers of journeys by an
   old map are checked against an onlooker who finds its own way and walks it by hand.
+- That `f` goes round every site on her map where the real valley has a meal that her way would reach
+  in time. Three summers of raids at a time are checked against an onlooker who knows the real valley.
 - The size of each crop, and that one bee tree is enough to work out honey and teach it.
 - That the game doesn't crash. A computer player plays whole games, and an onlooker with its own rule
   of sight keeps a diary. Every inheritance and a sample of the screens are checked against it.
