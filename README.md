@@ -55,21 +55,28 @@ it shows, that site is fenced next year, for good. So raid lightly, and just aft
 
 ## What's proved
 The proofs cover each action (a step, a meal, a call or a wait), sleeping early, the snow warning, each
-change of generation, each cell of the two maps, looking, traveling and finding the next meal. They say
-nothing of a call that crashes.
+change of generation, each cell of the two maps, looking, traveling and finding the next meal. They
+don't rule out a crash, and they share two gaps:
+- **Finding a way is only tested.** It's proved that a way crosses no cell that's blank or barred on the
+  mother's map. It isn't proved that one is found whenever there is one, that it leads to the right
+  place, that it's the quickest, or that its turns are counted rightly. The rules for the snow warning,
+  traveling and the next meal take the way and its turns as they were found.
+- **The keys and the screen are only tested.** That includes which action a key runs, which map is shown
+  and described, and the words and marks. The exception is the rule that looking changes nothing.
 
 **Sight and memory**
 - A cell is in sight exactly when it's in range, with no rock and at most one tree in the way. The
-  mother's range is three. The cub's is two while following, one at play, and none when far behind.
+  mother's range is three. The cub's is two while following, one at play, and just her own cell
+  when she's far behind.
 - After each action, each bear's map has gained just the cells in her sight, as they then are, and
-  the rest of it is unchanged. The cub also looks as a meal ends, and between her two steps. That
-  look is from where she started or a cell next to it. That it's the one she took is only tested.
+  the rest of it is unchanged. The cub also looks as a meal ends, and between her two steps.
+  That the look between steps is from the very cell that she crossed is only tested.
 - The inherited map never changes. The next bear inherits exactly the cub's map, and beyond that she
   and her own cub start with only what's in sight of the den.
 - The characters chosen for a remembered cell show it as it was on the day it was last seen: ripe,
   damaged, staked or fenced. A cell that was never seen is blank. Neither the characters nor the colors
   depend on what has become of it since, or on where the keeper is. Only the mother's map shows the
-  real valley, and only within her sight. Putting those cells on the screen is only tested.
+  real valley, and only within her sight.
 
 **Skills and meals**
 - The cub is watching exactly when she isn't playing and can see her mother from within two cells.
@@ -87,12 +94,13 @@ nothing of a call that crashes.
 **People and winter**
 - A site is staked out exactly when the keeper is beside it in a turn when it shows damage, and the
   winter fences exactly the staked sites. A wild site is never staked or fenced, and a site whose
-  crop is untouched is never staked. Where he walks is only tested.
+  crop is untouched is never staked. That there is a keeper, and where he walks, are only tested.
 - The family dies out exactly when the snow finds the mother short of the fat given above. Her
   daughter starts with a quarter of what's to spare.
 - By spring no damage shows, every farm has a whole crop, and each wild site has a whole one or none.
-- Each winter a trunk comes a year nearer to rotting, or else is a new one with four years to go. That
-  needs a tree to have fallen that winter, and is never on a site, a meadow, the den or the cabin.
+- Each winter a trunk comes a year nearer to rotting, unless a new one falls on it. A new trunk has four
+  years to go, comes only in a winter when a tree fell, and is never on a site, a meadow, the den or the
+  cabin.
 
 **Sleep and the snow warning**
 - Sleeping brings the snow exactly when she's in the den and fat enough, and never ends the family.
@@ -100,28 +108,29 @@ nothing of a call that crashes.
 - It leaves the cub's map and skills exactly as they were, so those are what the next bear inherits.
 - While they sleep the keeper looks in every turn until the snow, and stakes out sites by the same rule.
 - There's a warning exactly when she's outside the den, and either it's day 78 or later, or the turns
-  left are at most her way home plus six. That this way is the quickest on her map is only tested.
+  left are at most her way home plus six.
 - The warning depends only on the time, her own map, and where she and the den are.
 
 **Looking and traveling**
 - `x` and `f` change nothing in the valley, the bears, the time or her goal. Nor does any key but `g` while
   you're looking.
-- `n` goes to the next feeding site or den that the showing map holds, in reading order, wrapping round.
+- The next place, for `n`, is the next feeding site or den on the showing map, in reading order,
+  wrapping round.
 - A cell's description depends only on that map's memory of it and, on the mother's, whether it's in
   sight. The way and its figures depend only on the time, her own map, and where she, the cursor and the
-  den are. The words themselves, and putting them and the marks on the screen, are only tested.
-- A way crosses no cell that's blank or barred on her map. That it leads to the cursor, is the quickest
-  and breaks ties in the right order is only tested.
+  den are.
 - Following a way leaves the valley, the bears and their maps exactly as walking some first part of it
   by hand would. How far she goes is only tested.
 
 **The next meal**
-- A site is offered exactly when it's on the mother's map, she has a way there that arrives before its
-  season is over, neither bear has seen it bare or fenced this summer, and she doesn't remember it
-  staked out last year. The turn given for its meal is in season, and no sooner than she'd arrive.
-- The next site is the one after the cursor's, by the turn of the meal, then the turns away, then reading
-  order, wrapping round. None is jumped over. From any other cell it's the first, and there's none only
-  if no site is offered. That `f` puts the cursor there, or gives its message, is only tested.
+- A site on the mother's map is offered exactly when a way is found that arrives before its season is
+  over, neither bear has seen it fenced or out of meals this summer, and she doesn't remember it staked
+  out last year. A fence that she remembers from last year is passed over because no way leads there,
+  which is only tested.
+- Sites are ordered by when she could first eat there: on arriving, or when the food ripens if that's
+  later. In a tie, the one that's fewer turns away comes first, and then reading order.
+- From a site that's offered, the next meal is the next in that order, wrapping round, and none is
+  jumped over. From any other cell it's the first. There's no next meal only if no site is offered.
 - The choice depends only on the time, the two bears' maps, and where she and the cursor are.
 
 ## What's checked as the game runs
@@ -141,8 +150,9 @@ nothing of a call that crashes.
 - That a bear whose map is right gets home if she leaves when she's warned.
 - Where a journey stops, what it says, and when the goal is forgotten. Whole summers of journeys by an
   old map are checked against an onlooker who finds its own way and walks it by hand.
-- That `f` goes round every site on her map where the real valley has a meal that her way would reach
-  in time. Three summers of raids at a time are checked against an onlooker who knows the real valley.
+- That `f` goes round every site on her map that really has a meal, if her map says that she'd reach it
+  in time. It can miss one that an unseen short cut would get her to. Three summers of raids at a time
+  are checked against an onlooker who knows the real valley.
 - The size of each crop, and that one bee tree is enough to work out honey and teach it.
 - That the game doesn't crash. A computer player plays whole games, and an onlooker with its own rule
   of sight keeps a diary. Every inheritance and a sample of the screens are checked against it.
