@@ -681,3 +681,31 @@ test "f does nothing in winter, even once the family has died out" {
   message = copy state.message
   expect press(edit state, "f") == winter and state.cursor is none and state.message == message
 }
+
+const nothing_left = "There's nothing left to eat on your map."
+
+test "in valley 4, fg holds still once no meal is left, and a later g goes on to her old goal" {
+  var state = App.new(4)
+  _ = press(edit state, ".".repeat(225) + "fgc")
+  goal = state.goal
+  for _ in 0..2 {
+    screen = travel(edit state, "fg", "")
+    expect screen.contains("Day 78/90") and screen.contains(nothing_left) and state.goal == goal
+  }
+
+  stopped = press(edit state, "g")
+  expect stopped.contains("Day 80/90") and stopped.contains("You spot a feeding place.")
+}
+
+test "in valley 4, with no meal and no goal, only a second g asks where to go" {
+  var state = App.new(4)
+  expect lines_after(edit state, ".".repeat(226) + "fg")[0] == nothing_left
+  expect lines_after(edit state, "g")[0] == "Press x to choose where to go."
+}
+
+test "after an f that offers nothing, g goes on once any other key has come between" {
+  var state = App { ..app_in(["D.."]), goal: 2 }
+  _ = press(edit state, "f" + each("g", "\t", "y", "\r", "e", "z", "xx", "? ", "qn"))
+  expect state.family.summer.turn == 0
+  _ = travel(edit state, "g", "dd")
+}
