@@ -3,6 +3,7 @@ import extra/term_ui as ui
 import extra/tui { Key }
 import ./app { App }
 import ./grid { Spot }
+import ./meals
 import ./screens
 import ./summer { Action }
 
@@ -85,4 +86,22 @@ fn look(edit state: App, cursor: Spot, key: Key) {
     :char('g') => state.set_out(cursor)
     else => if action_for(key) is some(:walk(direction)) { state.move_cursor(cursor, direction) }
   }
+}
+
+// Only for the proof. Whatever came before, `fg` leaves the game and her goal as they were, with
+// the message that `f` gave, unless `f` offered a meal.
+pub fn fg_needs_a_meal(take state: App) -> ProofOnly<Bool> {
+  require state.prompt is none
+  claim result
+
+  spec start = state
+  handle_key(edit state, :char('f'))
+  spec after_f = state
+  handle_key(edit state, :char('g'))
+  proof_only(
+    meals.next_site(start.family.summer, start.cursor) is not none
+      or (identical(state.family, start.family)
+        and state.goal == start.goal
+        and state.message == after_f.message)
+  )
 }
