@@ -1,10 +1,8 @@
 # Notes
 
 ## Open questions
-- Should `f` pass over a failed crop or a fence that neither bear has seen? Its ticket says to pass
-  over them all, but that would break rule 10. So it offers such a site until one of the bears sees it.
-- Should `f` offer a farm that she last saw staked out, a year ago? Its ticket counts a staked farm and
-  not a fenced one. Last year's stakes are always this year's fence, so it's passed over.
+- Does an `f` that closes the help or cancels a quit count as `f`, for rule 13? Such a key does nothing
+  else, so it doesn't count, and a `g` after it works as usual.
 
 ## Rules that must always hold
 1. My map starts with exactly the cells that I saw as a cub, as they were when I last saw them.
@@ -21,6 +19,7 @@
 11. `f` takes no time, and leaves my goal as it was.
 12. Pressing `f` again and again reaches every site on my map where my way would get me a meal this
     summer. The way takes as long as my map says, since rule 10 keeps an unseen short cut from me.
+13. `fg` never moves me unless `f` offered a meal.
 
 ## Other rules
 - The first bear knows only berries. Her map is a cub's walk to the nearest berries and fish.
@@ -78,6 +77,9 @@
   5. The cub runs off to play.
 - When not looking, `g` goes on to her goal by a fresh way. With no goal or no way it says so, and takes
   no time. The goal is forgotten once she stands on it, however she came, and at winter.
+- If `g` is the very next key after an `f` that offers nothing, it does nothing, so the message and any
+  goal stay. Any other key that the game takes ends that, even one with no job. It takes none with Ctrl
+  or Alt.
 - `f` offers the sites on the mother's map, whichever map is showing, by the turn in which she could
   first eat: on arriving by her way, or as the day that the food ripens begins, if that's later. In a
   tie, the one that's fewer turns away comes first, and then reading order. From a cursor on one of them

@@ -22,7 +22,7 @@ set. It doesn't save.
 | `.` | Wait a turn |
 | Tab or `m` | Switch between your map and the cub's |
 | `x` | Look at the map, which takes no time. The walking keys move a cursor, `n` jumps to the next feeding site or den, and `x` or Esc ends it |
-| `f` | Look at the feeding site where you could eat soonest, and press it again for the next. `fg` sets out for the next meal |
+| `f` | Look at the feeding site where you could eat soonest, and press it again for the next. `fg` sets out for the next meal, or holds still if there's none |
 | `g` | Travel to the cursor by the marked way. When you're not looking, go on to where you were going |
 | `z` | Sleep until winter, if you're in the den and fat enough. The cub sleeps too, and sees no more |
 | Enter | Go on from the winter |
@@ -62,7 +62,8 @@ don't rule out a crash, and they share two gaps:
   place, that it's the quickest, or that its turns are counted rightly. The rules for the snow warning,
   traveling and the next meal take the way and its turns as they were found.
 - **The keys and the screen are only tested.** That includes which action a key runs, which map is shown
-  and described, and the words and marks. The exception is the rule that looking changes nothing.
+  and described, and the words and marks. The exceptions are the rules that looking changes nothing,
+  and that `fg` needs a meal.
 
 **Sight and memory**
 - A cell is in sight exactly when it's in range, with no rock and at most one tree in the way. The
@@ -131,6 +132,8 @@ don't rule out a crash, and they share two gaps:
   later. In a tie, the one that's fewer turns away comes first, and then reading order.
 - From a site that's offered, the next meal is the next in that order, wrapping round, and none is
   jumped over. From any other cell it's the first. There's no next meal only if no site is offered.
+- If there's no next meal, `fg` changes nothing in the valley, the bears, the time or her goal, and
+  keeps `f`'s message. That leaves out an `f` that only closes the help or cancels a quit.
 - The choice depends only on the time, the two bears' maps, and where she and the cursor are.
 
 ## What's checked as the game runs

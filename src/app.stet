@@ -19,6 +19,7 @@ pub data App {
   prompt: Prompt? = none,
   cursor: Spot? = none,  // There's one only while the player is looking.
   goal: Spot? = none,
+  has_just_found_no_meal: Bool = false,  // The last key was an `f` that offered nothing.
 }
 
 pub fn App.new(seed: u32) -> App {
@@ -71,6 +72,7 @@ fn App.shown_memory(self, spot: Spot) -> Memory? {
 // Starts looking, or goes on. With no site to offer, it ends any looking.
 pub fn App.find_meal(edit self) {
   @cursor = meals.next_site(@family.summer, @cursor)
+  @has_just_found_no_meal = @cursor is none
   if @cursor is none { @message = words.no_meal }
 }
 

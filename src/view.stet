@@ -52,6 +52,7 @@ fn handle_key(edit state: App, key: Key) {
 }
 
 fn play(edit state: App, key: Key) {
+  follows_no_meal = replace(edit state.has_just_found_no_meal, false)
   if key is :char('q') and state.family.has_died_out() {
     ui.quit()
   } else if key is :char('q') {
@@ -74,7 +75,7 @@ fn play(edit state: App, key: Key) {
     state.sleep()
   } else if key is :char('x') {
     state.cursor = state.family.summer.mother.spot
-  } else if key is :char('g') {
+  } else if key is :char('g') and not follows_no_meal {
     state.go_on()
   }
 }
@@ -94,12 +95,13 @@ pub fn fg_needs_a_meal(take state: App) -> ProofOnly<Bool> {
   require state.prompt is none
   claim result
 
+  meal = meals.next_site(state.family.summer, state.cursor)
   spec start = state
   handle_key(edit state, :char('f'))
   spec after_f = state
   handle_key(edit state, :char('g'))
   proof_only(
-    meals.next_site(start.family.summer, start.cursor) is not none
+    meal is not none
       or (identical(state.family, start.family)
         and state.goal == start.goal
         and state.message == after_f.message)
