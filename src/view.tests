@@ -709,3 +709,24 @@ test "after an f that offers nothing, g goes on once any other key has come betw
   expect state.family.summer.turn == 0
   _ = travel(edit state, "g", "dd")
 }
+
+const out_of_reach = "There may be food on your map, but you know no way to it."
+
+test "in valley 120, f tells the daughter that she knows no way to food, until its season is over" {
+  (turn, keys, day, message) = each(
+    (0, "f", 1, out_of_reach),
+    (0, "xf", 1, out_of_reach),
+    (0, "fg", 1, out_of_reach),
+    (143, "f", 48, out_of_reach),
+    (144, "f", 49, nothing_left),
+  )
+  var state = App.new(120)
+  _ = press(
+    edit state,
+    "waaaaawawawaawwawwwaaaceeeeesassssasa....ceeeeeeedwdddddddsssssceeeeeee"
+      + "wwwdddceeeeeeeddwwwwceeeeeeesssssdddsz\r",
+  )
+  screen = press(edit state, ".".repeat(turn) + keys)
+  expect screen.contains("Day {day}/90") and state.family.summer.turn == turn
+  expect screen.lines()[21] == message and state.cursor is none
+}
