@@ -1,5 +1,7 @@
 import random
+import ./app { App }
 import ./family { Family }
+import ./landscape
 import ./memory { Chart }
 import ./mother { Inheritance }
 import ./onlooker
@@ -7,6 +9,7 @@ import ./player { Player }
 import ./site { Kind, Site }
 import ./sketch { summer_in, valley_of }
 import ./valley { Valley }
+import ./winter
 
 // Each site that's offered, until the first comes round again.
 fn round_of(now: Summer) -> List<Int> {
@@ -118,6 +121,62 @@ test "what only the cub has seen can rule a site out, but never adds one" {
   expect round_of(after_cub_wanders(summer_after(valley_of(["D...."]), land))) == []
 }
 
+const nothing_left = "There's nothing left to eat on your map."
+const out_of_reach = "There may be food on your map, but you know no way to it."
+
+// What f says, or none if it offers a site.
+fn message_of(now: Summer) -> Text? {
+  var state = App { seed: 1, family: Family { summer: now, rng: random.new(1) } }
+  state.find_meal()
+  if state.cursor is none { state.message } else { none }
+}
+
+type Witness = mother | cub | nobody
+
+test "there may be food at a site that she has no way to, unless the bears know better" {
+  (past, present, witness) = (each(Fate.all), each(Fate.all), each(Witness.all))
+
+  // A fence never comes down, and stakes always become one.
+  if past is :staked | :fenced and present is not :fenced { return }
+  (picture, spot) = match witness {
+    :mother => ("D.X.", 3)
+    :cub => ("D..X.", 4)
+    :nobody => ("D..X..", 5)
+  }
+
+  var now = summer_after(valley_with(picture, spot, past), valley_with(picture, spot, present))
+  if witness is :cub { now = after_cub_wanders(now) }
+  is_lost =
+    past is :staked | :fenced or (witness is not :nobody and present is :eaten | :failed | :fenced)
+  expect message_of(now) == if is_lost { nothing_left } else { out_of_reach }
+}
+
+test "food that she has no way to counts until the last day of its season" {
+  (symbol, last_turn) = each(("Y", 104), ("H", 104), ("%", 143), ("G", 143), ("f", 239), ("P", 239))
+  expect message_of(summer_at(last_turn, ["DX{symbol}"])) == out_of_reach
+  expect message_of(summer_at(last_turn + 1, ["DX{symbol}"])) == nothing_left
+}
+
+test "f speaks of no way only for a site on her own map, and only when it offers none" {
+  expect message_of(summer_at(0, ["%DX%"])) is none
+  expect message_of(summer_at(143, ["%D"])) == nothing_left
+  expect message_of(summer_at(143, ["%DXYX%"])) == out_of_reach
+  expect message_of(after_cub_wanders(summer_in(["D..X%"]))) == nothing_left
+}
+
+test "on day 10, nothing is left if her only site is a hive that was fenced last year" {
+  var land = valley_of(["D....H"])
+  if edit land.cells[5].site is some(hive) {
+    hive.take_meal(20, is_clumsy: false)
+    hive.inspect(20)
+    hive.begin_year(has_crop: true)
+  }
+
+  var now = summer_after(land, land)
+  for _ in 0..27 { _ = now.act(:call) }
+  expect now.day() == 10 and message_of(now) == nothing_left
+}
+
 table season_of(kind: Kind) -> (Int, Int) {
   :bee_tree or :beehive   => (8, 35)
   :berry_patch or :garden => (15, 48)
@@ -125,17 +184,25 @@ table season_of(kind: Kind) -> (Int, Int) {
 }
 
 // The onlooker judges by the real valley, and excuses just what no bear could know.
-fn onlookers_round(now: Summer) -> List<Int> {
-  known = onlooker.known_cells(now)
-  var meals = List<(Int, Int, Int)>()
-  for spot, cell in known {
+fn hopeful_sites(now: Summer) -> List<(Spot, Kind)> {
+  var sites = List<(Spot, Kind)>()
+  for spot, cell in onlooker.known_cells(now) {
     real = now.land.cells[spot].site else continue
     is_seen = now.mother.seen.memories[spot] is not none or now.cub.map.memories[spot] is not none
     if real.meals == 0 and is_seen { continue }
     if real.protection is :fenced and (is_seen or cell.site?.protection != :open) { continue }
+    sites.push((Spot(spot), real.kind))
+  }
 
-    turns = onlooker.fewest_turns(known, now.mother.spot, Spot(spot)) else continue
-    (first_day, last_day) = season_of(real.kind)
+  sites
+}
+
+fn onlookers_round(now: Summer) -> List<Int> {
+  known = onlooker.known_cells(now)
+  var meals = List<(Int, Int, Int)>()
+  for (spot, kind) in hopeful_sites(now) {
+    turns = onlooker.fewest_turns(known, now.mother.spot, spot) else continue
+    (first_day, last_day) = season_of(kind)
     var turn = now.turn + turns
     while turn / 3 + 1 < first_day { turn += 1 }
     if turn / 3 + 1 <= last_day { meals.push((turn, turns, spot)) }
@@ -161,5 +228,29 @@ test "through three summers of raids, f goes round just the onlooker's sites, in
 
     family.summer = now
     family.next_generation()
+  }
+}
+
+fn onlookers_message(now: Summer) -> Text? {
+  if not onlookers_round(now).is_empty() { return none }
+  known = onlooker.known_cells(now)
+  should_explore = hopeful_sites(now).any(
+    ((spot, kind)) => now.turn / 3 + 1 <= season_of(kind).1
+      and onlooker.fewest_turns(known, now.mother.spot, spot) is none
+  )
+  if should_explore { out_of_reach } else { nothing_left }
+}
+
+test "with a patchy map, f tells her to give up only when the onlooker would" (seed: u32) {
+  var rng = random.new(seed), map = Chart.blank()
+  var land = landscape.generate(edit rng)
+  winter.pass(edit land, edit rng)
+  for _ in 0..rng.below(40) { map.look(land, rng.below(grid.cell_count), 3, 1) }
+  winter.pass(edit land, edit rng)
+
+  var now = Summer.new(land, Inheritance { map, skills: Set(), fat: 0 }, rng)
+  while not now.is_over() {
+    if now.turn % 15 == 0 { expect message_of(now) == onlookers_message(now) }
+    _ = now.act(:wait)
   }
 }
