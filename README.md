@@ -48,7 +48,8 @@ new feeding place comes into sight, and when the cub runs off. Press `g` to go o
 `f` counts the walk and any wait for the food to ripen. It passes over a site that you have no way to,
 or would reach after its season, or that either bear knows to be fenced or bare this year. Last year's
 meals have grown back, and last year's stakes are a fence. A failed crop or a new fence that neither
-bear has seen can still waste a trip.
+bear has seen can still waste a trip. If `f` has nothing to offer, it tells you whether there may be
+food on your map that you know no way to. Then it's time to explore.
 
 A meal at a farm leaves damage for five days, and more meals add up. If the keeper `@` comes by while
 it shows, that site is fenced next year, for good. So raid lightly, and just after he has passed.
@@ -126,15 +127,15 @@ don't rule out a crash, and they share two gaps:
 **The next meal**
 - A site on the mother's map is offered exactly when a way is found that arrives before its season is
   over, neither bear has seen it fenced or out of meals this summer, and she doesn't remember it staked
-  out last year. A fence that she remembers from last year is passed over because no way leads there,
-  which is only tested.
+  out or fenced last year.
 - Sites are ordered by when she could first eat there: on arriving, or when the food ripens if that's
   later. In a tie, the one that's fewer turns away comes first, and then reading order.
 - From a site that's offered, the next meal is the next in that order, wrapping round, and none is
   jumped over. From any other cell it's the first. There's no next meal only if no site is offered.
 - If there's no next meal, `fg` changes nothing in the valley, the bears, the time or her goal, and
   keeps `f`'s message. That leaves out an `f` that only closes the help or cancels a quit.
-- The choice depends only on the time, the two bears' maps, and where she and the cursor are.
+- The choice depends only on the time, the two bears' maps, and where she and the cursor are. So does
+  whether there may be food that she knows no way to. That this is judged rightly is only tested.
 
 ## What's checked as the game runs
 - Each falling tree is checked, and stays up if it would cut any food off from the den. It's proved

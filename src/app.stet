@@ -73,7 +73,12 @@ fn App.shown_memory(self, spot: Spot) -> Memory? {
 pub fn App.find_meal(edit self) {
   @cursor = meals.next_site(@family.summer, @cursor)
   @has_just_found_no_meal = @cursor is none
-  if @cursor is none { @message = words.no_meal }
+  if @cursor is not none { return }
+  @message = if meals.sites_out_of_reach(@family.summer).is_empty() {
+    words.no_meal
+  } else {
+    words.no_way_to_food
+  }
 }
 
 // On her own cell, or with no way there, the player just goes on looking.

@@ -44,9 +44,7 @@ pub fn next_site(now: Summer, from: Spot?) -> Spot? {
     }
   }
 
-  offers = grid
-    .spots_where(spot => now.mother.memory_of(spot)?.cell.site is not none)
-    .filter_map(spot => offer_at(now, spot))
+  offers = sites_on_map(now).filter_map(spot => offer_at(now, spot))
   if from is some(spot)
       and offer_at(now, spot) is some(current)
       and offers.filter(offer => offer > current).min() is some(next) {
@@ -56,9 +54,14 @@ pub fn next_site(now: Summer, from: Spot?) -> Spot? {
   offers.min()?.spot
 }
 
+fn sites_on_map(now: Summer) -> List<Spot> {
+  grid.spots_where(spot => now.mother.memory_of(spot)?.cell.site is not none)
+}
+
 // A bear has seen that there will be no meal here this year.
 spec fn is_ruled_out(now: Summer, spot: Spot) -> Bool {
-  (now.mother.inherited.memories[spot] is some(early) and early.cell.protection() is :staked)
+  (now.mother.inherited.memories[spot] is some(early)
+      and early.cell.protection() is :staked | :fenced)
     or any sight in [now.mother.seen.memories[spot], now.cub.map.memories[spot]] {
       sight is some(recent)
         and (recent.cell.site?.meals == 0 or recent.cell.protection() is :fenced)
@@ -94,21 +97,33 @@ fn offer_at(now: Summer, spot: Spot) -> Offer? {
   Offer { meal_turn: max(arrival, calendar.start_of(food.first_day)), turns_away: way.turns, spot }
 }
 
+// The sites on her map that she knows no way to, and that may yet have a meal this summer.
+pub fn sites_out_of_reach(now: Summer) -> List<Spot> {
+  sites_on_map(now).filter(
+    spot => now.mother.memory_of(spot)?.cell.site is some(place)
+      and now.day() <= place.kind.food.last_day
+      and not is_known_to_be_lost(now, spot)
+      and now.mother.way_to(spot) is none
+  )
+}
+
 // Last year's crop says nothing about this year's, but last year's stakes are a fence by now.
 fn is_known_to_be_lost(now: Summer, spot: Spot) -> Bool {
   is_bare_or_fenced(now.mother.seen.memories[spot])
     or is_bare_or_fenced(now.cub.map.memories[spot])
-    or now.mother.inherited.memories[spot]?.cell.site?.protection == :staked
+    or now.mother.inherited.memories[spot]?.cell.site?.protection is some(:staked | :fenced)
 }
 
 fn is_bare_or_fenced(memory: Memory?) -> Bool {
   memory?.cell.site is some(place) and (place.meals == 0 or place.protection is :fenced)
 }
 
-// Whatever is really in the valley, and wherever the keeper is, the same site is next.
+// Whatever is really in the valley, and wherever the keeper is, the same site is next, and the
+// same ones are out of reach.
 pub proof fn next_site_gives_nothing_away(a: Summer, b: Summer, from: Spot?) {
   require a.turn == b.turn, a.mother.spot == b.mother.spot, a.cub.map == b.cub.map
   require a.mother.seen == b.mother.seen, a.mother.inherited == b.mother.inherited
 
   claim next_site(a, from) == next_site(b, from)
+  claim sites_out_of_reach(a) == sites_out_of_reach(b)
 }

@@ -89,7 +89,7 @@ fn site_that_is(fate: Fate) -> Site {
 }
 
 fn valley_with(picture: Str, spot: Spot, fate: Fate) -> Valley {
-  var land = valley_of([picture])
+  var land = valley_of(picture.lines())
   land.cells[spot].site = site_that_is(fate)
   land
 }
@@ -140,7 +140,7 @@ test "there may be food at a site that she has no way to, unless the bears know 
   if past is :staked | :fenced and present is not :fenced { return }
   (picture, spot) = match witness {
     :mother => ("D.X.", 3)
-    :cub => ("D..X.", 4)
+    :cub => ("D..X.\n....", 4)
     :nobody => ("D..X..", 5)
   }
 
@@ -161,7 +161,7 @@ test "f speaks of no way only for a site on her own map, and only when it offers
   expect message_of(summer_at(0, ["%DX%"])) is none
   expect message_of(summer_at(143, ["%D"])) == nothing_left
   expect message_of(summer_at(143, ["%DXYX%"])) == out_of_reach
-  expect message_of(after_cub_wanders(summer_in(["D..X%"]))) == nothing_left
+  expect message_of(after_cub_wanders(summer_in(["D..X%", "...."]))) == nothing_left
 }
 
 test "on day 10, nothing is left if her only site is a hive that was fenced last year" {

@@ -21,6 +21,7 @@ pub const first_morning = "You wake hungry, with a new cub and what you remember
 pub const no_goal = "Press x to choose where to go."
 pub const no_way = "You know no way there."
 pub const no_meal = "There's nothing left to eat on your map."
+pub const no_way_to_food = "There may be food on your map, but you know no way to it."
 
 pub fn name(year: Int) -> Str { names[(year - 1) % names.size] }
 
