@@ -83,7 +83,7 @@ test "the way there gives its turns, the day, and the way home unless it's to th
 test "the snow comes first only if the way takes more turns than are left" {
   var now = summer_in(["D~"])
   for _ in 0..267 { _ = now.act(:wait) }
-  expect way_there(now, 1) == "3 turns away. You'd arrive on day 90, 1 turn from the den."
+  expect way_there(now, 1) == "3 turns away. You'd arrive on day 90, too late for the 1 turn home."
   _ = now.act(:wait)
   expect way_there(now, 1) == "3 turns away. The snow would come first."
 }

@@ -506,7 +506,7 @@ test "in valley 4, she stops once for the smell of snow" {
 test "in valley 4, she sets out even though the snow would come first" {
   var state = App.new(4)
   expect lines_after(edit state, ".".repeat(255) + "xn")[1]
-    == "15 turns away. You'd arrive on day 90, 15 turns from the den."
+    == "15 turns away. You'd arrive on day 90, too late for the 15 turns home."
   expect lines_after(edit state, "x.xn")[1] == "15 turns away. The snow would come first."
   expect travel(edit state, "g", "w").contains("You smell snow.")
   expect travel(edit state, "g", "ddd").contains("The cub runs off")
@@ -729,4 +729,31 @@ test "in valley 120, f tells the daughter that she knows no way to food, until i
   screen = press(edit state, ".".repeat(turn) + keys)
   expect screen.contains("Day {day}/90") and state.family.summer.turn == turn
   expect screen.lines()[21] == message and state.cursor is none
+}
+
+test "in valley 10, f offers a meal that she couldn't get home from, and says so" {
+  var state = App.new(10)
+  _ = press(
+    edit state,
+    "fg{".".repeat(10)}aaaasss........ceeeesssaaceeeeceeeeaaaaaaaasaaceeeeceeeewwwwwwwaw"
+      + "fgceeeefgdddssssdddddddddfgceeeeceeee",
+  )
+  expect lines_after(edit state, "f") == [
+    "Fish run, seen on day 35: ripe on day 55.",
+    "43 turns away. You'd arrive on day 75, too late for the 47 turns home.",
+  ]
+  fish = state.cursor
+  _ = press(edit state, "ggg")
+  expect state.family.summer.mother.spot == fish
+}
+
+test "in valley 4, looking says from the very turn that she'd be too late to get home" {
+  (walk, waits, look, line) = each(
+    ("", 240, "xn", "15 turns away. You'd arrive on day 86, 15 turns from the den."),
+    ("", 241, "xn", "15 turns away. You'd arrive on day 86, too late for the 15 turns home."),
+    ("wdddwwwddwwddd", 240, "x", "You're here, 15 turns from the den."),
+    ("wdddwwwddwwddd", 241, "x", "You're here, too late for the 15 turns home."),
+  )
+  var state = App.new(4)
+  expect lines_after(edit state, walk + ".".repeat(waits) + look)[1] == line
 }
