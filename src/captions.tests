@@ -87,3 +87,32 @@ test "the snow comes first only if the way takes more turns than are left" {
   _ = now.act(:wait)
   expect way_there(now, 1) == "3 turns away. The snow would come first."
 }
+
+// Walks along the top row, as far as the snow allows.
+fn walk_to(edit now: Summer, goal: Spot) {
+  while now.mother.spot != goal and not now.is_over() {
+    _ = now.act(:walk(if goal > now.mother.spot { :east } else { :west }))
+  }
+}
+
+test "with a true map, looking warns her exactly when she couldn't walk there and then home" {
+  // Slow ground makes the way back differ from the way there.
+  var now = summer_in(["~TD.T~"])
+  for spot in [0, 5, Spot(each(0..6))] { walk_to(edit now, spot) }
+  while now.turn < 250 { _ = now.act(:wait) }
+  while not now.is_over() {
+    for cursor in 0..6 {
+      var walker = copy now
+      walk_to(edit walker, cursor)
+      has_arrived = walker.mother.spot == cursor
+      walk_to(edit walker, now.land.den)
+
+      line = way_there(now, cursor)
+      is_warned = line.contains("too late for the") or line.contains("The snow would come first")
+      expect is_warned == not (has_arrived and walker.is_in_den())
+      expect line.contains("from the den") == (not is_warned and cursor != now.land.den)
+    }
+
+    _ = now.act(:wait)
+  }
+}
