@@ -65,7 +65,9 @@
 - The way to the cursor is the quickest by the mother's map, reckoned as her way home is, and is marked
   on whichever map is showing. In a tie, each step takes the first of north, east, south and west
   that's on a quickest way. Looking gives its turns, the day she'd arrive and her way home from there,
-  or says that the snow would come first if it's more turns than are left.
+  or says that the snow would come first if it's more turns than are left. If her way home from there is
+  more turns than would be left on arriving, it says that she'd be too late for it, even on her own
+  cell. `f` offers such a site all the same, and `g` goes.
 - While looking, `g` does nothing on her own cell or with no way: she goes on looking, and keeps any
   goal. Otherwise she sets out, even if the snow would come first, and never calls or eats by herself.
 - A journey stops at the goal, at snowfall, or after a step that brings one of these. The first that

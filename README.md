@@ -40,10 +40,11 @@ While you're out, you're warned of the snow from day 78, or sooner if your way h
 turns or fewer to spare. That goes by your own map, so a fallen tree that you haven't seen can still
 make you late. So can a bridge that has rotted away since you saw it.
 
-Looking tells you when a cell was seen, what a site held then, and when you'd get there. The cursor is
-in reverse video, and the way is underlined. That way goes by your own map too. A journey stops if it
-turns out to be barred or slower, when you smell snow (unless you're going home), when the keeper or a
-new feeding place comes into sight, and when the cub runs off. Press `g` to go on.
+Looking tells you when a cell was seen, what a site held then, when you'd get there, and whether that
+would be too late to get home. The cursor is in reverse video, and the way is underlined. That way goes
+by your own map too. A journey stops if it turns out to be barred or slower, when you smell snow (unless
+you're going home), when the keeper or a new feeding place comes into sight, and when the cub runs off.
+Press `g` to go on.
 
 `f` counts the walk and any wait for the food to ripen. It passes over a site that you have no way to,
 or would reach after its season, or that either bear knows to be fenced or bare this year. Last year's
@@ -151,7 +152,8 @@ don't rule out a crash, and they share two gaps:
 - The finished screen, its words and colors, how memories fade, and the keys.
 - That sleeping early brings the same fences as waiting in the den, since that depends on where the
   keeper walks.
-- That a bear whose map is right gets home if she leaves when she's warned.
+- That a bear whose map is right gets home if she leaves when she's warned, and that looking tells
+  her exactly when she couldn't get to a place and home again.
 - Where a journey stops, what it says, and when the goal is forgotten. Whole summers of journeys by an
   old map are checked against an onlooker who finds its own way and walks it by hand.
 - That `f` goes round every site on her map that really has a meal, if her map says that she'd reach it

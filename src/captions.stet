@@ -1,5 +1,5 @@
 // What the player is told about the cell under the cursor.
-import ./calendar { Day, Turn }
+import ./calendar { Day, Turn, summer_turns }
 import ./grid { Spot }
 import ./memory { Memory }
 import ./sight { is_in_sight }
@@ -72,17 +72,22 @@ fn mark(place: Site, day: Day) -> Str {
 
 pub fn way_there(now: Summer, spot: Spot) -> Text {
   way = now.mother.way_to(spot) else return words.no_way
-  if way.steps.is_empty() { return "You're here{from_den(now, spot)}." }
+  if way.steps.is_empty() { return "You're here{way_home(now, spot, now.turn)}." }
   arrival = Turn.of(now.turn + way.turns)
     else return "{in_turns(way.turns)} away. The snow would come first."
-  "{in_turns(way.turns)} away. You'd arrive on day {calendar.day_of(arrival)}{from_den(now, spot)}."
+  day = calendar.day_of(arrival)
+  "{in_turns(way.turns)} away. You'd arrive on day {day}{way_home(now, spot, arrival)}."
 }
 
-fn from_den(now: Summer, spot: Spot) -> Text {
+fn way_home(now: Summer, spot: Spot, arrival: Turn) -> Text {
   if spot == now.land.den { return "" }
   home =
     now.mother.way_between(spot, now.land.den) else panic("she could come back the way she went")
-  ", {in_turns(home.turns)} from the den"
+  if home.turns > summer_turns - arrival {
+    ", too late for the {in_turns(home.turns)} home"
+  } else {
+    ", {in_turns(home.turns)} from the den"
+  }
 }
 
 fn in_turns(count: Int) -> Text { count.with_noun("turn", "turns") }
