@@ -105,3 +105,41 @@ pub fn is_closed(cell: Cell) -> Bool {
     or cell.site?.protection == :fenced
     or (cell.trunk_years > 0 and not is_water)
 }
+
+// The water that's under a log with this many years left.
+pub fn logs(land: Valley, years: Int) -> List<Int> {
+  List.filled_by(720, spot => spot)
+    .filter(spot => is_wet(land.cells[spot]) and land.cells[spot].trunk_years == years)
+}
+
+// Whether those logs make one bridge over the river, with both its ends open.
+pub fn is_crossing(land: Valley, years: Int) -> Bool {
+  crosses(land, logs(land, years), north_side(land))
+}
+
+fn crosses(land: Valley, span: [Int], north: Set<Int>) -> Bool {
+  first = span.first() else return false
+  [1, 40].any(step => {
+    (start, end) = (first - step, first + step * span.size)
+    span == List.filled_by(span.size, at => first + step * at)
+      and (step == 40 or start / 40 == end / 40)
+      and [start, end].all(spot => land.cells.get(spot) is some(cell) and not is_wet(cell) and not is_closed(cell))
+      and north.has(start) != north.has(end)
+  })
+}
+
+// All the dry ground that's joined to the north-west corner, including rock.
+fn north_side(land: Valley) -> Set<Int> {
+  var side = Set<Int>(), to_visit: List<Int> = [0]
+  while to_visit.pop() is some(spot) {
+    if spot < 0 or spot >= 720 or side.has(spot) or is_wet(land.cells[spot]) { continue }
+    side.add(spot)
+    to_visit += [spot - 40, spot + 40]
+    if spot % 40 > 0 { to_visit.push(spot - 1) }
+    if spot % 40 < 39 { to_visit.push(spot + 1) }
+  }
+
+  side
+}
+
+fn is_wet(cell: Cell) -> Bool { cell.ground is :river | :shallows }

@@ -3,6 +3,7 @@ import random
 import ./grid
 import ./memory { Chart }
 import ./mother { Inheritance }
+import ./onlooker
 import ./site { Site }
 import ./sketch { family_in, summer_in, valley_of }
 import ./summer { Summer }
@@ -756,4 +757,26 @@ test "in valley 4, looking says from the very turn that she'd be too late to get
   )
   var state = App.new(4)
   expect lines_after(edit state, walk + ".".repeat(waits) + look)[1] == line
+}
+
+// The cells of the log bridge that has this many years left, as a column and a row.
+fn bridge_in(state: App, years: Int) -> List<(Int, Int)> {
+  land = state.family.summer.land
+  grid
+    .spots_where(
+      spot => land.cells[spot].ground is :river | :shallows
+        and land.cells[spot].trunk_years == years
+    )
+    .map(spot => (grid.column_of(spot), grid.row_of(spot)))
+}
+
+test "in valley 3677, the first bridge crosses the river, and doesn't lie along the bend" {
+  var state = App.new(3677)
+  _ = press(
+    edit state,
+    "aaassass{".".repeat(33)}ceeeeeeesassssceeeeeeewdddddceeeeeeeddddddceeeeeeewwwwwwaaaaawwaz\r",
+  )
+  logs = bridge_in(state, years: 4)
+  expect state.family.year() == 2 and not logs.has((11, 8)) and not logs.has((12, 8))
+  expect onlooker.is_crossing(state.family.summer.land, years: 4)
 }
