@@ -135,34 +135,17 @@ test "a bear can walk off the far end of a new bridge" {
   expect land.cells[2].has_trunk() and land.cells[3].turns_to_enter() is not none
 }
 
-// Whether a bear who follows the log this way comes to dry ground that she can step onto.
-fn leads_ashore(land: Valley, from: Spot, direction: Direction) -> Bool {
-  var spot = from
-  while land.cells[spot].ground is :river | :shallows {
-    if not land.cells[spot].has_trunk() { return false }
-    spot = grid.neighbor(spot, direction) else return false
-  }
-
-  land.cells[spot].turns_to_enter() is not none
-}
-
-test "the first winter brings a bridge, and every new one leads ashore at both ends" (
+test "the first winter brings a bridge, and every new one leads from one side to the other" (
   seed: u32,
-  winters: Winters,
 ) {
   var rng = random.new(seed)
   var land = landscape.generate(edit rng)
-  for year in 0..winters {
+  for year in 0..12 {
     pass(edit land, edit rng)
-    logs = grid.spots_where(
-      spot => land.cells[spot].ground is :river | :shallows and land.cells[spot].trunk_years == 4
-    )
 
     // Trees don't grow back, so the banks may run out of them later.
-    if year == 0 { expect not logs.is_empty() }
-    for log in logs {
-      expect (leads_ashore(land, log, :north) and leads_ashore(land, log, :south))
-        or (leads_ashore(land, log, :east) and leads_ashore(land, log, :west))
+    if year == 0 or not onlooker.logs(land, years: 4).is_empty() {
+      expect onlooker.is_crossing(land, years: 4)
     }
   }
 }
