@@ -43,8 +43,8 @@
 - A bear won't eat at a farm with the keeper within two cells. He does her no other harm.
 - A staked site can still be raided until winter. Damage that nobody found is gone by spring.
 - Each year, every wild site has a one in five chance of no crop. Farms never fail.
-- Each winter up to three trees fall across trails. One more bridges the river, if any can reach a
-  bank that a bear can step onto. A trunk is up to three cells long, lies all on land or all on water,
+- Each winter up to three trees fall across trails. One more bridges the river, if any can reach the
+  other side where a bear can step off. A trunk is up to three cells long, lies all on land or all on water,
   and rots in four years. Where the tree stood is trail for good.
 - Trees don't grow back, so a late winter may bring no bridge.
 - Fat isn't burned in summer. A quarter of what's left after the winter is the daughter's head start.

@@ -148,7 +148,7 @@ don't rule out a crash, and they share two gaps:
 - How the cub and the keeper move, when the cub plays, and how long each ground takes to cross.
 - The first bear's map and skill. That a new valley has no damage or fences, that all its food can be
   reached, and that a fence never cuts off other food.
-- How many trees fall and where, that a new bridge leads ashore, and how often a wild crop fails.
+- How many trees fall and where, that a new bridge crosses the river, and how often a wild crop fails.
 - The finished screen, its words and colors, how memories fade, and the keys.
 - That sleeping early brings the same fences as waiting in the den, since that depends on where the
   keeper walks.

@@ -108,7 +108,8 @@ pub fn is_closed(cell: Cell) -> Bool {
 
 // The water that's under a log with this many years left.
 pub fn logs(land: Valley, years: Int) -> List<Int> {
-  List.filled_by(720, spot => spot)
+  List
+    .filled_by(720, spot => spot)
     .filter(spot => is_wet(land.cells[spot]) and land.cells[spot].trunk_years == years)
 }
 
@@ -123,7 +124,9 @@ fn crosses(land: Valley, span: [Int], north: Set<Int>) -> Bool {
     (start, end) = (first - step, first + step * span.size)
     span == List.filled_by(span.size, at => first + step * at)
       and (step == 40 or start / 40 == end / 40)
-      and [start, end].all(spot => land.cells.get(spot) is some(cell) and not is_wet(cell) and not is_closed(cell))
+      and [start, end].all(
+        spot => land.cells.get(spot) is some(cell) and not is_wet(cell) and not is_closed(cell)
+      )
       and north.has(start) != north.has(end)
   })
 }

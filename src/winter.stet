@@ -1,5 +1,6 @@
 // How the valley changes while the bears sleep.
 import random { Rng }
+import ./bridges
 import ./grid { Direction, Spot, cell_count }
 import ./routes
 import ./site { Protection }
@@ -125,16 +126,17 @@ fn try_to_fell(edit land: Valley, fall: Fall) -> Bool {
   changed.cells[fall.root].ground = :trail
 
   // It lies all on land or all on water, since a trunk on the bank would block its own bridge.
-  var tip = grid.neighbor(fall.root, fall.direction)
-  is_bridge = tip is some(first) and is_water(land.cells[first])
+  first = grid.neighbor(fall.root, fall.direction) else return false
+  is_bridge = land.cells[first].is_water()
+  var tip: Spot? = first
   for _ in 0..trunk_length {
     spot = tip else break
-    if not can_lie_on(changed.cells[spot]) or is_water(changed.cells[spot]) != is_bridge { break }
+    if not can_lie_on(changed.cells[spot]) or changed.cells[spot].is_water() != is_bridge { break }
     changed.cells[spot].trunk_years = years_to_rot
     tip = grid.neighbor(spot, fall.direction)
   }
 
-  if is_bridge and not (tip is some(beyond) and is_bank(changed.cells[beyond])) { return false }
+  if is_bridge and not bridges.leads_across(changed, first) { return false }
   if not routes.is_all_reachable(changed) { return false }
   land = changed
   true
@@ -144,7 +146,3 @@ fn try_to_fell(edit land: Valley, fall: Fall) -> Bool {
 fn can_lie_on(cell: Cell) -> Bool {
   cell.ground is :trail | :forest | :river | :shallows and cell.site is none
 }
-
-fn is_water(cell: Cell) -> Bool { cell.ground is :river | :shallows }
-
-fn is_bank(cell: Cell) -> Bool { not is_water(cell) and cell.turns_to_enter() is not none }

@@ -53,10 +53,23 @@ test "no tree falls across the only way to food, or to the cabin" {
 }
 
 test "a tree that falls across the river is a bridge" {
-  var land = valley_of(["DT~~.%"]), rng = random.new(1)
+  var land = valley_of(["D", "T", "~", "~", ".", "%"]), rng = random.new(1)
   pass(edit land, edit rng)
-  expect land.cells[..5].map(cell => cell.has_trunk()) == [false, false, true, true, false]
-  expect land.cells[..5].all(cell => cell.turns_to_enter() == 1)
+  column = List.filled_by(5, row => land.cells[spot_at(0, row)])
+  expect column.map(cell => cell.has_trunk()) == [false, false, true, true, false]
+  expect column.all(cell => cell.turns_to_enter() == 1)
+}
+
+test "a log from east to west is a bridge where the river steps down, and not along a bend" {
+  (picture, is_bridge) = each(
+    (["D.....", "~~....", "T~~...", "..~~~~"], true),
+    (["D.....", "~~....", "T~~~..", "...~~~"], true),
+    (["D.....", "~~....", "T~~~~.", "....~~"], false),
+    (["D.....", "......", "T~~...", "~~~~~~"], false),
+    (["D.....", "~~.~~~", "T~~~..", "......"], false),
+  )
+  var land = valley_of(picture[..])
+  expect try_to_fell(edit land, Fall { root: spot_at(0, 2), direction: :east }) == is_bridge
 }
 
 test "a trunk rots away" {
@@ -130,9 +143,10 @@ test "no tree falls across the only way to a fence, which the keeper still visit
 }
 
 test "a bear can walk off the far end of a new bridge" {
-  var land = valley_of(["DT~TT.%", "^^~~~~^"])
-  expect try_to_fell(edit land, Fall { root: spot_at(1, 0), direction: :east })
-  expect land.cells[2].has_trunk() and land.cells[3].turns_to_enter() is not none
+  var land = valley_of(["D^", "T^", "~~", "T~", "T~", ".~", "%^"])
+  expect try_to_fell(edit land, Fall { root: spot_at(0, 1), direction: :south })
+  expect land.cells[spot_at(0, 2)].has_trunk()
+  expect land.cells[spot_at(0, 3)].turns_to_enter() is not none
 }
 
 test "the first winter brings a bridge, and every new one leads from one side to the other" (
