@@ -780,3 +780,27 @@ test "in valley 3677, the first bridge crosses the river, and doesn't lie along 
   expect state.family.year() == 2 and not logs.has((11, 8)) and not logs.has((12, 8))
   expect onlooker.is_crossing(state.family.summer.land, years: 4)
 }
+
+test "in valley 30's third year, no trunk bars an end of last year's bridge" {
+  var state = App.new(30)
+  _ = press(
+    edit state,
+    "sssssssssdsddssss...ceeeeewwaaaass......ceeeeeeewwwwwdwceeeeeeesssaaaaawceeeeeee"
+      + "wwwwwaaceeeeeeeddddddwwdwwwz\rwddddddddss{".".repeat(30)}ceeeeeeewwaaaaaaasssssssass"
+      + "ceeeeeeesssasssceeeeeeewwwwaaasassaaaaaceeeeeeeawwwwwdwwwdddceeeeeeedddwdddwddwwwaz\r",
+  )
+  expect state.family.year() == 3 and bridge_in(state, years: 3) == [(23, 10)]
+  expect not state.family.summer.land.cells[grid.spot_at(23, each(9, 11))].has_trunk()
+}
+
+test "in valley 114's third year, the new bridge doesn't lie on the old one" {
+  var state = App.new(114)
+  for _ in 0..2 {
+    well_fed = Inheritance { map: Chart.blank(), skills: Set(), fat: 90 }
+    state.family.summer = Summer.new(state.family.summer.land, well_fed, random.new(1))
+    _ = press(edit state, "z\r")
+  }
+
+  expect state.family.year() == 3 and bridge_in(state, years: 3) == [(24, 9)]
+  expect onlooker.is_crossing(state.family.summer.land, years: 4)
+}
