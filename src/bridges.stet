@@ -1,6 +1,43 @@
 // Logs that lie over the river, which runs the length of the valley from west to east.
 import ./grid { Direction, Spot }
-import ./valley { Valley }
+import ./valley { Cell, Valley }
+
+// Every log on the water is part of a bridge from one side of the river to the other.
+pub spec fn are_sound(land: Valley) -> Bool {
+  opaque
+  every log: Spot {
+    if land.cells[log].is_bridge() { is_on_crossing(land, log) }
+  }
+}
+
+spec fn is_on_crossing(land: Valley, log: Spot) -> Bool {
+  any start: Spot {
+    any end: Spot { is_between(start, log, end) and is_crossing(land, start, end) }
+  }
+}
+
+// A bear can stand at both ends, just one is north of the river, and there's log all the way.
+spec fn is_crossing(land: Valley, start: Spot, end: Spot) -> Bool {
+  is_open_bank(land.cells[start])
+    and is_open_bank(land.cells[end])
+    and has_water_to_south(land, start) != has_water_to_south(land, end)
+    and every spot: Spot {
+      if is_between(start, spot, end) { land.cells[spot].is_bridge() }
+    }
+}
+
+// The three are in reading order, in one row or one column.
+spec fn is_between(start: Spot, spot: Spot, end: Spot) -> Bool {
+  start < spot < end and (start / 40 == end / 40 or start % 40 == spot % 40 == end % 40)
+}
+
+spec fn is_open_bank(cell: Cell) -> Bool {
+  cell.ground is not :river | :shallows and not cell.is_barrier()
+}
+
+spec fn has_water_to_south(land: Valley, spot: Spot) -> Bool {
+  any row in spot / 40..18 { land.cells[40 * row + spot % 40].ground is :river | :shallows }
+}
 
 // Whether the log at this spot has an end on each side of the river, and a bear can step off both.
 pub fn leads_across(land: Valley, log: Spot) -> Bool {

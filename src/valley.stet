@@ -30,6 +30,8 @@ pub fn Cell.has_trunk(self) -> Bool { @trunk_years > 0 }
 
 pub fn Cell.is_water(self) -> Bool { @ground is :river | :shallows }
 
+pub fn Cell.is_bridge(self) -> Bool { @is_water() and @has_trunk() }
+
 pub fn Cell.is_food_or_home(self) -> Bool { @site is not none or @ground is :den }
 
 pub spec fn Cell.protection(self) -> Protection {

@@ -38,13 +38,15 @@ pub spec fn has_new_crops(before: Valley, after: Valley) -> Bool {
   }
 }
 
-// Each trunk has `years` fewer left, unless a new one with four has fallen there. The only ground
-// that has changed is where a tree stood.
+// Each trunk has `years` fewer left, unless a new one with four has fallen there, and none falls on
+// a bridge that hasn't rotted. The only ground that has changed is where a tree stood.
 pub spec fn has_weathered(before: Valley, after: Valley, years: Int) -> Bool {
   after.den == before.den and every spot: Spot {
     was = before.cells[spot]
     now = after.cells[spot]
-    (now.trunk_years == max(was.trunk_years - years, 0) or is_new_trunk(now))
+    is_still_bridge = was.ground is :river | :shallows and was.trunk_years > years
+    (now.trunk_years == max(was.trunk_years - years, 0)
+        or (is_new_trunk(now) and not is_still_bridge))
       and (now.ground == was.ground or (was.ground is :forest and now.ground is :trail))
   }
 }
@@ -55,7 +57,7 @@ spec fn is_new_trunk(cell: Cell) -> Bool {
 }
 
 // Every trunk is a year nearer to rotting, unless a tree has fallen. And a tree has fallen only if
-// all the food can still be reached.
+// all the food can still be reached, and every bridge can be crossed.
 pub spec fn has_felled_safely(before: Valley, after: Valley) -> Bool {
   is_safe_fall(before, after) or every spot: Spot {
     after.cells[spot].trunk_years == max(before.cells[spot].trunk_years - 1, 0)
@@ -63,7 +65,7 @@ pub spec fn has_felled_safely(before: Valley, after: Valley) -> Bool {
 }
 
 spec fn is_safe_fall(before: Valley, after: Valley) -> Bool {
-  routes.has_way_to_all_food(after) and any root: Spot {
+  routes.has_way_to_all_food(after) and bridges.are_sound(after) and any root: Spot {
     before.cells[root].ground is :forest and after.cells[root].ground is :trail
   }
 }

@@ -149,17 +149,21 @@ test "a bear can walk off the far end of a new bridge" {
   expect land.cells[spot_at(0, 3)].turns_to_enter() is not none
 }
 
-test "the first winter brings a bridge, and every new one leads from one side to the other" (
+test "the first winter brings a bridge, and each leads from side to side until it has rotted" (
   seed: u32,
 ) {
   var rng = random.new(seed)
   var land = landscape.generate(edit rng)
   for year in 0..12 {
+    before = copy land
     pass(edit land, edit rng)
 
     // Trees don't grow back, so the banks may run out of them later.
-    if year == 0 or not onlooker.logs(land, years: 4).is_empty() {
-      expect onlooker.is_crossing(land, years: 4)
+    if year == 0 { expect not onlooker.logs(land, years: 4).is_empty() }
+    for years in 1..=4 {
+      logs = onlooker.logs(land, years)
+      if years < 4 { expect logs == onlooker.logs(before, years + 1) }
+      expect logs.is_empty() or onlooker.is_crossing(land, years)
     }
   }
 }
