@@ -20,6 +20,8 @@
 12. Pressing `f` again and again reaches every site on my map where my way would get me a meal this
     summer. The way takes as long as my map says, since rule 10 keeps an unseen short cut from me.
 13. `fg` never moves me unless `f` offered a meal.
+14. Every spring, each log bridge leads from one side of the river to the other, and I can step off
+    both ends.
 
 ## Other rules
 - The first bear knows only berries. Her map is a cub's walk to the nearest berries and fish.
@@ -46,6 +48,8 @@
 - Each winter up to three trees fall across trails. One more bridges the river, if any can reach the
   other side where a bear can step off. A trunk is up to three cells long, lies all on land or all on water,
   and rots in four years. Where the tree stood is trail for good.
+- Until a bridge has rotted, no trunk falls on any cell of it, or on the ground at either end. Another
+  tree falls in that one's place, if any can.
 - Trees don't grow back, so a late winter may bring no bridge.
 - Fat isn't burned in summer. A quarter of what's left after the winter is the daughter's head start.
 - When `z` is accepted, the cub's map is closed, wherever she is and even if she's playing. No cell is

@@ -103,7 +103,7 @@ don't rule out a crash, and they share two gaps:
 - By spring no damage shows, every farm has a whole crop, and each wild site has a whole one or none.
 - Each winter a trunk comes a year nearer to rotting, unless a new one falls on it. A new trunk has four
   years to go, comes only in a winter when a tree fell, and is never on a site, a meadow, the den or the
-  cabin.
+  cabin. None falls on a log bridge that hasn't rotted.
 
 **Sleep and the snow warning**
 - Sleeping brings the snow exactly when she's in the den and fat enough, and never ends the family.
@@ -141,6 +141,9 @@ don't rule out a crash, and they share two gaps:
 ## What's checked as the game runs
 - Each falling tree is checked, and stays up if it would cut any food off from the den. It's proved
   that after any winter in which a tree falls, a bear can walk from the den to every unfenced site.
+- It also stays up if it would leave any log bridge that doesn't lead across. It's proved that after
+  any winter in which a tree falls, each log on the water is part of a straight bridge with open ground
+  at both ends, just one of which has the river to its south.
 - Each of the cub's steps is to a neighboring cell.
 - A new generation begins only once the snow has fallen on a mother who's fat enough.
 
@@ -148,7 +151,9 @@ don't rule out a crash, and they share two gaps:
 - How the cub and the keeper move, when the cub plays, and how long each ground takes to cross.
 - The first bear's map and skill. That a new valley has no damage or fences, that all its food can be
   reached, and that a fence never cuts off other food.
-- How many trees fall and where, that a new bridge crosses the river, and how often a wild crop fails.
+- How many trees fall and where, and how often a wild crop fails.
+- That those ends really are on the two sides of the river, and that bridges still lead across after a
+  winter in which no tree falls. An onlooker follows each bridge until it rots, through twelve winters.
 - The finished screen, its words and colors, how memories fade, and the keys.
 - That sleeping early brings the same fences as waiting in the den, since that depends on where the
   keeper walks.

@@ -112,8 +112,8 @@ fn fell_trees(edit land: Valley, count: Size, across: Ground, edit rng: Rng) {
   }
 }
 
-// The tree stays up if it would shut anybody out of anywhere that matters, or be a bridge to
-// nowhere.
+// The tree stays up if it would shut anybody out of anywhere that matters, spoil a bridge, or be
+// a bridge to nowhere.
 fn try_to_fell(edit land: Valley, fall: Fall) -> Bool {
   claim every spot: Spot { land.cells[spot].site == (old land).cells[spot].site }
   claim has_weathered(old land, land, years: 0)
@@ -134,12 +134,12 @@ fn try_to_fell(edit land: Valley, fall: Fall) -> Bool {
   for _ in 0..trunk_length {
     spot = tip else break
     if not can_lie_on(changed.cells[spot]) or changed.cells[spot].is_water() != is_bridge { break }
+    if changed.cells[spot].is_bridge() { return false }
     changed.cells[spot].trunk_years = years_to_rot
     tip = grid.neighbor(spot, fall.direction)
   }
 
-  if is_bridge and not bridges.leads_across(changed, first) { return false }
-  if not routes.is_all_reachable(changed) { return false }
+  if not (bridges.all_lead_across(changed) and routes.is_all_reachable(changed)) { return false }
   land = changed
   true
 }

@@ -149,6 +149,36 @@ test "a bear can walk off the far end of a new bridge" {
   expect land.cells[spot_at(0, 3)].turns_to_enter() is not none
 }
 
+// Where a row of the picture ends in river, that runs on to the valley's eastern edge.
+fn river_valley(picture: Str) -> Valley {
+  rows =
+    picture.lines().map(row => row.pad_end(grid.width, if row.ends_with("~") { '~' } else { '^' }))
+  valley_of(rows.map(row => row[..]))
+}
+
+test "a tree that would reach a bridge or either end stays up, until the bridge has rotted" {
+  picture = each(
+    "D+T\n~=~\n..^",
+    "D.^\n~=~\n.+T",
+    "D+++T\n~=~\n..",
+    "DT\n~=~\n..",
+    "D.....\n~~....\n.==+T.\n..~~",
+  )
+  var land = river_valley(picture), rng = random.new(1)
+  pass(edit land, edit rng)
+  expect not land.cells.any(cell => cell.trunk_years == 4) and onlooker.is_crossing(land, years: 1)
+  pass(edit land, edit rng)
+  expect land.cells.any(cell => cell.trunk_years == 4)
+}
+
+test "other trees fall in place of those that would spoil a bridge" (seed: u32) {
+  var land = river_valley("D.T.T.T\n..+.+.+\n.......\nT+T...T\n~=~\n^.^^^^.")
+  var rng = random.new(seed)
+  pass(edit land, edit rng)
+  expect land.cells[..80].count(cell => cell.has_trunk()) == 3
+  expect onlooker.is_crossing(land, years: 1) and onlooker.is_crossing(land, years: 4)
+}
+
 test "the first winter brings a bridge, and each leads from side to side until it has rotted" (
   seed: u32,
 ) {
