@@ -179,6 +179,14 @@ test "other trees fall in place of those that would spoil a bridge" (seed: u32) 
   expect onlooker.is_crossing(land, years: 1) and onlooker.is_crossing(land, years: 4)
 }
 
+test "the only tree that can make a bridge does, even if it's by a trail or a ford" (seed: u32) {
+  // It could fall across the trail, or another tree could bar its far end, or it's beside a ford.
+  var land = river_valley(each("D+T\n~~~\n...", "DT\n~~\n.++T", "DT\n~:~\n.."))
+  var rng = random.new(seed)
+  pass(edit land, edit rng)
+  expect onlooker.is_crossing(land, years: 4)
+}
+
 test "the first winter brings a bridge, and each leads from side to side until it has rotted" (
   seed: u32,
 ) {
