@@ -115,20 +115,41 @@ pub fn logs(land: Valley, years: Int) -> List<Int> {
 
 // Whether those logs make one bridge over the river, with both its ends open.
 pub fn is_crossing(land: Valley, years: Int) -> Bool {
-  crosses(land, logs(land, years), north_side(land))
+  north = north_side(land)
+  [1, 40].any(step => crosses(land, logs(land, years), step, north))
 }
 
-fn crosses(land: Valley, span: [Int], north: Set<Int>) -> Bool {
+// Whether any tree could make a new bridge, once the trunks in their last year have rotted.
+pub fn could_gain_bridge(take land: Valley) -> Bool {
+  for edit cell in land.cells {
+    if cell.trunk_years == 1 { cell.trunk_years = 0 }
+  }
+
+  north = north_side(land)
+  for root, tree in land.cells {
+    if tree.ground is not :forest { continue }
+    for step in [-40, 40, -1, 1] {
+      for length in 1..=3 {
+        span = List.filled_by(length, at => root + step * (at + 1)).sorted()
+        is_free = span.all(spot => land.cells.get(spot) is some(cell) and is_wet(cell) and cell.trunk_years == 0 and cell.site is none)
+        if is_free and crosses(land, span, step.abs(), north) { return true }
+      }
+    }
+  }
+
+  false
+}
+
+// `step` is 1 for a log that lies along a row, or 40 for one along a column.
+fn crosses(land: Valley, span: [Int], step: Int, north: Set<Int>) -> Bool {
   first = span.first() else return false
-  [1, 40].any(step => {
-    (start, end) = (first - step, first + step * span.size)
-    span == List.filled_by(span.size, at => first + step * at)
-      and (step == 40 or start / 40 == end / 40)
-      and [start, end].all(
-        spot => land.cells.get(spot) is some(cell) and not is_wet(cell) and not is_closed(cell)
-      )
-      and north.has(start) != north.has(end)
-  })
+  (start, end) = (first - step, first + step * span.size)
+  span == List.filled_by(span.size, at => first + step * at)
+    and (step == 40 or start / 40 == end / 40)
+    and [start, end].all(
+      spot => land.cells.get(spot) is some(cell) and not is_wet(cell) and not is_closed(cell)
+    )
+    and north.has(start) != north.has(end)
 }
 
 // All the dry ground that's joined to the north-west corner, including rock.

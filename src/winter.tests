@@ -205,3 +205,15 @@ test "the first winter brings a bridge, and each leads from side to side until i
     }
   }
 }
+
+test "a winter brings a bridge exactly when some tree can make one, until the banks are bare" (
+  seed: u32,
+) {
+  var rng = random.new(seed)
+  var land = landscape.generate(edit rng)
+  for _ in 0..40 {
+    is_possible = onlooker.could_gain_bridge(land)
+    pass(edit land, edit rng)
+    expect onlooker.is_crossing(land, years: 4) == is_possible
+  }
+}
