@@ -3,6 +3,8 @@
 ## Open questions
 - Does an `f` that closes the help or cancels a quit count as `f`, for rule 13? Such a key does nothing
   else, so it doesn't count, and a `g` after it works as usual.
+- Does "whenever any tree can make one" count a tree beside a ford, or one whose bridge that winter's
+  other trees would spoil? Both count. That changes only a winter that would have brought no bridge.
 
 ## Rules that must always hold
 1. My map starts with exactly the cells that I saw as a cub, as they were when I last saw them.
@@ -50,7 +52,8 @@
   and rots in four years. Where the tree stood is trail for good.
 - Until a bridge has rotted, no trunk falls on any cell of it, or on the ground at either end. Another
   tree falls in that one's place, if any can.
-- Trees don't grow back, so a late winter may bring no bridge.
+- Trees don't grow back, so a late winter may bring no bridge. It brings one if any tree could make one
+  as the winter begins. If need be, that tree falls before the others, or from beside a ford.
 - Fat isn't burned in summer. A quarter of what's left after the winter is the daughter's head start.
 - When `z` is accepted, the cub's map is closed, wherever she is and even if she's playing. No cell is
   added and no memory is refreshed. The keeper walks his round until the snow falls, and stakes out

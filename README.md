@@ -151,7 +151,8 @@ don't rule out a crash, and they share two gaps:
 - How the cub and the keeper move, when the cub plays, and how long each ground takes to cross.
 - The first bear's map and skill. That a new valley has no damage or fences, that all its food can be
   reached, and that a fence never cuts off other food.
-- How many trees fall and where, and how often a wild crop fails.
+- How many trees fall and where, that a winter brings a bridge whenever a tree can make one, and how
+  often a wild crop fails.
 - That those ends really are on the two sides of the river, and that bridges still lead across after a
   winter in which no tree falls. An onlooker follows each bridge until it rots, through twelve winters.
 - The finished screen, its words and colors, how memories fade, and the keys.

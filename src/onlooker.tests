@@ -131,7 +131,12 @@ pub fn could_gain_bridge(take land: Valley) -> Bool {
     for step in [-40, 40, -1, 1] {
       for length in 1..=3 {
         span = List.filled_by(length, at => root + step * (at + 1)).sorted()
-        is_free = span.all(spot => land.cells.get(spot) is some(cell) and is_wet(cell) and cell.trunk_years == 0 and cell.site is none)
+        is_free = span.all(
+          spot => land.cells.get(spot) is some(cell)
+            and is_wet(cell)
+            and cell.trunk_years == 0
+            and cell.site is none
+        )
         if is_free and crosses(land, span, step.abs(), north) { return true }
       }
     }

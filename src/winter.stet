@@ -9,6 +9,7 @@ import ./valley { Cell, Ground, Valley }
 // Wild food can't be counted on, so it pays to know more than one place.
 const crop_failure_chance = 0.2
 
+const trees_across_trails = 3
 const trunk_length = 3
 const years_to_rot = 4
 
@@ -84,9 +85,33 @@ pub fn pass(edit land: Valley, edit rng: Rng) {
     }
   }
 
-  // The storms fell just the trees that a bear would notice.
-  fell_trees(edit land, 3, :trail, edit rng)
+  storm(edit land, edit rng)
+}
+
+// The storms fell just the trees that a bear would notice.
+fn storm(edit land: Valley, edit rng: Rng) {
+  claim every spot: Spot { land.cells[spot].site == (old land).cells[spot].site }
+  claim has_weathered(old land, land, years: 0)
+  claim land == old land or is_safe_fall(old land, land)
+
+  calm = copy land
+  fell_trees(edit land, trees_across_trails, :trail, edit rng)
   fell_trees(edit land, 1, :river, edit rng)
+  if has_new_bridge(land) { return }
+
+  // The other trees may have spoiled the last place for a bridge, or that may be at a ford. Then
+  // the bridge falls first. This draws on a copy of `rng`, so that a vain try changes no later
+  // winter.
+  var bridged = calm, spare = copy rng
+  fell_trees(edit bridged, 1, :river, edit spare)
+  if not has_new_bridge(bridged) { fell_trees(edit bridged, 1, :shallows, edit spare) }
+  if not has_new_bridge(bridged) { return }
+  fell_trees(edit bridged, trees_across_trails, :trail, edit rng)
+  land = bridged
+}
+
+fn has_new_bridge(land: Valley) -> Bool {
+  land.cells.any(cell => cell.is_bridge() and cell.trunk_years == years_to_rot)
 }
 
 // Fells up to `count` trees that stand beside this kind of ground, so that they lie across it.
@@ -129,6 +154,7 @@ fn try_to_fell(edit land: Valley, fall: Fall) -> Bool {
 
   // It lies all on land or all on water, since a trunk on the bank would block its own bridge.
   first = grid.neighbor(fall.root, fall.direction) else return false
+  if not can_lie_on(land.cells[first]) { return false }
   is_bridge = land.cells[first].is_water()
   var tip: Spot? = first
   for _ in 0..trunk_length {

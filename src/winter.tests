@@ -187,6 +187,12 @@ test "the only tree that can make a bridge does, even if it's by a trail or a fo
   expect onlooker.is_crossing(land, years: 4)
 }
 
+test "no tree falls toward a fish run" {
+  var land = river_valley("DT\n~:~\n..")
+  land.cells[spot_at(1, 1)].site = site.Site.new(:fish_run)
+  expect not try_to_fell(edit land, Fall { root: spot_at(1, 0), direction: :south })
+}
+
 test "the first winter brings a bridge, and each leads from side to side until it has rotted" (
   seed: u32,
 ) {
