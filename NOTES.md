@@ -17,7 +17,8 @@
 7. Sleeping early brings the same fences as waiting in the den until the snow.
 8. The snow warning tells me nothing about the valley that isn't on my map.
 9. A journey leaves the valley, the bears and their maps exactly as the same steps by hand would.
-10. Looking changes nothing in the game, and tells me nothing that neither bear has seen.
+10. Looking changes nothing in the game. Nothing that looking or `f` shows, from the messages to the
+    cursor and the marked way, gives away what neither bear has seen.
 11. `f` takes no time, and leaves my goal as it was.
 12. Pressing `f` again and again reaches every site on my map where my way would get me a meal this
     summer. The way takes as long as my map says, since rule 10 keeps an unseen short cut from me.

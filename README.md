@@ -65,7 +65,7 @@ don't rule out a crash, and they share two gaps:
   traveling and the next meal take the way and its turns as they were found.
 - **The keys and the screen are only tested.** That includes which action a key runs, which map is shown
   and described, and the words and marks. The exceptions are the rules that looking changes nothing,
-  and that `fg` needs a meal.
+  that the marked way gives nothing away, and that `fg` needs a meal.
 
 **Sight and memory**
 - A cell is in sight exactly when it's in range, with no rock and at most one tree in the way. The
@@ -121,7 +121,7 @@ don't rule out a crash, and they share two gaps:
   wrapping round.
 - A cell's description depends only on that map's memory of it and, on the mother's, whether it's in
   sight. The way and its figures depend only on the time, her own map, and where she, the cursor and the
-  den are.
+  den are. Which cells are marked depends only on her own map, and where she and the cursor are.
 - Following a way leaves the valley, the bears and their maps exactly as walking some first part of it
   by hand would. How far she goes is only tested.
 
@@ -165,6 +165,8 @@ don't rule out a crash, and they share two gaps:
 - That `f` goes round every site on her map that really has a meal, if her map says that she'd reach it
   in time. It can miss one that an unseen short cut would get her to. Three summers of raids at a time
   are checked against an onlooker who knows the real valley.
+- That the finished screen gives nothing away while looking or after `f`. It's compared between valleys
+  that differ only where neither bear has seen.
 - The size of each crop, and that one bee tree is enough to work out honey and teach it.
 - That the game doesn't crash. A computer player plays whole games, and an onlooker with its own rule
   of sight keeps a diary. Every inheritance and a sample of the screens are checked against it.

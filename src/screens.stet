@@ -113,6 +113,15 @@ fn marks_for(state: App) -> Marks {
   marks
 }
 
+// The cursor and the way are marked alike, whatever is really in the valley.
+pub proof fn marks_give_nothing_away(a: App, b: App) {
+  require a.cursor == b.cursor, a.family.summer.mother.spot == b.family.summer.mother.spot
+  require a.family.summer.mother.seen == b.family.summer.mother.seen
+  require a.family.summer.mother.inherited == b.family.summer.mother.inherited
+
+  claim marks_for(a) == marks_for(b)
+}
+
 fn draw_captions(edit page: Frame, season: Summer, cursor: Spot, is_cubs_map: Bool) {
   cell = if is_cubs_map {
     captions.cubs_cell(season, cursor)

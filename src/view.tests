@@ -1,20 +1,27 @@
 // A Session runs the view with no terminal.
 import random
 import ./grid
+import ./landscape
 import ./memory { Chart }
 import ./mother { Inheritance }
 import ./onlooker
 import ./site { Site }
 import ./sketch { family_in, summer_in, valley_of }
 import ./summer { Summer }
+import ./valley { Valley }
+import ./winter
 
 fn app_in(picture: [Str], fat: Size = 0) -> App { App { seed: 1, family: family_in(picture, fat) } }
 
 // Returns the text on the screen after these keys are typed.
 fn press(edit state: App, keys: Str, size: (Int, Int) = (80, 24)) -> Text {
+  frame_after(edit state, keys, size).text()
+}
+
+fn frame_after(edit state: App, keys: Str, size: (Int, Int) = (80, 24)) -> tui.Frame {
   var session = ui.Session.new(size)
   session.send_keys(keys)
-  session.render((edit provider) => with ui.View = edit provider { show(edit state) }).text()
+  session.render((edit provider) => with ui.View = edit provider { show(edit state) })
 }
 
 fn map_in(screen: Str) -> Text {
@@ -803,4 +810,70 @@ test "in valley 114's third year, the new bridge doesn't lie on the old one" {
 
   expect state.family.year() == 3 and bridge_in(state, years: 3) == [(24, 9)]
   expect onlooker.is_crossing(state.family.summer.land, years: 4)
+}
+
+test "in valley 4, the daughter's way is marked whole, over fallen trees that she hasn't seen" {
+  var state = App.new(4)
+  _ = press(
+    edit state,
+    "wwawwwwawddsdddddddd..ceeeeeeecwwaawwaaaeeeeeecesaaaaaaeeeee"
+      + "ceedddddddwcdddwwdeceeeeeaassssssassaasssaaasz\r",
+  )
+  styles = frame_after(edit state, "xn")
+    .runs()[screens.map_top..screens.below_map]
+    .flat_map(row => row.flat_map(run => List.filled(run.text.char_count(), run.style)))
+  marked = grid.spots_where(spot => styles[2 * spot].underline)
+
+  now = state.family.summer
+  cursor = state.cursor else panic("she's looking")
+  way = onlooker.quickest_way(onlooker.known_cells(now), now.mother.spot, cursor) else []
+  expect marked.size == 19 and marked == way.filter(spot => spot != cursor).sorted()
+  expect marked.count(spot => now.land.cells[spot].has_trunk()) == 4
+}
+
+fn app_waking_in(land: Valley, map: Chart) -> App {
+  var state = app_in(["D"])
+  state.family.summer = Summer.new(land, Inheritance { map, skills: Set(), fat: 0 }, random.new(1))
+  state
+}
+
+test "in valley 4, f gives the very same screen if the soonest crop has failed unseen" {
+  var whole = App.new(4)
+  screen = frame_after(edit whole, "f").runs()
+  var land = copy whole.family.summer.land
+  if edit land.cells[whole.cursor else panic("there's a meal")].site is some(patch) {
+    patch.begin_year(has_crop: false)
+  }
+
+  var failed = App.new(4)
+  bear = failed.family.summer.mother
+  inheritance = Inheritance { map: bear.inherited, skills: bear.skills, fat: bear.fat }
+  failed.family.summer = Summer.new(land, inheritance, random.new(1))
+  expect land != whole.family.summer.land and frame_after(edit failed, "f").runs() == screen
+}
+
+test "looking and f show the same, whatever storms, fences and failed crops neither bear has seen" (
+  seed: u32,
+) {
+  var rng = random.new(seed), map = Chart.blank()
+  var land = landscape.generate(edit rng)
+  for _ in 0..rng.below(120) { map.look(land, rng.below(grid.cell_count), 3, 1) }
+
+  var changed = copy land
+  for edit cell in changed.cells {
+    if edit cell.site is some(place) and rng.chance(0.5) {
+      place.take_meal(20, is_clumsy: false)
+      place.inspect(20)
+    }
+  }
+
+  for _ in 0..4 { winter.pass(edit changed, edit rng) }
+  for spot in grid.around(land.den, 4) { changed.cells[spot] = land.cells[spot] }
+
+  var a = app_waking_in(land, map), b = app_waking_in(changed, map)
+  for _ in 0..20 {
+    keys = rng.choice(["f", "f", "f", "n", "x", "\t", "www", "aaa", "sss", "ddd"]) else ""
+    look = if a.cursor is none and keys != "f" { "x{keys}" } else { "{keys}" }
+    expect frame_after(edit a, look).runs() == frame_after(edit b, look).runs()
+  }
 }
