@@ -97,9 +97,9 @@
 - `f` passes over a site if she has no way there, if its season would be over on the day she'd arrive,
   if either bear has seen it fenced or with no meals this summer, or if she remembers it staked out or
   fenced last year. Last year's crop doesn't count, and nor do damage, this year's stakes, the keeper
-  or her skills. With no site to offer, it ends any looking and says so. It does nothing in winter.
-- With no site to offer, `f` says that there may be food if the mother's map has a site that she has no
-  way to, whose season isn't over, and that it doesn't pass over for what the bears have seen of it.
-  Otherwise it says that there's nothing left to eat.
+  or her skills. A failed crop or a new fence is offered until a bear sees it. It does nothing in winter.
+- With no site to offer, `f` ends any looking. It says that there may be food if the mother's map has a
+  site that she has no way to, whose season isn't over, and that it doesn't pass over for what the bears
+  have seen of it. Otherwise it says that there's nothing left to eat.
 - After a family dies out, Enter starts the valley with the next number.
 - While the window is too small, the game takes no keys. Ctrl-C still quits.

@@ -54,6 +54,8 @@ food on your map that you know no way to. Then it's time to explore.
 
 A meal at a farm leaves damage for five days, and more meals add up. If the keeper `@` comes by while
 it shows, that site is fenced next year, for good. So raid lightly, and just after he has passed.
+Fences and failed crops together can leave too little food in the valley for a winter, and nothing
+warns you of it. That's the price of raiding.
 
 ## What's proved
 The proofs cover each action (a step, a meal, a call or a wait), sleeping early, the snow warning, each
