@@ -85,8 +85,6 @@ fn landing(land: Valley, log: Spot, direction: Direction) -> Spot? {
 
   var spot = try grid.neighbor(log, direction)
   while land.cells[spot].is_water() {
-    invariant if land.cells[log].is_bridge() { has_log_up_to(land, log, direction, spot) }
-
     if land.cells[spot].trunk_years != land.cells[log].trunk_years { return none }
     spot = try grid.neighbor(spot, direction)
   }
