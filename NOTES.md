@@ -49,8 +49,8 @@
 - A staked site can still be raided until winter. Damage that nobody found is gone by spring.
 - Each year, every wild site has a one in five chance of no crop. Farms never fail.
 - Each winter up to three trees fall across trails. One more bridges the river, if any can reach the
-  other side where a bear can step off. A trunk is up to three cells long, lies all on land or all on water,
-  and rots in four years. Where the tree stood is trail for good.
+  other side where a bear can step off. A trunk is up to three cells long, lies all on land or all on
+  water, and rots in four years. Where the tree stood is trail for good.
 - Until a bridge has rotted, no trunk falls on any cell of it, or on the ground at either end. Another
   tree falls in that one's place, if any can.
 - Trees don't grow back, so a late winter may bring no bridge. It brings one if any tree could make one

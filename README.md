@@ -155,7 +155,7 @@ don't rule out a crash, and they share two gaps:
   reached, and that a fence never cuts off other food.
 - How many trees fall and where, that a winter brings a bridge whenever a tree can make one, and how
   often a wild crop fails.
-- That those ends really are on the two sides of the river, and that bridges still lead across after a
+- That a bridge's ends really are on the two sides of the river, and that it still leads across after a
   winter in which no tree falls. An onlooker follows each bridge until it rots, through twelve winters.
 - The finished screen, its words and colors, how memories fade, and the keys.
 - That sleeping early brings the same fences as waiting in the den, since that depends on where the
