@@ -1,9 +1,8 @@
 // Checks that the game rewards what it's about, by having the computer play many valleys.
 import ./family { Family }
 import ./memory { Chart }
-import ./mother { Inheritance }
 import ./player { Player }
-import ./summer { Summer }
+import ./sketch { waking_in }
 
 const valleys = 12
 const careful = Player { raids_farms: false, minds_cub: true }
@@ -32,8 +31,7 @@ test "an inherited map is worth a tenth more fat" {
     family.next_generation()
     bear = family.summer.mother
     for map in [bear.inherited, Chart.blank()] {
-      summer =
-        Summer.new(family.summer.land, Inheritance { map, skills: bear.skills, fat: 0 }, family.rng)
+      summer = waking_in(family.summer.land, map, bear.skills, rng: family.rng)
       fat = after_summer(careful, Family { ..family, summer }).summer.mother.fat
       if map == bear.inherited { with_map += fat } else { without_map += fat }
     }

@@ -1,4 +1,4 @@
-import ./sketch { family_in, summer_in, valley_of }
+import ./sketch { family_in, valley_of }
 import ./summer { Action }
 
 fn Family.play(edit self, actions: [Action]) {
@@ -53,8 +53,7 @@ test "the daughter starts with what the cub saw and watched, and no more" {
 }
 
 test "a bear who lacks the skill can pass honey on from one bee tree, with no raid" {
-  var family = family_in(["DY"])
-  family.summer = summer_in(["DY"], skills: [], fat: 100)
+  var family = family_in(["DY"], fat: 100, skills: [])
   family.play([:walk(:east)])
   family.wait_until(21)
   while not family.summer.mother.skills.has(:honey) { family.play([:eat]) }

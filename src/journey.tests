@@ -1,12 +1,8 @@
 import random
 import ./app { App }
-import ./family { Family }
 import ./grid { Direction, cell_count }
-import ./memory { Chart }
-import ./mother { Inheritance }
 import ./onlooker { known_cells }
-import ./sketch { valley_of }
-import ./winter
+import ./sketch { app_of, map_of, valley_of, waking_in, waking_with_old_map }
 
 const changed = "The way isn't as you remember it."
 const snow = "You smell snow."
@@ -14,13 +10,9 @@ const keeper = "You see the keeper."
 const food = "You spot a feeding place."
 
 // She remembers just the start of the top row.
-fn app_in(remembered: Str, real: Str) -> App {
-  past = valley_of([remembered])
-  var map = Chart.blank()
-  for spot in 0..remembered.size { map.look(past, spot, 0, 1) }
-  season =
-    Summer.new(valley_of(real.lines()), Inheritance { map, skills: Set(), fat: 0 }, random.new(1))
-  App { seed: 1, family: Family { summer: season, rng: random.new(1) } }
+fn app_remembering(remembered: Str, real: Str) -> App {
+  map = map_of(valley_of([remembered]), day: 1, cells: remembered.size)
+  app_of(waking_in(valley_of(real.lines()), map))
 }
 
 // Returns where she stops, and the message.
@@ -43,33 +35,33 @@ test "she stops when a cell ahead is barred or slower, and not when it's just di
     (":", "=", false),
     ("~", "~", false),
   )
-  var state = app_in("D....{remembered}.", "D....{real}.")
+  var state = app_remembering("D....{remembered}.", "D....{real}.")
   goal = each(5, 6)
   expect state.trip(goal) == if stops { (2, changed) } else { (goal, "") }
 }
 
 test "a fallen tree that isn't on the way doesn't stop her" {
-  var state = app_in("D....+", "D....X")
+  var state = app_remembering("D....+", "D....X")
   expect state.trip(4) == (4, "")
 }
 
 test "a site stops her only where her map was blank, even on the last step" {
   (remembered, goal, stop, message) =
     each(("D....", 4, 2, food), ("D....", 2, 2, food), ("D....%", 4, 4, ""))
-  var state = app_in(remembered, "D....%")
+  var state = app_remembering(remembered, "D....%")
   expect state.trip(goal) == (stop, message) and (state.goal is none) == (stop == goal)
 }
 
 test "the snow warning doesn't stop her on her way to the den" {
   (goal, stop, message) = each((0, 0, ""), (1, 3, snow), (3, 3, snow))
-  var state = app_in("", "D....")
+  var state = app_remembering("", "D....")
   for _ in 0..4 { state.act(:walk(:east)) }
   state.call_until(230)
   expect state.trip(goal) == (stop, message)
 }
 
 test "the keeper stops her as he comes into sight, and not while he stays there" {
-  var state = app_in("H.D.......C", "H.D.......C")
+  var state = app_remembering("H.D.......C", "H.D.......C")
   expect state.trip(7) == (5, keeper)
   expect state.trip(7) == (7, "")
 }
@@ -82,7 +74,7 @@ test "when one step brings several things, the first is the message" {
     ("%", 0, "C", keeper),
     ("%", 0, ".", food),
   )
-  var state = app_in(if ahead == "X" { "D...+" } else { "" }, "D...{ahead}\n....{below}")
+  var state = app_remembering(if ahead == "X" { "D...+" } else { "" }, "D...{ahead}\n....{below}")
   state.call_until(turn)
   expect state.trip(if ahead == "X" { 4 } else { 3 }) == (1, message)
 }
@@ -130,21 +122,10 @@ fn walk_by_hand(edit now: Summer, way: [Spot], goal: Spot) -> Text {
   ""
 }
 
-// Her map is patchy, and several winters out of date.
-fn app_with_old_map(seed: u32) -> App {
-  var state = App.new(seed), rng = random.new(seed), map = Chart.blank()
-  var land = copy state.family.summer.land
-  winter.pass(edit land, edit rng)
-  for _ in 0..60 { map.look(land, rng.below(cell_count), 3, 1) }
-  for _ in 0..4 { winter.pass(edit land, edit rng) }
-  state.family.summer = Summer.new(land, Inheritance { map, skills: Set(), fat: 0 }, rng)
-  state
-}
-
 test "all summer, each journey is the onlooker's walk by hand, and stops where that does" (
   seed: u32,
 ) {
-  var state = app_with_old_map(seed), rng = random.new(seed)
+  var state = app_of(waking_with_old_map(seed, looks: 60, winters: 4)), rng = random.new(seed)
   var walker = copy state.family.summer
   while not walker.is_over() {
     goal: Spot = rng.below(cell_count)

@@ -1,7 +1,5 @@
-import random
 import ./memory { Chart }
-import ./mother { Inheritance }
-import ./sketch { summer_in, valley_of }
+import ./sketch { summer_in, valley_of, waking_in }
 
 test "a memory from this summer is as old as the days since" {
   var season = summer_in(["D%......"])
@@ -18,7 +16,7 @@ test "an inherited memory goes on aging, but not during the winter" {
   land = valley_of(["D......."])
   var map = Chart.blank()
   map.look(land, 7, 0, 30)
-  season = Summer.new(land, Inheritance { map, skills: Set(), fat: 0 }, random.new(1))
+  season = waking_in(land, map)
   expect mother_tile(season, 7)
     == tiles.remembered(Memory { cell: land.cells[7], day: 30 }, 7, days_ago: 61)
 }

@@ -1,15 +1,12 @@
 import random
-import ./app { App }
 import ./family { Family }
-import ./landscape
-import ./memory { Chart }
-import ./mother { Inheritance }
 import ./onlooker
 import ./player { Player }
 import ./site { Kind, Site }
-import ./sketch { summer_in, valley_of }
+import ./sketch {
+  app_of, map_of, start_well_fed, summer_in, valley_of, waking_in, waking_with_old_map,
+}
 import ./valley { Valley }
-import ./winter
 
 // Each site that's offered, until the first comes round again.
 fn round_of(now: Summer) -> List<Int> {
@@ -23,16 +20,10 @@ fn round_of(now: Summer) -> List<Int> {
   sites
 }
 
-// As a cub she saw all of `past`.
-fn summer_after(past: Valley, land: Valley) -> Summer {
-  var map = Chart.blank()
-  for spot in 0..grid.cell_count { map.look(past, spot, 0, 20) }
-  Summer.new(land, Inheritance { map, skills: Set(), fat: 0 }, random.new(1))
-}
-
 // She knows the whole picture, and has stayed in the den until `turn`.
 fn summer_at(turn: Int, picture: [Str]) -> Summer {
-  var now = summer_after(valley_of(picture), valley_of(picture))
+  land = valley_of(picture)
+  var now = waking_in(land, map_of(land, day: 20))
   for _ in 0..turn { _ = now.act(:call) }
   now
 }
@@ -96,13 +87,15 @@ fn valley_with(picture: Str, spot: Spot, fate: Fate) -> Valley {
 
 test "a site that she saw last year is offered unless it was staked out or fenced, whatever it is now" {
   fate = each(Fate.all)
-  now = summer_after(valley_with("D.....", 5, fate), valley_with("D.....", 5, each(Fate.all)))
+  map = map_of(valley_with("D.....", 5, fate), day: 20)
+  now = waking_in(valley_with("D.....", 5, each(Fate.all)), map)
   expect round_of(now) == if fate is :staked | :fenced { [] } else { [5] }
 }
 
 test "a site that she has seen this year is offered unless it's bare or fenced" {
   fate = each(Fate.all)
-  now = summer_after(valley_with("D...", 3, :whole), valley_with("D...", 3, fate))
+  map = map_of(valley_with("D...", 3, :whole), day: 20)
+  now = waking_in(valley_with("D...", 3, fate), map)
   expect round_of(now) == if fate is :eaten | :failed | :fenced { [] } else { [3] }
 }
 
@@ -116,9 +109,11 @@ fn after_cub_wanders(take now: Summer) -> Summer {
 test "what only the cub has seen can rule a site out, but never adds one" {
   fate = each(Fate.whole, Fate.failed, Fate.fenced)
   land = valley_with("D....", 4, fate)
-  expect round_of(after_cub_wanders(summer_after(valley_with("D....", 4, :whole), land)))
+  with_site = map_of(valley_with("D....", 4, :whole), day: 20)
+  without_site = map_of(valley_of(["D...."]), day: 20)
+  expect round_of(after_cub_wanders(waking_in(land, with_site)))
     == if fate is :whole { [4] } else { [] }
-  expect round_of(after_cub_wanders(summer_after(valley_of(["D...."]), land))) == []
+  expect round_of(after_cub_wanders(waking_in(land, without_site))) == []
 }
 
 const nothing_left = "There's nothing left to eat on your map."
@@ -126,7 +121,7 @@ const out_of_reach = "There may be food on your map, but you know no way to it."
 
 // What f says, or none if it offers a site.
 fn message_of(now: Summer) -> Text? {
-  var state = App { seed: 1, family: Family { summer: now, rng: random.new(1) } }
+  var state = app_of(now)
   state.find_meal()
   if state.cursor is none { state.message } else { none }
 }
@@ -144,7 +139,8 @@ test "there may be food at a site that she has no way to, unless the bears know 
     :nobody => ("D..X..", 5)
   }
 
-  var now = summer_after(valley_with(picture, spot, past), valley_with(picture, spot, present))
+  map = map_of(valley_with(picture, spot, past), day: 20)
+  var now = waking_in(valley_with(picture, spot, present), map)
   if witness is :cub { now = after_cub_wanders(now) }
   is_lost =
     past is :staked | :fenced or (witness is not :nobody and present is :eaten | :failed | :fenced)
@@ -172,7 +168,7 @@ test "on day 10, nothing is left if her only site is a hive that was fenced last
     hive.begin_year(has_crop: true)
   }
 
-  var now = summer_after(land, land)
+  var now = waking_in(land, map_of(land, day: 20))
   for _ in 0..27 { _ = now.act(:call) }
   expect now.day() == 10 and message_of(now) == nothing_left
 }
@@ -217,16 +213,13 @@ test "through three summers of raids, f goes round just the onlooker's sites, in
 ) {
   var family = Family.new(seed), rng = random.new(seed)
   for _ in 0..3 {
-    // A well-fed start keeps the family going.
-    bear = family.summer.mother
-    inheritance = Inheritance { map: bear.inherited, skills: bear.skills, fat: 200 }
-    var now = Summer.new(family.summer.land, inheritance, family.rng)
+    start_well_fed(edit family)
+    edit now = family.summer
     while not now.is_over() {
       if now.turn == 0 or rng.chance(0.03) { expect round_of(now) == onlookers_round(now) }
       _ = now.act(Player { raids_farms: true, minds_cub }.choose(now)) catch _ { now.act(:wait) }
     }
 
-    family.summer = now
     family.next_generation()
   }
 }
@@ -242,13 +235,7 @@ fn onlookers_message(now: Summer) -> Text? {
 }
 
 test "with a patchy map, f tells her to give up only when the onlooker would" (seed: u32) {
-  var rng = random.new(seed), map = Chart.blank()
-  var land = landscape.generate(edit rng)
-  winter.pass(edit land, edit rng)
-  for _ in 0..rng.below(40) { map.look(land, rng.below(grid.cell_count), 3, 1) }
-  winter.pass(edit land, edit rng)
-
-  var now = Summer.new(land, Inheritance { map, skills: Set(), fat: 0 }, rng)
+  var now = waking_with_old_map(seed, looks: random.new(seed).below(40), winters: 1)
   while not now.is_over() {
     if now.turn % 15 == 0 { expect message_of(now) == onlookers_message(now) }
     _ = now.act(:wait)

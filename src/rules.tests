@@ -5,12 +5,12 @@ import ./calendar { Day }
 import ./cub { Mood }
 import ./family { Family }
 import ./grid { Spot, cell_count }
-import ./mother
 import ./onlooker
 import ./player { Player }
 import ./routes
 import ./screens
 import ./site { Food }
+import ./sketch { start_well_fed }
 import ./summer { Action, Summer }
 import ./tiles
 import ./valley { Cell }
@@ -181,13 +181,7 @@ fn check_generations(seed: u32, player: Player, whims: [Action], years: Int) {
   }
 
   for _ in 0..years {
-    // A well-fed start keeps the family going, however badly it's led.
-    bear = family.summer.mother
-    family.summer = Summer.new(
-      family.summer.land,
-      mother.Inheritance { map: bear.inherited, skills: bear.skills, fat: 200 },
-      family.rng,
-    )
+    start_well_fed(edit family)
     var diary = Diary { known_to_mother: inherited }
     play_summer(edit family, edit diary, player, whims)
     inherited = diary.seen

@@ -1,4 +1,4 @@
-import ./sketch { family_in }
+import ./sketch { app_in }
 
 // The characters and the colors.
 fn screen_of(state: App) -> List<List<tui.Run>> {
@@ -9,8 +9,8 @@ fn screen_of(state: App) -> List<List<tui.Run>> {
 
 test "nothing on the screen depends on a part of the valley that no bear has seen" {
   unseen = each("Y%f", "H..C", "X~=T")
-  var empty = App { seed: 1, family: family_in(["D.^^..."], fat: 80) }
-  var full = App { seed: 1, family: family_in(["D.^^...{unseen}"], fat: 80) }
+  var empty = app_in(["D.^^..."], fat: 80)
+  var full = app_in(["D.^^...{unseen}"], fat: 80)
   while not empty.family.summer.is_over() {
     for is_showing_cubs_map in [false, true] {
       expect screen_of(App { ..empty, is_showing_cubs_map })
@@ -31,7 +31,7 @@ test "nothing on the screen depends on a part of the valley that no bear has see
 
 test "from day 78, a bear who's out is warned of the snow, wherever she is and whatever she does" {
   place = each(".", "T", "~", "C", "Y", "%", "f", "H", "G", "P")
-  var state = App { seed: 1, family: family_in(["D{place}"], fat: each(0, 80)) }
+  var state = app_in(["D{place}"], fat: each(0, 80))
   state.act(:walk(:east))
   while state.family.summer.day() < 77 { state.act(:wait) }
   while not state.family.summer.is_over() {
@@ -57,7 +57,7 @@ fn map_text(state: App) -> List<Text> {
 }
 
 test "the cursor is a whole cell in reverse, and hides no symbol" {
-  state = App { seed: 1, family: family_in(["D%CT.."]), is_showing_cubs_map: each(false, true) }
+  state = App { ..app_in(["D%CT.."]), is_showing_cubs_map: each(false, true) }
   cursor = Spot(each(0..6))
   looking = App { ..state, cursor }
   expect spots_styled(state, style => style.reverse) == []
@@ -84,8 +84,8 @@ test "in valley 4, the way to the berries is underlined on both maps, and hides 
 test "looking tells nothing of a part of the valley that no bear has seen" {
   unseen = each("Y%f", "H..C", "X~=T")
   is_showing_cubs_map = each(false, true)
-  var empty = App { seed: 1, family: family_in(["DTT"]), is_showing_cubs_map }
-  var full = App { seed: 1, family: family_in(["DTT{unseen}"]), is_showing_cubs_map }
+  var empty = App { ..app_in(["DTT"]), is_showing_cubs_map }
+  var full = App { ..app_in(["DTT{unseen}"]), is_showing_cubs_map }
   for cursor in 0..8 {
     expect screen_of(App { ..empty, cursor }) == screen_of(App { ..full, cursor })
     empty.jump_cursor(cursor)

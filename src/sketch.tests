@@ -1,12 +1,16 @@
-// Builds small valleys for tests from pictures.
-import random
+// Builds the valleys, maps, summers and games that tests start from.
+import random { Rng }
+import ./app { App }
+import ./calendar { Day }
 import ./family { Family }
 import ./grid { cell_count, spot_at }
+import ./landscape
 import ./memory { Chart }
 import ./mother { Inheritance }
 import ./site { Food, Kind, Site }
 import ./summer { Summer }
 import ./valley { Cell, Valley }
+import ./winter
 
 fn cell_with(kind: Kind) -> Cell { Cell { ground: :meadow, site: Site.new(kind) } }
 
@@ -42,11 +46,63 @@ pub fn valley_of(picture: [Str]) -> Valley {
   land
 }
 
-pub fn summer_in(picture: [Str], skills: [Food] = Food.all, fat: Size = 0) -> Summer {
-  inheritance = Inheritance { map: Chart.blank(), skills: Set.of(skills), fat }
-  Summer.new(valley_of(picture), inheritance, random.new(1))
+// The valley's first `cells`, in reading order, as they were seen on that day.
+pub fn map_of(land: Valley, day: Day, cells: Size = cell_count) -> Chart {
+  var map = Chart.blank()
+  for spot in 0..cells { map.look(land, spot, 0, day) }
+  map
 }
 
-pub fn family_in(picture: [Str], fat: Size = 0) -> Family {
-  Family { summer: summer_in(picture, fat: fat), rng: random.new(1) }
+// What a bear saw from that many random places.
+pub fn patchy_map(land: Valley, looks: Int, edit rng: Rng) -> Chart {
+  var map = Chart.blank()
+  for _ in 0..looks { map.look(land, rng.below(cell_count), 3, 1) }
+  map
+}
+
+// The first morning of a bear who has inherited just what's given.
+pub fn waking_in(
+  land: Valley,
+  map: Chart = Chart.blank(),
+  skills: Set<Food> = Set(),
+  fat: Size = 0,
+  rng: Rng = random.new(1),
+) -> Summer {
+  Summer.new(land, Inheritance { map, skills, fat }, rng)
+}
+
+// In the valley with this number, her map is patchy, and that many winters out of date.
+pub fn waking_with_old_map(seed: u32, looks: Int, winters: Int) -> Summer {
+  var rng = random.new(seed)
+  var land = landscape.generate(edit rng)
+
+  // This leaves trunks on her map that may since have rotted.
+  winter.pass(edit land, edit rng)
+  map = patchy_map(land, looks, edit rng)
+  for _ in 0..winters { winter.pass(edit land, edit rng) }
+  waking_in(land, map, rng: rng)
+}
+
+// Starts her summer with fat enough for any winter. The winters to come stay as they would have
+// been.
+pub fn start_well_fed(edit family: Family) {
+  bear = family.summer.mother
+  family.summer = waking_in(family.summer.land, bear.inherited, bear.skills, 200, family.rng)
+}
+
+fn family_of(summer: Summer) -> Family { Family { summer, rng: random.new(1) } }
+
+pub fn app_of(summer: Summer) -> App { App { seed: 1, family: family_of(summer) } }
+
+// A bear in a picture has no map, but every skill unless the test says otherwise.
+pub fn summer_in(picture: [Str], fat: Size = 0, skills: [Food] = Food.all) -> Summer {
+  waking_in(valley_of(picture), skills: Set.of(skills), fat: fat)
+}
+
+pub fn family_in(picture: [Str], fat: Size = 0, skills: [Food] = Food.all) -> Family {
+  family_of(summer_in(picture, fat, skills))
+}
+
+pub fn app_in(picture: [Str], fat: Size = 0, skills: [Food] = Food.all) -> App {
+  app_of(summer_in(picture, fat, skills))
 }

@@ -190,7 +190,7 @@ test "a meal at a farm shows for five days, a fumble for ten, and more meals add
     (Food.all[..0], 1, 19),
     (Food.all[..0], 2, 29),
   )
-  var summer = summer_in(["DHH"], skills)
+  var summer = summer_in(["DHH"], skills: skills)
   summer.play(:walk(:east))
   summer.wait_until(10)
   for _ in 0..meals { summer.play(:eat) }

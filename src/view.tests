@@ -3,15 +3,10 @@ import random
 import ./grid
 import ./landscape
 import ./memory { Chart }
-import ./mother { Inheritance }
 import ./onlooker
 import ./site { Site }
-import ./sketch { family_in, summer_in, valley_of }
-import ./summer { Summer }
-import ./valley { Valley }
+import ./sketch { app_in, app_of, patchy_map, start_well_fed, valley_of, waking_in }
 import ./winter
-
-fn app_in(picture: [Str], fat: Size = 0) -> App { App { seed: 1, family: family_in(picture, fat) } }
 
 // Returns the text on the screen after these keys are typed.
 fn press(edit state: App, keys: Str, size: (Int, Int) = (80, 24)) -> Text {
@@ -170,8 +165,7 @@ test "the screen keeps what the mother knows apart from what the cub does" {
 }
 
 test "the screen counts the fumbles down" {
-  var state = app_in(["DY"])
-  state.family.summer = summer_in(["DY"], skills: [])
+  var state = app_in(["DY"], skills: [])
   _ = press(edit state, "d" + ".".repeat(20))
   for left in ["3 tries", "2 tries", "1 try"] {
     expect press(edit state, " ").contains("+1 kg. {left} to learn it")
@@ -530,10 +524,7 @@ fn app_after_raid(picture: Str, hive: Spot) -> App {
   place.inspect(21)
   place.begin_year(has_crop: true)
   land.cells[hive].site = place
-
-  var state = app_in([picture])
-  state.family.summer = Summer.new(land, Inheritance { map, skills: Set(), fat: 0 }, random.new(1))
-  state
+  app_of(waking_in(land, map))
 }
 
 test "she's given a way to a hive that has been fenced, until she sees the fence" {
@@ -667,9 +658,7 @@ test "f passes over a failed crop and a fence, but not stakes, the keeper or a f
     garden.begin_year(has_crop: true)
   }
 
-  var state = app_in(["D"])
-  inheritance = Inheritance { map: Chart.blank(), skills: Set.of([site.Food.berries]), fat: 0 }
-  state.family.summer = Summer.new(land, inheritance, random.new(1))
+  var state = app_of(waking_in(land, skills: Set.of([site.Food.berries])))
   expect press(edit state, "c".repeat(57)).contains("Day 20/90")
   expect state.family.summer.keeper is some(person) and grid.is_within(person.spot, 2, 1)
   hive = "Beehive, in sight: 2 meals, staked out."
@@ -803,8 +792,7 @@ test "in valley 30's third year, no trunk bars an end of last year's bridge" {
 test "in valley 114's third year, the new bridge doesn't lie on the old one" {
   var state = App.new(114)
   for _ in 0..2 {
-    well_fed = Inheritance { map: Chart.blank(), skills: Set(), fat: 90 }
-    state.family.summer = Summer.new(state.family.summer.land, well_fed, random.new(1))
+    start_well_fed(edit state.family)
     _ = press(edit state, "z\r")
   }
 
@@ -831,12 +819,6 @@ test "in valley 4, the daughter's way is marked whole, over fallen trees that sh
   expect marked.count(spot => now.land.cells[spot].has_trunk()) == 4
 }
 
-fn app_waking_in(land: Valley, map: Chart) -> App {
-  var state = app_in(["D"])
-  state.family.summer = Summer.new(land, Inheritance { map, skills: Set(), fat: 0 }, random.new(1))
-  state
-}
-
 test "in valley 4, f gives the very same screen if the soonest crop has failed unseen" {
   var whole = App.new(4)
   screen = frame_after(edit whole, "f").runs()
@@ -845,19 +827,18 @@ test "in valley 4, f gives the very same screen if the soonest crop has failed u
     patch.begin_year(has_crop: false)
   }
 
-  var failed = App.new(4)
-  bear = failed.family.summer.mother
-  inheritance = Inheritance { map: bear.inherited, skills: bear.skills, fat: bear.fat }
-  failed.family.summer = Summer.new(land, inheritance, random.new(1))
+  bear = whole.family.summer.mother
+  var failed = app_of(waking_in(land, bear.inherited, bear.skills))
   expect land != whole.family.summer.land and frame_after(edit failed, "f").runs() == screen
 }
 
 test "looking and f show the same, whatever storms, fences and failed crops neither bear has seen" (
   seed: u32,
 ) {
-  var rng = random.new(seed), map = Chart.blank()
-  var land = landscape.generate(edit rng)
-  for _ in 0..rng.below(120) { map.look(land, rng.below(grid.cell_count), 3, 1) }
+  var rng = random.new(seed)
+  land = landscape.generate(edit rng)
+  looks = rng.below(120)
+  map = patchy_map(land, looks, edit rng)
 
   var changed = copy land
   for edit cell in changed.cells {
@@ -870,7 +851,7 @@ test "looking and f show the same, whatever storms, fences and failed crops neit
   for _ in 0..4 { winter.pass(edit changed, edit rng) }
   for spot in grid.around(land.den, 4) { changed.cells[spot] = land.cells[spot] }
 
-  var a = app_waking_in(land, map), b = app_waking_in(changed, map)
+  var a = app_of(waking_in(land, map)), b = app_of(waking_in(changed, map))
   for _ in 0..20 {
     keys = rng.choice(["f", "f", "f", "n", "x", "\t", "www", "aaa", "sss", "ddd"]) else ""
     look = if a.cursor is none and keys != "f" { "x{keys}" } else { "{keys}" }

@@ -2,9 +2,8 @@ import random
 import ./family { Family }
 import ./grid { Direction, cell_count }
 import ./memory { Chart }
-import ./mother { Inheritance }
 import ./onlooker
-import ./sketch { summer_in, valley_of }
+import ./sketch { map_of, summer_in, valley_of, waking_in }
 import ./valley { Cell, Valley }
 import ./winter
 
@@ -16,10 +15,6 @@ fn Summer.go(edit self, direction: Direction, steps: Int) {
 fn Summer.turns_left_at_warning(edit self) -> Int {
   while snow_warning(self) is none { _ = @act(:wait) }
   270 - @turn
-}
-
-fn summer_with(map: Chart, land: Valley) -> Summer {
-  Summer.new(land, Inheritance { map, skills: Set(), fat: 0 }, random.new(1))
 }
 
 // The den is at the west end of a straight way, which has `midpoint` 10 cells along. A slow way
@@ -34,13 +29,8 @@ fn two_ways(length: Size, midpoint: Str) -> Valley {
 // She has walked the slow way to where the two join. If she remembers the midpoint, she remembers
 // all of the straight way.
 fn after_going_round(length: Size, remembered: Str?, real: Str) -> Summer {
-  var map = Chart.blank()
-  if remembered is some(midpoint) {
-    past = two_ways(length, midpoint)
-    for spot in 0..=length { map.look(past, spot, 0, 1) }
-  }
-
-  var now = summer_with(map, two_ways(length, real))
+  map = remembered.map(midpoint => map_of(two_ways(length, midpoint), day: 1, cells: length + 1))
+  var now = waking_in(two_ways(length, real), map else Chart.blank())
   now.go(:south, 2)
   now.go(:east, length)
   now.go(:north, 2)
@@ -90,7 +80,7 @@ test "wherever she roams with an old map, her way home is the quickest that it s
   first = Family.new(seed).summer
   var land = copy first.land, rng = random.new(seed)
   for _ in 0..3 { winter.pass(edit land, edit rng) }
-  var now = summer_with(first.mother.inherited, land)
+  var now = waking_in(land, first.mother.inherited)
   while not now.is_over() {
     // She goes on until something stops her.
     now.go(Direction.all[rng.below(4)], rng.between(1, 12)) catch _ {}
