@@ -1,4 +1,4 @@
-import ./sketch { summer_in }
+import ./sketch { site_that_is, summer_in }
 
 test "each kind of cell has its name" {
   (symbol, text) = each(
@@ -32,18 +32,12 @@ test "each map says when it last saw a cell, and only the mother's says in sight
   expect cubs_cell(now, 0) == "Den, seen on day 3."
 }
 
-fn hive_after(meals: Int) -> Site {
-  var hive = Site.new(:beehive)
-  for _ in 0..meals { hive.take_meal(10, is_clumsy: false) }
-  hive
-}
-
 fn as_seen(place: Site, day: Int) -> Text {
   describe(Memory { cell: Cell { ground: :meadow, site: place }, day: Day(day) }, "then")
 }
 
 test "a site's food and damage are as they stood on the day it was seen" {
-  (meals, day, state) = each(
+  (raids, day, state) = each(
     (0, 7, "ripe on day 8"),
     (0, 8, "4 meals"),
     (0, 35, "4 meals"),
@@ -53,21 +47,18 @@ test "a site's food and damage are as they stood on the day it was seen" {
     (3, 10, "1 meal, damaged"),
     (4, 10, "no food, damaged"),
   )
-  expect as_seen(hive_after(meals), day) == "Beehive, then: {state}."
+  hive = site_that_is(:damaged, :beehive, raids, day: 10)
+  expect as_seen(hive, day) == "Beehive, then: {state}."
 }
 
 test "a failed crop isn't said to ripen" {
-  var patch = Site.new(:berry_patch)
-  patch.begin_year(has_crop: false)
-  expect as_seen(patch, 1) == "Berry patch, then: no food."
+  expect as_seen(site_that_is(:failed, :berry_patch), 1) == "Berry patch, then: no food."
 }
 
 test "stakes take the place of damage, as in the site's mark, and then a fence does" {
-  var hive = hive_after(1)
-  hive.inspect(10)
-  expect as_seen(hive, 10) == "Beehive, then: 3 meals, staked out."
-  hive.begin_year(has_crop: true)
-  expect as_seen(hive, 1) == "Beehive, then: ripe on day 8, fenced."
+  expect as_seen(site_that_is(:staked, :beehive, day: 10), 10)
+    == "Beehive, then: 3 meals, staked out."
+  expect as_seen(site_that_is(:fenced, :beehive), 1) == "Beehive, then: ripe on day 8, fenced."
 }
 
 test "the way there gives its turns, the day, and the way home unless it's to the den" {

@@ -1,7 +1,7 @@
 import random
 import ./landscape
 import ./site
-import ./sketch { valley_of }
+import ./sketch { set_fate, valley_of }
 import ./valley { Turns }
 
 fn keeper_of(land: Valley) -> Keeper { Keeper.at_cabin(land) else panic("it has a cabin") }
@@ -9,7 +9,7 @@ fn keeper_of(land: Valley) -> Keeper { Keeper.at_cabin(land) else panic("it has 
 test "he finds only damage that's beside him and still shows" {
   (column, day, is_found) = each((2, 10, true), (2, 14, true), (2, 15, false), (1, 10, false))
   var land = valley_of(["CH.H"])
-  if edit land.cells[3].site is some(hive) { hive.take_meal(10, is_clumsy: false) }
+  set_fate(edit land, 3, :damaged, day: 10)
   Keeper { ..keeper_of(land), spot: Spot(column) }.inspect(edit land, Day(day))
   expect land.cells[1].site?.protection == :open
   expect land.cells[3].site?.protection
@@ -30,9 +30,7 @@ test "he visits every farm site within a summer, at any pace" (seed: u32, turns:
   var land = landscape.generate(edit rng)
   var walker = keeper_of(land)
   var unvisited = land.sites().filter(spot => land.cells[spot].site?.kind.is_farmed == true)
-  for spot in unvisited {
-    if edit land.cells[spot].site is some(farm) { farm.take_meal(1, is_clumsy: false) }
-  }
+  for spot in unvisited { set_fate(edit land, spot, :damaged, day: 1) }
 
   for _ in 0..calendar.summer_turns / turns {
     walker.patrol(edit land, 0, turns)

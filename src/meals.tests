@@ -4,7 +4,8 @@ import ./onlooker
 import ./player { Player }
 import ./site { Kind, Site }
 import ./sketch {
-  app_of, map_of, start_well_fed, summer_in, valley_of, waking_in, waking_with_old_map,
+  Fate, app_of, map_of, set_fate, site_that_is, start_well_fed, summer_in, valley_of, waking_in,
+  waking_with_old_map,
 }
 import ./valley { Valley }
 
@@ -67,21 +68,11 @@ test "the site underfoot is offered until she has eaten its last meal" {
   expect round_of(now) == [0]
 }
 
-type Fate = whole | eaten | failed | damaged | staked | fenced
-
-fn site_that_is(fate: Fate) -> Site {
-  var place = Site.new(if fate is :eaten | :failed { Kind.berry_patch } else { Kind.garden })
-  if fate is :failed { place.begin_year(has_crop: false) }
-  while fate is :eaten and place.meals > 0 { place.take_meal(20, is_clumsy: false) }
-  if fate is :damaged | :staked | :fenced { place.take_meal(20, is_clumsy: false) }
-  if fate is :staked | :fenced { place.inspect(20) }
-  if fate is :fenced { place.begin_year(has_crop: true) }
-  place
-}
-
+// The picture, with berries at `spot` that have met this fate.
 fn valley_with(picture: Str, spot: Spot, fate: Fate) -> Valley {
   var land = valley_of(picture.lines())
-  land.cells[spot].site = site_that_is(fate)
+  land.cells[spot].site =
+    site_that_is(fate, if fate is :eaten | :failed { :berry_patch } else { :garden })
   land
 }
 
@@ -162,12 +153,7 @@ test "f speaks of no way only for a site on her own map, and only when it offers
 
 test "on day 10, nothing is left if her only site is a hive that was fenced last year" {
   var land = valley_of(["D....H"])
-  if edit land.cells[5].site is some(hive) {
-    hive.take_meal(20, is_clumsy: false)
-    hive.inspect(20)
-    hive.begin_year(has_crop: true)
-  }
-
+  set_fate(edit land, 5, :fenced)
   var now = waking_in(land, map_of(land, day: 20))
   for _ in 0..27 { _ = now.act(:call) }
   expect now.day() == 10 and message_of(now) == nothing_left

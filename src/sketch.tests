@@ -3,7 +3,7 @@ import random { Rng }
 import ./app { App }
 import ./calendar { Day }
 import ./family { Family }
-import ./grid { cell_count, spot_at }
+import ./grid { Spot, cell_count, spot_at }
 import ./landscape
 import ./memory { Chart }
 import ./mother { Inheritance }
@@ -44,6 +44,29 @@ pub fn valley_of(picture: [Str]) -> Valley {
   }
 
   land
+}
+
+// What has become of a site. Only a farm can be damaged, staked or fenced.
+pub type Fate = whole | eaten | failed | damaged | staked | fenced
+
+// Any damage comes from that many raids, a meal each, on that day.
+pub fn site_that_is(fate: Fate, kind: Kind, raids: Int = 1, day: Day = 20) -> Site {
+  var place = Site.new(kind)
+  meals_taken = match fate {
+    :whole | :failed => 0
+    :eaten => Int(kind.full_crop)
+    :damaged | :staked | :fenced => raids
+  }
+
+  for _ in 0..meals_taken { place.take_meal(day, is_clumsy: false) }
+  if fate is :staked | :fenced { place.inspect(day) }
+  if fate is :failed | :fenced { place.begin_year(has_crop: fate is :fenced) }
+  place
+}
+
+pub fn set_fate(edit land: Valley, spot: Spot, fate: Fate, day: Day = 20) {
+  kind = land.cells[spot].site?.kind else panic("there's no site at {spot}")
+  land.cells[spot].site = site_that_is(fate, kind, day: day)
 }
 
 // The valley's first `cells`, in reading order, as they were seen on that day.

@@ -1,7 +1,7 @@
 import ./family { Family }
 import ./grid { spot_at }
 import ./routes
-import ./sketch { summer_in, valley_of }
+import ./sketch { set_fate, summer_in, valley_of }
 
 fn Summer.play(edit self, action: Action) { _ = @act(action) }
 
@@ -272,9 +272,7 @@ test "sleeping brings the same stakes as waiting in the den" (
 ) {
   var waiter = Family.new(seed).summer
   while waiter.turn + 1 < bedtime { waiter.play(:wait) }
-  for edit cell in waiter.land.cells {
-    if edit cell.site is some(place) { place.take_meal(raid_day, is_clumsy: false) }
-  }
+  for spot in waiter.land.sites() { set_fate(edit waiter.land, spot, :damaged, raid_day) }
 
   var sleeper = copy waiter
   sleeper.sleep()
@@ -291,9 +289,7 @@ test "the keeper goes and finds the same, whether the mother walks, swims or wai
   den = walker.land.den
   walker.land.cells[den - 1].ground = :forest
   walker.land.cells[den + 1].ground = :river
-  for edit cell in walker.land.cells {
-    if edit cell.site is some(place) { place.take_meal(raid_day, is_clumsy: false) }
-  }
+  for spot in walker.land.sites() { set_fate(edit walker.land, spot, :damaged, raid_day) }
 
   var waiter = copy walker, rng = random.new(seed)
   while not walker.is_over() {

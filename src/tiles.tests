@@ -1,4 +1,5 @@
 import colors { ColorSupport }
+import ./sketch { Fate, site_that_is }
 
 test "ground fades with age, and keeps its symbols to the oldest age there is" {
   memory = Memory { cell: Cell { ground: :forest }, day: 1 }
@@ -35,12 +36,9 @@ test "with 256 colors or more, no cell's symbol fades into its background" {
   palette = each(ColorSupport.ansi256, ColorSupport.true_color)
   var cells = Ground.all.flat_map(ground => [Cell { ground }, Cell { ground, trunk_years: 1 }])
   for kind in Kind.all {
-    var place = Site.new(kind)
-    cells.push(Cell { ground: :meadow, site: place })
-    place.take_meal(1, is_clumsy: false)
-    place.inspect(1)
-    place.begin_year(has_crop: false)
-    cells.push(Cell { ground: :meadow, site: place })
+    for fate in Fate.all {
+      cells.push(Cell { ground: :meadow, site: site_that_is(fate, kind) })
+    }
   }
 
   // These two spots have a ground's two tiles, and each food is ripe on one of these days.

@@ -2,10 +2,11 @@
 import random
 import ./grid
 import ./landscape
-import ./memory { Chart }
 import ./onlooker
 import ./site { Site }
-import ./sketch { app_in, app_of, patchy_map, start_well_fed, valley_of, waking_in }
+import ./sketch {
+  app_in, app_of, map_of, patchy_map, set_fate, site_that_is, start_well_fed, valley_of, waking_in,
+}
 import ./winter
 
 // Returns the text on the screen after these keys are typed.
@@ -515,21 +516,14 @@ test "in valley 4, she sets out even though the snow would come first" {
   expect travel(edit state, "g", "wwwddwwdd").contains("The family lasted 1 summer")
 }
 
-// As a cub she saw this valley on day 20, with a meal just gone from the hive. It's fenced now.
-fn app_after_raid(picture: Str, hive: Spot) -> App {
-  var land = valley_of([picture]), place = Site.new(:beehive), map = Chart.blank()
-  place.take_meal(20, is_clumsy: false)
-  land.cells[hive].site = place
-  map.look(land, hive, 40, 20)
-  place.inspect(21)
-  place.begin_year(has_crop: true)
-  land.cells[hive].site = place
-  app_of(waking_in(land, map))
-}
-
 test "she's given a way to a hive that has been fenced, until she sees the fence" {
   (picture, meets_keeper) = each(("....D.T..H", false), ("C...D.T..H", true))
-  var state = app_after_raid(picture, hive: 9)
+  var land = valley_of([picture])
+  set_fate(edit land, 9, :damaged)
+  map = map_of(land, day: 20)
+  set_fate(edit land, 9, :fenced)
+
+  var state = app_of(waking_in(land, map))
   expect not press(edit state, "").contains("@")
   expect lines_after(edit state, "xn") == [
     "Beehive, seen on day 20 last year: 3 meals, damaged.",
@@ -646,17 +640,9 @@ test "in valley 4, f offers the daughter the patches that her mother ate bare" {
 
 test "f passes over a failed crop and a fence, but not stakes, the keeper or a food that's new" {
   var land = valley_of([".%HC", "GD..", ".f.."])
-  if edit land.cells[1].site is some(patch) { patch.begin_year(has_crop: false) }
-  if edit land.cells[2].site is some(hive) {
-    for _ in 0..2 { hive.take_meal(19, is_clumsy: true) }
-    hive.inspect(19)
-  }
-
-  if edit land.cells[40].site is some(garden) {
-    garden.take_meal(20, is_clumsy: false)
-    garden.inspect(20)
-    garden.begin_year(has_crop: true)
-  }
+  set_fate(edit land, 1, :failed)
+  set_fate(edit land, 40, :fenced)
+  land.cells[2].site = site_that_is(:staked, :beehive, raids: 2, day: 19)
 
   var state = app_of(waking_in(land, skills: Set.of([site.Food.berries])))
   expect press(edit state, "c".repeat(57)).contains("Day 20/90")
@@ -823,9 +809,7 @@ test "in valley 4, f gives the very same screen if the soonest crop has failed u
   var whole = App.new(4)
   screen = frame_after(edit whole, "f").runs()
   var land = copy whole.family.summer.land
-  if edit land.cells[whole.cursor else panic("there's a meal")].site is some(patch) {
-    patch.begin_year(has_crop: false)
-  }
+  set_fate(edit land, whole.cursor else panic("there's a meal"), :failed)
 
   bear = whole.family.summer.mother
   var failed = app_of(waking_in(land, bear.inherited, bear.skills))
@@ -841,11 +825,8 @@ test "looking and f show the same, whatever storms, fences and failed crops neit
   map = patchy_map(land, looks, edit rng)
 
   var changed = copy land
-  for edit cell in changed.cells {
-    if edit cell.site is some(place) and rng.chance(0.5) {
-      place.take_meal(20, is_clumsy: false)
-      place.inspect(20)
-    }
+  for spot in land.sites() {
+    if rng.chance(0.5) { set_fate(edit changed, spot, :staked) }
   }
 
   for _ in 0..4 { winter.pass(edit changed, edit rng) }

@@ -1,12 +1,12 @@
 import ./grid { spot_at }
 import ./landscape
 import ./onlooker
-import ./sketch { valley_of }
+import ./sketch { set_fate, site_that_is, valley_of }
 
 test "farms always have a new crop, and wild sites usually do" {
   var land = valley_of(["D%H"]), rng = random.new(1), wild_crops = 0
   for _ in 0..100 {
-    if edit land.cells[2].site is some(hive) { hive.take_meal(10, is_clumsy: false) }
+    set_fate(edit land, 2, :damaged)
     pass(edit land, edit rng)
     expect land.cells[2].site?.meals == 4
     if land.cells[1].site?.meals == 7 { wild_crops += 1 }
@@ -120,11 +120,7 @@ test "fences and trunks together never cut off any food, or the keeper's round" 
 
   // One more farm is found out each year, until all six are fenced.
   for spot in land.sites().filter(spot => land.cells[spot].site?.kind.is_farmed == true) {
-    if edit land.cells[spot].site is some(farm) {
-      farm.take_meal(10, is_clumsy: false)
-      farm.inspect(10)
-    }
-
+    set_fate(edit land, spot, :staked)
     pass(edit land, edit rng)
     expect land.cells[spot].is_fenced()
     expect onlooker.can_reach_all_food(land) and routes.is_all_reachable(land)
@@ -133,11 +129,7 @@ test "fences and trunks together never cut off any food, or the keeper's round" 
 
 test "no tree falls across the only way to a fence, which the keeper still visits" {
   var land = valley_of(["D+++.H", "^^T^^^"]), rng = random.new(1)
-  if edit land.cells[5].site is some(hive) {
-    hive.take_meal(10, is_clumsy: false)
-    hive.inspect(10)
-  }
-
+  set_fate(edit land, 5, :staked)
   pass(edit land, edit rng)
   expect land.cells[5].is_fenced() and not land.cells.any(cell => cell.has_trunk())
 }
@@ -189,7 +181,7 @@ test "the only tree that can make a bridge does, even if it's by a trail or a fo
 
 test "no tree falls toward a fish run" {
   var land = river_valley("DT\n~:~\n..")
-  land.cells[spot_at(1, 1)].site = site.Site.new(:fish_run)
+  land.cells[spot_at(1, 1)].site = site_that_is(:whole, :fish_run)
   expect not try_to_fell(edit land, Fall { root: spot_at(1, 0), direction: :south })
 }
 
