@@ -2,7 +2,7 @@
 import ./family { Family }
 import ./memory { Chart }
 import ./player { Player }
-import ./sketch { waking_in }
+import ./sketch { wait_until_turn, waking_in }
 
 const valleys = 12
 const careful = Player { raids_farms: false, minds_cub: true }
@@ -20,7 +20,7 @@ test "the first winter can be survived without raiding, and not by sitting still
   expect first_summers(careful).all(family => not family.has_died_out())
 
   var idle = Family.new(1)
-  while not idle.summer.is_over() { _ = idle.summer.act(:wait) }
+  wait_until_turn(edit idle.summer, 270)
   expect idle.has_died_out()
 }
 

@@ -1,4 +1,4 @@
-import ./sketch { site_that_is, summer_in }
+import ./sketch { site_that_is, summer_in, wait_until_turn }
 
 test "each kind of cell has its name" {
   (symbol, text) = each(
@@ -73,7 +73,7 @@ test "the way there gives its turns, the day, and the way home unless it's to th
 
 test "the snow comes first only if the way takes more turns than are left" {
   var now = summer_in(["D~"])
-  for _ in 0..267 { _ = now.act(:wait) }
+  wait_until_turn(edit now, 267)
   expect way_there(now, 1) == "3 turns away. You'd arrive on day 90, too late for the 1 turn home."
   _ = now.act(:wait)
   expect way_there(now, 1) == "3 turns away. The snow would come first."
@@ -90,7 +90,7 @@ test "with a true map, looking warns her exactly when she couldn't walk there an
   // Slow ground makes the way back differ from the way there.
   var now = summer_in(["~TD.T~"])
   for spot in [0, 5, Spot(each(0..6))] { walk_to(edit now, spot) }
-  while now.turn < 250 { _ = now.act(:wait) }
+  wait_until_turn(edit now, 250)
   while not now.is_over() {
     for cursor in 0..6 {
       var walker = copy now

@@ -1,12 +1,8 @@
-import ./sketch { family_in, valley_of }
+import ./sketch { family_in, valley_of, wait_until_day, wait_until_turn }
 import ./summer { Action }
 
 fn Family.play(edit self, actions: [Action]) {
   for action in actions { _ = @summer.act(action) }
-}
-
-fn Family.wait_until(edit self, turn: Int) {
-  while @summer.turn < turn { @play([:wait]) }
 }
 
 test "the first bear knows berries, and the way to some berries and fish" (seed: u32) {
@@ -28,16 +24,16 @@ test "she needs 80 kg in the den, and 100 anywhere else" {
   var family = family_in(["D."], fat: fat)
   if not is_home { family.play([:walk(:east)]) }
   expect not family.has_died_out()
-  family.wait_until(270)
+  wait_until_turn(edit family.summer, 270)
   expect family.has_died_out() == not survives
 }
 
 test "the daughter starts with what the cub saw and watched, and no more" {
   var family = family_in(["%.DY..H"], fat: 112)
   family.play([:walk(:east)])
-  family.wait_until(21)
+  wait_until_turn(edit family.summer, 21)
   family.play([:call, :eat, :walk(:west)])
-  family.wait_until(270)
+  wait_until_turn(edit family.summer, 270)
   last_summer = copy family.summer
   family.next_generation()
 
@@ -55,10 +51,10 @@ test "the daughter starts with what the cub saw and watched, and no more" {
 test "a bear who lacks the skill can pass honey on from one bee tree, with no raid" {
   var family = family_in(["DY"], fat: 100, skills: [])
   family.play([:walk(:east)])
-  family.wait_until(21)
+  wait_until_turn(edit family.summer, 21)
   while not family.summer.mother.skills.has(:honey) { family.play([:eat]) }
   family.play([:call, :eat])
-  family.wait_until(270)
+  wait_until_turn(edit family.summer, 270)
   family.next_generation()
   expect family.summer.mother.skills == Set.of([Food.honey])
 }
@@ -66,7 +62,7 @@ test "a bear who lacks the skill can pass honey on from one bee tree, with no ra
 test "a place is forgotten if one mother doesn't take her cub there" {
   var family = family_in(["D...........H"], fat: 1000)
   for _ in 0..11 { family.play([:walk(:east), :call]) }
-  family.wait_until(270)
+  wait_until_turn(edit family.summer, 270)
   family.next_generation()
   expect family.summer.mother.inherited.memories[12] is not none
 
@@ -79,10 +75,10 @@ test "a place is forgotten if one mother doesn't take her cub there" {
 fn family_after_raid(meals: Int, day: Int) -> Family {
   var family = family_in(["DH" + ".".repeat(37) + "C", "^".repeat(20) + "H"], fat: 80)
   family.play([:walk(:east)])
-  family.wait_until(3 * (day - 1))
+  wait_until_day(edit family.summer, day)
   for _ in 0..meals { family.play([:eat]) }
   family.play([:walk(:west)])
-  family.wait_until(270)
+  wait_until_turn(edit family.summer, 270)
   family
 }
 
@@ -106,7 +102,7 @@ test "the fat needed rises by 10 kg a year, and stops at 150" {
   var family = family_in(["D"], fat: 1_000_000_000)
   for kilos in [80, 90, 100, 110, 120, 130, 140, 150, 150, 150] {
     expect family.fat_for_den() == kilos
-    family.wait_until(270)
+    wait_until_turn(edit family.summer, 270)
     family.next_generation()
   }
 }

@@ -2,7 +2,7 @@ import random
 import ./app { App }
 import ./grid { Direction, cell_count }
 import ./onlooker { known_cells }
-import ./sketch { app_of, map_of, valley_of, waking_in, waking_with_old_map }
+import ./sketch { app_of, expect_same_summer, map_of, valley_of, waking_in, waking_with_old_map }
 
 const changed = "The way isn't as you remember it."
 const snow = "You smell snow."
@@ -132,12 +132,9 @@ test "all summer, each journey is the onlooker's walk by hand, and stops where t
     way = onlooker.quickest_way(known_cells(walker), walker.mother.spot, goal) else []
     message = walk_by_hand(edit walker, way, goal)
     state.set_out(goal)
-
-    now = state.family.summer
-    expect (now.turn, now.keeper?.spot) == (walker.turn, walker.keeper?.spot)
-    expect (now.land, now.mother, now.cub) == (walker.land, walker.mother, walker.cub)
+    expect_same_summer(state.family.summer, walker)
 
     // The winter's page shows no message.
-    if not way.is_empty() and not now.is_over() { expect state.message == message }
+    if not way.is_empty() and not walker.is_over() { expect state.message == message }
   }
 }

@@ -57,6 +57,11 @@ pub fn known_cells(now: Summer) -> Map<Int, Cell> {
   known
 }
 
+// The cells on a map that's whole and true.
+pub fn real_cells(land: Valley) -> Map<Int, Cell> {
+  Map.of_pairs(List.filled_by(720, spot => (spot, land.cells[spot])))
+}
+
 // The fewest turns from one spot to another, over just the cells that are known.
 pub fn fewest_turns(known: Map<Int, Cell>, from: Spot, to: Spot) -> Int? {
   var best = Map<Int, Int>(), to_visit = Deque<Int>()

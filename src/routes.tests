@@ -41,7 +41,7 @@ test "over any ground, the quickest way is the onlooker's" (seed: u32) {
   symbols = [".", ".", ".", ".", "T", "T", "~", "=", "X", "^"]
   picture = List.filled_by(6, _ => List.filled_by(8, _ => symbols[rng.below(10)]).join(""))
   land = valley_of(picture.map(row => row[..]))
-  known = Map.of_pairs(List.filled_by(cell_count, spot => (spot, land.cells[spot])))
+  known = onlooker.real_cells(land)
   (start, goal) = (spot_at(rng.below(8), rng.below(6)), spot_at(rng.below(8), rng.below(6)))
 
   way = quickest(start, goal, spot => land.cells[spot].turns_to_enter())

@@ -10,7 +10,7 @@ import ./player { Player }
 import ./routes
 import ./screens
 import ./site { Food }
-import ./sketch { start_well_fed }
+import ./sketch { expect_same_summer, start_well_fed }
 import ./summer { Action, Summer }
 import ./tiles
 import ./valley { Cell }
@@ -155,8 +155,7 @@ fn play_summer(edit family: Family, edit diary: Diary, player: Player, whims: [A
     count += 1
     before = copy now
     _ = now.act(action) catch _ {
-      expect (now.turn, now.land, now.mother, now.cub)
-        == (before.turn, before.land, before.mother, before.cub)
+      expect_same_summer(now, before)
       continue
     }
 

@@ -1,7 +1,8 @@
-// Builds the valleys, maps, summers and games that tests start from.
+// Builds the valleys, maps, summers and games that tests start from, and compares what comes of
+// them.
 import random { Rng }
 import ./app { App }
-import ./calendar { Day }
+import ./calendar { Day, Turn }
 import ./family { Family }
 import ./grid { Spot, cell_count, spot_at }
 import ./landscape
@@ -128,4 +129,18 @@ pub fn family_in(picture: [Str], fat: Size = 0, skills: [Food] = Food.all) -> Fa
 
 pub fn app_in(picture: [Str], fat: Size = 0, skills: [Food] = Food.all) -> App {
   app_of(summer_in(picture, fat, skills))
+}
+
+pub fn wait_until_turn(edit summer: Summer, turn: Turn) {
+  while summer.turn < turn { _ = summer.act(:wait) }
+}
+
+pub fn wait_until_day(edit summer: Summer, day: Day) {
+  while summer.day() < day { _ = summer.act(:wait) }
+}
+
+// The time, the valley, both bears with their maps, and the keeper's place are all the same.
+pub fn expect_same_summer(a: Summer, b: Summer) {
+  expect (a.turn, a.mother.spot, a.keeper?.spot) == (b.turn, b.mother.spot, b.keeper?.spot)
+  expect (a.land, a.mother, a.cub) == (b.land, b.mother, b.cub)
 }

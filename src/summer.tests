@@ -1,7 +1,7 @@
 import ./family { Family }
 import ./grid { spot_at }
 import ./routes
-import ./sketch { set_fate, summer_in, valley_of }
+import ./sketch { set_fate, summer_in, valley_of, wait_until_day, wait_until_turn }
 
 fn Summer.play(edit self, action: Action) { _ = @act(action) }
 
@@ -36,21 +36,17 @@ test "the snow ends the summer, even in the middle of a swim" {
   expect summer.act(:wait) fails :summer_is_over
 }
 
-fn Summer.wait_until(edit self, day: Day) {
-  while @day() < day { @play(:wait) }
-}
-
 test "each food can be eaten from the first day of its season to the last" {
   (picture, first, last, kilos) = each(("DY", 8, 35, 8), ("D%", 15, 48, 3), ("Df", 55, 80, 4))
   var summer = summer_in([picture])
   summer.play(:walk(:east))
-  summer.wait_until(first - 1)
+  wait_until_day(edit summer, first - 1)
   expect summer.act(:eat) fails :out_of_season(_)
-  summer.wait_until(first)
+  wait_until_day(edit summer, first)
   summer.play(:eat)
-  summer.wait_until(last)
+  wait_until_day(edit summer, last)
   summer.play(:eat)
-  summer.wait_until(last + 1)
+  wait_until_day(edit summer, last + 1)
   expect summer.act(:eat) fails :out_of_season(_)
   expect summer.mother.fat == 2 * kilos
 }
@@ -59,7 +55,7 @@ test "a site runs out" {
   var summer = summer_in(["D%"])
   expect summer.act(:eat) fails :no_food_here
   summer.play(:walk(:east))
-  summer.wait_until(30)
+  wait_until_day(edit summer, 30)
   for _ in 0..7 { summer.play(:eat) }
   expect summer.act(:eat) fails :nothing_left
   expect summer.mother.fat == 21
@@ -76,7 +72,7 @@ test "each kind of site has its own food and crop" {
   )
   var summer = summer_in([picture])
   summer.play(:walk(:east))
-  summer.wait_until(day)
+  wait_until_day(edit summer, day)
   for _ in 0..meals { summer.play(:eat) }
   expect summer.act(:eat) fails :nothing_left
   expect summer.mother.fat == meals * kilos
@@ -95,7 +91,7 @@ test "what only the mother saw isn't on the cub's map" {
 test "the cub learns the one skill that she watches being used" {
   var summer = summer_in(["DY"])
   summer.play(:walk(:east))
-  summer.wait_until(8)
+  wait_until_day(edit summer, 8)
   summer.play(:call)
   expect summer.cub.skills.is_empty()
   expect summer.act(:eat) == :taught(:honey)
@@ -106,7 +102,7 @@ test "the cub learns the one skill that she watches being used" {
 test "a cub who's playing learns nothing" {
   var summer = summer_in(["DY"])
   summer.play(:walk(:east))
-  summer.wait_until(8)
+  wait_until_day(edit summer, 8)
   while summer.cub.mood is not :playing(_) { summer.play(:wait) }
   expect summer.act(:eat) == :ate(:honey)
   expect summer.cub.skills.is_empty()
@@ -115,7 +111,7 @@ test "a cub who's playing learns nothing" {
 test "a mother works out a missing skill, and her fumbles teach nothing" {
   var summer = summer_in(["D%"], skills: [])
   summer.play(:walk(:east))
-  summer.wait_until(30)
+  wait_until_day(edit summer, 30)
   summer.play(:call)
   for left in [3, 2, 1, 0] { expect summer.act(:eat) == :fumbled(:berries, left) }
   expect summer.cub.skills.is_empty() and summer.mother.fat == 4
@@ -126,11 +122,11 @@ test "a mother works out a missing skill, and her fumbles teach nothing" {
 test "she won't raid under the keeper's nose, but he doesn't mind her eating wild food" {
   var farm = summer_in(["DHC"]), wild = summer_in(["DYC"])
   farm.play(:walk(:east))
-  farm.wait_until(8)
+  wait_until_day(edit farm, 8)
   expect farm.act(:eat) fails :keeper_is_near
 
   wild.play(:walk(:east))
-  wild.wait_until(8)
+  wait_until_day(edit wild, 8)
   wild.play(:eat)
   expect wild.land.cells[1].site?.protection == :open
 }
@@ -139,7 +135,7 @@ test "the keeper scares her from two cells away, and not from three" {
   (picture, is_scared) = each(("D..C", true), ("D...C", false))
   var summer = summer_in(["DH"])
   summer.play(:walk(:east))
-  summer.wait_until(8)
+  wait_until_day(edit summer, 8)
   summer.keeper = Keeper.at_cabin(valley_of([picture]))
   if is_scared {
     expect summer.act(:eat) fails :keeper_is_near
@@ -176,7 +172,7 @@ test "the mother remembers three cells around her, and not a fourth" {
 test "fumbles count for one food at a time, and earn just that skill" {
   var summer = summer_in(["DY%"], skills: [])
   summer.play(:walk(:east))
-  summer.wait_until(20)
+  wait_until_day(edit summer, 20)
   for _ in 0..3 { summer.play(:eat) }
   summer.play(:walk(:east))
   for left in [3, 2, 1, 0] { expect summer.act(:eat) == :fumbled(:berries, left) }
@@ -192,7 +188,7 @@ test "a meal at a farm shows for five days, a fumble for ten, and more meals add
   )
   var summer = summer_in(["DHH"], skills: skills)
   summer.play(:walk(:east))
-  summer.wait_until(10)
+  wait_until_day(edit summer, 10)
   for _ in 0..meals { summer.play(:eat) }
   hive = summer.land.cells[1].site else panic("it's in the picture")
   expect hive.shows_damage(Day(last_day)) and not hive.shows_damage(Day(last_day + 1))
@@ -246,7 +242,7 @@ test "the keeper finds damage that he walks past while the mother swims" {
   var summer = summer_in(["D.......", "^^^^H~"])
   for _ in 0..4 { summer.play(:walk(:east)) }
   summer.play(:walk(:south))
-  summer.wait_until(8)
+  wait_until_day(edit summer, 8)
   summer.play(:eat)
   summer.keeper = Keeper.at_cabin(valley_of(["H....C"]))
   summer.play(:walk(:east))
@@ -257,9 +253,9 @@ test "the keeper finds damage that he walks past while the mother swims" {
 test "the keeper finds damage on its last evening, though the mother's swim ends next morning" {
   var summer = summer_in(["DH..", "^~"])
   summer.play(:walk(:east))
-  summer.wait_until(8)
+  wait_until_day(edit summer, 8)
   summer.play(:eat)
-  summer.wait_until(12)
+  wait_until_day(edit summer, 12)
   summer.keeper = Keeper.at_cabin(valley_of(["DH.C"]))
   summer.play(:walk(:south))
   expect summer.day() == 13 and summer.land.cells[1].site?.protection == :staked
@@ -277,7 +273,7 @@ test "sleeping brings the same stakes as waiting in the den" (
   var sleeper = copy waiter
   sleeper.sleep()
   expect sleeper.is_over() and sleeper.cub == waiter.cub
-  while not waiter.is_over() { waiter.play(:wait) }
+  wait_until_turn(edit waiter, 270)
   expect sleeper.land == waiter.land and sleeper.keeper?.spot == waiter.keeper?.spot
 }
 
@@ -295,7 +291,7 @@ test "the keeper goes and finds the same, whether the mother walks, swims or wai
   while not walker.is_over() {
     goes_east = walker.mother.spot < den or (walker.mother.spot == den and rng.chance(0.5))
     walker.play(:walk(if goes_east { :east } else { :west }))
-    while waiter.turn < walker.turn { waiter.play(:wait) }
+    wait_until_turn(edit waiter, walker.turn)
     expect walker.keeper?.spot == waiter.keeper?.spot and walker.land == waiter.land
   }
 }

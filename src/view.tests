@@ -5,7 +5,8 @@ import ./landscape
 import ./onlooker
 import ./site { Site }
 import ./sketch {
-  app_in, app_of, map_of, patchy_map, set_fate, site_that_is, start_well_fed, valley_of, waking_in,
+  app_in, app_of, expect_same_summer, map_of, patchy_map, set_fate, site_that_is, start_well_fed,
+  valley_of, waking_in,
 }
 import ./winter
 
@@ -101,9 +102,7 @@ test "z sleeps only in the den, and only with enough fat" {
   _ = press(edit state, keys)
   before = copy state.family.summer
   expect press(edit state, "z").contains("You can only sleep in the den, with 80 kg of fat.")
-  now = state.family.summer
-  expect (now.turn, now.land, now.mother, now.cub)
-    == (before.turn, before.land, before.mother, before.cub)
+  expect_same_summer(state.family.summer, before)
 }
 
 test "the keeper finds a raid while the bears sleep, as he does while they wait" {
@@ -422,9 +421,7 @@ fn travel(edit state: App, keys: Str, by_hand: Str) -> Text {
   var walker = App { ..state, cursor: none }
   _ = press(edit walker, by_hand)
   screen = press(edit state, keys)
-  (a, b) = (state.family.summer, walker.family.summer)
-  expect (a.turn, a.mother.spot, a.keeper?.spot) == (b.turn, b.mother.spot, b.keeper?.spot)
-  expect (a.land, a.mother, a.cub) == (b.land, b.mother, b.cub)
+  expect_same_summer(state.family.summer, walker.family.summer)
   screen
 }
 
@@ -552,10 +549,8 @@ test "in valley 4, f offers the berries before the nearer fish, and g sets out f
     "14 turns away. You'd arrive on day 5, 14 turns from the den.",
   ]
   expect lines_after(edit state, "f") == berries
-  expect press(edit state, "g") == press(edit by_n, "xng")
-  (a, b) = (state.family.summer, by_n.family.summer)
-  expect (a.turn, a.keeper?.spot, state.goal) == (b.turn, b.keeper?.spot, by_n.goal)
-  expect (a.land, a.mother, a.cub) == (b.land, b.mother, b.cub)
+  expect press(edit state, "g") == press(edit by_n, "xng") and state.goal == by_n.goal
+  expect_same_summer(state.family.summer, by_n.family.summer)
 }
 
 test "in valley 4, f goes to the berries from a rock, and on the cub's map" {
@@ -741,25 +736,15 @@ test "in valley 4, looking says from the very turn that she'd be too late to get
   expect lines_after(edit state, walk + ".".repeat(waits) + look)[1] == line
 }
 
-// The cells of the log bridge that has this many years left, as a column and a row.
-fn bridge_in(state: App, years: Int) -> List<(Int, Int)> {
-  land = state.family.summer.land
-  grid
-    .spots_where(
-      spot => land.cells[spot].ground is :river | :shallows
-        and land.cells[spot].trunk_years == years
-    )
-    .map(spot => (grid.column_of(spot), grid.row_of(spot)))
-}
-
 test "in valley 3677, the first bridge crosses the river, and doesn't lie along the bend" {
   var state = App.new(3677)
   _ = press(
     edit state,
     "aaassass{".".repeat(33)}ceeeeeeesassssceeeeeeewdddddceeeeeeeddddddceeeeeeewwwwwwaaaaawwaz\r",
   )
-  logs = bridge_in(state, years: 4)
-  expect state.family.year() == 2 and not logs.has((11, 8)) and not logs.has((12, 8))
+  logs = onlooker.logs(state.family.summer.land, years: 4)
+  expect state.family.year() == 2
+  expect not logs.has(grid.spot_at(11, 8)) and not logs.has(grid.spot_at(12, 8))
   expect onlooker.is_crossing(state.family.summer.land, years: 4)
 }
 
@@ -771,7 +756,8 @@ test "in valley 30's third year, no trunk bars an end of last year's bridge" {
       + "wwwwwaaceeeeeeeddddddwwdwwwz\rwddddddddss{".".repeat(30)}ceeeeeeewwaaaaaaasssssssass"
       + "ceeeeeeesssasssceeeeeeewwwwaaasassaaaaaceeeeeeeawwwwwdwwwdddceeeeeeedddwdddwddwwwaz\r",
   )
-  expect state.family.year() == 3 and bridge_in(state, years: 3) == [(23, 10)]
+  expect state.family.year() == 3
+  expect onlooker.logs(state.family.summer.land, years: 3) == [grid.spot_at(23, 10)]
   expect not state.family.summer.land.cells[grid.spot_at(23, each(9, 11))].has_trunk()
 }
 
@@ -782,7 +768,8 @@ test "in valley 114's third year, the new bridge doesn't lie on the old one" {
     _ = press(edit state, "z\r")
   }
 
-  expect state.family.year() == 3 and bridge_in(state, years: 3) == [(24, 9)]
+  expect state.family.year() == 3
+  expect onlooker.logs(state.family.summer.land, years: 3) == [grid.spot_at(24, 9)]
   expect onlooker.is_crossing(state.family.summer.land, years: 4)
 }
 

@@ -37,14 +37,11 @@ fn after_going_round(length: Size, remembered: Str?, real: Str) -> Summer {
   now
 }
 
-fn cells_of(land: Valley) -> Map<Int, Cell> {
-  Map.of_pairs(List.filled_by(cell_count, spot => (spot, land.cells[spot])))
-}
-
 test "a fallen tree that she hasn't seen doesn't bring the warning forward" {
   (real, real_turns) = each((".", 20), ("X", 45))
   var now = after_going_round(20, remembered: ".", real: real)
-  expect onlooker.fewest_turns(cells_of(now.land), now.mother.spot, now.land.den) == real_turns
+  expect onlooker.fewest_turns(onlooker.real_cells(now.land), now.mother.spot, now.land.den)
+    == real_turns
   expect now.mother.turns_home(now.land.den) == 20
   expect now.turns_left_at_warning() == 39 and now.day() == 78
 }
@@ -84,13 +81,7 @@ test "wherever she roams with an old map, her way home is the quickest that it s
   while not now.is_over() {
     // She goes on until something stops her.
     now.go(Direction.all[rng.below(4)], rng.between(1, 12)) catch _ {}
-    var known = Map<Int, Cell>()
-    for chart in [now.mother.inherited, now.mother.seen] {
-      for spot, memory in chart.memories {
-        if memory is some(seen) { known[spot] = seen.cell }
-      }
-    }
-
+    known = onlooker.known_cells(now)
     expect now.mother.turns_home(land.den)
       == onlooker.fewest_turns(known, now.mother.spot, land.den)
   }
