@@ -1,6 +1,8 @@
-// A Session runs the view with no terminal.
 import random
 import ./grid
+import ./keyboard {
+  frame_after, has_quit_after, lines_after, map_in, press, travel, valley_4_until_bedtime,
+}
 import ./landscape
 import ./onlooker
 import ./site { Site }
@@ -9,21 +11,6 @@ import ./sketch {
   valley_of, waking_in,
 }
 import ./winter
-
-// Returns the text on the screen after these keys are typed.
-fn press(edit state: App, keys: Str, size: (Int, Int) = (80, 24)) -> Text {
-  frame_after(edit state, keys, size).text()
-}
-
-fn frame_after(edit state: App, keys: Str, size: (Int, Int) = (80, 24)) -> tui.Frame {
-  var session = ui.Session.new(size)
-  session.send_keys(keys)
-  session.render((edit provider) => with ui.View = edit provider { show(edit state) })
-}
-
-fn map_in(screen: Str) -> Text {
-  screen.lines()[screens.map_top..screens.below_map].join("\n")
-}
 
 test "the arrows, wasd and hjkl all walk" {
   (keys, direction) = each(
@@ -119,11 +106,7 @@ test "the keeper finds a raid while the bears sleep, as he does while they wait"
 
 test "in valley 4, a cub who's at play maps nothing more once her mother sleeps" {
   var state = App.new(4)
-  bedtime = press(
-    edit state,
-    "wwawwwwawddsdddddddd..ceeeeeeecwwaawwaaaeeeeeecesaaaaaaeeeee"
-      + "ceedddddddwcdddwwdeceeeeeaassssssassaasssaaas",
-  )
+  bedtime = press(edit state, valley_4_until_bedtime)
   expect bedtime.contains("Day 42/90") and bedtime.contains("81/80 kg")
   expect bedtime.contains("Cub is playing") and bedtime.contains("Her map: 21%")
   young = copy state.family.summer.cub
@@ -304,10 +287,8 @@ test "the help has room for f and Esc" {
 
 test "q asks before it quits" {
   (keys, quits) = each(("q", false), ("qq", false), ("qny", false), ("qy", true), ("?qy", true))
-  var state = App.new(1), session = ui.Session.new((80, 24))
-  session.send_keys(keys)
-  _ = session.render((edit provider) => with ui.View = edit provider { show(edit state) })
-  expect session.has_quit() == quits
+  var state = App.new(1)
+  expect has_quit_after(edit state, keys) == quits
 }
 
 test "no days go by while the window is too small to show them" {
@@ -384,11 +365,6 @@ test "n goes round the sites and the den on the showing map, in reading order" {
   }
 }
 
-// The message and the hint, or the two lines that replace them, after these keys.
-fn lines_after(edit state: App, keys: Str) -> List<Text> {
-  press(edit state, keys).lines()[21..23].map(line => copy line)
-}
-
 test "in valley 4, looking tells of the berry patch and the way there, and takes no time" {
   var state = App.new(4)
   way = "15 turns away. You'd arrive on day 6, 15 turns from the den."
@@ -414,15 +390,6 @@ test "in valley 4, she knows no way to a rock or a blank cell" {
 test "the snow warning keeps the bottom line while looking" {
   var state = app_in(["D."])
   expect press(edit state, "d" + ".".repeat(230) + "x").lines()[23].starts_with("Snow is coming")
-}
-
-// Returns the screen after `keys`, which have to leave the game as `by_hand` would.
-fn travel(edit state: App, keys: Str, by_hand: Str) -> Text {
-  var walker = App { ..state, cursor: none }
-  _ = press(edit walker, by_hand)
-  screen = press(edit state, keys)
-  expect_same_summer(state.family.summer, walker.family.summer)
-  screen
 }
 
 test "in valley 4, xng travels to the berry patch" {
@@ -478,11 +445,7 @@ test "in valley 4, she stops for a new feeding place on her way to the fish" {
 
 test "in valley 4, the daughter stops for each fallen tree, and finds a way round" {
   var state = App.new(4)
-  _ = press(
-    edit state,
-    "wwawwwwawddsdddddddd..ceeeeeeecwwaawwaaaeeeeeecesaaaaaaeeeeee"
-      + "ceedddddddwcdddwwdeceeeeeaassssssassaasssaaasz\r",
-  )
+  _ = press(edit state, valley_4_until_bedtime + "z\r")
   expect lines_after(edit state, "xn") == [
     "Berry patch, seen on day 37 last year: 1 meal.",
     "20 turns away. You'd arrive on day 7, 20 turns from the den.",
@@ -616,11 +579,7 @@ test "in valley 4, f says when there's nothing left, and ends any looking" {
 
 test "in valley 4, f offers the daughter the patches that her mother ate bare" {
   var state = App.new(4)
-  _ = press(
-    edit state,
-    "wwawwwwawddsdddddddd..ceeeeeeecwwaawwaaaeeeeeecesaaaaaaeeeee"
-      + "ceedddddddwcdddwwdeceeeeeaassssssassaasssaaasz\r",
-  )
+  _ = press(edit state, valley_4_until_bedtime + "z\r")
   for (day, crop, turns) in [
     (39, "no food", 15),
     (32, "no food", 19),
@@ -775,11 +734,7 @@ test "in valley 114's third year, the new bridge doesn't lie on the old one" {
 
 test "in valley 4, the daughter's way is marked whole, over fallen trees that she hasn't seen" {
   var state = App.new(4)
-  _ = press(
-    edit state,
-    "wwawwwwawddsdddddddd..ceeeeeeecwwaawwaaaeeeeeecesaaaaaaeeeee"
-      + "ceedddddddwcdddwwdeceeeeeaassssssassaasssaaasz\r",
-  )
+  _ = press(edit state, valley_4_until_bedtime + "z\r")
   styles = frame_after(edit state, "xn")
     .runs()[screens.map_top..screens.below_map]
     .flat_map(row => row.flat_map(run => List.filled(run.text.char_count(), run.style)))
