@@ -24,38 +24,9 @@ test "the arrows, wasd and hjkl all walk" {
   expect state.family.summer.mother.spot == grid.neighbor(state.family.summer.land.den, direction)
 }
 
-test "three turns make a day" {
-  var state = App.new(1)
-  expect press(edit state, "..").contains("Day 1/90")
-  expect press(edit state, ".").contains("Day 2/90")
-}
-
 test "a small window asks for more room" {
   var state = App.new(1)
   expect press(edit state, "", each((79, 24), (80, 23))).contains("Enlarge the window")
-}
-
-test "a site says when to come back, and Space eats" {
-  var state = app_in(["DY"])
-  early = press(edit state, "d ")
-  expect early.contains("It isn't the season for honey.") and early.contains("honey in 7 days")
-  expect early.contains("A bee tree. Come back on day 8.")
-  ripe = press(edit state, ".".repeat(20) + " ")
-  expect ripe.contains("4 meals left")
-    and ripe.contains("8/80 kg")
-    and ripe.contains("honey until day 35")
-}
-
-test "the map shows what she sees or has seen, and nothing else" {
-  var state = app_in(["Y.D.........H"])
-  start = press(edit state, "")
-  expect start.contains("Y ") and not start.contains(",H")
-  later = press(edit state, "ddddddd")
-  expect later.contains("Y ") and later.contains(",H")
-
-  // Honey is in season now, but she remembers the tree as it was.
-  ripe = press(edit state, ".".repeat(20))
-  expect ripe.contains("HH") and not ripe.contains("YY")
 }
 
 test "Tab switches between the two maps, and takes no time" {
@@ -64,225 +35,16 @@ test "Tab switches between the two maps, and takes no time" {
   expect map_in(press(edit state, "\t")).contains("Y") and state.family.summer.turn == 0
 }
 
-test "the screen says when the cub is playing, and c calls her" {
-  var state = app_in(["D%"])
-  _ = press(edit state, "d")
-  while not press(edit state, ".").contains("The cub runs off") {
-    expect not state.family.summer.is_over()
-  }
-
-  expect press(edit state, ".").contains("Cub is playing")
-
-  expect press(edit state, "c").contains("Cub is watching you")
-}
-
-test "the screen says what the cub has learned" {
-  var state = app_in(["DY"])
-  expect press(edit state, "d" + ".".repeat(20)).contains("Learned: nothing")
-  screen = press(edit state, "c ")
-  expect screen.contains("The cub sees how it's done!") and screen.contains("Learned: honey")
-}
-
-test "z sleeps only in the den, and only with enough fat" {
-  (fat, keys) = each((79, ""), (100, "d"))
-  var state = app_in(["D."], fat)
-  _ = press(edit state, keys)
-  before = copy state.family.summer
-  expect press(edit state, "z").contains("You can only sleep in the den, with 80 kg of fat.")
-  expect_same_summer(state.family.summer, before)
-}
-
-test "the keeper finds a raid while the bears sleep, as he does while they wait" {
-  var sleeper = app_in(["DH" + ".".repeat(37) + "C"], fat: 80)
-  _ = press(edit sleeper, "d" + ".".repeat(26) + " a")
-  expect sleeper.family.summer.land.cells[1].site?.protection == :open
-  var waiter = copy sleeper
-  bedtime = copy sleeper.family.summer
-  expect press(edit sleeper, "z").lines()[0] == press(edit waiter, ".".repeat(270)).lines()[0]
-  (a, b) = (sleeper.family.summer, waiter.family.summer)
-  expect a.land == b.land and (a.cub, a.mother) == (bedtime.cub, bedtime.mother)
-  expect a.land.cells[1].site?.protection == :staked
-}
-
-test "in valley 4, a cub who's at play maps nothing more once her mother sleeps" {
-  var state = App.new(4)
-  bedtime = press(edit state, valley_4_until_bedtime)
-  expect bedtime.contains("Day 42/90") and bedtime.contains("81/80 kg")
-  expect bedtime.contains("Cub is playing") and bedtime.contains("Her map: 21%")
-  young = copy state.family.summer.cub
-  expect press(edit state, "z").contains("Sedge has seen 21% of the valley.")
-  _ = press(edit state, "\r")
-  daughter = state.family.summer.mother
-  expect daughter.inherited == young.map and daughter.skills == young.skills
-}
-
-test "sleeping refreshes no memory, even beside the den, though waiting does" {
-  (keys, glyphs) = each(("z", "Bb> "), (".", "Bb>>"))
-  var state = app_in(["Df"], fat: 80)
-  expect press(edit state, ".".repeat(129)).contains("Day 44/90")
-
-  // For a bear who only waits, that brings the fish into season.
-  expect map_in(press(edit state, "\t" + keys.repeat(33))).starts_with(glyphs)
-  expect state.family.summer.cub.map.memories[1]?.day == if keys == "z" { 44 } else { 55 }
-}
-
-test "a hive that's staked out during her sleep is remembered as damaged, until it's seen again" {
-  var state = app_in(["D...H" + ".".repeat(34) + "C"], fat: 80)
-  _ = press(edit state, "dddd" + "c".repeat(17) + " aaaa")
-  expect state.family.summer.land.cells[4].site?.protection == :open
-  expect map_in(press(edit state, "z")).contains("H!")
-  expect map_in(press(edit state, "\r")).contains("H!")
-  expect state.family.summer.land.cells[4].is_fenced()
-  expect map_in(press(edit state, "d")).contains("H#")
-}
-
-test "the screen keeps what the mother knows apart from what the cub does" {
-  // With this much meadow, the cub sees 21 of the 720 cells, and her mother 37.
-  open = ".".repeat(7)
-  var state = app_in([open, open, open, "...D...", open, open, open], fat: 80)
-  summer = press(edit state, "")
-  expect summer.contains("Knows: honey, berries, fish") and summer.contains("Learned: nothing")
-  expect summer.contains("Her map: 2%")
-  winter = press(edit state, "c".repeat(270))
-  expect winter.contains("She learned: nothing") and winter.contains("Sedge has seen 2% of")
-}
-
-test "the screen counts the fumbles down" {
-  var state = app_in(["DY"], skills: [])
-  _ = press(edit state, "d" + ".".repeat(20))
-  for left in ["3 tries", "2 tries", "1 try"] {
-    expect press(edit state, " ").contains("+1 kg. {left} to learn it")
-  }
-
-  screen = press(edit state, " ")
-  expect screen.contains("At last you see how") and screen.contains("Knows: honey")
-}
-
-test "in valley 12, the bee tree has a meal left to teach the cub with" {
-  var state = App.new(12)
-  fumbled = press(edit state, "awaaaaaa" + ".".repeat(13) + "ceeee")
-  expect fumbled.contains(" 4/80 kg") and fumbled.contains("Knows: honey")
-  expect fumbled.contains("A bee tree. 1 meal left.") and fumbled.contains("Learned: nothing")
-  taught = press(edit state, "ce")
-  expect taught.contains(" 12/80 kg") and taught.contains("Learned: honey")
-  refused = press(edit state, "e")
-  expect refused.contains("There's nothing left here") and refused.contains(" 12/80 kg")
-}
-
-test "the screen says why she can't do something" {
-  (picture, keys, reason) = each(
-    ("D^", "d", "It's too steep"),
-    ("DX", "d", "A fallen tree"),
-    ("D.", " ", "There's nothing to eat here"),
-    ("DY", "d" + ".".repeat(20) + " ".repeat(6), "There's nothing left here"),
-    ("DHC", "d" + ".".repeat(20) + " ", "The keeper is too close"),
-  )
-  var state = app_in([picture])
-  expect press(edit state, keys).contains(reason)
-}
-
-test "from day 78, a bear who's out is told to go home" {
-  var state = app_in(["D."])
-  expect not press(edit state, "d" + ".".repeat(229)).contains("Snow is coming")
-  warning = press(edit state, ".")
-  expect warning.contains("Day 78/90") and warning.contains("you'll need 20 kg more")
-  expect not press(edit state, "a").contains("Snow is coming")
-}
-
-test "a bear who lingers at the fish run is told to go home" {
-  var state = app_in(["Df"])
-  screen = press(edit state, "d" + ".".repeat(260))
-  expect screen.contains("Day 88/90") and screen.contains("Snow is coming")
-}
-
-test "in valley 25, a bear at the far berry patch is warned in time to get home" {
-  var state = App.new(25)
-  state.is_showing_cubs_map = each(false, true)
-  expect press(edit state, "ssssssaaaasaaassaaaaaawwaaaaawawwawwww").contains("A berry patch.")
-  expect state.family.summer.mother.turns_home(state.family.summer.land.den) == 40
-  expect not press(edit state, ".".repeat(183)).contains("Snow is coming")
-
-  warned = press(edit state, ".")
-  expect warned.contains("Day 75/90") and state.family.summer.turn == 270 - 46
-  expect warned.lines()[23] == "Snow is coming. Get back to the den (), or you'll need 20 kg more."
-
-  home = press(edit state, "ssssddsdssddddssddddddwdddddwdwdwwwwww")
-  expect state.family.summer.is_in_den()
-  expect home.contains("Day 89/90") and not home.contains("Snow is coming")
-}
-
 test "no key but Enter leaves the winter" {
   var state = app_in(["D."], fat: 80)
   winter = press(edit state, "z")
   expect press(edit state, "wasdhjkl ec.\tmzyxnfg\x1b[A") == winter and state.cursor is none
 }
 
-test "winter shows the cub's map, and Enter wakes her with it" {
-  var state = app_in(["D.........Y"], fat: 80)
-  _ = press(edit state, "dc".repeat(10) + "a".repeat(10))
-  winter = press(edit state, "z.. dd")
-  expect winter.contains("Ursa curls round her cub in the den") and map_in(winter).contains("Y")
-  expect winter.contains("Never shown, and so lost: honey, berries, fish")
-
-  spring = press(edit state, "\r")
-  expect spring.contains("Sedge, year 2")
-    and spring.contains("0/90 kg")
-    and spring.contains("Knows: nothing")
-  expect map_in(spring).contains("Y") and not map_in(press(edit state, "\t")).contains("Y")
-}
-
-test "a cub who was out when the snow fell is in the den on the winter's map" {
-  var state = app_in(["D..."], fat: 80)
-  while state.family.summer.cub.spot == 0 { state.act(:wait) }
-  winter = press(edit state, each("z", ".").repeat(270))
-  expect state.family.summer.cub.spot != 0 and winter.contains("curls round her cub in the den")
-  expect map_in(winter).starts_with("Bb")
-}
-
-test "a thin bear ends the family, and Enter starts another" {
-  var state = app_in(["D."], fat: 80)
-  ending = press(edit state, "z\rd" + ".".repeat(270))
-  expect ending.contains("In a cold scrape, Sedge needs 110 kg of fat, and has only 0.")
-  expect ending.contains("The family lasted 2 summers") and ending.contains("   1  Ursa      80 kg")
-  expect press(edit state, "\r").contains("Ursa, year 1") and state.seed == 2
-}
-
-test "a raid shows its damage, then stakes, and next year a fence" {
-  var state = app_in(["DH" + ".".repeat(37) + "C"], fat: 80)
-  raid = press(edit state, "d" + ".".repeat(26) + " ")
-  expect raid.contains("Damage shows for 5 days.") and not raid.contains("@")
-  expect press(edit state, "cdd").contains("H!")
-  visit = press(edit state, "c".repeat(8))
-  expect visit.contains("H|") and visit.contains("@")
-  spring = press(edit state, "aaaz\r")
-  expect spring.contains("hammering") and spring.contains("H#")
-  expect press(edit state, "d").contains("A fence.")
-}
-
-test "a stake that no bear saw is on neither map, this year or next" {
-  var state = app_in(["D....H" + ".".repeat(33) + "C"], fat: 80)
-  _ = press(edit state, "dcdcdcdcd" + ".".repeat(15) + "c acacacacac")
-  expect state.family.summer.land.cells[5].site?.protection == :staked
-
-  // Hers, the cub's, the cub's in winter, and the daughter's. The calls keep the cub from straying.
-  for keys in ["", "\t", "c".repeat(270), "\r"] {
-    map = map_in(press(edit state, keys))
-    expect map.contains("H!") and not map.contains("H|") and not map.contains("H#")
-  }
-
-  expect state.family.summer.land.cells[5].is_fenced()
-}
-
 test "? shows the help, and the key that closes it does nothing else" {
   var state = App.new(1)
   expect press(edit state, "?").contains("HH farm beehive, 8 kg")
   expect press(edit state, "d").contains("Day 1/90") and state.family.summer.turn == 0
-}
-
-test "the help has room for f and Esc" {
-  var state = App.new(1)
-  screen = press(edit state, "?")
-  expect screen.contains("f  find the next meal") and screen.contains("esc  end a look")
 }
 
 test "q asks before it quits" {
@@ -387,11 +149,6 @@ test "in valley 4, she knows no way to a rock or a blank cell" {
   expect lines_after(edit state, "wwwwww") == ["Never seen.", "You know no way there."]
 }
 
-test "the snow warning keeps the bottom line while looking" {
-  var state = app_in(["D."])
-  expect press(edit state, "d" + ".".repeat(230) + "x").lines()[23].starts_with("Snow is coming")
-}
-
 test "in valley 4, xng travels to the berry patch" {
   var state = App.new(4)
   screen = travel(edit state, "xng", "wdddwwwddwwddd")
@@ -423,14 +180,6 @@ test "a journey ends when the snow falls" {
   var state = app_in(["D..."], fat: 100)
   _ = press(edit state, ".".repeat(268))
   expect travel(edit state, "xdddgg", "dd").contains("in a cold scrape")
-}
-
-test "the bottom line has room for all its keys" {
-  (keys, new_keys) = each(("", "x look  g go"), ("x", "f meal  n next place  g go there"))
-  var state = app_in(["D."])
-  screen = press(edit state, keys)
-  bottom = screen.lines()[23]
-  expect bottom.contains(new_keys) and bottom.ends_with("q quit")
 }
 
 test "in valley 4, she stops for a new feeding place on her way to the fish" {

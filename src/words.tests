@@ -1,9 +1,11 @@
 import random
+import ./app { App }
 import ./family { Family }
 import ./grid { Direction, cell_count }
+import ./keyboard { press }
 import ./memory { Chart }
 import ./onlooker
-import ./sketch { map_of, summer_in, valley_of, waking_in }
+import ./sketch { app_in, map_of, summer_in, valley_of, waking_in }
 import ./valley { Cell, Valley }
 import ./winter
 
@@ -84,5 +86,54 @@ test "wherever she roams with an old map, her way home is the quickest that it s
     known = onlooker.known_cells(now)
     expect now.mother.turns_home(land.den)
       == onlooker.fewest_turns(known, now.mother.spot, land.den)
+  }
+}
+
+test "from day 78, a bear who's out is told to go home" {
+  var state = app_in(["D."])
+  expect not press(edit state, "d" + ".".repeat(229)).contains("Snow is coming")
+  warning = press(edit state, ".")
+  expect warning.contains("Day 78/90") and warning.contains("you'll need 20 kg more")
+  expect not press(edit state, "a").contains("Snow is coming")
+}
+
+test "a bear who lingers at the fish run is told to go home" {
+  var state = app_in(["Df"])
+  screen = press(edit state, "d" + ".".repeat(260))
+  expect screen.contains("Day 88/90") and screen.contains("Snow is coming")
+}
+
+test "in valley 25, a bear at the far berry patch is warned in time to get home" {
+  var state = App.new(25)
+  state.is_showing_cubs_map = each(false, true)
+  expect press(edit state, "ssssssaaaasaaassaaaaaawwaaaaawawwawwww").contains("A berry patch.")
+  expect state.family.summer.mother.turns_home(state.family.summer.land.den) == 40
+  expect not press(edit state, ".".repeat(183)).contains("Snow is coming")
+
+  warned = press(edit state, ".")
+  expect warned.contains("Day 75/90") and state.family.summer.turn == 270 - 46
+  expect warned.lines()[23] == "Snow is coming. Get back to the den (), or you'll need 20 kg more."
+
+  home = press(edit state, "ssssddsdssddddssddddddwdddddwdwdwwwwww")
+  expect state.family.summer.is_in_den()
+  expect home.contains("Day 89/90") and not home.contains("Snow is coming")
+}
+
+test "the snow warning keeps the bottom line while looking" {
+  var state = app_in(["D."])
+  expect press(edit state, "d" + ".".repeat(230) + "x").lines()[23].starts_with("Snow is coming")
+}
+
+test "from day 78, a bear who's out is warned of the snow, wherever she is and whatever she does" {
+  place = each(".", "T", "~", "C", "Y", "%", "f", "H", "G", "P")
+  var state = app_in(["D{place}"], fat: each(0, 80))
+  state.act(:walk(:east))
+  while state.family.summer.day() < 77 { state.act(:wait) }
+  while not state.family.summer.is_over() {
+    state.act(:eat)
+    screen = press(edit state, "")
+    expect screen.contains("you'll need 20 kg more.") == (state.family.summer.day() >= 78)
+    expect screen.contains(state.message) and screen.contains(hint(state.family))
+    state.act(:wait)
   }
 }
