@@ -1,8 +1,11 @@
 import random
 import ./app { App }
 import ./grid { Direction, cell_count }
+import ./keyboard { lines_after, press, travel, valley_4_until_bedtime }
 import ./onlooker { known_cells }
-import ./sketch { app_of, expect_same_summer, map_of, valley_of, waking_in, waking_with_old_map }
+import ./sketch {
+  app_in, app_of, expect_same_summer, map_of, set_fate, valley_of, waking_in, waking_with_old_map,
+}
 
 const changed = "The way isn't as you remember it."
 const snow = "You smell snow."
@@ -137,4 +140,99 @@ test "all summer, each journey is the onlooker's walk by hand, and stops where t
     // The winter's page shows no message.
     if not way.is_empty() and not walker.is_over() { expect state.message == message }
   }
+}
+
+test "in valley 4, xng travels to the berry patch" {
+  var state = App.new(4)
+  screen = travel(edit state, "xng", "wdddwwwddwwddd")
+  expect screen.contains("Day 6/90") and screen.contains("Her map: 10%")
+  expect state.message == "The cub runs off after a butterfly."
+  expect lines_after(edit state, "x")[0] == "Berry patch, in sight: ripe on day 15."
+}
+
+test "on her own cell or with no way, g leaves her looking, with the goal that she had" {
+  var state = App { ..app_in(["D..^"]), goal: 2 }
+  looking = press(edit state, each("x", "xddd", "xdddd"))
+  expect travel(edit state, "g", "") == looking and state.goal == 2
+}
+
+test "g goes on from wherever she has strayed to, and a new goal replaces the old" {
+  (keys, by_hand) = each(("sg", "swdd"), ("xsg", "s"))
+  var state = App { ..app_in(["D..", "..."]), goal: 2 }
+  _ = travel(edit state, keys, by_hand)
+  expect travel(edit state, "g", "").contains("Press x to choose where to go.")
+}
+
+test "the goal is forgotten once she has walked over it by hand, and at winter" {
+  var state = App { ..app_in(["D..."], fat: 80), goal: 2 }
+  _ = press(edit state, each("ddd", "z\r", ".".repeat(270) + "\r", "d" + ".".repeat(270) + "\r"))
+  expect travel(edit state, "g", "").contains("Press x to choose where to go.")
+}
+
+test "a journey ends when the snow falls" {
+  var state = app_in(["D..."], fat: 100)
+  _ = press(edit state, ".".repeat(268))
+  expect travel(edit state, "xdddgg", "dd").contains("in a cold scrape")
+}
+
+test "in valley 4, she stops for a new feeding place on her way to the fish" {
+  var state = App.new(4)
+  expect travel(edit state, "xnng", "aaaaaawww").contains("Day 5/90")
+  expect state.message == "You spot a feeding place."
+  expect lines_after(edit state, "x") == ["River, in sight.", "You're here, 11 turns from the den."]
+  arrived = press(edit state, "xcg")
+  expect arrived.contains("Day 6/90") and arrived.contains("A fish run.")
+  expect travel(edit state, "g", "").contains("Press x to choose where to go.")
+}
+
+test "in valley 4, the daughter stops for each fallen tree, and finds a way round" {
+  var state = App.new(4)
+  _ = press(edit state, valley_4_until_bedtime + "z\r")
+  expect lines_after(edit state, "xn") == [
+    "Berry patch, seen on day 37 last year: 1 meal.",
+    "20 turns away. You'd arrive on day 7, 20 turns from the den.",
+  ]
+  for steps in ["wdddw", "w", "dd"] {
+    expect travel(edit state, "g", steps).contains("The way isn't as you remember it.")
+  }
+
+  arrived = travel(edit state, "g", "dwwdwwwwwwwd")
+  expect arrived.contains("Day 10/90") and arrived.contains("A berry patch.")
+}
+
+test "in valley 4, she stops once for the smell of snow" {
+  var state = App.new(4)
+  _ = press(edit state, ".".repeat(228))
+  expect travel(edit state, "xng", "wdd").contains("Day 78/90")
+    and state.message == "You smell snow."
+  expect travel(edit state, "g", "dwwwddwwddd").contains("Day 82/90") and state.goal is none
+}
+
+test "in valley 4, she sets out even though the snow would come first" {
+  var state = App.new(4)
+  expect lines_after(edit state, ".".repeat(255) + "xn")[1]
+    == "15 turns away. You'd arrive on day 90, too late for the 15 turns home."
+  expect lines_after(edit state, "x.xn")[1] == "15 turns away. The snow would come first."
+  expect travel(edit state, "g", "w").contains("You smell snow.")
+  expect travel(edit state, "g", "ddd").contains("The cub runs off")
+  expect travel(edit state, "g", "wwwddwwdd").contains("The family lasted 1 summer")
+}
+
+test "she's given a way to a hive that has been fenced, until she sees the fence" {
+  (picture, meets_keeper) = each(("....D.T..H", false), ("C...D.T..H", true))
+  var land = valley_of([picture])
+  set_fate(edit land, 9, :damaged)
+  map = map_of(land, day: 20)
+  set_fate(edit land, 9, :fenced)
+
+  var state = app_of(waking_in(land, map))
+  expect not press(edit state, "").contains("@")
+  expect lines_after(edit state, "xn") == [
+    "Beehive, seen on day 20 last year: 3 meals, damaged.",
+    "6 turns away. You'd arrive on day 3, 6 turns from the den.",
+  ]
+  stopped = travel(edit state, "g", "dd")
+  expect stopped.contains("H#") and stopped.contains("@") == meets_keeper
+  expect state.message == "The way isn't as you remember it."
+  expect travel(edit state, "g", "").contains("You know no way there.")
 }

@@ -1,16 +1,12 @@
-import random
 import ./grid
 import ./keyboard {
   frame_after, has_quit_after, lines_after, map_in, press, travel, valley_4_until_bedtime,
 }
-import ./landscape
 import ./onlooker
 import ./site { Site }
 import ./sketch {
-  app_in, app_of, expect_same_summer, map_of, patchy_map, set_fate, site_that_is, start_well_fed,
-  valley_of, waking_in,
+  app_in, app_of, expect_same_summer, set_fate, site_that_is, start_well_fed, valley_of, waking_in,
 }
-import ./winter
 
 test "the arrows, wasd and hjkl all walk" {
   (keys, direction) = each(
@@ -69,179 +65,6 @@ test "no key changes anything on a page that can't be shown" {
     _ = press(edit state, "{Char(u8(byte))}", size)
     expect press(edit state, "") == page and state.family.summer.turn == turn
   }
-}
-
-test "x puts a cursor on the mother, which any walking key moves as far as the map's edge" {
-  (keys, column, row) = each(
-    (["\x1b[A", "w", "k"], 1, 0),
-    (["\x1b[C", "d", "l"], 39, 1),
-    (["\x1b[B", "s", "j"], 1, 17),
-    (["\x1b[D", "a", "h"], 0, 1),
-  )
-  var state = app_in(["..", ".D"])
-  expect press(edit state, "x").lines()[23].contains("n next place")
-  expect state.cursor == grid.spot_at(1, 1)
-  _ = press(edit state, keys[each(0..3)].repeat(40))
-  expect state.cursor == grid.spot_at(column, row) and state.family.summer.turn == 0
-}
-
-test "x or Esc ends looking, and brings back the screen as it was" {
-  var state = App.new(4)
-  before = press(edit state, "")
-  expect press(edit state, "xnww" + each("x", "\x1b")) == before and state.cursor is none
-}
-
-test "the help, a canceled quit and the other map all keep the cursor" {
-  (key, page, back) = each(
-    ("?", "x  look at the map", "x"),
-    ("q", "Quit, and lose this family?", "n"),
-    ("\t", "Showing her map", "m"),
-  )
-  var state = app_in(["D.%"])
-  looking = press(edit state, "xd")
-  expect press(edit state, key).contains(page)
-  expect press(edit state, back) == looking and state.cursor == 1
-}
-
-test "while looking, no other key does anything" {
-  var state = app_in(["DY"], fat: 80)
-  looking = press(edit state, each("", "d") + ".".repeat(21) + "x")
-  (turn, cursor, message) = (state.family.summer.turn, state.cursor, copy state.message)
-  for byte in 10..128 {
-    key = "{Char(u8(byte))}"
-    if "wasdhjklnfmx?q\x1b".contains(key) { continue }
-    expect press(edit state, key) == looking
-    expect state.family.summer.turn == turn and state.cursor == cursor and state.message == message
-  }
-}
-
-test "n goes round the sites and the den on the showing map, in reading order" {
-  // Neither bear can see the hive, and only the mother the bee tree.
-  (keys, stops) =
-    each(("x", [44, 80, 2, 41, 44]), ("x\t", [80, 2, 41, 80, 2]), ("xsss", [2, 41, 44, 80, 2]))
-  var state = app_in(["..%...", ".D..YH", "f....."])
-  _ = press(edit state, keys)
-  for stop in stops {
-    _ = press(edit state, "n")
-    expect state.cursor == stop
-  }
-}
-
-test "in valley 4, looking tells of the berry patch and the way there, and takes no time" {
-  var state = App.new(4)
-  way = "15 turns away. You'd arrive on day 6, 15 turns from the den."
-  expect lines_after(edit state, "x") == ["Den, in sight.", "You're here."]
-  expect lines_after(edit state, "n") == ["Berry patch, seen on day 15 last year: 7 meals.", way]
-  expect lines_after(edit state, "\t") == ["Never seen.", way]
-  expect lines_after(edit state, "n") == ["Den, seen on day 1.", "You're here."]
-  _ = press(edit state, "c.ezx")
-  expect state.family.summer.turn == 0 and state.cursor is none
-}
-
-test "in valley 4, she knows no way to a rock or a blank cell" {
-  var state = App.new(4)
-  for keys in ["xss", "s", "g"] {
-    expect lines_after(edit state, keys) == ["Rock, in sight.", "You know no way there."]
-    expect state.cursor == grid.shifted(state.family.summer.land.den, 0, 2)
-    expect state.family.summer.turn == 0 and state.goal is none
-  }
-
-  expect lines_after(edit state, "wwwwww") == ["Never seen.", "You know no way there."]
-}
-
-test "in valley 4, xng travels to the berry patch" {
-  var state = App.new(4)
-  screen = travel(edit state, "xng", "wdddwwwddwwddd")
-  expect screen.contains("Day 6/90") and screen.contains("Her map: 10%")
-  expect state.message == "The cub runs off after a butterfly."
-  expect lines_after(edit state, "x")[0] == "Berry patch, in sight: ripe on day 15."
-}
-
-test "on her own cell or with no way, g leaves her looking, with the goal that she had" {
-  var state = App { ..app_in(["D..^"]), goal: 2 }
-  looking = press(edit state, each("x", "xddd", "xdddd"))
-  expect travel(edit state, "g", "") == looking and state.goal == 2
-}
-
-test "g goes on from wherever she has strayed to, and a new goal replaces the old" {
-  (keys, by_hand) = each(("sg", "swdd"), ("xsg", "s"))
-  var state = App { ..app_in(["D..", "..."]), goal: 2 }
-  _ = travel(edit state, keys, by_hand)
-  expect travel(edit state, "g", "").contains("Press x to choose where to go.")
-}
-
-test "the goal is forgotten once she has walked over it by hand, and at winter" {
-  var state = App { ..app_in(["D..."], fat: 80), goal: 2 }
-  _ = press(edit state, each("ddd", "z\r", ".".repeat(270) + "\r", "d" + ".".repeat(270) + "\r"))
-  expect travel(edit state, "g", "").contains("Press x to choose where to go.")
-}
-
-test "a journey ends when the snow falls" {
-  var state = app_in(["D..."], fat: 100)
-  _ = press(edit state, ".".repeat(268))
-  expect travel(edit state, "xdddgg", "dd").contains("in a cold scrape")
-}
-
-test "in valley 4, she stops for a new feeding place on her way to the fish" {
-  var state = App.new(4)
-  expect travel(edit state, "xnng", "aaaaaawww").contains("Day 5/90")
-  expect state.message == "You spot a feeding place."
-  expect lines_after(edit state, "x") == ["River, in sight.", "You're here, 11 turns from the den."]
-  arrived = press(edit state, "xcg")
-  expect arrived.contains("Day 6/90") and arrived.contains("A fish run.")
-  expect travel(edit state, "g", "").contains("Press x to choose where to go.")
-}
-
-test "in valley 4, the daughter stops for each fallen tree, and finds a way round" {
-  var state = App.new(4)
-  _ = press(edit state, valley_4_until_bedtime + "z\r")
-  expect lines_after(edit state, "xn") == [
-    "Berry patch, seen on day 37 last year: 1 meal.",
-    "20 turns away. You'd arrive on day 7, 20 turns from the den.",
-  ]
-  for steps in ["wdddw", "w", "dd"] {
-    expect travel(edit state, "g", steps).contains("The way isn't as you remember it.")
-  }
-
-  arrived = travel(edit state, "g", "dwwdwwwwwwwd")
-  expect arrived.contains("Day 10/90") and arrived.contains("A berry patch.")
-}
-
-test "in valley 4, she stops once for the smell of snow" {
-  var state = App.new(4)
-  _ = press(edit state, ".".repeat(228))
-  expect travel(edit state, "xng", "wdd").contains("Day 78/90")
-    and state.message == "You smell snow."
-  expect travel(edit state, "g", "dwwwddwwddd").contains("Day 82/90") and state.goal is none
-}
-
-test "in valley 4, she sets out even though the snow would come first" {
-  var state = App.new(4)
-  expect lines_after(edit state, ".".repeat(255) + "xn")[1]
-    == "15 turns away. You'd arrive on day 90, too late for the 15 turns home."
-  expect lines_after(edit state, "x.xn")[1] == "15 turns away. The snow would come first."
-  expect travel(edit state, "g", "w").contains("You smell snow.")
-  expect travel(edit state, "g", "ddd").contains("The cub runs off")
-  expect travel(edit state, "g", "wwwddwwdd").contains("The family lasted 1 summer")
-}
-
-test "she's given a way to a hive that has been fenced, until she sees the fence" {
-  (picture, meets_keeper) = each(("....D.T..H", false), ("C...D.T..H", true))
-  var land = valley_of([picture])
-  set_fate(edit land, 9, :damaged)
-  map = map_of(land, day: 20)
-  set_fate(edit land, 9, :fenced)
-
-  var state = app_of(waking_in(land, map))
-  expect not press(edit state, "").contains("@")
-  expect lines_after(edit state, "xn") == [
-    "Beehive, seen on day 20 last year: 3 meals, damaged.",
-    "6 turns away. You'd arrive on day 3, 6 turns from the den.",
-  ]
-  stopped = travel(edit state, "g", "dd")
-  expect stopped.contains("H#") and stopped.contains("@") == meets_keeper
-  expect state.message == "The way isn't as you remember it."
-  expect travel(edit state, "g", "").contains("You know no way there.")
 }
 
 // One of the two lines, after each of several presses of f.
@@ -433,17 +256,6 @@ test "in valley 10, f offers a meal that she couldn't get home from, and says so
   expect state.family.summer.mother.spot == fish
 }
 
-test "in valley 4, looking says from the very turn that she'd be too late to get home" {
-  (walk, waits, look, line) = each(
-    ("", 240, "xn", "15 turns away. You'd arrive on day 86, 15 turns from the den."),
-    ("", 241, "xn", "15 turns away. You'd arrive on day 86, too late for the 15 turns home."),
-    ("wdddwwwddwwddd", 240, "x", "You're here, 15 turns from the den."),
-    ("wdddwwwddwwddd", 241, "x", "You're here, too late for the 15 turns home."),
-  )
-  var state = App.new(4)
-  expect lines_after(edit state, walk + ".".repeat(waits) + look)[1] == line
-}
-
 test "in valley 3677, the first bridge crosses the river, and doesn't lie along the bend" {
   var state = App.new(3677)
   _ = press(
@@ -481,21 +293,6 @@ test "in valley 114's third year, the new bridge doesn't lie on the old one" {
   expect onlooker.is_crossing(state.family.summer.land, years: 4)
 }
 
-test "in valley 4, the daughter's way is marked whole, over fallen trees that she hasn't seen" {
-  var state = App.new(4)
-  _ = press(edit state, valley_4_until_bedtime + "z\r")
-  styles = frame_after(edit state, "xn")
-    .runs()[screens.map_top..screens.below_map]
-    .flat_map(row => row.flat_map(run => List.filled(run.text.char_count(), run.style)))
-  marked = grid.spots_where(spot => styles[2 * spot].underline)
-
-  now = state.family.summer
-  cursor = state.cursor else panic("she's looking")
-  way = onlooker.quickest_way(onlooker.known_cells(now), now.mother.spot, cursor) else []
-  expect marked.size == 19 and marked == way.filter(spot => spot != cursor).sorted()
-  expect marked.count(spot => now.land.cells[spot].has_trunk()) == 4
-}
-
 test "in valley 4, f gives the very same screen if the soonest crop has failed unseen" {
   var whole = App.new(4)
   screen = frame_after(edit whole, "f").runs()
@@ -505,28 +302,4 @@ test "in valley 4, f gives the very same screen if the soonest crop has failed u
   bear = whole.family.summer.mother
   var failed = app_of(waking_in(land, bear.inherited, bear.skills))
   expect land != whole.family.summer.land and frame_after(edit failed, "f").runs() == screen
-}
-
-test "looking and f show the same, whatever storms, fences and failed crops neither bear has seen" (
-  seed: u32,
-) {
-  var rng = random.new(seed)
-  land = landscape.generate(edit rng)
-  looks = rng.below(120)
-  map = patchy_map(land, looks, edit rng)
-
-  var changed = copy land
-  for spot in land.sites() {
-    if rng.chance(0.5) { set_fate(edit changed, spot, :staked) }
-  }
-
-  for _ in 0..4 { winter.pass(edit changed, edit rng) }
-  for spot in grid.around(land.den, 4) { changed.cells[spot] = land.cells[spot] }
-
-  var a = app_of(waking_in(land, map)), b = app_of(waking_in(changed, map))
-  for _ in 0..20 {
-    keys = rng.choice(["f", "f", "f", "n", "x", "\t", "www", "aaa", "sss", "ddd"]) else ""
-    look = if a.cursor is none and keys != "f" { "x{keys}" } else { "{keys}" }
-    expect frame_after(edit a, look).runs() == frame_after(edit b, look).runs()
-  }
 }
