@@ -107,8 +107,8 @@ test "what only the cub has seen can rule a site out, but never adds one" {
   expect round_of(after_cub_wanders(waking_in(land, without_site))) == []
 }
 
-const nothing_left = "There's nothing left to eat on your map."
-const out_of_reach = "There may be food on your map, but you know no way to it."
+pub const nothing_left = "There's nothing left to eat on your map."
+pub const out_of_reach = "There may be food on your map, but you know no way to it."
 
 // What f says, or none if it offers a site.
 fn message_of(now: Summer) -> Text? {
