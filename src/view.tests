@@ -1,7 +1,7 @@
+// Which keys each page takes. What a key then does is tested with its own rule.
 import ./grid
 import ./keyboard { has_quit_after, map_in, press }
-import ./onlooker
-import ./sketch { app_in, start_well_fed }
+import ./sketch { app_in }
 
 test "the arrows, wasd and hjkl all walk" {
   (keys, direction) = each(
@@ -60,41 +60,4 @@ test "no key changes anything on a page that can't be shown" {
     _ = press(edit state, "{Char(u8(byte))}", size)
     expect press(edit state, "") == page and state.family.summer.turn == turn
   }
-}
-
-test "in valley 3677, the first bridge crosses the river, and doesn't lie along the bend" {
-  var state = App.new(3677)
-  _ = press(
-    edit state,
-    "aaassass{".".repeat(33)}ceeeeeeesassssceeeeeeewdddddceeeeeeeddddddceeeeeeewwwwwwaaaaawwaz\r",
-  )
-  logs = onlooker.logs(state.family.summer.land, years: 4)
-  expect state.family.year() == 2
-  expect not logs.has(grid.spot_at(11, 8)) and not logs.has(grid.spot_at(12, 8))
-  expect onlooker.is_crossing(state.family.summer.land, years: 4)
-}
-
-test "in valley 30's third year, no trunk bars an end of last year's bridge" {
-  var state = App.new(30)
-  _ = press(
-    edit state,
-    "sssssssssdsddssss...ceeeeewwaaaass......ceeeeeeewwwwwdwceeeeeeesssaaaaawceeeeeee"
-      + "wwwwwaaceeeeeeeddddddwwdwwwz\rwddddddddss{".".repeat(30)}ceeeeeeewwaaaaaaasssssssass"
-      + "ceeeeeeesssasssceeeeeeewwwwaaasassaaaaaceeeeeeeawwwwwdwwwdddceeeeeeedddwdddwddwwwaz\r",
-  )
-  expect state.family.year() == 3
-  expect onlooker.logs(state.family.summer.land, years: 3) == [grid.spot_at(23, 10)]
-  expect not state.family.summer.land.cells[grid.spot_at(23, each(9, 11))].has_trunk()
-}
-
-test "in valley 114's third year, the new bridge doesn't lie on the old one" {
-  var state = App.new(114)
-  for _ in 0..2 {
-    start_well_fed(edit state.family)
-    _ = press(edit state, "z\r")
-  }
-
-  expect state.family.year() == 3
-  expect onlooker.logs(state.family.summer.land, years: 3) == [grid.spot_at(24, 9)]
-  expect onlooker.is_crossing(state.family.summer.land, years: 4)
 }

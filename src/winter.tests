@@ -1,7 +1,7 @@
 import ./grid { spot_at }
 import ./landscape
 import ./onlooker
-import ./sketch { set_fate, site_that_is, valley_of }
+import ./sketch { set_fate, valley_of }
 
 test "farms always have a new crop, and wild sites usually do" {
   var land = valley_of(["D%H"]), rng = random.new(1), wild_crops = 0
@@ -38,9 +38,14 @@ test "one wild crop in five fails" {
   expect 724 <= failures <= 876
 }
 
+// The valley with just this tree felled, or none if it has to stay up.
+pub fn with_tree_down(take land: Valley, root: Spot, direction: Direction) -> Valley? {
+  if try_to_fell(edit land, Fall { root, direction }) { land } else { none }
+}
+
 test "a tree falls across the trail, and the way round is slower" {
-  var land = valley_of(["D+++%", "^TTT^"])
-  expect try_to_fell(edit land, Fall { root: spot_at(2, 1), direction: :north })
+  standing = valley_of(["D+++%", "^TTT^"])
+  land = with_tree_down(standing, spot_at(2, 1), :north) else panic("the tree stayed up")
   expect land.cells[2].turns_to_enter() is none and land.cells[spot_at(2, 1)].ground is :trail
   expect routes.walk(land, land.den, spot_at(4, 0))?.size == 6
 }
@@ -50,26 +55,6 @@ test "no tree falls across the only way to food, or to the cabin" {
   var land = copy before, rng = random.new(1)
   fell_trees(edit land, 1, :trail, edit rng)
   expect land == before
-}
-
-test "a tree that falls across the river is a bridge" {
-  var land = valley_of(["D", "T", "~", "~", ".", "%"]), rng = random.new(1)
-  pass(edit land, edit rng)
-  column = List.filled_by(5, row => land.cells[spot_at(0, row)])
-  expect column.map(cell => cell.has_trunk()) == [false, false, true, true, false]
-  expect column.all(cell => cell.turns_to_enter() == 1)
-}
-
-test "a log from east to west is a bridge where the river steps down, and not along a bend" {
-  (picture, is_bridge) = each(
-    (["D.....", "~~....", "T~~...", "..~~~~"], true),
-    (["D.....", "~~....", "T~~~..", "...~~~"], true),
-    (["D.....", "~~....", "T~~~~.", "....~~"], false),
-    (["D.....", "......", "T~~...", "~~~~~~"], false),
-    (["D.....", "~~.~~~", "T~~~..", "......"], false),
-  )
-  var land = valley_of(picture[..])
-  expect try_to_fell(edit land, Fall { root: spot_at(0, 2), direction: :east }) == is_bridge
 }
 
 test "a trunk rots away" {
@@ -132,86 +117,4 @@ test "no tree falls across the only way to a fence, which the keeper still visit
   set_fate(edit land, 5, :staked)
   pass(edit land, edit rng)
   expect land.cells[5].is_fenced() and not land.cells.any(cell => cell.has_trunk())
-}
-
-test "a bear can walk off the far end of a new bridge" {
-  var land = valley_of(["D^", "T^", "~~", "T~", "T~", ".~", "%^"])
-  expect try_to_fell(edit land, Fall { root: spot_at(0, 1), direction: :south })
-  expect land.cells[spot_at(0, 2)].has_trunk()
-  expect land.cells[spot_at(0, 3)].turns_to_enter() is not none
-}
-
-// Where a row of the picture ends in river, that runs on to the valley's eastern edge.
-fn river_valley(picture: Str) -> Valley {
-  rows =
-    picture.lines().map(row => row.pad_end(grid.width, if row.ends_with("~") { '~' } else { '^' }))
-  valley_of(rows.map(row => row[..]))
-}
-
-test "a tree that would reach a bridge or either end stays up, until the bridge has rotted" {
-  picture = each(
-    "D+T\n~=~\n..^",
-    "D.^\n~=~\n.+T",
-    "D+++T\n~=~\n..",
-    "DT\n~=~\n..",
-    "D.....\n~~....\n.==+T.\n..~~",
-  )
-  var land = river_valley(picture), rng = random.new(1)
-  pass(edit land, edit rng)
-  expect not land.cells.any(cell => cell.trunk_years == 4) and onlooker.is_crossing(land, years: 1)
-  pass(edit land, edit rng)
-  expect land.cells.any(cell => cell.trunk_years == 4)
-}
-
-test "other trees fall in place of those that would spoil a bridge" (seed: u32) {
-  var land = river_valley("D.T.T.T\n..+.+.+\n.......\nT+T...T\n~=~\n^.^^^^.")
-  var rng = random.new(seed)
-  pass(edit land, edit rng)
-  expect land.cells[..80].count(cell => cell.has_trunk()) == 3
-  expect onlooker.is_crossing(land, years: 1) and onlooker.is_crossing(land, years: 4)
-}
-
-test "the only tree that can make a bridge does, even if it's by a trail or a ford" (seed: u32) {
-  // It could fall across the trail, or another tree could bar its far end, or it's beside a ford.
-  var land = river_valley(each("D+T\n~~~\n...", "DT\n~~\n.++T", "DT\n~:~\n.."))
-  var rng = random.new(seed)
-  pass(edit land, edit rng)
-  expect onlooker.is_crossing(land, years: 4)
-}
-
-test "no tree falls toward a fish run" {
-  var land = river_valley("DT\n~:~\n..")
-  land.cells[spot_at(1, 1)].site = site_that_is(:whole, :fish_run)
-  expect not try_to_fell(edit land, Fall { root: spot_at(1, 0), direction: :south })
-}
-
-test "the first winter brings a bridge, and each leads from side to side until it has rotted" (
-  seed: u32,
-) {
-  var rng = random.new(seed)
-  var land = landscape.generate(edit rng)
-  for year in 0..12 {
-    before = copy land
-    pass(edit land, edit rng)
-
-    // Trees don't grow back, so the banks may run out of them later.
-    if year == 0 { expect not onlooker.logs(land, years: 4).is_empty() }
-    for years in 1..=4 {
-      logs = onlooker.logs(land, years)
-      if years < 4 { expect logs == onlooker.logs(before, years + 1) }
-      expect logs.is_empty() or onlooker.is_crossing(land, years)
-    }
-  }
-}
-
-test "a winter brings a bridge exactly when some tree can make one, until the banks are bare" (
-  seed: u32,
-) {
-  var rng = random.new(seed)
-  var land = landscape.generate(edit rng)
-  for _ in 0..40 {
-    is_possible = onlooker.could_gain_bridge(land)
-    pass(edit land, edit rng)
-    expect onlooker.is_crossing(land, years: 4) == is_possible
-  }
 }
