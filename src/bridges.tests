@@ -6,6 +6,7 @@ import ./keyboard { press }
 import ./landscape
 import ./onlooker
 import ./sketch { site_that_is, start_well_fed, valley_of }
+import ./valley { Valley }
 import ./winter { pass, with_tree_down }
 
 // Where a row of the picture ends in river, that runs on to the valley's eastern edge.
@@ -13,6 +14,25 @@ fn river_valley(picture: Str) -> Valley {
   rows =
     picture.lines().map(row => row.pad_end(grid.width, if row.ends_with("~") { '~' } else { '^' }))
   valley_of(rows.map(row => row[..]))
+}
+
+// The valley as that year begins, if each mother is given enough fat and sleeps at once.
+fn valley_in_spring(seed: u32, year: Int) -> Valley {
+  var state = App.new(seed)
+  for _ in 1..year {
+    start_well_fed(edit state.family)
+    _ = press(edit state, "z\r")
+  }
+
+  expect state.family.year() == year
+  state.family.summer.land
+}
+
+// Each is a column and a row.
+fn new_trunks_on_land(land: Valley) -> List<(Int, Int)> {
+  grid
+    .spots_where(spot => land.cells[spot].trunk_years == 4 and not land.cells[spot].is_water())
+    .map(spot => (grid.column_of(spot), grid.row_of(spot)))
 }
 
 test "a tree that falls across the river is a bridge" {
@@ -87,7 +107,7 @@ test "in valley 3677, the first bridge crosses the river, and doesn't lie along 
   )
   logs = onlooker.logs(state.family.summer.land, years: 4)
   expect state.family.year() == 2
-  expect not logs.has(grid.spot_at(11, 8)) and not logs.has(grid.spot_at(12, 8))
+  expect not logs.has(spot_at(11, 8)) and not logs.has(spot_at(12, 8))
   expect onlooker.is_crossing(state.family.summer.land, years: 4)
 }
 
@@ -100,20 +120,26 @@ test "in valley 30's third year, no trunk bars an end of last year's bridge" {
       + "ceeeeeeesssasssceeeeeeewwwwaaasassaaaaaceeeeeeeawwwwwdwwwdddceeeeeeedddwdddwddwwwaz\r",
   )
   expect state.family.year() == 3
-  expect onlooker.logs(state.family.summer.land, years: 3) == [grid.spot_at(23, 10)]
-  expect not state.family.summer.land.cells[grid.spot_at(23, each(9, 11))].has_trunk()
+  expect onlooker.logs(state.family.summer.land, years: 3) == [spot_at(23, 10)]
+  expect not state.family.summer.land.cells[spot_at(23, each(9, 11))].has_trunk()
 }
 
 test "in valley 114's third year, the new bridge doesn't lie on the old one" {
-  var state = App.new(114)
-  for _ in 0..2 {
-    start_well_fed(edit state.family)
-    _ = press(edit state, "z\r")
-  }
+  land = valley_in_spring(114, year: 3)
+  expect onlooker.logs(land, years: 3) == [spot_at(24, 9)] and onlooker.is_crossing(land, years: 4)
+}
 
-  expect state.family.year() == 3
-  expect onlooker.logs(state.family.summer.land, years: 3) == [grid.spot_at(24, 9)]
-  expect onlooker.is_crossing(state.family.summer.land, years: 4)
+test "in valley 194, a vain try for a bridge doesn't change the next winter" {
+  expect onlooker.logs(valley_in_spring(194, year: 8), years: 4) == []
+  land = valley_in_spring(194, year: 9)
+  expect onlooker.logs(land, years: 4) == [spot_at(5, 10)]
+  expect new_trunks_on_land(land) == [(20, 6), (15, 12), (10, 14), (10, 15), (10, 16)]
+}
+
+test "in valley 195's tenth year, the bridge falls before the other trees" {
+  land = valley_in_spring(195, year: 10)
+  expect onlooker.logs(land, years: 4) == [spot_at(0, 7)]
+  expect new_trunks_on_land(land) == [(18, 4), (23, 10), (24, 10), (25, 10), (2, 15)]
 }
 
 test "the first winter brings a bridge, and each leads from side to side until it has rotted" (

@@ -1,7 +1,9 @@
 // Pressing f, and fg. meals.tests has more on which sites are offered, and in what order.
 import ./app { App }
 import ./grid
-import ./keyboard { frame_after, lines_after, press, travel, valley_4_until_bedtime }
+import ./keyboard {
+  frame_after, lines_after, press, travel, valley_4_until_bedtime, valley_4_until_day_20,
+}
 import ./meals { nothing_left, out_of_reach }
 import ./site
 import ./sketch { app_in, app_of, expect_same_summer, set_fate, site_that_is, valley_of, waking_in }
@@ -40,7 +42,7 @@ test "in valley 4, f goes to the berries from a rock, and on the cub's map" {
 
 test "in valley 4, f starts underfoot, and passes over the patch that she ate bare" {
   var state = App.new(4)
-  expect press(edit state, "wwawwwwawddsdddddddd..ceeeeeeecwwaawwaaa").contains("Day 20/90")
+  expect press(edit state, valley_4_until_day_20).contains("Day 20/90")
   expect offered(edit state, 5, line: 0) == [
     "Berry patch, in sight: 7 meals.",
     "Berry patch, seen on day 19: 7 meals.",
@@ -50,6 +52,16 @@ test "in valley 4, f starts underfoot, and passes over the patch that she ate ba
   ]
   expect state.cursor == state.family.summer.mother.spot
   expect offered(edit state, 2, line: 1).all(way => way.starts_with("7 turns away."))
+}
+
+test "in valley 4, fg leaves her looking if the next meal is underfoot" {
+  var state = App.new(4)
+  looking = press(edit state, valley_4_until_day_20 + "fge")
+  expect looking.contains("Day 20/90") and looking.contains(" 21/80 kg")
+  expect lines_after(edit state, "")
+    == ["Berry patch, in sight: 7 meals.", "You're here, 19 turns from the den."]
+  fed = press(edit state, "xe")
+  expect fed.lines()[21] == "You strip a berry bush. +3 kg" and fed.contains(" 24/80 kg")
 }
 
 test "in valley 4, f offers the berries until she'd arrive too late for them" {
@@ -200,4 +212,17 @@ test "after an f that offers nothing, g goes on once any other key has come betw
   _ = press(edit state, "f" + each("g", "\t", "y", "\r", "e", "z", "xx", "? ", "qn"))
   expect state.family.summer.turn == 0
   _ = travel(edit state, "g", "dd")
+}
+
+test "in valley 4, an f that only closes the help or cancels a quit doesn't hold g back" {
+  var state = App.new(4)
+  stopped = press(edit state, ".".repeat(225) + "fgc" + each("?", "q") + "fg")
+  expect stopped.contains("Day 80/90") and stopped.lines()[21] == "You spot a feeding place."
+}
+
+test "in valley 4, fg holds still even with Ctrl-A between the two" {
+  var state = App.new(4)
+  _ = press(edit state, ".".repeat(225) + "fgcf")
+  screen = travel(edit state, "\x01g", "")
+  expect screen.contains("Day 78/90") and screen.lines()[21] == nothing_left
 }

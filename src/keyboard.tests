@@ -6,10 +6,12 @@ import ./screens
 import ./sketch { expect_same_summer }
 import ./view
 
-// Valley 4's first summer. She eats berries at four patches, and is back in the den on day 42, fat
-// enough to sleep.
-pub const valley_4_until_bedtime = "wwawwwwawddsdddddddd..ceeeeeeecwwaawwaaaeeeeeecesaaaaaaeeeee"
-  + "ceedddddddwcdddwwdeceeeeeaassssssassaasssaaas"
+// She has eaten one berry patch bare, and stands on another.
+pub const valley_4_until_day_20 = "wwawwwwawddsdddddddd..ceeeeeeecwwaawwaaa"
+
+// She's back in the den on day 42, fat enough to sleep.
+pub const valley_4_until_bedtime =
+  valley_4_until_day_20 + "eeeeeecesaaaaaaeeeeeceedddddddwcdddwwdeceeeeeaassssssassaasssaaas"
 
 fn render(edit session: ui.Session, edit state: App, keys: Str) -> Frame {
   session.send_keys(keys)

@@ -1,4 +1,4 @@
-import ./keyboard { map_in, press }
+import ./keyboard { lines_after, map_in, press, valley_4_until_bedtime }
 import ./sketch { app_in }
 
 // The characters and the colors.
@@ -47,6 +47,29 @@ test "a site says when to come back, and Space eats" {
     and ripe.contains("honey until day 35")
 }
 
+test "in valley 4, the second line counts down to a season, and says when it's over" {
+  (turn, honey) = each((18, "honey in 1 day"), (104, "honey until day 35"), (105, "honey over"))
+  var state = App.new(4)
+  expect press(edit state, ".".repeat(turn)).lines()[1].starts_with("{honey} ")
+}
+
+test "in valley 4, the hint offers berries until the last turn of their season" {
+  var state = App.new(4)
+  expect lines_after(edit state, "wdddwwwddwwddd" + ".".repeat(128))[1]
+    == "A berry patch. 7 meals left. Space eats."
+  expect lines_after(edit state, ".")[1] == "A berry patch. Nothing more this year."
+}
+
+test "in valley 2335, the hint warns of damage, then counts its days, and then tells of stakes" {
+  var state = App.new(2335)
+  expect lines_after(edit state, "wdwdwddddddwwwddd.")[1]
+    == "A beehive. 4 meals left. Space eats. It will leave damage."
+  expect lines_after(edit state, "ee")[1]
+    == "A beehive. 2 meals left. Space eats. Damage shows for 20 days."
+  expect lines_after(edit state, ".".repeat(30))[1]
+    == "A beehive. 2 meals left. Space eats. Staked out for a fence."
+}
+
 test "the screen says when the cub is playing, and c calls her" {
   var state = app_in(["D%"])
   _ = press(edit state, "d")
@@ -56,6 +79,13 @@ test "the screen says when the cub is playing, and c calls her" {
 
   expect press(edit state, ".").contains("Cub is playing")
 
+  expect press(edit state, "c").contains("Cub is watching you")
+}
+
+test "in valley 4, the screen follows the cub as she catches up" {
+  var state = App.new(4)
+  expect press(edit state, "wdddwwwddwwdddaaassaas").contains("Cub is left behind")
+  expect press(edit state, "c").contains("Cub can't see you")
   expect press(edit state, "c").contains("Cub is watching you")
 }
 
@@ -139,10 +169,25 @@ test "winter shows the cub's map, and Enter wakes her with it" {
   expect map_in(spring).contains("Y") and not map_in(press(edit state, "\t")).contains("Y")
 }
 
+test "in valley 4, the daughter wakes to her own map, and with no new fence dreams just of storms" {
+  var state = App.new(4)
+  spring = press(edit state, valley_4_until_bedtime + "\tz\r")
+  expect not state.is_showing_cubs_map and not spring.contains("Showing her map")
+  expect spring.lines()[21] == "You are Sedge now, with a cub of your own. You dreamed of storms."
+}
+
 test "a thin bear ends the family, and Enter starts another" {
   var state = app_in(["D."], fat: 80)
   ending = press(edit state, "z\rd" + ".".repeat(270))
   expect ending.contains("In a cold scrape, Sedge needs 110 kg of fat, and has only 0.")
   expect ending.contains("The family lasted 2 summers") and ending.contains("   1  Ursa      80 kg")
   expect press(edit state, "\r").contains("Ursa, year 1") and state.seed == 2
+}
+
+test "after the last valley comes valley 0" {
+  var state = App.new(4294967295)
+  expect press(edit state, ".".repeat(270)).lines()[2]
+    == "The family lasted 1 summer in valley 4294967295."
+  expect press(edit state, "\r" + ".".repeat(270)).lines()[2]
+    == "The family lasted 1 summer in valley 0."
 }
