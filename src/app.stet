@@ -41,9 +41,9 @@ pub fn App.move_cursor(edit self, from: Spot, direction: Direction) {
 }
 
 spec fn App.shows_place(self, spot: Spot) -> Bool {
-  now = @family.summer
-  mothers = now.mother.seen.memories[spot] else now.mother.inherited.memories[spot]
-  shown = if @is_showing_cubs_map { now.cub.map.memories[spot] } else { mothers }
+  summer = @family.summer
+  mothers = summer.mother.seen.memories[spot] else summer.mother.inherited.memories[spot]
+  shown = if @is_showing_cubs_map { summer.cub.map.memories[spot] } else { mothers }
   shown is some(seen) and (seen.cell.site is not none or seen.cell.ground is :den)
 }
 
@@ -65,8 +65,8 @@ pub fn App.jump_cursor(edit self, from: Spot) {
 }
 
 fn App.shown_memory(self, spot: Spot) -> Memory? {
-  now = @family.summer
-  if @is_showing_cubs_map { now.cub.map.memories[spot] } else { now.mother.memory_of(spot) }
+  summer = @family.summer
+  if @is_showing_cubs_map { summer.cub.map.memories[spot] } else { summer.mother.memory_of(spot) }
 }
 
 // Starts looking, or goes on. With no site to offer, it ends any looking.

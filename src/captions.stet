@@ -11,10 +11,10 @@ import ./words
 const never_seen = "Never seen."
 
 // Even a cell in sight is read from her map, since she has only just looked at it.
-pub fn mothers_cell(now: Summer, spot: Spot) -> Text {
-  bear = now.mother
+pub fn mothers_cell(summer: Summer, spot: Spot) -> Text {
+  bear = summer.mother
   if bear.seen.memories[spot] is some(recent) {
-    describe(recent, if bear.can_see(now.land, spot) { "in sight" } else { seen_on(recent.day) })
+    describe(recent, if bear.can_see(summer.land, spot) { "in sight" } else { seen_on(recent.day) })
   } else if bear.inherited.memories[spot] is some(early) {
     describe(early, "{seen_on(early.day)} last year")
   } else {
@@ -22,8 +22,8 @@ pub fn mothers_cell(now: Summer, spot: Spot) -> Text {
   }
 }
 
-pub fn cubs_cell(now: Summer, spot: Spot) -> Text {
-  memory = now.cub.map.memories[spot] else return never_seen
+pub fn cubs_cell(summer: Summer, spot: Spot) -> Text {
+  memory = summer.cub.map.memories[spot] else return never_seen
   describe(memory, seen_on(memory.day))
 }
 
@@ -70,19 +70,19 @@ fn mark(place: Site, day: Day) -> Str {
   }
 }
 
-pub fn way_there(now: Summer, spot: Spot) -> Text {
-  way = now.mother.way_to(spot) else return words.no_way
-  if way.steps.is_empty() { return "You're here{way_home(now, spot, now.turn)}." }
-  arrival = Turn.of(now.turn + way.turns)
+pub fn way_there(summer: Summer, spot: Spot) -> Text {
+  way = summer.mother.way_to(spot) else return words.no_way
+  if way.steps.is_empty() { return "You're here{way_home(summer, spot, summer.turn)}." }
+  arrival = Turn.of(summer.turn + way.turns)
     else return "{in_turns(way.turns)} away. The snow would come first."
   day = calendar.day_of(arrival)
-  "{in_turns(way.turns)} away. You'd arrive on day {day}{way_home(now, spot, arrival)}."
+  "{in_turns(way.turns)} away. You'd arrive on day {day}{way_home(summer, spot, arrival)}."
 }
 
-fn way_home(now: Summer, spot: Spot, arrival: Turn) -> Text {
-  if spot == now.land.den { return "" }
-  home =
-    now.mother.way_between(spot, now.land.den) else panic("she could come back the way she went")
+fn way_home(summer: Summer, spot: Spot, arrival: Turn) -> Text {
+  if spot == summer.land.den { return "" }
+  home = summer.mother.way_between(spot, summer.land.den)
+    else panic("she could come back the way she went")
   if home.turns > summer_turns - arrival {
     ", too late for the {in_turns(home.turns)} home"
   } else {

@@ -22,14 +22,15 @@ test "each kind of cell has its name" {
 }
 
 test "each map says when it last saw a cell, and only the mother's says in sight" {
-  var now = summer_in(["D+........."])
-  expect mothers_cell(now, 3) == "Meadow, in sight." and cubs_cell(now, 3) == "Never seen."
-  expect mothers_cell(now, 4) == "Never seen." and cubs_cell(now, 1) == "Trail, seen on day 1."
+  var summer = summer_in(["D+........."])
+  expect mothers_cell(summer, 3) == "Meadow, in sight." and cubs_cell(summer, 3) == "Never seen."
+  expect mothers_cell(summer, 4) == "Never seen."
+    and cubs_cell(summer, 1) == "Trail, seen on day 1."
 
-  for _ in 0..5 { _ = now.act(:call) }
-  for _ in 0..9 { _ = now.act(:walk(:east)) }
-  expect now.day() == 5 and mothers_cell(now, 1) == "Trail, seen on day 4."
-  expect cubs_cell(now, 0) == "Den, seen on day 3."
+  for _ in 0..5 { _ = summer.act(:call) }
+  for _ in 0..9 { _ = summer.act(:walk(:east)) }
+  expect summer.day() == 5 and mothers_cell(summer, 1) == "Trail, seen on day 4."
+  expect cubs_cell(summer, 0) == "Den, seen on day 3."
 }
 
 fn as_seen(place: Site, day: Int) -> Text {
@@ -62,48 +63,49 @@ test "stakes take the place of damage, as in the site's mark, and then a fence d
 }
 
 test "the way there gives its turns, the day, and the way home unless it's to the den" {
-  var now = summer_in(["D.T~^"])
-  _ = now.act(:walk(:east))
-  expect way_there(now, 0) == "1 turn away. You'd arrive on day 1."
-  expect way_there(now, 1) == "You're here, 1 turn from the den."
-  expect way_there(now, 2) == "2 turns away. You'd arrive on day 2, 2 turns from the den."
-  expect way_there(now, 3) == "5 turns away. You'd arrive on day 3, 4 turns from the den."
-  expect way_there(now, Spot(each(4, 5))) == "You know no way there."
+  var summer = summer_in(["D.T~^"])
+  _ = summer.act(:walk(:east))
+  expect way_there(summer, 0) == "1 turn away. You'd arrive on day 1."
+  expect way_there(summer, 1) == "You're here, 1 turn from the den."
+  expect way_there(summer, 2) == "2 turns away. You'd arrive on day 2, 2 turns from the den."
+  expect way_there(summer, 3) == "5 turns away. You'd arrive on day 3, 4 turns from the den."
+  expect way_there(summer, Spot(each(4, 5))) == "You know no way there."
 }
 
 test "the snow comes first only if the way takes more turns than are left" {
-  var now = summer_in(["D~"])
-  wait_until_turn(edit now, 267)
-  expect way_there(now, 1) == "3 turns away. You'd arrive on day 90, too late for the 1 turn home."
-  _ = now.act(:wait)
-  expect way_there(now, 1) == "3 turns away. The snow would come first."
+  var summer = summer_in(["D~"])
+  wait_until_turn(edit summer, 267)
+  expect way_there(summer, 1)
+    == "3 turns away. You'd arrive on day 90, too late for the 1 turn home."
+  _ = summer.act(:wait)
+  expect way_there(summer, 1) == "3 turns away. The snow would come first."
 }
 
 // Walks along the top row, as far as the snow allows.
-fn walk_to(edit now: Summer, goal: Spot) {
-  while now.mother.spot != goal and not now.is_over() {
-    _ = now.act(:walk(if goal > now.mother.spot { :east } else { :west }))
+fn walk_to(edit summer: Summer, goal: Spot) {
+  while summer.mother.spot != goal and not summer.is_over() {
+    _ = summer.act(:walk(if goal > summer.mother.spot { :east } else { :west }))
   }
 }
 
 test "with a true map, looking warns her exactly when she couldn't walk there and then home" {
   // Slow ground makes the way back differ from the way there.
-  var now = summer_in(["~TD.T~"])
-  for spot in [0, 5, Spot(each(0..6))] { walk_to(edit now, spot) }
-  wait_until_turn(edit now, 250)
-  while not now.is_over() {
+  var summer = summer_in(["~TD.T~"])
+  for spot in [0, 5, Spot(each(0..6))] { walk_to(edit summer, spot) }
+  wait_until_turn(edit summer, 250)
+  while not summer.is_over() {
     for cursor in 0..6 {
-      var walker = copy now
+      var walker = copy summer
       walk_to(edit walker, cursor)
       has_arrived = walker.mother.spot == cursor
-      walk_to(edit walker, now.land.den)
+      walk_to(edit walker, summer.land.den)
 
-      line = way_there(now, cursor)
+      line = way_there(summer, cursor)
       is_warned = line.contains("too late for the") or line.contains("The snow would come first")
       expect is_warned == not (has_arrived and walker.is_in_den())
-      expect line.contains("from the den") == (not is_warned and cursor != now.land.den)
+      expect line.contains("from the den") == (not is_warned and cursor != summer.land.den)
     }
 
-    _ = now.act(:wait)
+    _ = summer.act(:wait)
   }
 }

@@ -82,43 +82,43 @@ test "when one step brings several things, the first is the message" {
   expect state.trip(if ahead == "X" { 4 } else { 3 }) == (1, message)
 }
 
-fn is_visible(now: Summer, spot: Spot?) -> Bool {
-  spot is some(target) and onlooker.sees(now.land, now.mother.spot, 3, target)
+fn is_visible(summer: Summer, spot: Spot?) -> Bool {
+  spot is some(target) and onlooker.sees(summer.land, summer.mother.spot, 3, target)
 }
 
 // Walks the onlooker's way a step at a time, and judges each by the real valley that's in sight.
 // Returns the message.
-fn walk_by_hand(edit now: Summer, way: [Spot], goal: Spot) -> Text {
-  known = known_cells(now)
+fn walk_by_hand(edit summer: Summer, way: [Spot], goal: Spot) -> Text {
+  known = known_cells(summer)
   for index, next in way {
-    before = copy now
+    before = copy summer
     direction =
       Direction.all.first_where(toward => grid.neighbor(before.mother.spot, toward) == next)
-    _ = now.act(:walk(direction else panic("it's next door")))
-    if now.turn == 270 { break }
+    _ = summer.act(:walk(direction else panic("it's next door")))
+    if summer.turn == 270 { break }
 
-    in_sight = grid.spots_where(spot => is_visible(now, spot))
+    in_sight = grid.spots_where(spot => is_visible(summer, spot))
     for spot in way[index + 1..].filter(ahead => in_sight.has(ahead)) {
-      real = now.land.cells[spot]
+      real = summer.land.cells[spot]
       is_slower = onlooker.crossing_turns(real) > onlooker.crossing_turns(known[spot])
       if onlooker.is_closed(real) or is_slower { return changed }
     }
 
-    if (words.snow_warning(before), words.snow_warning(now)) is (none, some(_))
-        and goal != now.land.den {
+    if (words.snow_warning(before), words.snow_warning(summer)) is (none, some(_))
+        and goal != summer.land.den {
       return snow
     }
 
-    if is_visible(now, now.keeper?.spot) and not is_visible(before, before.keeper?.spot) {
+    if is_visible(summer, summer.keeper?.spot) and not is_visible(before, before.keeper?.spot) {
       return keeper
     }
 
-    if in_sight.any(spot => now.land.cells[spot].site is not none and not known.has(spot)) {
+    if in_sight.any(spot => summer.land.cells[spot].site is not none and not known.has(spot)) {
       return food
     }
 
-    if before.cub.mood is :curious and now.cub.mood is :playing(_) {
-      return words.cub_runs_off(now.turn)
+    if before.cub.mood is :curious and summer.cub.mood is :playing(_) {
+      return words.cub_runs_off(summer.turn)
     }
   }
 

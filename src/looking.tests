@@ -143,11 +143,11 @@ test "in valley 4, the daughter's way is marked whole, over fallen trees that sh
     .flat_map(row => row.flat_map(run => List.filled(run.text.char_count(), run.style)))
   marked = grid.spots_where(spot => styles[2 * spot].underline)
 
-  now = state.family.summer
+  summer = state.family.summer
   cursor = state.cursor else panic("she's looking")
-  way = onlooker.quickest_way(onlooker.known_cells(now), now.mother.spot, cursor) else []
+  way = onlooker.quickest_way(onlooker.known_cells(summer), summer.mother.spot, cursor) else []
   expect marked.size == 19 and marked == way.filter(spot => spot != cursor).sorted()
-  expect marked.count(spot => now.land.cells[spot].has_trunk()) == 4
+  expect marked.count(spot => summer.land.cells[spot].has_trunk()) == 4
 }
 
 test "looking tells nothing of a part of the valley that no bear has seen" {

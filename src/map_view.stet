@@ -10,12 +10,12 @@ import ./tiles { Tile }
 // These cells are drawn in another style, along with whoever stands there.
 pub type Marks = Map<Int, Style>
 
-pub fn mothers_map(season: Summer, marks: Marks) -> Frame {
-  draw(season, marks, spot => mother_tile(season, spot))
+pub fn mothers_map(summer: Summer, marks: Marks) -> Frame {
+  draw(summer, marks, spot => mother_tile(summer, spot))
 }
 
-pub fn cubs_map(season: Summer, marks: Marks = Map()) -> Frame {
-  draw(season, marks, spot => cub_tile(season, spot))
+pub fn cubs_map(summer: Summer, marks: Marks = Map()) -> Frame {
+  draw(summer, marks, spot => cub_tile(summer, spot))
 }
 
 // It shows the cell as it was when it was seen, or is blank if it never was.
@@ -28,25 +28,25 @@ spec fn shows_memory(tile: Tile, memory: Memory?) -> Bool {
 }
 
 // The real valley is drawn only where she can see it now.
-fn mother_tile(season: Summer, spot: Spot) -> Tile {
-  claim if not is_in_sight(season.land, season.mother.spot, 3, spot) {
+fn mother_tile(summer: Summer, spot: Spot) -> Tile {
+  claim if not is_in_sight(summer.land, summer.mother.spot, 3, spot) {
     shows_memory(
       result,
-      season.mother.seen.memories[spot] else season.mother.inherited.memories[spot],
+      summer.mother.seen.memories[spot] else summer.mother.inherited.memories[spot],
     )
-  } else if season.keeper?.spot == spot {
+  } else if summer.keeper?.spot == spot {
     result == tiles.keeper
   } else {
-    tiles.is_picture_of(result.glyphs, season.land.cells[spot], season.day())
+    tiles.is_picture_of(result.glyphs, summer.land.cells[spot], summer.day())
   }
 
-  bear = season.mother
-  today = season.day()
-  if bear.can_see(season.land, spot) {
-    if season.keeper?.spot == spot {
+  bear = summer.mother
+  today = summer.day()
+  if bear.can_see(summer.land, spot) {
+    if summer.keeper?.spot == spot {
       tiles.keeper
     } else {
-      tiles.tile_for(season.land.cells[spot], spot, today)
+      tiles.tile_for(summer.land.cells[spot], spot, today)
     }
   } else if bear.seen.memories[spot] is some(recent) {
     tiles.remembered(recent, spot, today - recent.day)
@@ -58,11 +58,11 @@ fn mother_tile(season: Summer, spot: Spot) -> Tile {
   }
 }
 
-fn cub_tile(season: Summer, spot: Spot) -> Tile {
-  claim shows_memory(result, season.cub.map.memories[spot])
+fn cub_tile(summer: Summer, spot: Spot) -> Tile {
+  claim shows_memory(result, summer.cub.map.memories[spot])
 
-  memory = season.cub.map.memories[spot] else return tiles.unknown
-  tiles.remembered(memory, spot, season.day() - memory.day)
+  memory = summer.cub.map.memories[spot] else return tiles.unknown
+  tiles.remembered(memory, spot, summer.day() - memory.day)
 }
 
 // Whatever has really become of a place that she can't see, and wherever the keeper is, not even a
@@ -84,13 +84,13 @@ pub proof fn cubs_map_gives_nothing_away(a: Summer, b: Summer, spot: Spot) {
   claim cub_tile(a, spot) == cub_tile(b, spot)
 }
 
-fn draw(season: Summer, marks: Marks, tile_at: fn(Spot) -> Tile) -> Frame {
+fn draw(summer: Summer, marks: Marks, tile_at: fn(Spot) -> Tile) -> Frame {
   var frame = Frame.new((2 * grid.width, grid.height))
   for spot in 0..cell_count { put_tile(edit frame, marks, spot, tile_at(spot)) }
-  put_tile(edit frame, marks, season.mother.spot, tiles.mother)
+  put_tile(edit frame, marks, summer.mother.spot, tiles.mother)
 
   // However far she has strayed, the cub finds her mother when the snow falls.
-  cubs_spot = if season.is_over() { season.mother.spot } else { season.cub.spot }
+  cubs_spot = if summer.is_over() { summer.mother.spot } else { summer.cub.spot }
   put_tile(edit frame, marks, cubs_spot, tiles.cub, indent: 1)
   frame
 }

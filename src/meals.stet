@@ -24,18 +24,18 @@ spec fn is_between(from: Offer, offer: Offer, to: Offer) -> Bool {
 }
 
 // The site that's offered after `from`, wrapping round. From anywhere else, it's the first.
-pub fn next_site(now: Summer, from: Spot?) -> Spot? {
+pub fn next_site(summer: Summer, from: Spot?) -> Spot? {
   claim if result is some(to) {
-    offer_at(now, to) is not none
+    offer_at(summer, to) is not none
   } else {
-    every spot: Spot { offer_at(now, spot) is none }
+    every spot: Spot { offer_at(summer, spot) is none }
   }
 
   // No site is ever jumped over.
-  claim if result is some(to) and offer_at(now, to) is some(chosen) {
+  claim if result is some(to) and offer_at(summer, to) is some(chosen) {
     every spot: Spot {
-      if offer_at(now, spot) is some(other) {
-        if from is some(start) and offer_at(now, start) is some(current) {
+      if offer_at(summer, spot) is some(other) {
+        if from is some(start) and offer_at(summer, start) is some(current) {
           not is_between(current, other, chosen)
         } else {
           not is_sooner(other, chosen)
@@ -44,9 +44,9 @@ pub fn next_site(now: Summer, from: Spot?) -> Spot? {
     }
   }
 
-  offers = sites_on_map(now).filter_map(spot => offer_at(now, spot))
+  offers = sites_on_map(summer).filter_map(spot => offer_at(summer, spot))
   if from is some(spot)
-      and offer_at(now, spot) is some(current)
+      and offer_at(summer, spot) is some(current)
       and offers.filter(offer => offer > current).min() is some(next) {
     return next.spot
   }
@@ -54,64 +54,65 @@ pub fn next_site(now: Summer, from: Spot?) -> Spot? {
   offers.min()?.spot
 }
 
-fn sites_on_map(now: Summer) -> List<Spot> {
-  grid.spots_where(spot => now.mother.memory_of(spot)?.cell.site is not none)
+fn sites_on_map(summer: Summer) -> List<Spot> {
+  grid.spots_where(spot => summer.mother.memory_of(spot)?.cell.site is not none)
 }
 
 // A bear has seen that there will be no meal here this year.
-spec fn is_ruled_out(now: Summer, spot: Spot) -> Bool {
-  (now.mother.inherited.memories[spot] is some(early)
+spec fn is_ruled_out(summer: Summer, spot: Spot) -> Bool {
+  (summer.mother.inherited.memories[spot] is some(early)
       and early.cell.protection() is :staked | :fenced)
-    or any sight in [now.mother.seen.memories[spot], now.cub.map.memories[spot]] {
+    or any sight in [summer.mother.seen.memories[spot], summer.cub.map.memories[spot]] {
       sight is some(recent)
         and (recent.cell.site?.meals == 0 or recent.cell.protection() is :fenced)
     }
 }
 
-fn offer_at(now: Summer, spot: Spot) -> Offer? {
-  claim if (now.mother.seen.memories[spot] else now.mother.inherited.memories[spot]) is some(memory)
+fn offer_at(summer: Summer, spot: Spot) -> Offer? {
+  claim if (summer.mother.seen.memories[spot] else summer.mother.inherited.memories[spot])
+        is some(memory)
       and memory.cell.site is some(place)
-      and not is_ruled_out(now, spot)
-      and now.mother.way_to(spot) is some(way)
-      and now.turn + way.turns < 3 * place.kind.food.last_day {
+      and not is_ruled_out(summer, spot)
+      and summer.mother.way_to(spot) is some(way)
+      and summer.turn + way.turns < 3 * place.kind.food.last_day {
     result is some(offer)
       and offer.spot == spot
       and offer.turns_away == way.turns
-      and offer.meal_turn == max(now.turn + way.turns, 3 * (place.kind.food.first_day - 1))
+      and offer.meal_turn == max(summer.turn + way.turns, 3 * (place.kind.food.first_day - 1))
   } else {
     result is none
   }
 
   // She's never sent for a meal that she couldn't be there to eat, in season and before the snow.
   claim if result is some(offer) {
-    now.turn + offer.turns_away <= offer.meal_turn < 270
-      and now.mother.memory_of(spot)?.cell.site is some(place)
+    summer.turn + offer.turns_away <= offer.meal_turn < 270
+      and summer.mother.memory_of(spot)?.cell.site is some(place)
       and place.kind.food.is_in_season(day_of(offer.meal_turn))
   }
 
-  food = try now.mother.memory_of(spot)?.cell.site?.kind.food
-  if is_known_to_be_lost(now, spot) { return none }
-  way = try now.mother.way_to(spot)
-  arrival = try Turn.of(now.turn + way.turns)
+  food = try summer.mother.memory_of(spot)?.cell.site?.kind.food
+  if is_known_to_be_lost(summer, spot) { return none }
+  way = try summer.mother.way_to(spot)
+  arrival = try Turn.of(summer.turn + way.turns)
   if day_of(arrival) > food.last_day { return none }
   Offer { meal_turn: max(arrival, calendar.start_of(food.first_day)), turns_away: way.turns, spot }
 }
 
 // The sites on her map that she knows no way to, and that may yet have a meal this summer.
-pub fn sites_out_of_reach(now: Summer) -> List<Spot> {
-  sites_on_map(now).filter(
-    spot => now.mother.memory_of(spot)?.cell.site is some(place)
-      and now.day() <= place.kind.food.last_day
-      and not is_known_to_be_lost(now, spot)
-      and now.mother.way_to(spot) is none
+pub fn sites_out_of_reach(summer: Summer) -> List<Spot> {
+  sites_on_map(summer).filter(
+    spot => summer.mother.memory_of(spot)?.cell.site is some(place)
+      and summer.day() <= place.kind.food.last_day
+      and not is_known_to_be_lost(summer, spot)
+      and summer.mother.way_to(spot) is none
   )
 }
 
 // Last year's crop says nothing about this year's, but last year's stakes are a fence by now.
-fn is_known_to_be_lost(now: Summer, spot: Spot) -> Bool {
-  is_bare_or_fenced(now.mother.seen.memories[spot])
-    or is_bare_or_fenced(now.cub.map.memories[spot])
-    or now.mother.inherited.memories[spot]?.cell.site?.protection is some(:staked | :fenced)
+fn is_known_to_be_lost(summer: Summer, spot: Spot) -> Bool {
+  is_bare_or_fenced(summer.mother.seen.memories[spot])
+    or is_bare_or_fenced(summer.cub.map.memories[spot])
+    or summer.mother.inherited.memories[spot]?.cell.site?.protection is some(:staked | :fenced)
 }
 
 fn is_bare_or_fenced(memory: Memory?) -> Bool {

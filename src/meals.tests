@@ -10,11 +10,11 @@ import ./sketch {
 import ./valley { Valley }
 
 // Each site that's offered, until the first comes round again.
-fn round_of(now: Summer) -> List<Int> {
-  var sites = List<Int>(), cursor = next_site(now, none)
+fn round_of(summer: Summer) -> List<Int> {
+  var sites = List<Int>(), cursor = next_site(summer, none)
   while cursor is some(spot) and not sites.has(spot) {
     sites.push(spot)
-    cursor = next_site(now, spot)
+    cursor = next_site(summer, spot)
   }
 
   expect cursor == sites.first()
@@ -24,9 +24,9 @@ fn round_of(now: Summer) -> List<Int> {
 // She knows the whole picture, and has stayed in the den until `turn`.
 fn summer_at(turn: Int, picture: [Str]) -> Summer {
   land = valley_of(picture)
-  var now = waking_in(land, map_of(land, day: 20))
-  for _ in 0..turn { _ = now.act(:call) }
-  now
+  var summer = waking_in(land, map_of(land, day: 20))
+  for _ in 0..turn { _ = summer.act(:call) }
+  summer
 }
 
 test "the soonest meal comes first, to the turn, and then the nearer site" {
@@ -58,14 +58,14 @@ test "from a cell that isn't offered, the first site is next" {
 }
 
 test "the site underfoot is offered until she has eaten its last meal" {
-  var now = summer_at(42, ["%D%"])
-  _ = now.act(:walk(:east))
+  var summer = summer_at(42, ["%D%"])
+  _ = summer.act(:walk(:east))
   for _ in 0..7 {
-    expect round_of(now) == [2, 0]
-    _ = now.act(:eat)
+    expect round_of(summer) == [2, 0]
+    _ = summer.act(:eat)
   }
 
-  expect round_of(now) == [0]
+  expect round_of(summer) == [0]
 }
 
 // The picture, with berries at `spot` that have met this fate.
@@ -79,22 +79,22 @@ fn valley_with(picture: Str, spot: Spot, fate: Fate) -> Valley {
 test "a site that she saw last year is offered unless it was staked out or fenced, whatever it is now" {
   fate = each(Fate.all)
   map = map_of(valley_with("D.....", 5, fate), day: 20)
-  now = waking_in(valley_with("D.....", 5, each(Fate.all)), map)
-  expect round_of(now) == if fate is :staked | :fenced { [] } else { [5] }
+  summer = waking_in(valley_with("D.....", 5, each(Fate.all)), map)
+  expect round_of(summer) == if fate is :staked | :fenced { [] } else { [5] }
 }
 
 test "a site that she has seen this year is offered unless it's bare or fenced" {
   fate = each(Fate.all)
   map = map_of(valley_with("D...", 3, :whole), day: 20)
-  now = waking_in(valley_with("D...", 3, fate), map)
-  expect round_of(now) == if fate is :eaten | :failed | :fenced { [] } else { [3] }
+  summer = waking_in(valley_with("D...", 3, fate), map)
+  expect round_of(summer) == if fate is :eaten | :failed | :fenced { [] } else { [3] }
 }
 
 // Returns a summer in which the cub has wandered into sight of cell 4, and her mother hasn't.
-fn after_cub_wanders(take now: Summer) -> Summer {
-  while now.cub.map.memories[4] is none { _ = now.act(:wait) }
-  expect now.mother.seen.memories[4] is none and now.day() < 40
-  now
+fn after_cub_wanders(take summer: Summer) -> Summer {
+  while summer.cub.map.memories[4] is none { _ = summer.act(:wait) }
+  expect summer.mother.seen.memories[4] is none and summer.day() < 40
+  summer
 }
 
 test "what only the cub has seen can rule a site out, but never adds one" {
@@ -111,8 +111,8 @@ pub const nothing_left = "There's nothing left to eat on your map."
 pub const out_of_reach = "There may be food on your map, but you know no way to it."
 
 // What f says, or none if it offers a site.
-fn message_of(now: Summer) -> Text? {
-  var state = app_of(now)
+fn message_of(summer: Summer) -> Text? {
+  var state = app_of(summer)
   state.find_meal()
   if state.cursor is none { state.message } else { none }
 }
@@ -131,11 +131,11 @@ test "there may be food at a site that she has no way to, unless the bears know 
   }
 
   map = map_of(valley_with(picture, spot, past), day: 20)
-  var now = waking_in(valley_with(picture, spot, present), map)
-  if witness is :cub { now = after_cub_wanders(now) }
+  var summer = waking_in(valley_with(picture, spot, present), map)
+  if witness is :cub { summer = after_cub_wanders(summer) }
   is_lost =
     past is :staked | :fenced or (witness is not :nobody and present is :eaten | :failed | :fenced)
-  expect message_of(now) == if is_lost { nothing_left } else { out_of_reach }
+  expect message_of(summer) == if is_lost { nothing_left } else { out_of_reach }
 }
 
 test "food that she has no way to counts until the last day of its season" {
@@ -154,9 +154,9 @@ test "f speaks of no way only for a site on her own map, and only when it offers
 test "on day 10, nothing is left if her only site is a hive that was fenced last year" {
   var land = valley_of(["D....H"])
   set_fate(edit land, 5, :fenced)
-  var now = waking_in(land, map_of(land, day: 20))
-  for _ in 0..27 { _ = now.act(:call) }
-  expect now.day() == 10 and message_of(now) == nothing_left
+  var summer = waking_in(land, map_of(land, day: 20))
+  for _ in 0..27 { _ = summer.act(:call) }
+  expect summer.day() == 10 and message_of(summer) == nothing_left
 }
 
 table season_of(kind: Kind) -> (Int, Int) {
@@ -166,11 +166,12 @@ table season_of(kind: Kind) -> (Int, Int) {
 }
 
 // The onlooker judges by the real valley, and excuses just what no bear could know.
-fn hopeful_sites(now: Summer) -> List<(Spot, Kind)> {
+fn hopeful_sites(summer: Summer) -> List<(Spot, Kind)> {
   var sites = List<(Spot, Kind)>()
-  for spot, cell in onlooker.known_cells(now) {
-    real = now.land.cells[spot].site else continue
-    is_seen = now.mother.seen.memories[spot] is not none or now.cub.map.memories[spot] is not none
+  for spot, cell in onlooker.known_cells(summer) {
+    real = summer.land.cells[spot].site else continue
+    is_seen =
+      summer.mother.seen.memories[spot] is not none or summer.cub.map.memories[spot] is not none
     if real.meals == 0 and is_seen { continue }
     if real.protection is :fenced and (is_seen or cell.site?.protection != :open) { continue }
     sites.push((Spot(spot), real.kind))
@@ -179,13 +180,13 @@ fn hopeful_sites(now: Summer) -> List<(Spot, Kind)> {
   sites
 }
 
-fn onlookers_round(now: Summer) -> List<Int> {
-  known = onlooker.known_cells(now)
+fn onlookers_round(summer: Summer) -> List<Int> {
+  known = onlooker.known_cells(summer)
   var meals = List<(Int, Int, Int)>()
-  for (spot, kind) in hopeful_sites(now) {
-    turns = onlooker.fewest_turns(known, now.mother.spot, spot) else continue
+  for (spot, kind) in hopeful_sites(summer) {
+    turns = onlooker.fewest_turns(known, summer.mother.spot, spot) else continue
     (first_day, last_day) = season_of(kind)
-    var turn = now.turn + turns
+    var turn = summer.turn + turns
     while turn / 3 + 1 < first_day { turn += 1 }
     if turn / 3 + 1 <= last_day { meals.push((turn, turns, spot)) }
   }
@@ -200,30 +201,32 @@ test "through three summers of raids, f goes round just the onlooker's sites, in
   var family = Family.new(seed), rng = random.new(seed)
   for _ in 0..3 {
     start_well_fed(edit family)
-    edit now = family.summer
-    while not now.is_over() {
-      if now.turn == 0 or rng.chance(0.03) { expect round_of(now) == onlookers_round(now) }
-      _ = now.act(Player { raids_farms: true, minds_cub }.choose(now)) catch _ { now.act(:wait) }
+    edit summer = family.summer
+    while not summer.is_over() {
+      if summer.turn == 0 or rng.chance(0.03) { expect round_of(summer) == onlookers_round(summer) }
+      _ = summer.act(Player { raids_farms: true, minds_cub }.choose(summer)) catch _ {
+        summer.act(:wait)
+      }
     }
 
     family.next_generation()
   }
 }
 
-fn onlookers_message(now: Summer) -> Text? {
-  if not onlookers_round(now).is_empty() { return none }
-  known = onlooker.known_cells(now)
-  should_explore = hopeful_sites(now).any(
-    ((spot, kind)) => now.turn / 3 + 1 <= season_of(kind).1
-      and onlooker.fewest_turns(known, now.mother.spot, spot) is none
+fn onlookers_message(summer: Summer) -> Text? {
+  if not onlookers_round(summer).is_empty() { return none }
+  known = onlooker.known_cells(summer)
+  should_explore = hopeful_sites(summer).any(
+    ((spot, kind)) => summer.turn / 3 + 1 <= season_of(kind).1
+      and onlooker.fewest_turns(known, summer.mother.spot, spot) is none
   )
   if should_explore { out_of_reach } else { nothing_left }
 }
 
 test "with a patchy map, f tells her to give up only when the onlooker would" (seed: u32) {
-  var now = waking_with_old_map(seed, looks: random.new(seed).below(40), winters: 1)
-  while not now.is_over() {
-    if now.turn % 15 == 0 { expect message_of(now) == onlookers_message(now) }
-    _ = now.act(:wait)
+  var summer = waking_with_old_map(seed, looks: random.new(seed).below(40), winters: 1)
+  while not summer.is_over() {
+    if summer.turn % 15 == 0 { expect message_of(summer) == onlookers_message(summer) }
+    _ = summer.act(:wait)
   }
 }

@@ -46,9 +46,9 @@ pub fn can_reach_all_food(land: Valley) -> Bool {
 }
 
 // The cells on the mother's map.
-pub fn known_cells(now: Summer) -> Map<Int, Cell> {
+pub fn known_cells(summer: Summer) -> Map<Int, Cell> {
   var known = Map<Int, Cell>()
-  for chart in [now.mother.inherited, now.mother.seen] {
+  for chart in [summer.mother.inherited, summer.mother.seen] {
     for spot, memory in chart.memories {
       if memory is some(seen) { known[spot] = seen.cell }
     }

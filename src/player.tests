@@ -10,23 +10,23 @@ pub data Player { raids_farms: Bool, minds_cub: Bool }
 // It sets out for a food this many days before the season.
 const head_start_days = 4
 
-pub fn Player.choose(self, now: Summer) -> Action {
-  here = now.mother.spot
-  home = route(now, spot => spot == now.land.den) else []
-  turns_home = home.sum(spot => expected_turns(now, spot) else 0)
-  if summer_turns - now.turn <= turns_home + 10 { return step_along(here, home) }
+pub fn Player.choose(self, summer: Summer) -> Action {
+  here = summer.mother.spot
+  home = route(summer, spot => spot == summer.land.den) else []
+  turns_home = home.sum(spot => expected_turns(summer, spot) else 0)
+  if summer_turns - summer.turn <= turns_home + 10 { return step_along(here, home) }
 
-  if @minds_cub and now.cub.mood is :playing(_) { return :call }
-  if @wants(now, here) and now.land.cells[here].site is some(place) {
-    is_scared = place.kind.is_farmed and now.keeper?.scares(here) == true
-    return if place.has_food(now.day()) and not is_scared { :eat } else { :wait }
+  if @minds_cub and summer.cub.mood is :playing(_) { return :call }
+  if @wants(summer, here) and summer.land.cells[here].site is some(place) {
+    is_scared = place.kind.is_farmed and summer.keeper?.scares(here) == true
+    return if place.has_food(summer.day()) and not is_scared { :eat } else { :wait }
   }
 
-  steps = route(now, spot => @wants(now, spot))
-    else route(now, spot => known_cell(now, spot) is none and @would_explore(spot))
+  steps = route(summer, spot => @wants(summer, spot))
+    else route(summer, spot => known_cell(summer, spot) is none and @would_explore(spot))
     else route(
-      now,
-      spot => now.cub.map.memories[spot] is none and not grid.is_within(here, spot, 2),
+      summer,
+      spot => summer.cub.map.memories[spot] is none and not grid.is_within(here, spot, 2),
     )
     else []
   step_along(here, steps)
@@ -36,26 +36,26 @@ fn Player.would_explore(self, spot: Spot) -> Bool {
   (@raids_farms or grid.column_of(spot) < 27) and 2 <= grid.row_of(spot) < grid.height - 2
 }
 
-fn Player.wants(self, now: Summer, spot: Spot) -> Bool {
-  place = known_cell(now, spot)?.site else return false
+fn Player.wants(self, summer: Summer, spot: Spot) -> Bool {
+  place = known_cell(summer, spot)?.site else return false
   food = place.kind.food
-  is_bare = now.mother.seen.memories[spot] is not none and place.meals == 0
-  days_away = grid.distance_squared(now.mother.spot, spot).isqrt() / turns_per_day
+  is_bare = summer.mother.seen.memories[spot] is not none and place.meals == 0
+  days_away = grid.distance_squared(summer.mother.spot, spot).isqrt() / turns_per_day
   (@raids_farms or not place.kind.is_farmed)
     and not is_bare
-    and food.first_day - head_start_days <= now.day() + days_away <= food.last_day
+    and food.first_day - head_start_days <= summer.day() + days_away <= food.last_day
 }
 
-fn known_cell(now: Summer, spot: Spot) -> Cell? {
-  (now.mother.seen.memories[spot] else now.mother.inherited.memories[spot])?.cell
+fn known_cell(summer: Summer, spot: Spot) -> Cell? {
+  (summer.mother.seen.memories[spot] else summer.mother.inherited.memories[spot])?.cell
 }
 
-fn expected_turns(now: Summer, spot: Spot) -> Int? {
-  if known_cell(now, spot) is some(cell) { cell.turns_to_enter() } else { 2 }
+fn expected_turns(summer: Summer, spot: Spot) -> Int? {
+  if known_cell(summer, spot) is some(cell) { cell.turns_to_enter() } else { 2 }
 }
 
-fn route(now: Summer, is_goal: fn(Spot) -> Bool) -> List<Spot>? {
-  routes.cheapest(now.mother.spot, is_goal, spot => expected_turns(now, spot))
+fn route(summer: Summer, is_goal: fn(Spot) -> Bool) -> List<Spot>? {
+  routes.cheapest(summer.mother.spot, is_goal, spot => expected_turns(summer, spot))
 }
 
 fn step_along(here: Spot, steps: [Spot]) -> Action {

@@ -27,80 +27,85 @@ data Diary {
   found: Set<Int> = Set(),
 }
 
-fn Diary.note_cubs_view(edit self, now: Summer, eye: Spot, mood: Mood) {
-  is_close = grid.distance_squared(eye, now.mother.spot) <= 12
+fn Diary.note_cubs_view(edit self, summer: Summer, eye: Spot, mood: Mood) {
+  is_close = grid.distance_squared(eye, summer.mother.spot) <= 12
   range = if mood is :playing(_) { 1 } else if is_close { 2 } else { 0 }
   for spot in 0..cell_count {
-    if onlooker.sees(now.land, eye, range, spot) { @seen[spot] = (now.land.cells[spot], now.day()) }
-  }
-}
-
-// She gets from one place to another a step at a time, and has her eyes open on the way.
-fn Diary.note_cubs_way(edit self, now: Summer, from: Spot) {
-  if grid.distance_squared(from, now.cub.spot) <= 1 { return }
-  way = routes.walk(now.land, from, now.mother.spot, range: 1) else panic("she ran this way")
-  expect way[1] == now.cub.spot
-  @note_cubs_view(now, way[0], now.cub.mood)
-}
-
-fn Diary.note_sights(edit self, now: Summer) {
-  @note_cubs_view(now, now.cub.spot, now.cub.mood)
-  for spot in 0..cell_count {
-    if onlooker.sees(now.land, now.mother.spot, 3, spot) {
-      @known_to_mother[spot] = (now.land.cells[spot], now.day())
+    if onlooker.sees(summer.land, eye, range, spot) {
+      @seen[spot] = (summer.land.cells[spot], summer.day())
     }
   }
 }
 
-fn is_cub_watching(now: Summer) -> Bool {
-  now.cub.mood is not :playing(_) and onlooker.sees(now.land, now.cub.spot, 2, now.mother.spot)
+// She gets from one place to another a step at a time, and has her eyes open on the way.
+fn Diary.note_cubs_way(edit self, summer: Summer, from: Spot) {
+  if grid.distance_squared(from, summer.cub.spot) <= 1 { return }
+  way = routes.walk(summer.land, from, summer.mother.spot, range: 1) else panic("she ran this way")
+  expect way[1] == summer.cub.spot
+  @note_cubs_view(summer, way[0], summer.cub.mood)
 }
 
-fn Diary.is_warning_due(self, now: Summer) -> Bool {
+fn Diary.note_sights(edit self, summer: Summer) {
+  @note_cubs_view(summer, summer.cub.spot, summer.cub.mood)
+  for spot in 0..cell_count {
+    if onlooker.sees(summer.land, summer.mother.spot, 3, spot) {
+      @known_to_mother[spot] = (summer.land.cells[spot], summer.day())
+    }
+  }
+}
+
+fn is_cub_watching(summer: Summer) -> Bool {
+  summer.cub.mood is not :playing(_)
+    and onlooker.sees(summer.land, summer.cub.spot, 2, summer.mother.spot)
+}
+
+fn Diary.is_warning_due(self, summer: Summer) -> Bool {
   known = Map.of(@known_to_mother.entry_list(), entry => (entry.key, entry.value.0))
-  way_home = onlooker.fewest_turns(known, now.mother.spot, now.land.den)
+  way_home = onlooker.fewest_turns(known, summer.mother.spot, summer.land.den)
     else panic("she has seen the way that she came")
-  now.mother.spot != now.land.den and (now.day() >= 78 or 270 - now.turn <= way_home + 6)
+  summer.mother.spot != summer.land.den
+    and (summer.day() >= 78 or 270 - summer.turn <= way_home + 6)
 }
 
 // Both maps on the screen show what the diary says was seen, and nothing more.
 fn Diary.check_screens(self, family: Family) {
-  now = family.summer
+  summer = family.summer
   for is_showing_cubs_map in [false, true] {
     var frame = Frame.new((80, 24))
     screens.draw(edit frame, App { seed: 1, family, is_showing_cubs_map })
     screen = frame.text()
 
     // The winter's page always has the cub's map.
-    is_mothers = not is_showing_cubs_map and not now.is_over()
+    is_mothers = not is_showing_cubs_map and not summer.is_over()
     expected = if is_mothers {
-      picture(@known_to_mother, now, shows_keeper: true)
+      picture(@known_to_mother, summer, shows_keeper: true)
     } else {
-      picture(@seen, now, shows_keeper: false)
+      picture(@seen, summer, shows_keeper: false)
     }
 
     expect screen.lines()[2..20].join("\n") == expected
-    expect screen.contains("Cub is watching you") == (is_cub_watching(now) and not now.is_over())
-    expect screen.contains("Snow is coming") == (@is_warning_due(now) and not now.is_over())
+    expect screen.contains("Cub is watching you")
+      == (is_cub_watching(summer) and not summer.is_over())
+    expect screen.contains("Snow is coming") == (@is_warning_due(summer) and not summer.is_over())
   }
 }
 
-fn picture(sights: Sights, now: Summer, shows_keeper: Bool) -> Text {
+fn picture(sights: Sights, summer: Summer, shows_keeper: Bool) -> Text {
   var cells = List.filled_by(cell_count, spot => {
     (cell, day) = sights.get(spot) else return "  "
     tiles.tile_for(cell, Spot(spot), day).glyphs
   })
 
   if shows_keeper
-      and now.keeper is some(keeper)
-      and onlooker.sees(now.land, now.mother.spot, 3, keeper.spot) {
+      and summer.keeper is some(keeper)
+      and onlooker.sees(summer.land, summer.mother.spot, 3, keeper.spot) {
     cells[keeper.spot] = "@ "
   }
 
-  cells[now.mother.spot] = "B "
+  cells[summer.mother.spot] = "B "
 
   // The cub always finds her mother when the snow falls.
-  cubs_spot = if now.turn == 270 { now.mother.spot } else { now.cub.spot }
+  cubs_spot = if summer.turn == 270 { summer.mother.spot } else { summer.cub.spot }
   cells[cubs_spot] = "{cells[cubs_spot].char_list()[0]}b"
   cells.chunks(40).map(row => copy row.join("").trim_end()).join("\n")
 }
@@ -116,21 +121,21 @@ fn Diary.note_meal(edit self, before: Summer) {
 }
 
 // To follow him through a slow step, this lets the same time pass a turn at a time.
-fn Diary.note_keeper(edit self, before: Summer, now: Summer) {
+fn Diary.note_keeper(edit self, before: Summer, summer: Summer) {
   var meanwhile = copy before
-  while meanwhile.turn + 1 < now.turn {
+  while meanwhile.turn + 1 < summer.turn {
     _ = meanwhile.act(:wait)
     @note_damage_found(meanwhile)
   }
 
-  @note_damage_found(now)
+  @note_damage_found(summer)
 }
 
-fn Diary.note_damage_found(edit self, now: Summer) {
-  keeper = now.keeper else panic("every valley has a keeper")
+fn Diary.note_damage_found(edit self, summer: Summer) {
+  keeper = summer.keeper else panic("every valley has a keeper")
   for spot in @raided {
     if grid.distance_squared(keeper.spot, Spot(spot)) <= 2
-        and now.land.cells[spot].site?.shows_damage(now.day()) == true {
+        and summer.land.cells[spot].site?.shows_damage(summer.day()) == true {
       @found.add(spot)
     }
   }
@@ -145,29 +150,29 @@ fn play_summer(edit family: Family, edit diary: Diary, player: Player, whims: [A
   diary.note_sights(family.summer)
   while not family.summer.is_over() {
     if count % actions_per_screen == 0 { diary.check_screens(family) }
-    edit now = family.summer
+    edit summer = family.summer
     action = if count % 5 == 0 and whims.get(count / 5) is some(whim) {
       whim
     } else {
-      player.choose(now)
+      player.choose(summer)
     }
 
     count += 1
-    before = copy now
-    _ = now.act(action) catch _ {
-      expect_same_summer(now, before)
+    before = copy summer
+    _ = summer.act(action) catch _ {
+      expect_same_summer(summer, before)
       continue
     }
 
     if action is :eat {
       diary.note_meal(before)
-      diary.note_cubs_view(now, before.cub.spot, before.cub.mood)
+      diary.note_cubs_view(summer, before.cub.spot, before.cub.mood)
     }
 
-    expect (now.mother.fat > before.mother.fat) == (action is :eat)
-    diary.note_keeper(before, now)
-    diary.note_cubs_way(now, before.cub.spot)
-    diary.note_sights(now)
+    expect (summer.mother.fat > before.mother.fat) == (action is :eat)
+    diary.note_keeper(before, summer)
+    diary.note_cubs_way(summer, before.cub.spot)
+    diary.note_sights(summer)
   }
 
   diary.check_screens(family)
@@ -211,12 +216,12 @@ test "the rules hold through forty years of raids and storms" {
 }
 
 test "the cub inherits the place where she learned a skill" {
-  var now = Family.new(1).summer, classrooms = List<Spot>()
-  while not now.is_over() {
-    outcome = now.act(Player { raids_farms: true, minds_cub: false }.choose(now))
-    if outcome is :taught(_) { classrooms.push(now.mother.spot) }
+  var summer = Family.new(1).summer, classrooms = List<Spot>()
+  while not summer.is_over() {
+    outcome = summer.act(Player { raids_farms: true, minds_cub: false }.choose(summer))
+    if outcome is :taught(_) { classrooms.push(summer.mother.spot) }
   }
 
   expect not classrooms.is_empty()
-  expect classrooms.filter(spot => now.cub.map.memories[spot] is none) == []
+  expect classrooms.filter(spot => summer.cub.map.memories[spot] is none) == []
 }

@@ -54,18 +54,18 @@ pub fn draw(edit frame: Frame, state: App) {
 }
 
 fn draw_summer(edit page: Frame, state: App) {
-  season = state.family.summer
+  summer = state.family.summer
   year = state.family.year()
   page.put(0, 0, "{words.name(year)}, year {year}", strong)
-  page.put(15, 0, "Day {season.day()}/{summer_days}", strong)
+  page.put(15, 0, "Day {summer.day()}/{summer_days}", strong)
   draw_fat(edit page, state.family)
-  page.put(third_column, 0, "Knows: {words.skills(season.mother.skills)}", plain)
+  page.put(third_column, 0, "Knows: {words.skills(summer.mother.skills)}", plain)
   for index, food in Food.all {
-    style = if food.is_in_season(season.day()) { strong } else { faint }
+    style = if food.is_in_season(summer.day()) { strong } else { faint }
     page.put(
       [0, second_column, third_column][index],
       1,
-      "{food.name} {words.season(food, season.day())}",
+      "{food.name} {words.season(food, summer.day())}",
       style,
     )
   }
@@ -74,20 +74,20 @@ fn draw_summer(edit page: Frame, state: App) {
     0,
     map_top,
     if state.is_showing_cubs_map {
-      map_view.cubs_map(season, marks_for(state))
+      map_view.cubs_map(summer, marks_for(state))
     } else {
-      map_view.mothers_map(season, marks_for(state))
+      map_view.mothers_map(summer, marks_for(state))
     },
   )
-  draw_cub_status(edit page, season, state.is_showing_cubs_map)
+  draw_cub_status(edit page, summer, state.is_showing_cubs_map)
   if state.cursor is some(cursor) {
-    draw_captions(edit page, season, cursor, state.is_showing_cubs_map)
+    draw_captions(edit page, summer, cursor, state.is_showing_cubs_map)
   } else {
     page.put(0, below_map + 1, state.message, strong)
     page.put(0, below_map + 2, words.hint(state.family), plain)
   }
 
-  if words.snow_warning(season) is some(text) {
+  if words.snow_warning(summer) is some(text) {
     page.put(0, rows - 1, text, warning)
   } else if state.cursor is none {
     draw_keys(
@@ -122,15 +122,15 @@ pub proof fn marks_give_nothing_away(a: App, b: App) {
   claim marks_for(a) == marks_for(b)
 }
 
-fn draw_captions(edit page: Frame, season: Summer, cursor: Spot, is_cubs_map: Bool) {
+fn draw_captions(edit page: Frame, summer: Summer, cursor: Spot, is_cubs_map: Bool) {
   cell = if is_cubs_map {
-    captions.cubs_cell(season, cursor)
+    captions.cubs_cell(summer, cursor)
   } else {
-    captions.mothers_cell(season, cursor)
+    captions.mothers_cell(summer, cursor)
   }
 
   page.put(0, below_map + 1, cell, strong)
-  page.put(0, below_map + 2, captions.way_there(season, cursor), plain)
+  page.put(0, below_map + 2, captions.way_there(summer, cursor), plain)
 }
 
 fn draw_fat(edit page: Frame, family: Family) {
@@ -142,10 +142,10 @@ fn draw_fat(edit page: Frame, family: Family) {
   page.append(" {fat}/{goal} kg", style)
 }
 
-fn draw_cub_status(edit page: Frame, season: Summer, is_showing_her_map: Bool) {
-  young = season.cub
-  is_watching = young.is_watching(season.land, season.mother.spot)
-  status = words.cub_status(young.attention(season.mother.spot), is_watching)
+fn draw_cub_status(edit page: Frame, summer: Summer, is_showing_her_map: Bool) {
+  young = summer.cub
+  is_watching = young.is_watching(summer.land, summer.mother.spot)
+  status = words.cub_status(young.attention(summer.mother.spot), is_watching)
   page.put(0, below_map, status, if is_watching { good } else { warning })
 
   title = if is_showing_her_map { "Showing her map" } else { "Her map" }

@@ -100,9 +100,9 @@ test "the screen keeps what the mother knows apart from what the cub does" {
   // With this much meadow, the cub sees 21 of the 720 cells, and her mother 37.
   open = ".".repeat(7)
   var state = app_in([open, open, open, "...D...", open, open, open], fat: 80)
-  summer = press(edit state, "")
-  expect summer.contains("Knows: honey, berries, fish") and summer.contains("Learned: nothing")
-  expect summer.contains("Her map: 2%")
+  morning = press(edit state, "")
+  expect morning.contains("Knows: honey, berries, fish") and morning.contains("Learned: nothing")
+  expect morning.contains("Her map: 2%")
   winter = press(edit state, "c".repeat(270))
   expect winter.contains("She learned: nothing") and winter.contains("Sedge has seen 2% of")
 }

@@ -82,24 +82,25 @@ pub fn season(food: Food, day: Day) -> Text {
 }
 
 pub fn hint(family: Family) -> Text {
-  now = family.summer
-  if now.land.cells[now.mother.spot].site is some(place) {
-    site_underfoot(place, now.day())
-  } else if now.is_in_den() and family.is_fat_enough() {
+  summer = family.summer
+  if summer.land.cells[summer.mother.spot].site is some(place) {
+    site_underfoot(place, summer.day())
+  } else if summer.is_in_den() and family.is_fat_enough() {
     "You're fat enough for the winter. Press z to sleep, or show the cub more."
   } else {
     ""
   }
 }
 
-pub fn snow_warning(now: Summer) -> Text? {
+pub fn snow_warning(summer: Summer) -> Text? {
   claim (result is not none)
-    == (now.mother.spot != now.land.den
-      and (now.day() >= 78 or 270 - now.turn <= now.mother.turns_home(now.land.den) + 6))
+    == (summer.mother.spot != summer.land.den
+      and (summer.day() >= 78
+        or 270 - summer.turn <= summer.mother.turns_home(summer.land.den) + 6))
 
-  if now.is_in_den() { return none }
-  turns_to_spare = summer_turns - now.turn - now.mother.turns_home(now.land.den)
-  if now.day() < snow_warning_day and turns_to_spare > snow_warning_margin { return none }
+  if summer.is_in_den() { return none }
+  turns_to_spare = summer_turns - summer.turn - summer.mother.turns_home(summer.land.den)
+  if summer.day() < snow_warning_day and turns_to_spare > snow_warning_margin { return none }
   "Snow is coming. Get back to the den (), or you'll need {rough_den_kilos} kg more."
 }
 

@@ -32,60 +32,63 @@ fn two_ways(length: Size, midpoint: Str) -> Valley {
 // all of the straight way.
 fn after_going_round(length: Size, remembered: Str?, real: Str) -> Summer {
   map = remembered.map(midpoint => map_of(two_ways(length, midpoint), day: 1, cells: length + 1))
-  var now = waking_in(two_ways(length, real), map else Chart.blank())
-  now.go(:south, 2)
-  now.go(:east, length)
-  now.go(:north, 2)
-  now
+  var summer = waking_in(two_ways(length, real), map else Chart.blank())
+  summer.go(:south, 2)
+  summer.go(:east, length)
+  summer.go(:north, 2)
+  summer
 }
 
 test "a fallen tree that she hasn't seen doesn't bring the warning forward" {
   (real, real_turns) = each((".", 20), ("X", 45))
-  var now = after_going_round(20, remembered: ".", real: real)
-  expect onlooker.fewest_turns(onlooker.real_cells(now.land), now.mother.spot, now.land.den)
-    == real_turns
-  expect now.mother.turns_home(now.land.den) == 20
-  expect now.turns_left_at_warning() == 39 and now.day() == 78
+  var summer = after_going_round(20, remembered: ".", real: real)
+  expect onlooker.fewest_turns(
+    onlooker.real_cells(summer.land),
+    summer.mother.spot,
+    summer.land.den,
+  ) == real_turns
+  expect summer.mother.turns_home(summer.land.den) == 20
+  expect summer.turns_left_at_warning() == 39 and summer.day() == 78
 }
 
 test "her way home takes each cell as she remembers it, whatever is there now" {
   (remembered, way_home) = each((".", 36), ("=", 36), ("T", 37), ("~", 38), ("X", 61))
-  var now = after_going_round(36, remembered, real: each(".", "~", "X"))
-  expect now.turns_left_at_warning() == way_home + 6
+  var summer = after_going_round(36, remembered, real: each(".", "~", "X"))
+  expect summer.turns_left_at_warning() == way_home + 6
 }
 
 test "her way home crosses no blank cell" {
-  var now = after_going_round(36, remembered: none, real: ".")
-  expect now.turns_left_at_warning() == 61 + 6
+  var summer = after_going_round(36, remembered: none, real: ".")
+  expect summer.turns_left_at_warning() == 61 + 6
 }
 
 test "what she has seen this summer replaces what she remembered" {
   (remembered, real, way_home) = each((".", "X", 61), ("X", ".", 36))
-  var now = after_going_round(36, remembered, real)
-  now.go(:west, 23)
-  now.go(:east, 23)
-  expect now.turns_left_at_warning() == way_home + 6
+  var summer = after_going_round(36, remembered, real)
+  summer.go(:west, 23)
+  summer.go(:east, 23)
+  expect summer.turns_left_at_warning() == way_home + 6
 }
 
 test "a bear who turns back as soon as she's warned gets home, even from a swim downriver" {
-  var now = summer_in(["D" + each(".", "T", "~").repeat(39)])
-  for _ in 0..each(190..196) { _ = now.act(:wait) }
-  while snow_warning(now) is none { now.go(:east, 1) }
-  now.go(:west, now.mother.spot)
-  expect now.is_in_den() and not now.is_over()
+  var summer = summer_in(["D" + each(".", "T", "~").repeat(39)])
+  for _ in 0..each(190..196) { _ = summer.act(:wait) }
+  while snow_warning(summer) is none { summer.go(:east, 1) }
+  summer.go(:west, summer.mother.spot)
+  expect summer.is_in_den() and not summer.is_over()
 }
 
 test "wherever she roams with an old map, her way home is the quickest that it shows" (seed: u32) {
   first = Family.new(seed).summer
   var land = copy first.land, rng = random.new(seed)
   for _ in 0..3 { winter.pass(edit land, edit rng) }
-  var now = waking_in(land, first.mother.inherited)
-  while not now.is_over() {
+  var summer = waking_in(land, first.mother.inherited)
+  while not summer.is_over() {
     // She goes on until something stops her.
-    now.go(Direction.all[rng.below(4)], rng.between(1, 12)) catch _ {}
-    known = onlooker.known_cells(now)
-    expect now.mother.turns_home(land.den)
-      == onlooker.fewest_turns(known, now.mother.spot, land.den)
+    summer.go(Direction.all[rng.below(4)], rng.between(1, 12)) catch _ {}
+    known = onlooker.known_cells(summer)
+    expect summer.mother.turns_home(land.den)
+      == onlooker.fewest_turns(known, summer.mother.spot, land.den)
   }
 }
 
