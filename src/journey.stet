@@ -2,6 +2,7 @@
 import ./grid { Spot }
 import ./mother { Mother }
 import ./routes { Step }
+import ./snow
 import ./summer { Summer }
 import ./words
 
@@ -10,8 +11,8 @@ pub fn reason_to_stop(before: Summer, after: Summer, ahead: [Step], goal: Spot) 
   if ahead.any(step => looks_worse(before.mother, after.mother, step.to)) {
     "The way isn't as you remember it."
   } else if goal != after.land.den
-      and words.snow_warning(after) is not none
-      and words.snow_warning(before) is none {
+      and snow.is_warning_due(after)
+      and not snow.is_warning_due(before) {
     "You smell snow."
   } else if sees_keeper(after) and not sees_keeper(before) {
     "You see the keeper."

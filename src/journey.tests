@@ -8,7 +8,7 @@ import ./sketch {
 }
 
 const changed = "The way isn't as you remember it."
-const snow = "You smell snow."
+const smell = "You smell snow."
 const keeper = "You see the keeper."
 const food = "You spot a feeding place."
 
@@ -56,7 +56,7 @@ test "a site stops her only where her map was blank, even on the last step" {
 }
 
 test "the snow warning doesn't stop her on her way to the den" {
-  (goal, stop, message) = each((0, 0, ""), (1, 3, snow), (3, 3, snow))
+  (goal, stop, message) = each((0, 0, ""), (1, 3, smell), (3, 3, smell))
   var state = app_remembering("", "D....")
   for _ in 0..4 { state.act(:walk(:east)) }
   state.call_until(230)
@@ -73,7 +73,7 @@ test "when one step brings several things, the first is the message" {
   // With no farms to visit, the keeper stays at his cabin. She sees all of column 4 from column 1.
   (ahead, turn, below, message) = each(
     ("X", 230, "C", changed),
-    ("%", 230, "C", snow),
+    ("%", 230, "C", smell),
     ("%", 0, "C", keeper),
     ("%", 0, ".", food),
   )
@@ -104,9 +104,9 @@ fn walk_by_hand(edit summer: Summer, way: [Spot], goal: Spot) -> Text {
       if onlooker.is_closed(real) or is_slower { return changed }
     }
 
-    if (words.snow_warning(before), words.snow_warning(summer)) is (none, some(_))
+    if (snow.is_warning_due(before), snow.is_warning_due(summer)) == (false, true)
         and goal != summer.land.den {
-      return snow
+      return smell
     }
 
     if is_visible(summer, summer.keeper?.spot) and not is_visible(before, before.keeper?.spot) {

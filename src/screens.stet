@@ -8,6 +8,7 @@ import ./grid { Spot }
 import ./help
 import ./map_view { Marks }
 import ./site { Food }
+import ./snow
 import ./summer { Summer }
 import ./tiles
 import ./words
@@ -87,8 +88,8 @@ fn draw_summer(edit page: Frame, state: App) {
     page.put(0, below_map + 2, words.hint(state.family), plain)
   }
 
-  if words.snow_warning(summer) is some(text) {
-    page.put(0, rows - 1, text, warning)
+  if snow.is_warning_due(summer) {
+    page.put(0, rows - 1, words.snow_warning, warning)
   } else if state.cursor is none {
     draw_keys(
       edit page,

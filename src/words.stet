@@ -6,12 +6,6 @@ import ./mother { fumbled_kilos }
 import ./site { Food, Site }
 import ./summer { Outcome, Refusal, Summer }
 
-// From this day on, the player is told to go home.
-const snow_warning_day = 78
-
-// She's told sooner if her way home would leave no more than this many turns to spare.
-const snow_warning_margin = 6
-
 const names = ["Ursa", "Sedge", "Moss", "Wren", "Fern", "Hazel", "Tansy", "Rowan", "Ivy", "Alder"]
 
 const playthings = ["a butterfly", "a frog", "a pine cone", "a grasshopper", "her own shadow"]
@@ -22,6 +16,9 @@ pub const no_goal = "Press x to choose where to go."
 pub const no_way = "You know no way there."
 pub const no_meal = "There's nothing left to eat on your map."
 pub const no_way_to_food = "There may be food on your map, but you know no way to it."
+
+pub const snow_warning =
+  "Snow is coming. Get back to the den (), or you'll need {rough_den_kilos} kg more."
 
 pub fn name(year: Int) -> Str { names[(year - 1) % names.size] }
 
@@ -90,26 +87,6 @@ pub fn hint(family: Family) -> Text {
   } else {
     ""
   }
-}
-
-pub fn snow_warning(summer: Summer) -> Text? {
-  claim (result is not none)
-    == (summer.mother.spot != summer.land.den
-      and (summer.day() >= 78
-        or 270 - summer.turn <= summer.mother.turns_home(summer.land.den) + 6))
-
-  if summer.is_in_den() { return none }
-  turns_to_spare = summer_turns - summer.turn - summer.mother.turns_home(summer.land.den)
-  if summer.day() < snow_warning_day and turns_to_spare > snow_warning_margin { return none }
-  "Snow is coming. Get back to the den (), or you'll need {rough_den_kilos} kg more."
-}
-
-// Whatever has really become of the valley, and whatever the cub has seen, the warning is the same.
-pub proof fn snow_warning_gives_nothing_away(a: Summer, b: Summer) {
-  require a.turn == b.turn, a.mother.spot == b.mother.spot, a.land.den == b.land.den
-  require a.mother.seen == b.mother.seen, a.mother.inherited == b.mother.inherited
-
-  claim snow_warning(a) == snow_warning(b)
 }
 
 fn site_underfoot(place: Site, day: Day) -> Text {

@@ -8,6 +8,7 @@ import ./onlooker
 import ./sketch { app_in, map_of, summer_in, valley_of, waking_in }
 import ./valley { Cell, Valley }
 import ./winter
+import ./words
 
 fn Summer.go(edit self, direction: Direction, steps: Int) {
   for _ in 0..steps { _ = @act(:walk(direction)) }
@@ -15,7 +16,7 @@ fn Summer.go(edit self, direction: Direction, steps: Int) {
 
 // She waits where she is until she's warned.
 fn Summer.turns_left_at_warning(edit self) -> Int {
-  while snow_warning(self) is none { _ = @act(:wait) }
+  while not is_warning_due(self) { _ = @act(:wait) }
   270 - @turn
 }
 
@@ -73,7 +74,7 @@ test "what she has seen this summer replaces what she remembered" {
 test "a bear who turns back as soon as she's warned gets home, even from a swim downriver" {
   var summer = summer_in(["D" + each(".", "T", "~").repeat(39)])
   for _ in 0..each(190..196) { _ = summer.act(:wait) }
-  while snow_warning(summer) is none { summer.go(:east, 1) }
+  while not is_warning_due(summer) { summer.go(:east, 1) }
   summer.go(:west, summer.mother.spot)
   expect summer.is_in_den() and not summer.is_over()
 }
@@ -136,7 +137,7 @@ test "from day 78, a bear who's out is warned of the snow, wherever she is and w
     state.act(:eat)
     screen = press(edit state, "")
     expect screen.contains("you'll need 20 kg more.") == (state.family.summer.day() >= 78)
-    expect screen.contains(state.message) and screen.contains(hint(state.family))
+    expect screen.contains(state.message) and screen.contains(words.hint(state.family))
     state.act(:wait)
   }
 }
