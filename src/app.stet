@@ -27,9 +27,9 @@ pub fn App.new(seed: u32) -> App {
 }
 
 pub fn App.act(edit self, action: Action) {
-  was_playing = @family.summer.cub.mood is :playing(_)
+  mood_before = @family.summer.cub.mood
   @message = words.outcome(@family.summer.act(action)) catch refusal { words.refusal(refusal) }
-  if @message.is_empty() and not was_playing and @family.summer.cub.mood is :playing(_) {
+  if @message.is_empty() and @family.summer.cub.has_just_run_off(mood_before) {
     @message = words.cub_runs_off(@family.summer.turn)
   }
 
@@ -128,7 +128,7 @@ fn App.travel(edit self, way: Way, goal: Spot) {
     if @family.summer.is_over() { return }
     if journey.reason_to_stop(before, @family.summer, way.steps[index + 1..], goal)
         is some(reason) {
-      @message = reason
+      @message = words.stop(reason, @family.summer.turn)
       return
     }
   }

@@ -79,6 +79,11 @@ pub fn Cub.look(edit self, land: Valley, mother: Spot, day: Day) {
   @map.look(land, @spot, @attention(mother).sight_range, day)
 }
 
+// `mood_before` is the one that she had before her mother's last action.
+pub fn Cub.has_just_run_off(self, mood_before: Mood) -> Bool {
+  @mood is :playing(_) and mood_before is not :playing(_)
+}
+
 pub fn Cub.hear_call(edit self) { @mood = :obedient(obedient_actions) }
 
 // She moves once for each of her mother's actions, and looks around after every step.

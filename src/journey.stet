@@ -4,22 +4,23 @@ import ./mother { Mother }
 import ./routes { Step }
 import ./snow
 import ./summer { Summer }
-import ./words
 
-// Returns the message, if the step from `before` to `after` has brought something to stop for.
-pub fn reason_to_stop(before: Summer, after: Summer, ahead: [Step], goal: Spot) -> Text? {
+pub type Stop = way_is_worse | smells_snow | sees_keeper | found_site | cub_ran_off
+
+// The first thing to stop for that the step from `before` to `after` has brought, if any.
+pub fn reason_to_stop(before: Summer, after: Summer, ahead: [Step], goal: Spot) -> Stop? {
   if ahead.any(step => looks_worse(before.mother, after.mother, step.to)) {
-    "The way isn't as you remember it."
+    :way_is_worse
   } else if goal != after.land.den
       and snow.is_warning_due(after)
       and not snow.is_warning_due(before) {
-    "You smell snow."
+    :smells_snow
   } else if sees_keeper(after) and not sees_keeper(before) {
-    "You see the keeper."
+    :sees_keeper
   } else if has_found_site(before.mother, after.mother) {
-    "You spot a feeding place."
-  } else if after.cub.mood is :playing(_) and before.cub.mood is not :playing(_) {
-    words.cub_runs_off(after.turn)
+    :found_site
+  } else if after.cub.has_just_run_off(before.cub.mood) {
+    :cub_ran_off
   } else {
     none
   }

@@ -6,6 +6,7 @@ import ./onlooker { known_cells }
 import ./sketch {
   app_in, app_of, expect_same_summer, map_of, set_fate, valley_of, waking_in, waking_with_old_map,
 }
+import ./words
 
 const changed = "The way isn't as you remember it."
 const smell = "You smell snow."

@@ -1,7 +1,8 @@
-// What the game says to the player.
+// What the game says to the player. The rules that it speaks of are in other modules.
 import ./calendar { Day, Turn, summer_turns }
 import ./cub { Attention }
 import ./family { Family, Life, rough_den_kilos }
+import ./journey { Stop }
 import ./mother { fumbled_kilos }
 import ./site { Food, Site }
 import ./summer { Outcome, Refusal, Summer }
@@ -34,6 +35,16 @@ pub fn waking(year: Int, has_new_fences: Bool) -> Text {
 
 pub fn cub_runs_off(turn: Turn) -> Text {
   "The cub runs off after {playthings[turn % playthings.size]}."
+}
+
+pub fn stop(reason: Stop, turn: Turn) -> Text {
+  match reason {
+    :way_is_worse => "The way isn't as you remember it."
+    :smells_snow => "You smell snow."
+    :sees_keeper => "You see the keeper."
+    :found_site => "You spot a feeding place."
+    :cub_ran_off => cub_runs_off(turn)
+  }
 }
 
 pub fn cant_sleep(kilos: Int) -> Text { "You can only sleep in the den, with {kilos} kg of fat." }
