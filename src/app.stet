@@ -11,6 +11,9 @@ import ./words
 // What stands between the player and the game.
 pub type Prompt = help | confirm_quit
 
+// What the screen shows behind any prompt. Each page has its own keys.
+pub type Page = summer | looking(cursor: Spot) | winter | ending
+
 pub data App {
   seed: u32,
   family: Family,
@@ -26,6 +29,16 @@ pub fn App.new(seed: u32) -> App {
   App { seed, family: Family.new(seed), message: words.first_morning }
 }
 
+pub fn App.page(self) -> Page {
+  if @family.summer.is_over() {
+    if @family.has_died_out() { :ending } else { :winter }
+  } else if @cursor is some(cursor) {
+    :looking(cursor)
+  } else {
+    :summer
+  }
+}
+
 pub fn App.act(edit self, action: Action) {
   mood_before = @family.summer.cub.mood
   @message = words.outcome(@family.summer.act(action)) catch refusal { words.refusal(refusal) }
@@ -35,6 +48,8 @@ pub fn App.act(edit self, action: Action) {
 
   if @goal == @family.summer.mother.spot { @goal = none }
 }
+
+pub fn App.switch_maps(edit self) { @is_showing_cubs_map = not @is_showing_cubs_map }
 
 pub fn App.move_cursor(edit self, from: Spot, direction: Direction) {
   if grid.neighbor(from, direction) is some(next) { @cursor = next }
@@ -155,13 +170,9 @@ pub fn App.sleep(edit self) {
   @family.summer.sleep()
 }
 
-// Goes on to next summer, or to a new valley if the family has died out.
-pub fn App.leave_winter(edit self) {
-  if @family.has_died_out() {
-    self = App.new(@seed +% 1)
-    return
-  }
+pub fn App.start_next_valley(edit self) { self = App.new(@seed +% 1) }
 
+pub fn App.leave_winter(edit self) {
   has_new_fences = @family.summer.land.cells.any(cell => cell.site?.protection == :staked)
   @family.next_generation()
   @message = words.waking(@family.year(), has_new_fences)

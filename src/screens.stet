@@ -34,12 +34,12 @@ pub fn draw(edit frame: Frame, state: App) {
   if state.prompt == :help {
     help.draw(edit page)
     draw_keys(edit page, "Press a key to play. ? brings this page back.")
-  } else if state.family.has_died_out() {
-    draw_ending(edit page, state)
-  } else if state.family.summer.is_over() {
-    draw_winter(edit page, state.family)
   } else {
-    draw_summer(edit page, state)
+    match state.page() {
+      :summer | :looking(_) => draw_summer(edit page, state)
+      :winter => draw_winter(edit page, state.family)
+      :ending => draw_ending(edit page, state)
+    }
   }
 
   if state.prompt == :confirm_quit {

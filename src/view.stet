@@ -47,45 +47,64 @@ fn handle_key(edit state: App, key: Key) {
   match state.prompt.take() {
     some(:confirm_quit) => if key is :char('y') { ui.quit() }
     some(:help) => if key is :char('q') { state.prompt = :confirm_quit }
-    none => play(edit state, key)
+    none => handle_page_key(edit state, key)
   }
 }
 
-fn play(edit state: App, key: Key) {
-  follows_no_meal = replace(edit state.has_just_found_no_meal, false)
-  if key is :char('q') and state.family.has_died_out() {
-    ui.quit()
-  } else if key is :char('q') {
+// Each page lists all of its keys. A key is in a list just once, so their order doesn't matter.
+fn handle_page_key(edit state: App, key: Key) {
+  if replace(edit state.has_just_found_no_meal, false) and key is :char('g') { return }
+  match state.page() {
+    :summer => handle_summer_key(edit state, key)
+    :looking(cursor) => handle_looking_key(edit state, cursor, key)
+    :winter => handle_winter_key(edit state, key)
+    :ending => handle_ending_key(edit state, key)
+  }
+}
+
+fn handle_summer_key(edit state: App, key: Key) {
+  match key {
+    :char('x') => state.cursor = state.family.summer.mother.spot
+    :char('f') => state.find_meal()
+    :char('g') => state.go_on()
+    :char('z') => state.sleep()
+    :tab | :char('m') => state.switch_maps()
+    :char('?') => state.prompt = :help
     // It's beside the keys for walking, and there's no saved game to go back to.
-    state.prompt = :confirm_quit
-  } else if key is :char('?') {
-    state.prompt = :help
-  } else if state.family.summer.is_over() {
-    // Only Enter leaves the winter, so that a key that's held down doesn't skip it.
-    if key is :enter { state.leave_winter() }
-  } else if key is :tab | :char('m') {
-    state.is_showing_cubs_map = not state.is_showing_cubs_map
-  } else if key is :char('f') {
-    state.find_meal()
-  } else if state.cursor is some(cursor) {
-    look(edit state, cursor, key)
-  } else if action_for(key) is some(action) {
-    state.act(action)
-  } else if key is :char('z') {
-    state.sleep()
-  } else if key is :char('x') {
-    state.cursor = state.family.summer.mother.spot
-  } else if key is :char('g') and not follows_no_meal {
-    state.go_on()
+    :char('q') => state.prompt = :confirm_quit
+    else => if action_for(key) is some(action) { state.act(action) }
   }
 }
 
-fn look(edit state: App, cursor: Spot, key: Key) {
+fn handle_looking_key(edit state: App, cursor: Spot, key: Key) {
   match key {
     :char('x') | :escape => state.cursor = none
     :char('n') => state.jump_cursor(cursor)
+    :char('f') => state.find_meal()
     :char('g') => state.set_out(cursor)
+    :tab | :char('m') => state.switch_maps()
+    :char('?') => state.prompt = :help
+    :char('q') => state.prompt = :confirm_quit
     else => if action_for(key) is some(:walk(direction)) { state.move_cursor(cursor, direction) }
+  }
+}
+
+// Only Enter leaves the winter, so that a key that's held down doesn't skip it.
+fn handle_winter_key(edit state: App, key: Key) {
+  match key {
+    :enter => state.leave_winter()
+    :char('?') => state.prompt = :help
+    :char('q') => state.prompt = :confirm_quit
+    else => {}
+  }
+}
+
+fn handle_ending_key(edit state: App, key: Key) {
+  match key {
+    :enter => state.start_next_valley()
+    :char('?') => state.prompt = :help
+    :char('q') => ui.quit()  // There's no family left to lose.
+    else => {}
   }
 }
 

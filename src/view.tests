@@ -15,11 +15,6 @@ test "the arrows, wasd and hjkl all walk" {
   expect state.family.summer.mother.spot == grid.neighbor(state.family.summer.land.den, direction)
 }
 
-test "a small window asks for more room" {
-  var state = App.new(1)
-  expect press(edit state, "", each((79, 24), (80, 23))).contains("Enlarge the window")
-}
-
 test "Tab switches between the two maps, and takes no time" {
   var state = app_in(["D..Y"])
   expect not map_in(press(edit state, "\t")).contains("Y")
@@ -42,6 +37,21 @@ test "q asks before it quits" {
   (keys, quits) = each(("q", false), ("qq", false), ("qny", false), ("qy", true), ("?qy", true))
   var state = App.new(1)
   expect has_quit_after(edit state, keys) == quits
+}
+
+test "? and q work on every page, and q doesn't ask once the family has died out" {
+  (fat, keys, asks) =
+    each((80, "", true), (80, "x", true), (80, "z", true), (0, "c".repeat(270), false))
+  var state = app_in(["D."], fat)
+  page = press(edit state, keys)
+  expect press(edit state, "?").contains("Press a key to play.") and press(edit state, "\r") == page
+  expect has_quit_after(edit state, "q") == not asks
+  expect has_quit_after(edit state, "y") == asks
+}
+
+test "a small window asks for more room" {
+  var state = App.new(1)
+  expect press(edit state, "", each((79, 24), (80, 23))).contains("Enlarge the window")
 }
 
 test "no days go by while the window is too small to show them" {
