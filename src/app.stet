@@ -8,8 +8,12 @@ import ./routes { Step, Way }
 import ./summer { Action }
 import ./words
 
-// What stands between the player and the game.
-pub type Prompt = help | confirm_quit
+// What the player has just been told or asked. It lasts for one key, and changes what that key
+// does.
+pub type Prompt =
+  | help
+  | confirm_quit
+  | no_meal  // `f` had nothing to offer, and the message says why.
 
 // What the screen shows behind any prompt. Each page has its own keys.
 pub type Page = summer | looking(cursor: Spot) | winter | ending
@@ -22,7 +26,6 @@ pub data App {
   prompt: Prompt? = none,
   cursor: Spot? = none,  // There's one only while the player is looking.
   goal: Spot? = none,
-  has_just_found_no_meal: Bool = false,  // The last key was an `f` that offered nothing.
 }
 
 pub fn App.new(seed: u32) -> App {
@@ -87,8 +90,8 @@ fn App.shown_memory(self, spot: Spot) -> Memory? {
 // Starts looking, or goes on. With no site to offer, it ends any looking.
 pub fn App.find_meal(edit self) {
   @cursor = meals.next_site(@family.summer, @cursor)
-  @has_just_found_no_meal = @cursor is none
   if @cursor is not none { return }
+  @prompt = :no_meal
   @message = if meals.sites_out_of_reach(@family.summer).is_empty() {
     words.no_meal
   } else {
@@ -118,6 +121,8 @@ pub fn App.go_on(edit self) {
   }
 }
 
+// The game never calls this. It serves only the claim on `travel`, whose `by_hand` is a spec
+// function, and so can't itself make a call that edits.
 fn after_walking_key(take state: App, direction: Direction) -> App {
   state.act(:walk(direction))
   state

@@ -47,13 +47,14 @@ fn handle_key(edit state: App, key: Key) {
   match state.prompt.take() {
     some(:confirm_quit) => if key is :char('y') { ui.quit() }
     some(:help) => if key is :char('q') { state.prompt = :confirm_quit }
+    // `fg` is for going to a meal, so its `g` mustn't take her on to an older goal.
+    some(:no_meal) => if key is not :char('g') { handle_page_key(edit state, key) }
     none => handle_page_key(edit state, key)
   }
 }
 
 // Each page lists all of its keys. A key is in a list just once, so their order doesn't matter.
 fn handle_page_key(edit state: App, key: Key) {
-  if replace(edit state.has_just_found_no_meal, false) and key is :char('g') { return }
   match state.page() {
     :summer => handle_summer_key(edit state, key)
     :looking(cursor) => handle_looking_key(edit state, cursor, key)
@@ -108,10 +109,14 @@ fn handle_ending_key(edit state: App, key: Key) {
   }
 }
 
-// Only for the proof. Whatever came before, `fg` leaves the game and her goal as they were, with
-// the message that `f` gave, unless `f` offered a meal.
+// Whatever came before, `fg` leaves the game and her goal as they were, with the message that `f`
+// gave, unless `f` offered a meal. An `f` that closes the help or cancels a quit doesn't count.
+//
+// The game never calls this. It isn't a `proof fn` like the others because the rule is about two
+// calls that edit the state, and a claim can't make those. So it's an ordinary function that
+// presses both keys and returns whether the rule held, and its claim is that it always does.
 pub fn fg_needs_a_meal(take state: App) -> ProofOnly<Bool> {
-  require state.prompt is none
+  require state.prompt is not some(:help | :confirm_quit)
   claim result
 
   meal = meals.next_site(state.family.summer, state.cursor)
