@@ -36,8 +36,8 @@ fn describe(memory: Memory, when: Str) -> Text {
 }
 
 fn terrain(cell: Cell) -> Str {
-  if not cell.has_trunk() { return ground_name(cell.ground) }
-  if cell.turns_to_enter() is none { "Fallen tree" } else { "Log bridge" }
+  if cell.is_bridge() { return "Log bridge" }
+  if cell.has_trunk() { "Fallen tree" } else { ground_name(cell.ground) }
 }
 
 table ground_name(ground: Ground) -> Str {

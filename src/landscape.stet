@@ -95,7 +95,7 @@ fn suits(land: Valley, spot: Spot, kind: Kind) -> Bool {
 fn suits_people(land: Valley, spot: Spot) -> Bool {
   first_open_column <= column_of(spot) < width - 1
     and 2 <= row_of(spot) < height - 2
-    and grid.around(spot, 1).all(near => land.cells[near].ground is not :river | :shallows)
+    and grid.around(spot, 1).all(near => not land.cells[near].is_water())
 }
 
 // Draws a few candidates and keeps the loneliest, which spreads landmarks out without a pattern.

@@ -93,9 +93,8 @@ pub fn tile_for(cell: Cell, spot: Spot, day: Day) -> Tile {
   claim is_picture_of(result.glyphs, cell, day)
 
   if cell.site is some(place) { return site_tile(place, day) }
-  if cell.has_trunk() {
-    return if cell.turns_to_enter() is none { trunk } else { bridge }
-  }
+  if cell.is_bridge() { return bridge }
+  if cell.has_trunk() { return trunk }
 
   // An uneven mix of each ground's two tiles keeps it from looking like wallpaper.
   ground_tile(cell.ground, spot * spot % 11 < 4)

@@ -78,7 +78,7 @@ pub fn Cell.turns_to_enter(self) -> Turns? {
 
   if @is_fenced() { return none }
   if not @has_trunk() { return @ground.turns }
-  if @ground is :river | :shallows { 1 } else { none }
+  if @is_bridge() { 1 } else { none }
 }
 
 pub data Valley { cells: [Cell; cell_count], den: Spot }
