@@ -71,6 +71,14 @@ spec fn is_safe_fall(before: Valley, after: Valley) -> Bool {
   }
 }
 
+// Nothing has happened except that some trees may have fallen, and safely.
+spec fn has_only_felled(before: Valley, after: Valley) -> Bool {
+  has_weathered(before, after, years: 0)
+    and (after == before or is_safe_fall(before, after))
+    and every spot: Spot { after.cells[spot].site == before.cells[spot].site }
+}
+
+// `rng` is the family's, so all of its later winters and summers depend on what's drawn here.
 pub fn pass(edit land: Valley, edit rng: Rng) {
   claim has_fenced_the_staked(old land, land)
   claim has_new_crops(old land, land)
@@ -85,89 +93,123 @@ pub fn pass(edit land: Valley, edit rng: Rng) {
     }
   }
 
-  storm(edit land, edit rng)
+  land = after_storms(land, edit rng)
 }
 
-// The storms fell just the trees that a bear would notice.
-fn storm(edit land: Valley, edit rng: Rng) {
-  claim every spot: Spot { land.cells[spot].site == (old land).cells[spot].site }
-  claim has_weathered(old land, land, years: 0)
-  claim land == old land or is_safe_fall(old land, land)
+// The storms fell just the trees that a bear would notice. That's the first of these that can be:
+// 1. Trees across the trails, and then a bridge.
+// 2. A bridge, and then other trees across the trails. It comes to this if the trees in 1 spoil the
+//    last place for a bridge, or if that place is at a ford.
+// 3. The trees across the trails in 1, and no bridge.
+//
+// Whichever it is, `rng` makes the draws for 1. It draws again only for the trails in 2.
+fn after_storms(land: Valley, edit rng: Rng) -> Valley {
+  claim has_only_felled(land, result)
 
-  calm = copy land
-  fell_trees(edit land, trees_across_trails, :trail, edit rng)
-  fell_trees(edit land, 1, :river, edit rng)
-  if has_new_bridge(land) { return }
+  trails_first = with_trails_blocked(land, edit rng)
+  if with_bridge(trails_first, :river, edit rng) is some(both) { return both }
 
-  // The other trees may have spoiled the last place for a bridge, or that may be at a ford. Then
-  // the bridge falls first. This draws on a copy of `rng`, so that a vain try changes no later
-  // winter.
-  var bridged = calm, spare = copy rng
-  fell_trees(edit bridged, 1, :river, edit spare)
-  if not has_new_bridge(bridged) { fell_trees(edit bridged, 1, :shallows, edit spare) }
-  if not has_new_bridge(bridged) { return }
-  fell_trees(edit bridged, trees_across_trails, :trail, edit rng)
-  land = bridged
+  bridge_first = with_bridge_anywhere(land, rng) else return trails_first
+  with_trails_blocked(bridge_first, edit rng)
 }
 
-fn has_new_bridge(land: Valley) -> Bool {
-  land.cells.any(cell => cell.is_bridge() and cell.trunk_years == years_to_rot)
+fn with_trails_blocked(land: Valley, edit rng: Rng) -> Valley {
+  claim has_only_felled(land, result)
+
+  var blocked = land, count = 0
+  for fall in shuffled_falls(land, :trail, edit rng) {
+    blocked = with_fall(blocked, fall) else continue
+    count += 1
+    if count == trees_across_trails { break }
+  }
+
+  blocked
 }
 
-// Fells up to `count` trees that stand beside this kind of ground, so that they lie across it.
-fn fell_trees(edit land: Valley, count: Size, across: Ground, edit rng: Rng) {
-  claim every spot: Spot { land.cells[spot].site == (old land).cells[spot].site }
-  claim has_weathered(old land, land, years: 0)
-  claim land == old land or is_safe_fall(old land, land)
+// Returns none if no tree beside this kind of water can make a bridge.
+fn with_bridge(land: Valley, water: Ground, edit rng: Rng) -> Valley? {
+  claim if result is some(bridged) { has_only_felled(land, bridged) }
 
+  for fall in shuffled_falls(land, water, edit rng) {
+    if with_fall(land, fall) is some(bridged) { return bridged }
+  }
+
+  none
+}
+
+// This draws on a copy of `rng`, so that a vain try changes no later winter.
+fn with_bridge_anywhere(land: Valley, rng: Rng) -> Valley? {
+  var trial = copy rng
+  with_bridge(land, :river, edit trial) else with_bridge(land, :shallows, edit trial)
+}
+
+// Each way that a tree beside this kind of ground could fall onto it. The shuffle is all that the
+// storms draw on `rng` for, and how much it draws depends on the list's size. So leaving out even
+// a tree that can't fall would change every later year.
+fn shuffled_falls(land: Valley, onto: Ground, edit rng: Rng) -> List<Fall> {
   var falls = List<Fall>()
   for root in grid.spots_where(spot => land.cells[spot].ground is :forest) {
     for direction in Direction.all {
-      if grid.neighbor(root, direction) is some(next) and land.cells[next].ground == across {
+      if grid.neighbor(root, direction) is some(next) and land.cells[next].ground == onto {
         falls.push(Fall { root, direction })
       }
     }
   }
 
   rng.shuffle(edit falls)
-  var felled = 0
-  for fall in falls {
-    if felled == count { return }
-    if try_to_fell(edit land, fall) { felled += 1 }
-  }
+  falls
 }
 
-// The tree stays up if it would shut anybody out of anywhere that matters, spoil a bridge, or be
-// a bridge to nowhere.
-fn try_to_fell(edit land: Valley, fall: Fall) -> Bool {
-  claim every spot: Spot { land.cells[spot].site == (old land).cells[spot].site }
-  claim has_weathered(old land, land, years: 0)
-  claim land == old land or is_safe_fall(old land, land)
+// Returns none if the tree has to stay up.
+fn with_fall(land: Valley, fall: Fall) -> Valley? {
+  claim if result is some(felled) { has_only_felled(land, felled) }
 
-  if land.cells[fall.root].ground is not :forest or land.cells[fall.root].has_trunk() {
-    return false
-  }
+  trunk = trunk_spots(land, fall)
+  if not can_fall(land, fall.root, trunk) { return none }
+  changed = with_trunk(land, fall.root, trunk)
+  if keeps_ways_open(changed) { changed } else { none }
+}
 
-  // The hole where it stood is the start of a new way round.
-  var changed = land
-  changed.cells[fall.root].ground = :trail
+// A trunk lies all on land or all on water, since one on the bank would block its own bridge.
+fn trunk_spots(land: Valley, fall: Fall) -> List<Spot> {
+  claim every spot in result { can_lie_on(land.cells[spot]) }
 
-  // It lies all on land or all on water, since a trunk on the bank would block its own bridge.
-  first = grid.neighbor(fall.root, fall.direction) else return false
-  if not can_lie_on(land.cells[first]) { return false }
-  is_bridge = land.cells[first].is_water()
-  var tip: Spot? = first
-  for _ in 0..trunk_length {
-    spot = tip else break
-    if not can_lie_on(changed.cells[spot]) or changed.cells[spot].is_water() != is_bridge { break }
-    if changed.cells[spot].is_bridge() { return false }
-    changed.cells[spot].trunk_years = years_to_rot
+  first = grid.neighbor(fall.root, fall.direction) else return []
+  falls_on_water = land.cells[first].is_water()
+  var trunk = List<Spot>(), tip: Spot? = first
+  while trunk.size < trunk_length and tip is some(spot) {
+    if not can_lie_on(land.cells[spot]) or land.cells[spot].is_water() != falls_on_water { break }
+    trunk.push(spot)
     tip = grid.neighbor(spot, fall.direction)
   }
 
-  if not (bridges.all_lead_across(changed) and routes.is_all_reachable(changed)) { return false }
-  land = changed
-  true
+  trunk
+}
+
+// The tree is still standing, and has somewhere to lie that's clear of any bridge.
+fn can_fall(land: Valley, root: Spot, trunk: [Spot]) -> Bool {
+  is_standing = land.cells[root].ground is :forest and not land.cells[root].has_trunk()
+  is_standing and not trunk.is_empty() and not trunk.any(spot => land.cells[spot].is_bridge())
+}
+
+fn with_trunk(take land: Valley, root: Spot, trunk: [Spot]) -> Valley {
+  claim result.den == (old land).den
+  claim every spot: Spot {
+    was = (old land).cells[spot]
+    result.cells[spot].site == was.site
+      and result.cells[spot].ground == (if spot == root { Ground.trail } else { was.ground })
+      and result.cells[spot].trunk_years == if trunk.has(spot) { 4 } else { was.trunk_years }
+  }
+
+  // The hole where the tree stood is the start of a new way round.
+  land.cells[root].ground = :trail
+  for spot in trunk { land.cells[spot].trunk_years = years_to_rot }
+  land
+}
+
+// No bridge is spoiled or leads nowhere, and nobody is shut out of anywhere that matters.
+fn keeps_ways_open(land: Valley) -> Bool {
+  bridges.all_lead_across(land) and routes.is_all_reachable(land)
 }
 
 // Meadows stay clear, and with them the yards of the den and the farms.

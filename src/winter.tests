@@ -1,3 +1,4 @@
+// Crops and fallen trees. bridges.tests has the trees that fall across the river.
 import ./grid { spot_at }
 import ./landscape
 import ./onlooker
@@ -39,8 +40,8 @@ test "one wild crop in five fails" {
 }
 
 // The valley with just this tree felled, or none if it has to stay up.
-pub fn with_tree_down(take land: Valley, root: Spot, direction: Direction) -> Valley? {
-  if try_to_fell(edit land, Fall { root, direction }) { land } else { none }
+pub fn with_tree_down(land: Valley, root: Spot, direction: Direction) -> Valley? {
+  with_fall(land, Fall { root, direction })
 }
 
 test "a tree falls across the trail, and the way round is slower" {
@@ -51,10 +52,9 @@ test "a tree falls across the trail, and the way round is slower" {
 }
 
 test "no tree falls across the only way to food, or to the cabin" {
-  before = valley_of([each("D+++%", "D+++H", "D+++C"), "^^T^^"])
-  var land = copy before, rng = random.new(1)
-  fell_trees(edit land, 1, :trail, edit rng)
-  expect land == before
+  land = valley_of([each("D+++%", "D+++H", "D+++C"), "^^T^^"])
+  var rng = random.new(1)
+  expect with_trails_blocked(land, edit rng) == land
 }
 
 test "a trunk rots away" {
