@@ -3,6 +3,7 @@ import random { Rng }
 import ./calendar { Day }
 import ./grid { Spot }
 import ./memory { Chart }
+import ./reach
 import ./routes
 import ./sight
 import ./site { Food }
@@ -122,7 +123,7 @@ fn distraction(land: Valley, mother: Spot) -> F64 {
 }
 
 fn romp(land: Valley, from: Spot, edit rng: Rng) -> Spot {
-  rng.choice(routes.open_neighbors(land, from)) else from
+  rng.choice(reach.open_neighbors(land, from)) else from
 }
 
 // She takes up to two steps, or she would never catch up. Returns where she is after each.

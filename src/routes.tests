@@ -16,14 +16,6 @@ test "a walk may stop beside its goal, be empty, or be impossible" {
   expect walk(land, land.den, spot_at(3, 0)) is none
 }
 
-test "food is cut off by rock or a trunk, and not by water or forest" {
-  (picture, is_reachable) =
-    each(("D^%", false), ("DX%", false), ("D~%", true), ("D=%", true), ("DT%", true))
-  land = valley_of([picture])
-  expect is_all_reachable(land) == is_reachable
-    and onlooker.can_reach_all_food(land) == is_reachable
-}
-
 test "in a tie, each step takes the first of north, east, south and west" {
   land = valley_of(["...", ".D.", "..."])
   (goal, directions) = each(

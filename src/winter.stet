@@ -2,7 +2,7 @@
 import random { Rng }
 import ./bridges
 import ./grid { Direction, Spot, cell_count }
-import ./routes
+import ./reach
 import ./site { Protection }
 import ./valley { Cell, Ground, Valley }
 
@@ -66,7 +66,7 @@ pub spec fn has_felled_safely(before: Valley, after: Valley) -> Bool {
 }
 
 spec fn is_safe_fall(before: Valley, after: Valley) -> Bool {
-  routes.has_way_to_all_food(after) and bridges.are_sound(after) and any root: Spot {
+  reach.has_way_to_all_food(after) and bridges.are_sound(after) and any root: Spot {
     before.cells[root].ground is :forest and after.cells[root].ground is :trail
   }
 }
@@ -209,7 +209,7 @@ fn with_trunk(take land: Valley, root: Spot, trunk: [Spot]) -> Valley {
 
 // No bridge is spoiled or leads nowhere, and nobody is shut out of anywhere that matters.
 fn keeps_ways_open(land: Valley) -> Bool {
-  bridges.all_lead_across(land) and routes.is_all_reachable(land)
+  bridges.all_lead_across(land) and reach.is_all_reachable(land)
 }
 
 // Meadows stay clear, and with them the yards of the den and the farms.

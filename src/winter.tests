@@ -2,6 +2,7 @@
 import ./grid { spot_at }
 import ./landscape
 import ./onlooker
+import ./routes
 import ./sketch { set_fate, valley_of }
 
 test "farms always have a new crop, and wild sites usually do" {
@@ -108,7 +109,7 @@ test "fences and trunks together never cut off any food, or the keeper's round" 
     set_fate(edit land, spot, :staked)
     pass(edit land, edit rng)
     expect land.cells[spot].is_fenced()
-    expect onlooker.can_reach_all_food(land) and routes.is_all_reachable(land)
+    expect onlooker.can_reach_all_food(land) and reach.is_all_reachable(land)
   }
 }
 
