@@ -1,10 +1,10 @@
 // The state of the interface, and what the player can do to it.
 import ./family { Family }
-import ./grid { Direction, Spot }
+import ./grid { Direction, Spot, Step }
 import ./journey
 import ./meals
 import ./memory { Memory }
-import ./routes { Step, Way }
+import ./routes { Way }
 import ./summer { Action }
 import ./words
 

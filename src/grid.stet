@@ -43,6 +43,26 @@ pub fn neighbor(spot: Spot, direction: Direction) -> Spot? {
   shifted(spot, direction.columns, direction.rows)
 }
 
+pub data Step { direction: Direction, to: Spot }
+
+// The steps to a cell's neighbors: north, east, south and west. Ties between ways and random
+// choices both depend on that order.
+pub fn steps_from(spot: Spot) -> Steps { Steps { from: spot } }
+
+// Searches go through these at every cell, where building a list would slow them.
+pub type Steps { from: Spot, directions_tried: Size = 0 }
+
+pub Steps is Iterator {
+  fn next(edit self) -> Step? {
+    while Direction.all.get(@directions_tried) is some(direction) {
+      @directions_tried += 1
+      if neighbor(@from, direction) is some(to) { return Step { direction, to } }
+    }
+
+    none
+  }
+}
+
 pub fn distance_squared(a: Spot, b: Spot) -> Int {
   columns = column_of(a) - column_of(b)
   rows = row_of(a) - row_of(b)
@@ -87,6 +107,11 @@ test "the valley doesn't wrap around" {
   expect neighbor(spot_at(5, 0), :north) is none and neighbor(spot_at(5, 17), :south) is none
   expect neighbor(spot_at(5, 3), :south) == spot_at(5, 4)
   expect not is_within(spot_at(39, 3), spot_at(0, 4), 1)
+}
+
+test "steps go round from the north, and never past the edge" {
+  expect steps_from(41).map(step => step.to) == [1, 42, 81, 40]
+  expect steps_from(0).map(step => step.direction) == [Direction.east, Direction.south]
 }
 
 test "a range covers a rounded patch" {

@@ -1,7 +1,6 @@
 // What makes a traveling bear stop.
-import ./grid { Spot }
+import ./grid { Spot, Step }
 import ./mother { Mother }
-import ./routes { Step }
 import ./snow
 import ./summer { Summer }
 

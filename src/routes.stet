@@ -1,6 +1,6 @@
 // Finding the way from one spot to another.
 import graph
-import ./grid { Direction, Spot, cell_count }
+import ./grid { Spot, Step, cell_count }
 import ./valley { Cell, Turns, Valley }
 
 // Returns the steps to the goal that's cheapest to reach, without `start` itself. `cost` is the
@@ -15,10 +15,9 @@ pub fn cheapest(start: Spot, is_goal: fn(Spot) -> Bool, cost: fn(Spot) -> Int?) 
       return path.nodes[1..].map(step => Spot(step))
     }
 
-    for direction in Direction.all {
-      if grid.neighbor(spot, direction) is some(next) and cost(next) is some(price) {
-        _ = search.relax(graph.Step { to: next, cost: u32(price) })
-      }
+    for step in grid.steps_from(spot) {
+      price = cost(step.to) else continue
+      _ = search.relax(graph.Step { to: step.to, cost: u32(price) })
     }
   }
 
@@ -34,7 +33,6 @@ pub fn walk(land: Valley, start: Spot, goal: Spot, range: u8 = 0) -> List<Spot>?
   )
 }
 
-pub data Step { direction: Direction, to: Spot }
 pub data Way { steps: List<Step>, turns: Size }
 
 // Unlike `cheapest`, this has a rule for ties: each step takes the first of north, east, south and
@@ -44,7 +42,7 @@ pub fn quickest(start: Spot, goal: Spot, cost: fn(Spot) -> Turns?) -> Way? {
   turns = try turns_from[start]
   var steps = List<Step>(), here = start
   while here != goal {
-    step = steps_from(here).first_where(
+    step = grid.steps_from(here).first_where(
       next => cost(next.to) is some(price)
         and turns_from[next.to] is some(rest)
         and turns_from[here] == price + rest
@@ -65,16 +63,10 @@ fn turns_to_goal(start: Spot, goal: Spot, cost: fn(Spot) -> Turns?) -> [Int?; ce
     turns_from[spot] = turns
     if spot == start { break }
     price = cost(spot) else continue
-    for direction in Direction.all {
-      if grid.neighbor(spot, direction) is some(previous) {
-        _ = search.relax(graph.Step { to: previous, cost: u32(price) })
-      }
+    for step in grid.steps_from(spot) {
+      _ = search.relax(graph.Step { to: step.to, cost: u32(price) })
     }
   }
 
   turns_from
-}
-
-fn steps_from(spot: Spot) -> List<Step> {
-  Direction.all.filter_map(direction => Step { direction, to: try grid.neighbor(spot, direction) })
 }

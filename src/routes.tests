@@ -1,5 +1,5 @@
 import random
-import ./grid { spot_at }
+import ./grid { Direction, spot_at }
 import ./onlooker
 import ./sketch { valley_of }
 

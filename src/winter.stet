@@ -149,10 +149,8 @@ fn with_bridge_anywhere(land: Valley, rng: Rng) -> Valley? {
 fn shuffled_falls(land: Valley, onto: Ground, edit rng: Rng) -> List<Fall> {
   var falls = List<Fall>()
   for root in grid.spots_where(spot => land.cells[spot].ground is :forest) {
-    for direction in Direction.all {
-      if grid.neighbor(root, direction) is some(next) and land.cells[next].ground == onto {
-        falls.push(Fall { root, direction })
-      }
+    for step in grid.steps_from(root) {
+      if land.cells[step.to].ground == onto { falls.push(Fall { root, direction: step.direction }) }
     }
   }
 
