@@ -128,8 +128,8 @@ fn romp(land: Valley, from: Spot, edit rng: Rng) -> Spot {
 
 // She takes up to two steps, or she would never catch up. Returns where she is after each.
 fn follow(land: Valley, from: Spot, mother: Spot) -> (Spot, Spot) {
-  steps =
-    routes.walk(land, from, mother, range: 1) else panic("both bears walked here from the den")
-  halfway = steps.first() else from
-  (halfway, steps.get(1) else halfway)
+  way = routes.world_way_on_foot(land, from, mother, range: 1)
+    else panic("both bears walked here from the den")
+  halfway = way.steps.first()?.to else from
+  (halfway, way.steps.get(1)?.to else halfway)
 }

@@ -35,12 +35,12 @@ fn first_inheritance(land: Valley) -> Inheritance {
 }
 
 fn retrace_walk(edit map: Chart, land: Valley, kind: Kind, day: Day) {
-  steps = routes.cheapest(
+  way = routes.world_way(
     land.den,
     spot => land.cells[spot].site?.kind == kind,
     spot => land.cells[spot].turns_to_enter(),
   ) else panic("trails lead to every kind of site")
-  for spot in [land.den] + steps {
+  for spot in [land.den] + way.steps.map(step => step.to) {
     map.look(land, spot, cub.Attention.following.sight_range, day)
   }
 }

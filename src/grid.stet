@@ -63,6 +63,10 @@ pub Steps is Iterator {
   }
 }
 
+pub fn step_between(from: Spot, to: Spot) -> Step {
+  steps_from(from).first_where(step => step.to == to) else panic("the two aren't neighbors")
+}
+
 pub fn distance_squared(a: Spot, b: Spot) -> Int {
   columns = column_of(a) - column_of(b)
   rows = row_of(a) - row_of(b)

@@ -82,10 +82,10 @@ pub fn Keeper.patrol(edit self, edit land: Valley, from: Turn, to: Turn) {
 }
 
 fn Keeper.step(edit self, land: Valley) {
-  steps = routes.walk(land, @spot, @stops[0], range: inspection_range)
+  way = routes.world_way_on_foot(land, @spot, @stops[0], range: inspection_range)
     else panic("nothing ever cuts off a farm or the cabin")
-  @spot = steps.first() else @spot
-  if steps.size <= 1 { @stops = @stops[1..] + [@stops[0]] }
+  @spot = way.steps.first()?.to else @spot
+  if way.steps.size <= 1 { @stops = @stops[1..] + [@stops[0]] }
 }
 
 fn Keeper.inspect(self, edit land: Valley, day: Day) {

@@ -133,14 +133,14 @@ fn lay_trails(edit land: Valley, landmarks: [Spot], edit rng: Rng) {
   // Without this, trails would be ruler-straight.
   roughness = List.filled_by(cell_count, _ => rng.below(3))
   for index in 1..landmarks.size {
-    steps = routes.cheapest(
+    trail = routes.world_way(
       landmarks[index],
       spot => landmarks[..index].has(spot),
       spot => trail_cost(land.cells[spot].ground) + roughness[spot],
     ) else panic("a trail can cross any ground")
 
-    for spot in steps {
-      edit ground = land.cells[spot].ground
+    for step in trail.steps {
+      edit ground = land.cells[step.to].ground
       match ground {
         :forest | :rock => ground = :trail
         :river => ground = :shallows

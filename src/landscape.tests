@@ -39,5 +39,5 @@ test "a new valley has whole crops, and no damage, stakes, fences or trunks" (se
 
 test "every site can be reached from the den" (seed: u32) {
   land = valley_from(seed)
-  expect land.sites().all(spot => routes.walk(land, land.den, spot) is not none)
+  expect land.sites().all(spot => routes.world_way_on_foot(land, land.den, spot) is not none)
 }

@@ -52,7 +52,7 @@ pub fn Mother.way_between(self, start: Spot, goal: Spot) -> Way? {
     }
   }
 
-  routes.quickest(start, goal, spot => @remembered_turns(spot))
+  routes.journey_way(start, goal, spot => @remembered_turns(spot))
 }
 
 pub fn Mother.way_to(self, goal: Spot) -> Way? { @way_between(@spot, goal) }

@@ -1,7 +1,7 @@
 // A simple computer player for tests of whole games. It knows only what the screen would show.
 import ./calendar { summer_turns, turns_per_day }
 import ./grid { Direction, Spot }
-import ./routes
+import ./routes { Way }
 import ./summer { Action, Summer }
 import ./valley { Cell }
 
@@ -12,9 +12,9 @@ const head_start_days = 4
 
 pub fn Player.choose(self, summer: Summer) -> Action {
   here = summer.mother.spot
-  home = route(summer, spot => spot == summer.land.den) else []
-  turns_home = home.sum(spot => expected_turns(summer, spot) else 0)
-  if summer_turns - summer.turn <= turns_home + 10 { return step_along(here, home) }
+  home = route(summer, spot => spot == summer.land.den)
+  turns_home = home?.turns else 0
+  if summer_turns - summer.turn <= turns_home + 10 { return step_along(home) }
 
   if @minds_cub and summer.cub.mood is :playing(_) { return :call }
   if @wants(summer, here) and summer.land.cells[here].site is some(place) {
@@ -22,14 +22,13 @@ pub fn Player.choose(self, summer: Summer) -> Action {
     return if place.has_food(summer.day()) and not is_scared { :eat } else { :wait }
   }
 
-  steps = route(summer, spot => @wants(summer, spot))
+  way = route(summer, spot => @wants(summer, spot))
     else route(summer, spot => known_cell(summer, spot) is none and @would_explore(spot))
     else route(
       summer,
       spot => summer.cub.map.memories[spot] is none and not grid.is_within(here, spot, 2),
     )
-    else []
-  step_along(here, steps)
+  step_along(way)
 }
 
 fn Player.would_explore(self, spot: Spot) -> Bool {
@@ -54,14 +53,11 @@ fn expected_turns(summer: Summer, spot: Spot) -> Int? {
   if known_cell(summer, spot) is some(cell) { cell.turns_to_enter() } else { 2 }
 }
 
-fn route(summer: Summer, is_goal: fn(Spot) -> Bool) -> List<Spot>? {
-  routes.cheapest(summer.mother.spot, is_goal, spot => expected_turns(summer, spot))
+fn route(summer: Summer, is_goal: fn(Spot) -> Bool) -> Way? {
+  routes.world_way(summer.mother.spot, is_goal, spot => expected_turns(summer, spot))
 }
 
-fn step_along(here: Spot, steps: [Spot]) -> Action {
-  next = steps.first() else return :wait
-  :walk(
-    Direction.all.first_where(direction => grid.neighbor(here, direction) == next)
-      else panic("it's next door")
-  )
+fn step_along(way: Way?) -> Action {
+  step = way?.steps.first() else return :wait
+  :walk(step.direction)
 }

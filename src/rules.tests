@@ -40,9 +40,10 @@ fn Diary.note_cubs_view(edit self, summer: Summer, eye: Spot, mood: Mood) {
 // She gets from one place to another a step at a time, and has her eyes open on the way.
 fn Diary.note_cubs_way(edit self, summer: Summer, from: Spot) {
   if grid.distance_squared(from, summer.cub.spot) <= 1 { return }
-  way = routes.walk(summer.land, from, summer.mother.spot, range: 1) else panic("she ran this way")
-  expect way[1] == summer.cub.spot
-  @note_cubs_view(summer, way[0], summer.cub.mood)
+  way = routes.world_way_on_foot(summer.land, from, summer.mother.spot, range: 1)
+    else panic("she ran this way")
+  expect way.steps[1].to == summer.cub.spot
+  @note_cubs_view(summer, way.steps[0].to, summer.cub.mood)
 }
 
 fn Diary.note_sights(edit self, summer: Summer) {

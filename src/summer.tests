@@ -229,7 +229,7 @@ test "wherever the cub gets to, her own map shows a way there from the den" (
   sites = summer.land.sites()
   summer.mother.spot = sites[choice % sites.size]
   for _ in 0..30 { summer.play(:wait) }
-  way = routes.cheapest(
+  way = routes.world_way(
     summer.land.den,
     spot => spot == summer.cub.spot,
     spot => summer.cub.map.memories[spot]?.cell.turns_to_enter(),

@@ -49,7 +49,7 @@ test "a tree falls across the trail, and the way round is slower" {
   standing = valley_of(["D+++%", "^TTT^"])
   land = with_tree_down(standing, spot_at(2, 1), :north) else panic("the tree stayed up")
   expect land.cells[2].turns_to_enter() is none and land.cells[spot_at(2, 1)].ground is :trail
-  expect routes.walk(land, land.den, spot_at(4, 0))?.size == 6
+  expect routes.world_way_on_foot(land, land.den, spot_at(4, 0))?.steps.size == 6
 }
 
 test "no tree falls across the only way to food, or to the cabin" {
@@ -96,7 +96,7 @@ test "every winter changes the trails, and every site can still be reached" (
   var land = landscape.generate(edit rng)
   for _ in 0..winters { pass(edit land, edit rng) }
   expect land.cells.any(cell => cell.ground is :trail and cell.trunk_years == years_to_rot)
-  expect land.sites().all(spot => routes.walk(land, land.den, spot) is not none)
+  expect land.sites().all(spot => routes.world_way_on_foot(land, land.den, spot) is not none)
 }
 
 test "fences and trunks together never cut off any food, or the keeper's round" (seed: u32) {
