@@ -45,23 +45,24 @@ pub fn neighbor(spot: Spot, direction: Direction) -> Spot? {
 
 pub data Step { direction: Direction, to: Spot }
 
+// For each spot, the steps that lead from it.
+type StepTable = List<List<Step>>
+  where it.size == cell_count and every spot in 0..cell_count {
+    every step in it[spot] { neighbor(spot, step.direction) == step.to }
+  }
+
+// Searches go through these at every cell, so they're worked out as the game is built.
+const step_table: StepTable = List.filled_by(
+  cell_count,
+  spot => Direction.all.filter_map(direction => Step {
+    direction,
+    to: try neighbor(spot, direction),
+  }),
+)
+
 // The steps to a cell's neighbors: north, east, south and west. Ties between ways and random
 // choices both depend on that order.
-pub fn steps_from(spot: Spot) -> Steps { Steps { from: spot } }
-
-// Searches go through these at every cell, where building a list would slow them.
-pub type Steps { from: Spot, directions_tried: Size = 0 }
-
-pub Steps is Iterator {
-  fn next(edit self) -> Step? {
-    while Direction.all.get(@directions_tried) is some(direction) {
-      @directions_tried += 1
-      if neighbor(@from, direction) is some(to) { return Step { direction, to } }
-    }
-
-    none
-  }
-}
+pub fn steps_from(spot: Spot) -> [Step] { step_table[spot] }
 
 pub fn step_between(from: Spot, to: Spot) -> Step {
   steps_from(from).first_where(step => step.to == to) else panic("the two aren't neighbors")

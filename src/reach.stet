@@ -50,12 +50,8 @@ proof fn stays_inside(land: Valley, region: Region, found: [Spot], count: Int) {
 pub fn open_neighbors(land: Valley, spot: Spot) -> List<Spot> {
   claim every next in result { can_step(land, spot, next) }
 
-  var open = List<Spot>()
-  for step in grid.steps_from(spot) {
-    if land.cells[step.to].turns_to_enter() is not none { open.push(step.to) }
-  }
-
-  open
+  grid.steps_from(spot)
+    .filter_map(step => if land.cells[step.to].turns_to_enter() is none { none } else { step.to })
 }
 
 // Whether every site and the cabin can be reached from the den. For a fenced site, that means the
