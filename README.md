@@ -1,175 +1,151 @@
 # What the Cub Saw
-A bear foraging game for the terminal, played over generations.
+This is a game for the terminal about what one generation passes on to the next.
 
-You have one summer to fatten up and show your cub the valley. Next year you are that cub, with only
-the map that she saw and the skills that she watched you use. Meanwhile people fence the places where
-they found damage, and storms drop trees across the trails. The family lasts until a mother is too
-thin for the winter.
+You are a mother bear, with one summer to fatten up and show your cub the valley. Next year you are that
+cub, with only the map that she saw and the skills that she watched you use. Meanwhile people fence the
+places where they found damage, and storms drop trees across the trails. The aim is to keep the family
+going for as many summers as you can. It ends when a mother is too thin for the winter.
 
-## Playing
+## Your first meal
+You need a terminal of at least 80 by 24. Build the game, and start it in valley 4:
+
     stet build
-    tmp/main              # a random valley
-    tmp/main --seed 7     # the same valley every time
+    tmp/main --seed 4
 
-It needs a terminal of at least 80 by 24. It uses color if there are 256 or more, unless NO_COLOR is
-set. It doesn't save.
+1. The game opens on the help page, which explains the map's symbols. Press Space to close it. You are
+   the `B` on the map, and your cub is the `b`.
+2. Press `f` to find the next meal. It's a berry patch that you remember, 15 turns away.
+3. Press `g` to go there. As you arrive, the screen says "The cub runs off after a butterfly."
+4. The berries aren't ripe yet. Press `.` 27 times to wait, until the top line says "Day 15/90".
+5. Press `c` to call the cub. The screen says "Cub is watching you".
+6. Press Space to eat.
 
-| Key | What it does |
+The top line now shows "3/80 kg", and the lines under the map say:
+
+    Cub is watching you       Her map: 12%            Learned: berries
+    You strip a berry bush. +3 kg. The cub sees how it's done!
+    A berry patch. 6 meals left. Space eats.
+
+Put on 80 kg and get back to the den `()`, and next year she'll know how to eat berries.
+
+Leave out `--seed` to play a random valley. The game doesn't save. It uses color if the terminal has 256
+colors or more, unless NO_COLOR is set.
+
+## How to play
+A summer has 90 days, and a day has three turns.
+
+| Press | To |
 |-|-|
-| arrows, `wasd` or `hjkl` | Walk. Forest takes two turns and the river three. Three turns make a day |
-| Space or `e` | Eat where you stand |
-| `c` | Call the cub. At play she sees little, and learns nothing |
-| `.` | Wait a turn |
-| Tab or `m` | Switch between your map and the cub's |
-| `x` | Look at the map, which takes no time. The walking keys move a cursor, `n` jumps to the next feeding site or den, and `x` or Esc ends it |
-| `f` | Look at the feeding site where you could eat soonest, and press it again for the next. `fg` sets out for the next meal, or holds still if there's none |
-| `g` | Travel to the cursor by the marked way. When you're not looking, go on to where you were going |
-| `z` | Sleep until winter, if you're in the den and fat enough. The cub sleeps too, and sees no more |
-| Enter | Go on from the winter |
-| `?`, `q` | Show the help and the map's legend, or quit |
+| arrows, `wasd` or `hjkl` | Walk. A step takes one turn, or two into forest and three into the river. |
+| Space or `e` | Eat where you stand, which takes a turn. |
+| `c` | Call the cub, which takes a turn. |
+| `.` | Wait a turn. |
+| Tab or `m` | Switch between your map and the cub's. |
+| `x` | Look at the map. The walking keys move a cursor, `n` jumps to the next feeding site or den, and `x` or Esc ends the look. |
+| `f` | Look at the site where you could eat soonest. Press it again for the next. |
+| `g` | Travel to the cursor. When you're not looking, go on to where you were going. |
+| `z` | Sleep until winter, if you're in the den and fat enough. The cub sleeps too, and sees no more. |
+| Enter | Go on from the winter. |
+| `?` or `q` | Show the help, or quit. |
 
-| Food | Days, out of 90 | A meal | Wild | Farmed |
+### Getting fat
+You need 80 kg for the first winter, and 10 more each year up to 150. If the snow finds you outside the
+den, you need another 20. Your daughter starts with a quarter of what you had to spare.
+
+| Food | Days | A meal | Wild | Farmed |
 |-|-|-|-|-|
 | Honey | 8 to 35 | 8 kg | bee tree `YY` | beehive `HH` |
 | Berries | 15 to 48 | 3 kg | berry patch `%%` | garden `&&` |
 | Fish | 55 to 80 | 4 kg | fish run `>>` | pond `OO` |
 
-You need 80 kg the first winter, and 10 more each year up to 150. Outside the den you need another 20.
+Each food takes a skill, and the first bear knows only berries. Without the skill you fumble, so the meal
+gives 1 kg and teaches the cub nothing. Your fourth fumble at one food in a summer earns you its skill.
 
-While you're out, you're warned of the snow from day 78, or sooner if your way home would leave six
-turns or fewer to spare. That goes by your own map, so a fallen tree that you haven't seen can still
-make you late. So can a bridge that has rotted away since you saw it.
+### Showing the cub
+The cub learns a skill by watching you use it once. She's watching if she isn't playing, and can see you
+from within two cells. She often runs off to play at a feeding site, so call her before you eat.
 
-Looking tells you when a cell was seen, what a site held then, when you'd get there, and whether that
-would be too late to get home. The cursor is in reverse video, and the way is underlined. That way goes
-by your own map too. A journey stops if it turns out to be barred or slower, when you smell snow (unless
-you're going home), when the keeper or a new feeding place comes into sight, and when the cub runs off.
-Press `g` to go on.
+You see three cells around you. She sees two while she follows you, one while she plays, and just her own
+when she's more than three behind. Sight passes one tree, but not two, and never rock. What only you have
+seen stays on your map until winter, and isn't passed on. Beyond your sight, a map shows each cell as it
+was last seen. A memory's colors fade with age, but age never drops or alters it.
 
-`f` counts the walk and any wait for the food to ripen. It passes over a site that you have no way to,
-or would reach after its season, or that either bear knows to be fenced or bare this year. Last year's
-meals have grown back, and last year's stakes are a fence. A failed crop or a new fence that neither
-bear has seen can still waste a trip. If `f` has nothing to offer, it tells you whether there may be
-food on your map that you know no way to. Then it's time to explore.
+### Raiding farms
+A meal at a farm leaves damage for five days, or ten if you fumble, and more meals add up. If the keeper
+`@` passes beside a site while its damage shows, he stakes it out, and from next year it's fenced for good.
+So raid lightly, and just after he has gone by. You won't dare to raid within two cells of him, but he
+does you no other harm. Fences and failed wild crops together can leave too little food in the valley for
+a winter, and nothing warns you of it. That's the price of raiding.
 
-A meal at a farm leaves damage for five days, and more meals add up. If the keeper `@` comes by while
-it shows, that site is fenced next year, for good. So raid lightly, and just after he has passed.
-Fences and failed crops together can leave too little food in the valley for a winter, and nothing
-warns you of it. That's the price of raiding.
+### Finding your way
+Rock, fences and fallen trees bar your way, but a tree that falls across the river is a bridge. A fallen
+tree rots away in four years.
 
-## What's proved
-The proofs cover each action (a step, a meal, a call or a wait), sleeping early, the snow warning, each
-change of generation, each cell of the two maps, looking, traveling and finding the next meal. They
-don't rule out a crash, and they share two gaps:
-- **Finding a way is only tested.** It's proved that a way crosses no cell that's blank or barred on the
-  mother's map. It isn't proved that one is found whenever there is one, that it leads to the right
-  place, that it's the quickest, or that its turns are counted rightly. The rules for the snow warning,
-  traveling and the next meal take the way and its turns as they were found.
-- **The keys and the screen are only tested.** That includes which action a key runs, which map is shown
-  and described, and the words and marks. The exceptions are the rules that looking changes nothing,
-  that the marked way gives nothing away, and that `fg` needs a meal.
+Looking takes no time. It tells you when a cell was seen, what a site held then, when you'd get there, and
+whether that would be too late to get home. The cursor is in reverse video, and the way to it is
+underlined. A journey stops early when there's news, such as the cub running off. Press `g` to go on.
 
-**Sight and memory**
-- A cell is in sight exactly when it's in range, with no rock and at most one tree in the way. The
-  mother's range is three. The cub's is two while following, one at play, and just her own cell
-  when she's far behind.
-- After each action, each bear's map has gained just the cells in her sight, as they then are, and
-  the rest of it is unchanged. The cub also looks as a meal ends, and between her two steps.
-  That the look between steps is from the very cell that she crossed is only tested.
-- The inherited map never changes. The next bear inherits exactly the cub's map, and beyond that she
-  and her own cub start with only what's in sight of the den.
-- The characters chosen for a remembered cell show it as it was on the day it was last seen: ripe,
-  damaged, staked or fenced. A cell that was never seen is blank. Neither the characters nor the colors
-  depend on what has become of it since, or on where the keeper is. Only the mother's map shows the
-  real valley, and only within her sight.
+`f` counts the walk and any wait for the food to ripen. It passes over a site that you have no way to, or
+would reach after its season, or that either bear knows to be fenced or bare this year. It assumes that
+last year's meals have grown back, and that last year's stakes are a fence. A failed crop or a new fence
+that neither bear has seen can still waste a trip. If it says that there may be food that you know no way
+to, it's time to explore.
 
-**Skills and meals**
-- The cub is watching exactly when she isn't playing and can see her mother from within two cells.
-  She learns a skill exactly when her mother eats with that skill while she's watching, and the next
-  bear starts with exactly those skills. A meal that she watches puts that site on her map, as the
-  meal left it.
-- During a summer, the mother gains a skill exactly at her fourth fumble at that food, and loses none.
-- During a summer, her fat changes only when she eats food that's there and in season. She gains that
-  food's kilos, or 1 kg without the skill. The figures in the table of foods are only tested.
-- A meal takes one from the site that she stands on. At a farm it adds five days of damage, or ten
-  without the skill. No other crop or damage changes, and nor does any ground or trunk.
-- An action is refused exactly when the summer is over, the way is barred, there's no food in season
-  underfoot, or she would be raiding within two cells of the keeper. A refused action changes nothing.
+While you're out, you're warned of the snow from day 78, or sooner if your way home would leave six turns
+or fewer to spare. That goes by your own map, so a fallen tree or a rotted bridge that you haven't seen
+can still make you late.
 
-**People and winter**
-- A site is staked out exactly when the keeper is beside it in a turn when it shows damage, and the
-  winter fences exactly the staked sites. A wild site is never staked or fenced, and a site whose
-  crop is untouched is never staked. That there is a keeper, and where he walks, are only tested.
-- The family dies out exactly when the snow finds the mother short of the fat given above. Her
-  daughter starts with a quarter of what's to spare.
-- By spring no damage shows, every farm has a whole crop, and each wild site has a whole one or none.
-- Each winter a trunk comes a year nearer to rotting, unless a new one falls on it. A new trunk has four
-  years to go, comes only in a winter when a tree fell, and is never on a site, a meadow, the den or the
-  cabin. None falls on a log bridge that hasn't rotted.
+NOTES.md has the finer rules.
 
-**Sleep and the snow warning**
-- Sleeping brings the snow exactly when she's in the den and fat enough, and never ends the family.
-  If it's refused, nothing changes in the valley or the bears, and no time passes.
-- It leaves the cub's map and skills exactly as they were, so those are what the next bear inherits.
-- While they sleep the keeper looks in every turn until the snow, and stakes out sites by the same rule.
-- There's a warning exactly when she's outside the den, and either it's day 78 or later, or the turns
-  left are at most her way home plus six.
-- The warning depends only on the time, her own map, and where she and the den are.
+## What's proved, and what's only tested
+`stet prove` shows that a proved rule holds in every game, unless the game crashes. `stet test --scripts`
+tries the other rules on many games, but not on all.
 
-**Looking and traveling**
-- `x` and `f` change nothing in the valley, the bears, the time or her goal. Nor does any key but `g` while
-  you're looking.
-- The next place, for `n`, is the next feeding site or den on the showing map, in reading order,
-  wrapping round.
-- A cell's description depends only on that map's memory of it and, on the mother's, whether it's in
-  sight. The way and its figures depend only on the time, her own map, and where she, the cursor and the
-  den are. Which cells are marked depends only on her own map, and where she and the cursor are.
-- Following a way leaves the valley, the bears and their maps exactly as walking some first part of it
-  by hand would. How far she goes is only tested.
+### The brief's three rules
+1. **The inherited map has exactly the cells that the cub saw, as they were when she last saw them.**
+   It's proved that each action adds just the cells in her sight to her map, as they then are, and that
+   the next bear inherits exactly that map. She also looks between two steps, and it's only tested that
+   she does so from the very cell that she crossed.
+2. **People protect only sites where they found damage.** It's proved that a site is staked out exactly
+   when the keeper is beside it while it shows damage, and that winter fences exactly the staked sites.
+   It's only tested that a new valley has a keeper and no fences.
+3. **A feeding skill passes on only if the cub was watching when it was used.** It's proved that she
+   learns a skill exactly when she watches it used, and that the next bear starts with just those skills.
 
-**The next meal**
-- A site on the mother's map is offered exactly when a way is found that arrives before its season is
-  over, neither bear has seen it fenced or out of meals this summer, and she doesn't remember it staked
-  out or fenced last year.
-- Sites are ordered by when she could first eat there: on arriving, or when the food ripens if that's
-  later. In a tie, the one that's fewer turns away comes first, and then reading order.
-- From a site that's offered, the next meal is the next in that order, wrapping round, and none is
-  jumped over. From any other cell it's the first. There's no next meal only if no site is offered.
-- If there's no next meal, `fg` changes nothing in the valley, the bears, the time or her goal, and
-  keeps `f`'s message. That leaves out an `f` that only closes the help or cancels a quit.
-- The choice depends only on the time, the two bears' maps, and where she and the cursor are. So does
-  whether there may be food that she knows no way to. That this is judged rightly is only tested.
+As a second check of all three, a computer plays whole games while an onlooker keeps its own diary.
 
-## What's checked as the game runs
-- Each falling tree is checked, and stays up if it would cut any food off from the den. It's proved
-  that after any winter in which a tree falls, a bear can walk from the den to every unfenced site.
-- It also stays up if it would leave any log bridge that doesn't lead across. It's proved that after
-  any winter in which a tree falls, each log on the water is part of a straight bridge with open ground
-  at both ends, just one of which has the river to its south.
-- Each of the cub's steps is to a neighboring cell.
-- A new generation begins only once the snow has fallen on a mother who's fat enough.
+### What else is proved
+- **Sight** follows the rules above. A remembered cell is given the symbols that it had when it was seen,
+  and neither they nor its colors depend on what has happened there since.
+- **Meals** are the only way to gain fat, and the food has to be there and in season. A meal changes only
+  its own site. Fumbles and damage follow the rules above.
+- **An action** is refused only when a rule forbids it, and then it changes nothing.
+- **Winter** ends the family exactly when she's short of the fat given above, and otherwise passes on a
+  quarter of what's spare. It clears all damage, and gives each farm a whole crop and each wild site a
+  whole one or none. Trunks rot in four years, and none falls on a bridge or a site.
+- **Sleeping early** works exactly when she's in the den and fat enough, and leaves the cub as she was.
+- **The snow warning** is due exactly as described above, going by the way home that was found.
+- **Looking** changes nothing in the game, and `n` picks the next place in reading order. A cell's
+  description, the marked way, `f`'s choice and the snow warning give away nothing that neither bear saw.
+- **`f`** offers exactly the sites described above, soonest first, going by the ways that were found. If
+  it offers none, `fg` changes nothing in the game.
+- **A journey's way** crosses no cell that's blank or barred on her map. Wherever she stops, the game is
+  just as if she had walked there by hand.
 
-## What's only tested
-- How the cub and the keeper move, when the cub plays, and how long each ground takes to cross.
-- The first bear's map and skill. That a new valley has no damage or fences, that all its food can be
-  reached, and that a fence never cuts off other food.
-- How many trees fall and where, that a winter brings a bridge whenever a tree can make one, and how
-  often a wild crop fails.
-- That a bridge's ends really are on the two sides of the river, and that it still leads across after a
-  winter in which no tree falls. An onlooker follows each bridge until it rots, through twelve winters.
-- The finished screen, its words and colors, how memories fade, and the keys.
-- That sleeping early brings the same fences as waiting in the den, since that depends on where the
-  keeper walks.
-- That a bear whose map is right gets home if she leaves when she's warned, and that looking tells
-  her exactly when she couldn't get to a place and home again.
-- Where a journey stops, what it says, and when the goal is forgotten. Whole summers of journeys by an
-  old map are checked against an onlooker who finds its own way and walks it by hand.
-- That `f` goes round every site on her map that really has a meal, if her map says that she'd reach it
-  in time. It can miss one that an unseen short cut would get her to. Three summers of raids at a time
-  are checked against an onlooker who knows the real valley.
-- That the finished screen gives nothing away while looking or after `f`. It's compared between valleys
-  that differ only where neither bear has seen.
-- The size of each crop, and that one bee tree is enough to work out honey and teach it.
-- That the game doesn't crash. A computer player plays whole games, and an onlooker with its own rule
-  of sight keeps a diary. Every inheritance and a sample of the screens are checked against it.
-- That the first winter can be survived without raiding, and that a good map pays.
+### What's checked as the game runs
+- Each falling tree is checked, and stays up if it would cut the den off from any unfenced food, or leave
+  a bridge without open ground at both ends. It's proved that no such fall gets past the check.
+- The game checks that each of the cub's steps is to a neighboring cell, and that a new generation begins
+  only once the snow has fallen on a mother who's fat enough.
+
+### What's only tested
+Any rule that isn't listed above is only tested. These are the main ones.
+- **Ways** are found whenever there is one, lead to the right place, are the quickest, and have their
+  turns counted rightly. So a bear whose map is right gets home if she leaves when she's warned.
+- **Journeys** stop where they should, and `f` reaches every real meal that her map says she has time for.
+- **The keys** run the right actions. **The finished screen** has the right map, words and colors, and
+  gives nothing away.
+- **The cub and the keeper** move as they should, and the figures for food, crops and walking are right.
+- **A new valley's food** can all be reached, and a fence never cuts any off.
+- **A winter brings a bridge** whenever a tree can make one, and it joins the river's two sides until it rots.
+- **The game** doesn't crash, its first winter can be survived without raiding, and a good map pays.

@@ -30,6 +30,24 @@ test "nothing on the screen depends on a part of the valley that no bear has see
   expect screen_of(empty) == screen_of(full)
 }
 
+test "README.md's first meal goes as it says" {
+  var state = App { ..App.new(4), prompt: :help }
+  expect map_in(press(edit state, " ")).contains("Bb")
+  expect lines_after(edit state, "f")[1].starts_with("15 turns away.")
+  expect lines_after(edit state, "g")[0] == "The cub runs off after a butterfly."
+  expect press(edit state, ".".repeat(26)).contains("Day 14/90")
+  expect press(edit state, ".").contains("Day 15/90")
+  expect press(edit state, "c").contains("Cub is watching you")
+
+  fed = press(edit state, " ")
+  expect fed.lines()[0].contains(" 3/80 kg")
+  expect fed.lines()[20..23] == [
+    "Cub is watching you       Her map: 12%            Learned: berries",
+    "You strip a berry bush. +3 kg. The cub sees how it's done!",
+    "A berry patch. 6 meals left. Space eats.",
+  ]
+}
+
 test "three turns make a day" {
   var state = App.new(1)
   expect press(edit state, "..").contains("Day 1/90")
