@@ -1,6 +1,6 @@
 // Looking at the map, with x. captions.tests has more on the words that it shows.
 import random
-import extra/tui { Frame, Style }
+import extra/tui { Style }
 import ./app { App }
 import ./grid { Spot }
 import ./keyboard { frame_after, lines_after, press, valley_4_until_bedtime }
@@ -10,10 +10,15 @@ import ./screens { below_map, map_top, screen_of }
 import ./sketch { app_in, app_of, patchy_map, set_fate, waking_in }
 import ./winter
 
+// The style of each character on the map, in reading order.
+fn map_styles(state: App) -> List<Style> {
+  screen_of(state)[map_top..below_map]
+    .flat_map(row => row.flat_map(run => List.filled(run.text.char_count(), run.style)))
+}
+
 // The spot of each character on the map that has this style. A whole cell is listed twice.
 fn spots_styled(state: App, is_wanted: fn(Style) -> Bool) -> List<Int> {
-  styles = screen_of(state)[map_top..below_map]
-    .flat_map(row => row.flat_map(run => List.filled(run.text.char_count(), run.style)))
+  styles = map_styles(state)
   List.filled_by(styles.size, at => at).filter(at => is_wanted(styles[at])).map(at => at / 2)
 }
 
@@ -138,9 +143,8 @@ test "in valley 4, the way to the berries is underlined on both maps, and hides 
 test "in valley 4, the daughter's way is marked whole, over fallen trees that she hasn't seen" {
   var state = App.new(4)
   _ = press(edit state, valley_4_until_bedtime + "z\r")
-  styles = frame_after(edit state, "xn")
-    .runs()[screens.map_top..screens.below_map]
-    .flat_map(row => row.flat_map(run => List.filled(run.text.char_count(), run.style)))
+  _ = press(edit state, "xn")
+  styles = map_styles(state)
   marked = grid.spots_where(spot => styles[2 * spot].underline)
 
   summer = state.family.summer

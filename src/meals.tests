@@ -2,7 +2,7 @@ import random
 import ./family { Family }
 import ./onlooker
 import ./player { Player }
-import ./site { Kind, Site }
+import ./site { Kind }
 import ./sketch {
   Fate, app_of, map_of, set_fate, site_that_is, start_well_fed, summer_in, valley_of, waking_in,
   waking_with_old_map,

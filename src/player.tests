@@ -1,6 +1,6 @@
 // A simple computer player for tests of whole games. It knows only what the screen would show.
 import ./calendar { summer_turns, turns_per_day }
-import ./grid { Direction, Spot }
+import ./grid { Spot }
 import ./routes { Way }
 import ./summer { Action, Summer }
 import ./valley { Cell }

@@ -1,12 +1,12 @@
 import random
 import ./app { App }
 import ./family { Family }
-import ./grid { Direction, cell_count }
+import ./grid { Direction }
 import ./keyboard { press }
 import ./memory { Chart }
 import ./onlooker
 import ./sketch { app_in, map_of, summer_in, valley_of, waking_in }
-import ./valley { Cell, Valley }
+import ./valley { Valley }
 import ./winter
 import ./words
 

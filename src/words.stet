@@ -1,11 +1,11 @@
 // What the game says to the player. The rules that it speaks of are in other modules.
-import ./calendar { Day, Turn, summer_turns }
+import ./calendar { Day, Turn }
 import ./cub { Attention }
 import ./family { Family, Life, rough_den_kilos }
 import ./journey { Stop }
 import ./mother { fumbled_kilos }
 import ./site { Food, Site }
-import ./summer { Outcome, Refusal, Summer }
+import ./summer { Outcome, Refusal }
 
 const names = ["Ursa", "Sedge", "Moss", "Wren", "Fern", "Hazel", "Tansy", "Rowan", "Ivy", "Alder"]
 
