@@ -115,31 +115,34 @@ tries the other rules on many games, but not on all.
 As a second check of all three, a computer plays whole games while an onlooker keeps its own diary.
 
 ### What else is proved
-- **Sight** follows the rules above. A remembered cell is given the symbols that it had when it was seen,
-  and neither they nor its colors depend on what has happened there since.
-- **Meals** are the only way to gain fat, and the food has to be there and in season. A meal changes only
-  its own site. Fumbles and damage follow the rules above.
-- **An action** is refused only when a rule forbids it, and then it changes nothing.
-- **Winter** ends the family exactly when she's short of the fat given above, and otherwise passes on a
-  quarter of what's spare. It clears all damage, and gives each farm a whole crop and each wild site a
-  whole one or none. Trunks rot in four years, and none falls on a bridge or a site.
+- **Sight** has exactly the ranges and obstacles given above. A remembered cell is given the symbols that
+  it had when it was seen, and neither they nor its colors depend on what has happened there since.
+- **Fat** comes only from eating food that's underfoot and in season. A fumble's kilo, the skill at the
+  fourth fumble, and the days of damage are as given above.
+- **An action** is refused exactly when the summer is over, the way is barred, there's nothing to eat or
+  the keeper is too near. It then changes nothing.
+- **Winter** ends the family exactly when the mother is short of the fat given above, and otherwise passes
+  on a quarter of what's spare. It clears all damage, and gives each farm a whole crop and each wild site
+  a whole one or none. Each trunk rots in four years, and none falls on a bridge or a site.
 - **Sleeping early** works exactly when she's in the den and fat enough, and leaves the cub as she was.
 - **The snow warning** is due exactly as described above, going by the way home that was found.
-- **Looking** changes nothing in the game, and `n` picks the next place in reading order. A cell's
-  description, the marked way, `f`'s choice and the snow warning give away nothing that neither bear saw.
-- **`f`** offers exactly the sites described above, soonest first, going by the ways that were found. If
-  it offers none, `fg` changes nothing in the game.
+- **Looking** changes nothing in the game until you press `g`, and the place chosen for `n` is the next in
+  reading order. A cell's description, the marked way, the site chosen for `f` and the snow warning give
+  away nothing that neither bear has seen.
+- **The sites chosen for `f`** are exactly those described above, soonest first, going by the ways that
+  were found. If there's none, `fg` holds still, unless the `f` only closed the help or canceled a quit.
 - **A journey's way** crosses no cell that's blank or barred on her map. Wherever she stops, the game is
   just as if she had walked there by hand.
 
 ### What's checked as the game runs
 - Each falling tree is checked, and stays up if it would cut the den off from any unfenced food, or leave
-  a bridge without open ground at both ends. It's proved that no such fall gets past the check.
+  a bridge without open ground at both ends. Thanks to that check, it's proved that neither is so after
+  any winter in which a tree falls.
 - The game checks that each of the cub's steps is to a neighboring cell, and that a new generation begins
   only once the snow has fallen on a mother who's fat enough.
 
 ### What's only tested
-Any rule that isn't listed above is only tested. These are the main ones.
+Take any rule that isn't listed above as only tested. These are the main ones.
 - **Ways** are found whenever there is one, lead to the right place, are the quickest, and have their
   turns counted rightly. So a bear whose map is right gets home if she leaves when she's warned.
 - **Journeys** stop where they should, and `f` reaches every real meal that her map says she has time for.
